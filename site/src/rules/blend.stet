@@ -1,0 +1,42 @@
+// A blend is a recipe: so many whole parts of each of a few solvents.
+import json { Json }
+
+pub const most_parts = 20
+
+pub type SolventId = Int
+pub type Parts = Int where 1 <= it <= most_parts
+
+pub data Portion { solvent: SolventId, parts: Parts }
+pub Portion is Json
+
+pub data Blend { portions: List<Portion> } where portions.size > 0
+pub Blend is Json
+
+pub fn Blend.neat(solvent: SolventId) -> Blend {
+  Blend { portions: [Portion { solvent, parts: 1 }] }
+}
+
+pub fn Blend.total(self) -> Int { @portions.sum(portion => Int(portion.parts)) }
+
+pub fn Blend.parts_of(self, solvent: SolventId) -> Int {
+  @portions.sum(portion => if portion.solvent == solvent { Int(portion.parts) } else { 0 })
+}
+
+pub fn Blend.uses(self, solvent: SolventId) -> Bool {
+  @portions.any(portion => portion.solvent == solvent)
+}
+
+// Two recipes make the same liquid if every solvent has the same share in both. So 2 : 4 is the
+// same as 1 : 2, in whichever order it's written.
+pub fn Blend.is_same_as(self, other: Blend) -> Bool {
+  claim result == every solvent: SolventId {
+    @parts_of(solvent) * other.total() == other.parts_of(solvent) * @total()
+  }
+
+  @portions.all(portion => has_same_share(self, other, portion.solvent))
+    and other.portions.all(portion => has_same_share(self, other, portion.solvent))
+}
+
+fn has_same_share(a: Blend, b: Blend, solvent: SolventId) -> Bool {
+  a.parts_of(solvent) * b.total() == b.parts_of(solvent) * a.total()
+}
