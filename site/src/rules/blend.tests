@@ -1,6 +1,4 @@
-fn mix(portions: [(SolventId, Parts)]) -> Blend {
-  Blend { portions: portions.map(((solvent, parts)) => Portion { solvent, parts }) }
-}
+import ./samples { mix }
 
 test "a blend is the same however it's scaled or ordered" {
   blend = mix([(1, 1), (2, 2)])

@@ -1,0 +1,24 @@
+// Solvents and blends that the tests share.
+import ./blend { Blend, Parts, Portion, SolventId }
+import ./shelf { Shelf, Solvent }
+import ./teas { Point, Tenths }
+
+pub const isooctane = 1
+pub const acetone = 2
+pub const ethanol = 3
+
+pub fn solvent(name: Str, dispersion: Tenths, polar: Tenths, hydrogen: Tenths) -> Solvent {
+  Solvent { name, place: Point { dispersion, polar, hydrogen } }
+}
+
+pub fn three_solvents() -> Shelf {
+  var shelf = Shelf {}
+  shelf.solvents[isooctane] = solvent("Isooctane", 1000, 0, 0)
+  shelf.solvents[acetone] = solvent("Acetone", 470, 320, 210)
+  shelf.solvents[ethanol] = solvent("Ethanol", 360, 180, 460)
+  shelf
+}
+
+pub fn mix(portions: [(SolventId, Parts)]) -> Blend {
+  Blend { portions: portions.map(((id, parts)) => Portion { solvent: id, parts }) }
+}

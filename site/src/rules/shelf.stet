@@ -1,0 +1,115 @@
+// The conservator's solvents, and what can be mixed from them.
+import json { Json }
+import ./blend { Blend, Portion, SolventId }
+import ./teas { Point, Tenths }
+
+pub data Solvent {
+  name: Text,
+  place: Point,
+  // One that has run out stays on the shelf, since earlier trials may name it.
+  is_on_hand: Bool = true,
+  wont_mix_with: List<SolventId> = [],
+} where place.is_on_triangle()
+
+pub Solvent is Json
+
+pub data Shelf { solvents: Map<SolventId, Solvent> = Map() }
+pub Shelf is Json
+
+// Two solvents are mixed in up to ten parts, and three in up to six, which is still easy to
+// measure.
+const most_parts_of_two = 10
+const most_parts_of_three = 6
+
+// On a longer shelf, pairs already reach nearly everywhere, and there are too many triples to
+// weigh.
+const longest_shelf_for_triples = 12
+
+pub fn Shelf.solvent(self, id: SolventId) -> read Solvent {
+  @solvents.get(id) else panic("this solvent isn't on the shelf")
+}
+
+pub fn Shelf.has_on_hand(self, id: SolventId) -> Bool {
+  @solvents.get(id) is some(solvent) and solvent.is_on_hand
+}
+
+pub fn Shelf.on_hand(self) -> List<SolventId> { @solvents.keys().filter(id => @has_on_hand(id)) }
+
+// Whether the two would separate in the jar. It's enough for one of them to say so.
+pub fn Shelf.would_separate(self, a: SolventId, b: SolventId) -> Bool {
+  a != b and (@refuses(a, b) or @refuses(b, a))
+}
+
+fn Shelf.refuses(self, id: SolventId, other: SolventId) -> Bool {
+  @solvents.get(id) is some(solvent) and solvent.wont_mix_with.has(other)
+}
+
+pub fn Shelf.lists(self, blend: Blend) -> Bool {
+  blend.portions.all(portion => @solvents.has(portion.solvent))
+}
+
+pub fn Shelf.can_mix(self, blend: Blend) -> Bool {
+  blend.portions.all(a => {
+    @has_on_hand(a.solvent) and not blend.portions.any(b => @would_separate(a.solvent, b.solvent))
+  })
+}
+
+// A blend lies at the average of its solvents, weighted by their parts.
+pub fn Shelf.place_of(self, blend: Blend) -> Point {
+  var dispersion = 0, polar = 0, hydrogen = 0
+  for portion in blend.portions {
+    place = @solvent(portion.solvent).place
+    parts = Int(portion.parts)
+    dispersion += parts * place.dispersion
+    polar += parts * place.polar
+    hydrogen += parts * place.hydrogen
+  }
+
+  total = blend.total()
+  Point {
+    dispersion: Tenths(teas.divide_rounding(dispersion, total)),
+    polar: Tenths(teas.divide_rounding(polar, total)),
+    hydrogen: Tenths(teas.divide_rounding(hydrogen, total)),
+  }
+}
+
+// Every recipe that the guide considers, each in its lowest terms.
+pub fn Shelf.recipes(self) -> List<Blend> {
+  ids = @on_hand()
+  pairs = ratios(2, most_parts_of_two)
+  triples = if ids.size <= longest_shelf_for_triples { ratios(3, most_parts_of_three) } else { [] }
+
+  var recipes = ids.map(id => Blend.neat(id))
+  for i, first in ids {
+    for j in i + 1..ids.size {
+      for ratio in pairs { recipes.push(in_ratio([first, ids[j]], ratio)) }
+      for third in ids[j + 1..] {
+        for ratio in triples { recipes.push(in_ratio([first, ids[j], third], ratio)) }
+      }
+    }
+  }
+
+  recipes.filter(recipe => @can_mix(recipe))
+}
+
+fn in_ratio(ids: [SolventId], ratio: [Int]) -> Blend {
+  Blend { portions: List.filled_by(ids.size, i => Portion { solvent: ids[i], parts: ratio[i] }) }
+}
+
+// The ways to share at most `most` parts among `count` solvents, in lowest terms.
+fn ratios(count: Int, most: Int) -> List<List<Int>> {
+  var found: List<List<Int>> = [[]]
+  for _ in 0..count {
+    found = found.flat_map(start => List.filled_by(most - start.sum(), i => start + [i + 1]))
+  }
+
+  found.filter(ratio => is_in_lowest_terms(ratio))
+}
+
+fn is_in_lowest_terms(ratio: [Int]) -> Bool {
+  for factor in 2..=ratio[0] {
+    if ratio.all(parts => parts % factor == 0) { return false }
+  }
+
+  true
+}
