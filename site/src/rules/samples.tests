@@ -2,6 +2,7 @@
 import ./blend { Blend, Parts, Portion, SolventId }
 import ./shelf { Shelf, Solvent }
 import ./teas { Point, Tenths }
+import ./trial { Trial }
 
 pub const isooctane = 1
 pub const acetone = 2
@@ -22,3 +23,9 @@ pub fn three_solvents() -> Shelf {
 pub fn mix(portions: [(SolventId, Parts)]) -> Blend {
   Blend { portions: portions.map(((id, parts)) => Portion { solvent: id, parts }) }
 }
+
+pub fn clean(blend: Blend) -> Trial { Trial { blend, varnish: :lifted, paint: :sound } }
+
+pub fn inert(blend: Blend) -> Trial { Trial { blend, varnish: :untouched, paint: :sound } }
+
+pub fn harmful(blend: Blend) -> Trial { Trial { blend, varnish: :lifted, paint: :on_swab } }

@@ -1,0 +1,72 @@
+// One swab test, and what the trials of a single color area say about a blend.
+import json { Json }
+import ./blend { Blend }
+import ./shelf { Shelf }
+import ./teas { Point }
+
+pub table VarnishResult | label: Str {
+  untouched             | "Untouched"
+  softened              | "Softened"
+  lifted                | "Lifted"
+}
+
+pub VarnishResult is Json
+
+pub table PaintResult | label: Str {
+  sound               | "Unchanged"
+  swelled             | "Swelled"
+  on_swab             | "Color on swab"
+}
+
+pub PaintResult is Json
+
+pub data Trial { blend: Blend, varnish: VarnishResult, paint: PaintResult }
+pub Trial is Json
+
+// Swelling counts, even though no color came away.
+pub fn Trial.moved_paint(self) -> Bool { @paint != :sound }
+
+pub fn Trial.is_clean(self) -> Bool { @varnish == :lifted and @paint == :sound }
+
+// A blend within this many tenths of one that moved paint leaves no room for a slip in mixing.
+pub const clearance = 40
+
+pub fn was_tried(trials: [Trial], blend: Blend) -> Bool {
+  trials.any(trial => trial.blend.is_same_as(blend))
+}
+
+pub fn has_moved_paint(trials: [Trial], blend: Blend) -> Bool {
+  trials.any(trial => trial.moved_paint() and trial.blend.is_same_as(blend))
+}
+
+// This goes by place and not by recipe, so it also catches a solvent that's listed under two names.
+pub fn is_near_damage(shelf: Shelf, trials: [Trial], place: Point) -> Bool {
+  trials.any(
+    trial => trial.moved_paint() and place.is_within(clearance, shelf.place_of(trial.blend))
+  )
+}
+
+// Of the trials that moved paint, the position of the one that's nearest to a place.
+pub fn nearest_damage(shelf: Shelf, trials: [Trial], place: Point) -> Int? {
+  var nearest: (Int, F64)? = none
+  for position, trial in trials {
+    if not trial.moved_paint() { continue }
+    distance = place.distance_to(shelf.place_of(trial.blend))
+    if nearest is some((_, least)) and least <= distance { continue }
+    nearest = (position, distance)
+  }
+
+  nearest?.0
+}
+
+// A clean trial is a success unless another trial of the same blend went worse.
+pub fn is_success(trials: [Trial], trial: Trial) -> Bool {
+  trial.is_clean()
+    and trials.all(other => other.is_clean() or not other.blend.is_same_as(trial.blend))
+}
+
+// The mildest success that can still be mixed, or the earliest of several that are equally mild.
+pub fn mildest_success(shelf: Shelf, trials: [Trial]) -> Blend? {
+  successes = trials.filter(trial => is_success(trials, trial) and shelf.can_mix(trial.blend))
+  successes.max_by(trial => shelf.place_of(trial.blend).dispersion)?.blend
+}
