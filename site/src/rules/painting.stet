@@ -1,0 +1,114 @@
+// A painting's record: its solvents, its color areas and the trials on each.
+import json { Json }
+import ./blend { SolventId }
+import ./shelf { Shelf, Solvent }
+import ./trial { Trial }
+
+pub type AreaId = Int
+
+// Red, green and blue, as 0xRRGGBB.
+pub type Color = Int where 0 <= it <= 0xffffff
+
+pub data Area { name: Text, color: Color, trials: List<Trial> = [] }
+pub Area is Json
+
+pub type Painting {
+  pub title: Text,
+  pub readonly shelf: Shelf,
+  pub readonly areas: Map<AreaId, Area>,
+}
+  // Every trial can be read and placed, since the solvents that it names are still listed.
+  claim every _, area in @areas {
+    every trial in area.trials { @shelf.lists(trial.blend) }
+  }
+
+pub Painting is Json
+
+pub fn Painting.new(title: Str, shelf: Shelf) -> Painting {
+  Painting { title, shelf, areas: Map() }
+}
+
+pub fn Painting.trials_on(self, id: AreaId) -> [Trial] {
+  if @areas.get(id) is some(area) { area.trials } else { [] }
+}
+
+// Returns false if the area or one of the solvents has gone, as it may have in another tab.
+pub fn Painting.record(edit self, id: AreaId, trial: Trial) -> Bool {
+  claim result == (old @areas.has(id) and old @shelf.lists(trial.blend))
+  claim if result {
+    @trials_on(id) == old @trials_on(id) + [trial]
+  } else {
+    identical(self, old self)
+  }
+
+  // What happens on one color changes nothing about another.
+  claim every other: AreaId {
+    other == id or identical(@trials_on(other), old @trials_on(other))
+  }
+
+  claim identical(@shelf, old @shelf)
+
+  if not @shelf.lists(trial.blend) { return false }
+  edit area = @areas.get(id) else return false
+  area.trials.push(trial)
+  true
+}
+
+// Takes out a trial that was entered by mistake. It does nothing if another has taken its place.
+pub fn Painting.strike(edit self, id: AreaId, position: Int, trial: Trial) {
+  claim every other: AreaId {
+    other == id or identical(@trials_on(other), old @trials_on(other))
+  }
+
+  edit area = @areas.get(id) else return
+  if area.trials.get(position) == trial { area.trials.remove(position) }
+}
+
+pub fn Painting.add_area(edit self, name: Str, color: Color) -> AreaId {
+  // A new color starts with no trials, whatever is known about the others.
+  claim not old @areas.has(result) and @areas.has(result) and @trials_on(result).is_empty()
+
+  id = unused_id(@areas.keys())
+  @areas[id] = Area { name, color }
+  id
+}
+
+pub fn Painting.relabel_area(edit self, id: AreaId, name: Str, color: Color) {
+  edit area = @areas.get(id) else return
+  (area.name, area.color) = (name, color)
+}
+
+pub fn Painting.remove_area(edit self, id: AreaId) { @areas.retain((other, _) => other != id) }
+
+pub fn Painting.add_solvent(edit self, solvent: Solvent) {
+  @shelf.solvents[unused_id(@shelf.solvents.keys())] = solvent
+}
+
+pub fn Painting.correct_solvent(edit self, id: SolventId, solvent: Solvent) {
+  if @shelf.solvents.has(id) { @shelf.solvents[id] = solvent }
+}
+
+pub fn Painting.set_on_hand(edit self, id: SolventId, is_on_hand: Bool) {
+  if edit @shelf.solvents.get(id) is some(solvent) { solvent.is_on_hand = is_on_hand }
+}
+
+pub fn Painting.has_used(self, id: SolventId) -> Bool {
+  @areas.any((_, area) => area.trials.any(trial => trial.blend.uses(id)))
+}
+
+// Returns false if a trial has used the solvent. Were it removed and added again, the guide would
+// lose track of what it had done.
+pub fn Painting.remove_solvent(edit self, id: SolventId) -> Bool {
+  if @has_used(id) { return false }
+  @shelf.solvents.retain((other, _) => other != id)
+
+  // The id may be given out again, so nothing can go on naming it.
+  for _, edit solvent in @shelf.solvents { solvent.wont_mix_with.retain(other => other != id) }
+  true
+}
+
+pub fn unused_id(ids: [Int]) -> Int {
+  claim not ids.has(result)
+
+  (ids.max() else 0) + 1
+}

@@ -1,0 +1,63 @@
+import ./blend { Blend }
+import ./samples { acetone, clean, ethanol, harmful, isooctane, three_solvents }
+
+const sky = 1
+const cloak = 2
+
+fn two_colors() -> Painting {
+  var painting = Painting("Study", three_solvents())
+  _ = painting.add_area("Sky", 0x88aadd)
+  _ = painting.add_area("Cloak", 0xaa2222)
+  painting
+}
+
+test "a trial is recorded on its own area alone" {
+  var painting = two_colors()
+  expect painting.record(sky, clean(Blend.neat(acetone)))
+  expect painting.trials_on(sky) == [clean(Blend.neat(acetone))]
+  expect painting.trials_on(cloak).is_empty()
+}
+
+test "a trial needs an area and solvents that exist" {
+  var painting = two_colors()
+  expect not painting.record(9, clean(Blend.neat(acetone)))
+  expect not painting.record(sky, clean(Blend.neat(9)))
+  expect painting == two_colors()
+}
+
+test "striking the same trial twice doesn't take out the next one" {
+  var painting = two_colors()
+  (mistake, damage) = (clean(Blend.neat(acetone)), harmful(Blend.neat(ethanol)))
+  expect painting.record(sky, mistake) and painting.record(sky, damage)
+  painting.strike(sky, 0, mistake)
+  painting.strike(sky, 0, mistake)
+  expect painting.trials_on(sky) == [damage]
+}
+
+test "a solvent can be removed only while no trial has used it" {
+  var painting = two_colors()
+  expect painting.record(cloak, harmful(Blend.neat(acetone)))
+  expect not painting.remove_solvent(acetone)
+  expect painting.remove_solvent(isooctane)
+  expect painting.shelf.on_hand() == [acetone, ethanol]
+}
+
+test "a new solvent doesn't inherit what was said about a removed one" {
+  var painting = two_colors()
+  fussy = Solvent { ..painting.shelf.solvent(isooctane), wont_mix_with: [ethanol] }
+  painting.correct_solvent(isooctane, fussy)
+  expect painting.shelf.would_separate(isooctane, ethanol)
+  expect painting.remove_solvent(ethanol)
+  painting.add_solvent(samples.solvent("Xylene", 830, 50, 120))
+  expect painting.shelf.solvent(ethanol).name == "Xylene"
+  expect not painting.shelf.would_separate(isooctane, ethanol)
+}
+
+test "a saved record is refused if a trial names a solvent that isn't listed" {
+  var painting = two_colors()
+  expect painting.record(sky, clean(Blend.neat(acetone)))
+  saved = json.encode(painting)
+  expect json.try_decode<Painting>(saved) == painting
+  expect json.try_decode<Painting>(saved.replace(`"solvent":2`, `"solvent":9`)) is none
+  expect json.try_decode<Painting>(saved.replace(`"parts":1`, `"parts":1.5`)) is none
+}
