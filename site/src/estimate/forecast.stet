@@ -51,20 +51,25 @@ const stray_interval = 6
 // own.
 pub const fringe = 6.0
 
+// Some materials have a sharp edge, so only this share of trials in a fringe look like one.
+const fringe_noticed = 0.7
+
 // An edge is blurred over about this many points, and any swab may be misread this often.
-const blur = 1.2
+const blur = 0.8
 const misreading = 0.01
 
 pub fn Forecast.new(shelf: Shelf, trials: [Trial]) -> Forecast {
   seen = trials.map(trial => (plane.spot_of(shelf.place_of(trial.blend)), trial))
+  var varnish = weigh(aged_resin, seen, varnish_likelihood)
   var paint = weigh(oil_paint, seen, paint_likelihood)
 
-  // One ellipse can't always explain every trial, and damage must never be explained away.
+  // One ellipse can't always explain every trial, and bad news must never be explained away.
   for (spot, trial) in seen {
+    if trial.varnish != :lifted { varnish.pull(spot, 0.0, fringe / 2.0) }
     if trial.moved_paint() { paint.pull(spot, 1.0, fringe) }
   }
 
-  Forecast { varnish: weigh(aged_resin, seen, varnish_likelihood), paint }
+  Forecast { varnish, paint }
 }
 
 fn weigh(prior: Prior, seen: [(Spot, Trial)], likelihood: fn(Trial, F64) -> F64) -> Field {
@@ -99,19 +104,23 @@ fn guess(prior: Prior, is_stray: Bool, edit rng: Rng) -> Region {
 
 // How likely the varnish's result is, for a blend that's this deep in its region.
 fn varnish_likelihood(trial: Trial, depth: F64) -> F64 {
+  lifted = past_edge(depth)
+  softened = (past_edge(depth + fringe) - lifted) * fringe_noticed
   match trial.varnish {
-    :lifted => past_edge(depth)
-    :softened => past_edge(depth + fringe) - past_edge(depth)
-    :untouched => 1.0 - past_edge(depth + fringe)
+    :lifted => lifted
+    :softened => softened
+    :untouched => 1.0 - lifted - softened
   }
 }
 
 fn paint_likelihood(trial: Trial, depth: F64) -> F64 {
+  moved = past_edge(depth)
+  swelled = (moved - past_edge(depth - fringe)) * fringe_noticed
   match trial.paint {
-    :on_swab => past_edge(depth - fringe)
-    :swelled => past_edge(depth) - past_edge(depth - fringe)
+    :on_swab => moved - swelled
+    :swelled => swelled
     // Varnish that stays put shields the paint, so such a trial is weaker evidence of safety.
-    :sound => 1.0 - past_edge(depth) * if trial.varnish == :untouched { 0.6 } else { 1.0 }
+    :sound => 1.0 - moved * if trial.varnish == :untouched { 0.6 } else { 1.0 }
   }
 }
 

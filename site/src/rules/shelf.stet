@@ -75,6 +75,8 @@ pub fn Shelf.place_of(self, blend: Blend) -> Point {
 
 // Every recipe that the guide considers, each in its lowest terms.
 pub fn Shelf.recipes(self) -> List<Blend> {
+  claim every recipe in result { @can_mix(recipe) }
+
   ids = @on_hand()
   pairs = ratios(2, most_parts_of_two)
   triples = if ids.size <= longest_shelf_for_triples { ratios(3, most_parts_of_three) } else { [] }

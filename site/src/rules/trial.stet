@@ -67,6 +67,18 @@ pub fn is_success(trials: [Trial], trial: Trial) -> Bool {
 
 // The mildest success that can still be mixed, or the earliest of several that are equally mild.
 pub fn mildest_success(shelf: Shelf, trials: [Trial]) -> Blend? {
+  claim if result is some(blend) {
+    shelf.can_mix(blend)
+      and any trial in trials { trial.blend == blend and is_success(trials, trial) }
+  }
+
+  claim every trial in trials {
+    if is_success(trials, trial) and shelf.can_mix(trial.blend) {
+      result is some(blend)
+        and not shelf.place_of(trial.blend).is_milder_than(shelf.place_of(blend))
+    }
+  }
+
   successes = trials.filter(trial => is_success(trials, trial) and shelf.can_mix(trial.blend))
   successes.max_by(trial => shelf.place_of(trial.blend).dispersion)?.blend
 }

@@ -1,0 +1,91 @@
+// What to do next on one color area. The estimate only chooses among the blends that the rules
+// allow, so every claim here holds whatever the estimate says.
+import ../estimate/forecast { Forecast }
+import ../rules/blend { Blend }
+import ../rules/shelf { Shelf }
+import ../rules/teas { Point }
+import ../rules/trial { Trial, has_moved_paint, is_near_damage, mildest_success, was_tried }
+import ./promises
+import ./worth
+
+pub type Advice = test(Blend) | recommend(Blend) | stop(Reason) | add_solvents
+
+pub type Reason =
+  | thin_margin(Blend)  // The mildest success is right beside a blend that moved paint.
+  | too_close           // Whatever might lift the varnish might well move the paint.
+  | damage_limit        // Paint has moved as often as is tolerable.
+  | out_of_reach        // Nothing on the shelf is likely to lift the varnish.
+
+pub const most_damage = 3
+
+pub fn advise(shelf: Shelf, trials: [Trial], forecast: Forecast) -> Advice {
+  claim if result is :test(blend) { promises.is_fit_to_try(shelf, trials, blend) }
+  claim if result is :test(_) { trials.count(trial => trial.paint != :sound) < 3 }
+  claim if result is :recommend(blend) { promises.is_fit_to_use(shelf, trials, blend) }
+  claim if result is :recommend(blend) { promises.is_mildest(shelf, trials, blend) }
+
+  // It gives up on an area where something has worked only if the mildest is right beside damage.
+  claim if result is :stop(:thin_margin(blend)) {
+    promises.is_mildest(shelf, trials, blend)
+      and not promises.is_clear_of_damage(shelf, trials, blend)
+  }
+
+  claim if result is :stop(:too_close | :damage_limit | :out_of_reach) | :add_solvents {
+    every trial in trials { not promises.has_worked(shelf, trials, trial.blend) }
+  }
+
+  best = mildest_success(shelf, trials)
+  is_spent = trials.count(trial => trial.moved_paint()) >= most_damage
+  if not is_spent and next_trial(shelf, trials, forecast, best) is some(blend) {
+    return :test(blend)
+  }
+
+  if best is some(blend) {
+    is_marginal = is_near_damage(shelf, trials, shelf.place_of(blend))
+    return if is_marginal { :stop(:thin_margin(blend)) } else { :recommend(blend) }
+  }
+
+  if is_spent { return :stop(:damage_limit) }
+  if shelf.on_hand().is_empty() { return :add_solvents }
+  :stop(if is_blocked_by_paint(shelf, trials, forecast) { :too_close } else { :out_of_reach })
+}
+
+// The recipes that may be offered on an area with these trials.
+pub fn open_recipes(shelf: Shelf, trials: [Trial]) -> List<Blend> {
+  claim every recipe in result { promises.is_fit_to_try(shelf, trials, recipe) }
+
+  shelf.recipes().filter(recipe => {
+    not was_tried(trials, recipe) and not is_near_damage(shelf, trials, shelf.place_of(recipe))
+  })
+}
+
+fn next_trial(shelf: Shelf, trials: [Trial], forecast: Forecast, best: Blend?) -> Blend? {
+  claim if result is some(blend) { promises.is_fit_to_try(shelf, trials, blend) }
+
+  recipes = open_recipes(shelf, trials)
+  to_beat = best.map(blend => shelf.place_of(blend))
+  scores = recipes.map(recipe => score(shelf, recipe, forecast, to_beat))
+  top = try scores.find_max_by(it => it else Int.min_value())
+  if scores[top] is not none { return recipes[top] }
+
+  // The guide never gives up on an area from its assumptions alone.
+  if not trials.is_empty() { return none }
+  recipes.max_by(recipe => shelf.place_of(recipe).dispersion)
+}
+
+// In thousandths, with a small charge for each solvent and each part, so that of two blends that
+// are nearly as good, the one that's easier to mix wins.
+fn score(shelf: Shelf, recipe: Blend, forecast: Forecast, best: Point?) -> Int? {
+  place = shelf.place_of(recipe)
+  value = try worth.of_trial(place, forecast.odds_at(place), best)
+  (value * 1000.0).to_int_clamped() - 25 * recipe.portions.size - 2 * recipe.total()
+}
+
+// Whether it's the paint, and not a lack of solvents, that stands in the way.
+fn is_blocked_by_paint(shelf: Shelf, trials: [Trial], forecast: Forecast) -> Bool {
+  shelf.recipes().any(recipe => {
+    place = shelf.place_of(recipe)
+    odds = forecast.odds_at(place)
+    odds.lift > 0.3 and (odds.harm > worth.acceptable_risk or is_near_damage(shelf, trials, place))
+  })
+}

@@ -1,0 +1,68 @@
+import ../estimate/field { Field }
+import ../rules/samples { acetone, clean, ethanol, harmful, inert, isooctane, mix, three_solvents }
+
+fn advice_for(trials: [Trial], shelf: Shelf = three_solvents()) -> Advice {
+  advise(shelf, trials, Forecast(shelf, trials))
+}
+
+fn only(ids: [Int]) -> Shelf {
+  var shelf = three_solvents()
+  for id, edit solvent in shelf.solvents { solvent.is_on_hand = ids.has(id) }
+  shelf
+}
+
+fn with_acetone(isooctane_parts: Int, acetone_parts: Int) -> Blend {
+  mix([(isooctane, isooctane_parts), (acetone, acetone_parts)])
+}
+
+test "any solvent on hand gets a first trial, however unpromising" {
+  expect advice_for([], shelf: only([isooctane])) == :test(Blend.neat(isooctane))
+  expect advice_for([], shelf: only([acetone])) == :test(Blend.neat(acetone))
+  expect advice_for([], shelf: only([])) == :add_solvents
+}
+
+test "after a success, the next trial is milder" {
+  :test(next) = advice_for([clean(Blend.neat(acetone))]) else panic("it should go on testing")
+  expect three_solvents().place_of(next).dispersion >= 490
+}
+
+test "it concludes once a slightly milder blend has failed" {
+  trials = [clean(with_acetone(1, 2)), clean(with_acetone(1, 1)), inert(with_acetone(5, 4))]
+  expect advice_for(trials, shelf: only([isooctane, acetone])) == :recommend(with_acetone(1, 1))
+}
+
+test "a success right beside damage is a reason to stop" {
+  trials = [inert(with_acetone(5, 4)), clean(with_acetone(1, 1)), harmful(with_acetone(4, 5))]
+  expect advice_for(trials, shelf: only([isooctane, acetone]))
+    == :stop(:thin_margin(with_acetone(1, 1)))
+}
+
+test "the regions are too close if paint moves as soon as the varnish does" {
+  trials = [inert(with_acetone(3, 2)), harmful(with_acetone(1, 1))]
+  expect advice_for(trials, shelf: only([isooctane, acetone])) == :stop(:too_close)
+}
+
+test "a varnish that nothing touches isn't blamed on the paint" {
+  trials = [inert(Blend.neat(isooctane))]
+  expect advice_for(trials, shelf: only([isooctane])) == :stop(:out_of_reach)
+}
+
+test "three trials that move paint end the testing" {
+  trials = [Blend.neat(acetone), Blend.neat(ethanol), with_acetone(1, 9)].map(harmful)
+  expect advice_for(trials[..2]) is :test(_)
+  expect advice_for(trials) == :stop(:damage_limit)
+}
+
+test "an estimate that sees no risk can't bring back a blend that moved paint, under any name" {
+  reckless = Forecast { varnish: Field.of(_ => 1.0), paint: Field.of(_ => 0.0) }
+  var shelf = only([acetone])
+  shelf.solvents[4] = samples.solvent("Propanone", 470, 320, 210)
+  expect advise(shelf, [harmful(mix([(acetone, 3)]))], reckless) == :stop(:too_close)
+}
+
+test "correcting a solvent's values doesn't clear a blend that moved paint" {
+  var shelf = three_solvents()
+  shelf.solvents[acetone] = samples.solvent("Acetone", 600, 300, 100)
+  expect not open_recipes(shelf, [harmful(with_acetone(2, 2))]).has(with_acetone(1, 1))
+  expect open_recipes(shelf, []).has(with_acetone(1, 1))
+}

@@ -1,0 +1,64 @@
+// The rules that advice has to keep, in the conservator's terms. They're written apart from the
+// code that keeps them, so that one slip can't change both.
+import ../rules/blend { Blend, SolventId }
+import ../rules/shelf { Shelf }
+import ../rules/trial { Trial }
+
+pub spec fn is_fit_to_try(shelf: Shelf, trials: [Trial], blend: Blend) -> Bool {
+  is_from_the_shelf(shelf, blend)
+    and never_moved_paint(trials, blend)
+    and is_clear_of_damage(shelf, trials, blend)
+    and every trial in trials { not is_same_liquid(trial.blend, blend) }
+}
+
+pub spec fn is_fit_to_use(shelf: Shelf, trials: [Trial], blend: Blend) -> Bool {
+  has_worked(shelf, trials, blend)
+    and never_moved_paint(trials, blend)
+    and is_clear_of_damage(shelf, trials, blend)
+}
+
+// It was tested here, it lifted the varnish and left the paint every time, and she can still mix
+// it.
+pub spec fn has_worked(shelf: Shelf, trials: [Trial], blend: Blend) -> Bool {
+  is_from_the_shelf(shelf, blend)
+    and (any trial in trials { trial.blend == blend })
+    and every trial in trials {
+      if is_same_liquid(trial.blend, blend) { trial.varnish == :lifted and trial.paint == :sound }
+    }
+}
+
+pub spec fn is_mildest(shelf: Shelf, trials: [Trial], blend: Blend) -> Bool {
+  has_worked(shelf, trials, blend) and every trial in trials {
+    if has_worked(shelf, trials, trial.blend) {
+      shelf.place_of(trial.blend).dispersion <= shelf.place_of(blend).dispersion
+    }
+  }
+}
+
+// Every solvent in it is on hand, and none is marked as not mixing with another.
+pub spec fn is_from_the_shelf(shelf: Shelf, blend: Blend) -> Bool {
+  every portion in blend.portions {
+    shelf.solvents.get(portion.solvent) is some(solvent)
+      and solvent.is_on_hand
+      and every other in blend.portions {
+        other.solvent == portion.solvent or not solvent.wont_mix_with.has(other.solvent)
+      }
+  }
+}
+
+pub spec fn never_moved_paint(trials: [Trial], blend: Blend) -> Bool {
+  every trial in trials {
+    trial.paint == :sound or not is_same_liquid(trial.blend, blend)
+  }
+}
+
+// It's more than 4 points from every blend that moved paint.
+pub spec fn is_clear_of_damage(shelf: Shelf, trials: [Trial], blend: Blend) -> Bool {
+  every trial in trials {
+    trial.paint == :sound or not shelf.place_of(blend).is_within(40, shelf.place_of(trial.blend))
+  }
+}
+
+spec fn is_same_liquid(a: Blend, b: Blend) -> Bool {
+  every id: SolventId { a.parts_of(id) * b.total() == b.parts_of(id) * a.total() }
+}

@@ -1,0 +1,41 @@
+// How much a trial is worth making. This is judgment, and the rules in advice.stet don't rely on
+// it.
+import ../estimate/forecast { Odds }
+import ../rules/teas { Point }
+
+// No trial is worth more than this chance of moving paint.
+pub const acceptable_risk = 0.3
+
+// Once a blend has worked, there's less to gain, and so less to risk.
+const acceptable_risk_after_success = 0.15
+
+// It's worth a long shot to find a first blend that works, but not to improve on one.
+const least_hope = 0.1
+const least_hope_after_success = 0.22
+
+// Another swab isn't worth a gain of fewer tenths of dispersion than this.
+const least_gain = 20
+
+// Higher is better, and none means that the trial shouldn't be made. `best` is the place of the
+// mildest success so far.
+pub fn of_trial(place: Point, odds: Odds, best: Point?) -> F64? {
+  if best is some(to_beat) { of_milder_trial(place, odds, to_beat) } else { of_search(place, odds) }
+}
+
+// The search comes in from the mild side, since a swab that does nothing costs little.
+fn of_search(place: Point, odds: Odds) -> F64? {
+  if odds.harm > acceptable_risk or odds.success() < least_hope { return none }
+  mildness = F64(place.dispersion) / F64(teas.whole)
+  odds.success() - 2.5 * odds.harm + 0.6 * mildness
+}
+
+// The gain in points that can be expected, less a heavy charge for the risk.
+fn of_milder_trial(place: Point, odds: Odds, best: Point) -> F64? {
+  gain: Int = place.dispersion - best.dispersion
+  if gain < least_gain { return none }
+  if odds.harm > acceptable_risk_after_success or odds.success() < least_hope_after_success {
+    return none
+  }
+
+  odds.success() * F64(gain) / 10.0 - 20.0 * odds.harm
+}
