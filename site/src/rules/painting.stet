@@ -13,7 +13,7 @@ pub data Area { name: Text, color: Color, trials: List<Trial> = [] }
 pub Area is Json
 
 pub type Painting {
-  pub title: Text,
+  pub readonly title: Text,
   pub readonly shelf: Shelf,
   pub readonly areas: Map<AreaId, Area>,
 }
@@ -22,11 +22,18 @@ pub type Painting {
     every trial in area.trials { @shelf.lists(trial.blend) }
   }
 
+  // No trial is forgotten or rewritten, unless she takes out the trial or its whole area.
+  claim every method except [strike, remove_area] {
+    every id: AreaId { @trials_on(id).starts_with(old @trials_on(id)) }
+  }
+
 pub Painting is Json
 
 pub fn Painting.new(title: Str, shelf: Shelf) -> Painting {
   Painting { title, shelf, areas: Map() }
 }
+
+pub fn Painting.retitle(edit self, title: Str) { @title = title }
 
 pub fn Painting.trials_on(self, id: AreaId) -> [Trial] {
   if @areas.get(id) is some(area) { area.trials } else { [] }

@@ -1,0 +1,26 @@
+// The estimate and the advice for one color area of a painting. The page gets both from here alone.
+import ../estimate/forecast { Forecast }
+import ../rules/painting { AreaId, Painting }
+import ./advice { Advice }
+import ./promises
+
+pub data Assessment { forecast: Forecast, advice: Advice }
+
+pub fn assess(painting: Painting, area: AreaId) -> Assessment {
+  claim if result.advice is :test(blend) {
+    promises.is_fit_to_try(painting.shelf, painting.trials_on(area), blend)
+  }
+
+  claim if result.advice is :recommend(blend) {
+    promises.is_fit_to_use(painting.shelf, painting.trials_on(area), blend)
+      and promises.is_mildest(painting.shelf, painting.trials_on(area), blend)
+  }
+
+  // However well the other colors have gone, an untested one is never cleared.
+  claim if painting.trials_on(area).is_empty() { result.advice is not :recommend(_) }
+
+  trials = painting.trials_on(area)
+  forecast = Forecast(painting.shelf, trials)
+  advice = advice.advise(painting.shelf, trials, forecast)
+  Assessment { forecast, advice }
+}

@@ -1,0 +1,67 @@
+import random { Rng }
+import ../estimate/plane
+import ../estimate/region { Region }
+import ../practice/layers { Layers }
+import ../rules/blend { Blend }
+import ../rules/trial { Trial }
+import ../rules/samples { acetone, clean, three_solvents }
+
+test "a success on one color changes neither the estimate nor the advice for another" {
+  var painting = Painting("Study", three_solvents())
+  (sky, cloak) = (painting.add_area("Sky", 0x88aadd), painting.add_area("Cloak", 0xaa2222))
+  before = assess(painting, cloak)
+  expect painting.record(sky, clean(Blend.neat(acetone)))
+  expect assess(painting, cloak) == before
+  expect assess(painting, sky) != before
+}
+
+fn random_region(edit rng: Rng, dispersion: F64, polar: F64, least_radius: F64) -> Region {
+  center = plane.at(dispersion + 9.0 * rng.normal(), polar + 7.0 * rng.normal())
+  radius = least_radius + (28.0 - least_radius) * rng.float()
+  Region(center, radius * 1.2, radius / 1.2, 3.0 * rng.float())
+}
+
+// Does as the guide says until it concludes.
+fn follow_advice(layers: Layers) -> (Advice, List<Trial>) {
+  var painting = Painting("Study", three_solvents())
+  area = painting.add_area("Sky", 0x88aadd)
+  loop {
+    latest = assess(painting, area).advice
+    :test(blend) = latest else return (latest, painting.trials_on(area).list())
+    expect painting.record(area, layers.swab(painting.shelf, blend))
+  }
+}
+
+// The dispersion of the mildest recipe that really works, found by trying every one.
+fn truly_mildest(layers: Layers) -> Int? {
+  shelf = three_solvents()
+  working = shelf.recipes().filter(recipe => layers.swab(shelf, recipe).is_clean())
+  working.map(recipe => Int(shelf.place_of(recipe).dispersion)).max()
+}
+
+test "on a hundred hidden paintings, it finds nearly the mildest blend in a few swabs" {
+  set_time_limit(2m)
+  var rng = random.new(7)
+  var swabs = 0, damage = 0, solvable = 0, solved = 0, tenths_short = 0
+  for _ in 0..100 {
+    varnish = random_region(edit rng, 50.0, 24.0, 14.0)
+    layers = Layers { varnish, paint: random_region(edit rng, 44.0, 27.0, 8.0) }
+    (conclusion, trials) = follow_advice(layers)
+    swabs += trials.size
+    damage += trials.count(trial => trial.moved_paint())
+
+    best = truly_mildest(layers) else {
+      expect conclusion is :stop(_)
+      continue
+    }
+
+    solvable += 1
+    :recommend(blend) = conclusion else continue
+    solved += 1
+    tenths_short += best - three_solvents().place_of(blend).dispersion
+  }
+
+  expect swabs < 600 and damage < 50
+  expect solvable < 100 and solved * 100 >= solvable * 85
+  expect tenths_short < solved * 15
+}
