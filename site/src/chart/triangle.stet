@@ -1,0 +1,129 @@
+// The Teas triangle for one color area: its two regions, the solvents and the trials.
+import ../estimate/field { Field }
+import ../estimate/forecast { Forecast }
+import ../estimate/plane { Spot }
+import ../rules/blend { Blend }
+import ../rules/shelf { Shelf }
+import ../rules/trial { Trial }
+import ./geometry { drawn, drawn_at }
+import ./labels
+
+// A region gets one more layer of wash or hatching at each of these chances.
+const percents = [25, 50, 75]
+
+// `size` scales the marks, so that they can keep their size on screen while the chart is zoomed.
+pub view Triangle(
+  shelf: Shelf,
+  trials: [Trial],
+  forecast: Forecast,
+  blend: Blend?,
+  size: F64 = 1.0,
+  ...svg,
+) {
+  <svg
+    class="triangle"
+    viewBox="{geometry.left} {geometry.top} {geometry.width} {geometry.height}"
+    role="img"
+    ...
+  >
+    <path class="ground" d={geometry.triangle()}/>
+    <path class="grid" d={geometry.grid()}/>
+    <Definitions/>
+    <g clip-path="url(#inside-triangle)">
+      <g class="region varnish"><Layers chances={forecast.varnish}/></g>
+      <g class="region paint"><Layers chances={forecast.paint}/></g>
+    </g>
+    <Axes/>
+    <Recipes shelf={shelf} size={size}/>
+    if blend is some(chosen) { <Mixture shelf={shelf} blend={chosen} size={size}/> }
+    <Solvents shelf={shelf} size={size}/>
+    for i, trial in trials key i {
+      <Mark trial={trial} number={i + 1} at={drawn(shelf.place_of(trial.blend))} size={size}/>
+    }
+  </svg>
+}
+
+// The first two hatchings interleave, and the third crosses them.
+view Definitions() {
+  <defs>
+    <clipPath id="inside-triangle"><path d={geometry.triangle()}/></clipPath>
+    for (percent, line) in [(25, "M0.5 0V2"), (50, "M1.5 0V2"), (75, "M0 0.5H2M0 1.5H2")]
+        key percent {
+      <pattern
+        id="hatch-{percent}"
+        width="2"
+        height="2"
+        patternUnits="userSpaceOnUse"
+        patternTransform="rotate(45)"
+      >
+        <path class="hatch" d={line}/>
+      </pattern>
+    }
+  </defs>
+}
+
+view Layers(chances: Field) {
+  for percent in percents {
+    <path data-percent={percent} d={geometry.outline(chances, F64(percent) / 100.0)}/>
+  }
+}
+
+view Axes() {
+  <g class="axes">
+    <path class="edge" d={geometry.triangle()}/>
+    for value in 20..100 by 20 {
+      (share, rest) = (F64(value), F64(100 - value))
+      <text x={drawn_at(share, 0.0).x} y={drawn_at(share, 0.0).y + 3.0}>"{value}"</text>
+      <text x={drawn_at(rest, share).x + 2.8} y={drawn_at(rest, share).y - 0.6}>"{value}"</text>
+      <text x={drawn_at(0.0, rest).x - 2.8} y={drawn_at(0.0, rest).y - 0.6}>"{value}"</text>
+    }
+    <text class="title" x="50" y="93.6">"Dispersion, fd →"</text>
+    <text class="title" transform="translate(81.5 39.5) rotate(60)">"← Polar, fp"</text>
+    <text class="title" transform="translate(18.5 39.5) rotate(-60)">"← Hydrogen bonding, fh"</text>
+  </g>
+}
+
+view Recipes(shelf: Shelf, size: F64) {
+  live path = geometry.dots(shelf.recipes().map(recipe => shelf.place_of(recipe)))
+
+  <path class="recipes" d={@path} stroke-width={0.42 * size}/>
+}
+
+view Solvents(shelf: Shelf, size: F64) {
+  live dots = shelf.solvents.values().map(solvent => (drawn(solvent.place), solvent.name))
+  live middles = labels.place(@dots, size)
+
+  for i, solvent in shelf.solvents.values() key i {
+    <g class="solvent" data-name={solvent.name} class.run-out={not solvent.is_on_hand}>
+      <circle cx={@dots[i].0.x} cy={@dots[i].0.y} r={0.85 * size}/>
+      <text x={@middles[i].x} y={@middles[i].y} font-size={labels.font_size * size}>
+        {solvent.name}
+      </text>
+    </g>
+  }
+}
+
+// The blend under discussion, tied to each solvent that goes into it.
+view Mixture(shelf: Shelf, blend: Blend, size: F64) {
+  live at = drawn(shelf.place_of(blend))
+  live ties = blend.portions.map(it => geometry.line(@at, drawn(shelf.solvent(it.solvent).place)))
+
+  <path class="ties" d={@ties.join("")}/>
+  <g class="target" transform="translate({geometry.pair(@at)}) scale({size})">
+    <circle class="pulse" r="2.5"/>
+    <circle class="ring" r="2.5"/>
+    <circle r="0.55"/>
+  </g>
+}
+
+// Damage has a shape of its own, so that it doesn't rely on color.
+view Mark(trial: Trial, number: Int, at: Spot, size: F64) {
+  <g
+    class="mark {trial.varnish.name}"
+    class.damage={trial.moved_paint()}
+    transform="translate({geometry.pair(at)}) scale({size})"
+  >
+    if trial.moved_paint() { <path d="M0 -2.1L2.1 0L0 2.1L-2.1 0Z"/> } else { <circle r="1.55"/> }
+    <text>"{number}"</text>
+  </g>
+}

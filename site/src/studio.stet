@@ -1,0 +1,27 @@
+// The page's state: the paintings that are saved in this browser, and which area is on the bench.
+import json { Json }
+import storage
+import ./guide/assessment { assess }
+import ./practice/still_life
+import ./rules/painting { AreaId, Painting }
+
+data Saved { practice: Painting = still_life.untouched() }
+Saved is Json
+
+// A lost trial could mean repeating one that did damage, so this area outlasts a browser's crash.
+live saved = storage.slot("studio", Saved {}, area: :unsent)
+
+var chosen_area: AreaId = 1
+
+pub live current = @saved.value.practice
+pub live shelf = @current.shelf
+pub live assessments = Map.of(@current.areas.keys(), id => (id, assess(@current, id)))
+
+// This is none only while the painting has no areas.
+pub live area_id = if @current.areas.has(@chosen_area) {
+  some(@chosen_area)
+} else {
+  @current.areas.keys().first()
+}
+
+pub fn choose_area(id: AreaId) { @chosen_area = id }
