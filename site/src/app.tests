@@ -1,10 +1,11 @@
 import test_tabs { css, open_tab }
+import ./steps { answer, heading, number, recipe_shown, text_of }
 
 with test_tabs
 
 test "each solvent is drawn where its three values put it" {
   tab = open_tab("/")
-  expect tab.texts(css(".solvent text")) == ["Isooctane", "Xylene", "Acetone", "Ethanol"]
+  expect tab.texts(css(".solvent text")) == ["Isooctane", "Acetone", "Ethanol"]
 
   // Acetone is 47, 32 and 21: across by 47 + 32 / 2, and up by 32% of the height of 86.6.
   dot = css(".solvent[data-name=Acetone] circle")
@@ -12,4 +13,50 @@ test "each solvent is drawn where its three values put it" {
   expect number(tab.attribute(dot, "cy")).is_near(86.6 * 0.68, 0.01)
 }
 
-fn number(text: Text?) -> F64 { text?.to_float() else panic("that's not a number") }
+test "the first trial is a mild blend, with its place and its chances" {
+  tab = open_tab("/")
+  expect heading(tab) == "Trial 1: try this blend"
+  expect recipe_shown(tab) == "4 parts Isooctane | 1 part Acetone"
+
+  // Four fifths of (100, 0, 0) and one fifth of (47, 32, 21).
+  expect text_of(tab, ".values") == "fd 89.4 · fp 6.4 · fh 4.2"
+  expect tab.attribute(css(".target"), "transform") == "translate(92.60 81.06) scale(1)"
+  expect text_of(tab, ".chances div") == "Lifts varnish 10% | Moves paint 5%"
+}
+
+test "a trial can't be recorded until both questions are answered, or recorded twice" {
+  tab = open_tab("/")
+  tab.click("Untouched")
+  expect tab.is_disabled("Record this trial")
+  tab.click("Unchanged")
+  tab.click("Record this trial")
+  expect heading(tab) == "Trial 2: try this blend"
+  expect tab.is_disabled("Record this trial") and not tab.is_checked("Untouched")
+  expect tab.texts(css(".mark")) == ["1"]
+}
+
+test "it concludes with the mildest blend that worked, and remembers after a reload" {
+  tab = open_tab("/")
+  answer(tab, "Untouched", "Unchanged")
+  expect recipe_shown(tab) == "2 parts Isooctane | 1 part Ethanol"
+  answer(tab, "Lifted", "Unchanged")
+
+  // The next is 5 : 2, whose fd is 81.7 against 78.7.
+  expect text_of(tab, ".why")
+    == "2 Isooctane : 1 Ethanol works. This is 3 points milder, and might work too."
+  answer(tab, "Softened", "Unchanged")
+  tab.reload()
+  expect heading(tab) == "The mildest blend that worked"
+  expect recipe_shown(tab) == "2 parts Isooctane | 1 part Ethanol"
+  expect tab.has_text(css(".why"), "left the paint in trial 2,")
+  expect tab.has_text(css(".why"), "No trial here moved paint")
+}
+
+test "if paint moves wherever the varnish does, it advises stopping" {
+  tab = open_tab("/")
+  answer(tab, "Untouched", "Unchanged")
+  answer(tab, "Softened", "Color on swab")
+  expect heading(tab) == "Stop: the regions lie too close"
+  expect tab.count(css(".recipe")) == 0 and tab.count(css(".target")) == 0
+  expect tab.texts(css(".mark.damage")) == ["2"]
+}

@@ -4,6 +4,7 @@ import storage
 import ./guide/assessment { assess }
 import ./practice/still_life
 import ./rules/painting { AreaId, Painting }
+import ./rules/trial { Trial }
 
 data Saved { practice: Painting = still_life.untouched() }
 Saved is Json
@@ -25,3 +26,10 @@ pub live area_id = if @current.areas.has(@chosen_area) {
 }
 
 pub fn choose_area(id: AreaId) { @chosen_area = id }
+
+// Every change goes through here, and is made to the newest saved version of the painting.
+fn change<R: Owned>(make_change: pure fn(edit Painting) -> R) -> R {
+  @saved.change(it => make_change(edit it.practice))
+}
+
+pub fn record(area: AreaId, trial: Trial) -> Bool { change(it => it.record(area, trial)) }

@@ -44,7 +44,7 @@ const oil_paint = Prior {
 
 const guesses_per_region = 3000
 
-// One guess in this many strays far from the prior, for a synthetic varnish or a modern paint.
+// One guess in this many may be far larger or far away, for a synthetic varnish or a tender paint.
 const stray_interval = 6
 
 // Varnish softens this many points outside its region, and paint only swells this far inside its
@@ -97,7 +97,8 @@ fn guess(prior: Prior, is_stray: Bool, edit rng: Rng) -> Region {
     y: prior.center.y + spread * rng.normal(),
   }
 
-  radius = field.between(prior.least_radius, prior.most_radius, rng.float())
+  most_radius = if is_stray { prior.most_radius * 1.6 } else { prior.most_radius }
+  radius = field.between(prior.least_radius, most_radius, rng.float())
   stretch = field.between(1.0, 1.35, rng.float())
   Region(center, radius * stretch, radius / stretch, pi * rng.float())
 }

@@ -3,8 +3,9 @@
 import ../estimate/forecast { Forecast }
 import ../rules/blend { Blend }
 import ../rules/shelf { Shelf }
-import ../rules/teas { Point }
-import ../rules/trial { Trial, has_moved_paint, is_near_damage, mildest_success, was_tried }
+import ../rules/trial {
+  Trial, has_moved_paint, is_near_damage, is_ruled_out, mildest_success, times_moved, was_tried,
+}
 import ./promises
 import ./worth
 
@@ -35,7 +36,7 @@ pub fn advise(shelf: Shelf, trials: [Trial], forecast: Forecast) -> Advice {
   }
 
   best = mildest_success(shelf, trials)
-  is_spent = trials.count(trial => trial.moved_paint()) >= most_damage
+  is_spent = times_moved(trials) >= most_damage
   if not is_spent and next_trial(shelf, trials, forecast, best) is some(blend) {
     return :test(blend)
   }
@@ -55,7 +56,7 @@ pub fn open_recipes(shelf: Shelf, trials: [Trial]) -> List<Blend> {
   claim every recipe in result { promises.is_fit_to_try(shelf, trials, recipe) }
 
   shelf.recipes().filter(recipe => {
-    not was_tried(trials, recipe) and not is_near_damage(shelf, trials, shelf.place_of(recipe))
+    not was_tried(trials, recipe) and not is_ruled_out(shelf, trials, shelf.place_of(recipe))
   })
 }
 
@@ -64,7 +65,12 @@ fn next_trial(shelf: Shelf, trials: [Trial], forecast: Forecast, best: Blend?) -
 
   recipes = open_recipes(shelf, trials)
   to_beat = best.map(blend => shelf.place_of(blend))
-  scores = recipes.map(recipe => score(shelf, recipe, forecast, to_beat))
+  scores = recipes.map(recipe => {
+    place = shelf.place_of(recipe)
+    worth.of_trial(place, forecast.odds_at(place), to_beat, times_moved(trials))
+      .map(value => score(value, recipe))
+  })
+
   top = try scores.find_max_by(it => it else Int.min_value())
   if scores[top] is not none { return recipes[top] }
 
@@ -75,17 +81,16 @@ fn next_trial(shelf: Shelf, trials: [Trial], forecast: Forecast, best: Blend?) -
 
 // In thousandths, with a small charge for each solvent and each part, so that of two blends that
 // are nearly as good, the one that's easier to mix wins.
-fn score(shelf: Shelf, recipe: Blend, forecast: Forecast, best: Point?) -> Int? {
-  place = shelf.place_of(recipe)
-  value = try worth.of_trial(place, forecast.odds_at(place), best)
+fn score(value: F64, recipe: Blend) -> Int {
   (value * 1000.0).to_int_clamped() - 25 * recipe.portions.size - 2 * recipe.total()
 }
 
 // Whether it's the paint, and not a lack of solvents, that stands in the way.
 fn is_blocked_by_paint(shelf: Shelf, trials: [Trial], forecast: Forecast) -> Bool {
+  risk_limit = worth.acceptable_risk(times_moved(trials))
   shelf.recipes().any(recipe => {
     place = shelf.place_of(recipe)
     odds = forecast.odds_at(place)
-    odds.lift > 0.3 and (odds.harm > worth.acceptable_risk or is_near_damage(shelf, trials, place))
+    odds.lift > 0.3 and (odds.harm > risk_limit or is_ruled_out(shelf, trials, place))
   })
 }

@@ -66,3 +66,10 @@ test "correcting a solvent's values doesn't clear a blend that moved paint" {
   expect not open_recipes(shelf, [harmful(with_acetone(2, 2))]).has(with_acetone(1, 1))
   expect open_recipes(shelf, []).has(with_acetone(1, 1))
 }
+
+test "after a mild blend has moved paint, a far stronger one isn't tried" {
+  trials = [Trial { blend: with_acetone(3, 2), varnish: :softened, paint: :on_swab }]
+  open = open_recipes(three_solvents(), trials)
+  expect open.has(with_acetone(3, 4)) and not open.has(with_acetone(2, 3))
+  expect not open.has(Blend.neat(ethanol))
+}

@@ -8,6 +8,7 @@ pub spec fn is_fit_to_try(shelf: Shelf, trials: [Trial], blend: Blend) -> Bool {
   is_from_the_shelf(shelf, blend)
     and never_moved_paint(trials, blend)
     and is_clear_of_damage(shelf, trials, blend)
+    and does_not_escalate(shelf, trials, blend)
     and every trial in trials { not is_same_liquid(trial.blend, blend) }
 }
 
@@ -56,6 +57,14 @@ pub spec fn never_moved_paint(trials: [Trial], blend: Blend) -> Bool {
 pub spec fn is_clear_of_damage(shelf: Shelf, trials: [Trial], blend: Blend) -> Bool {
   every trial in trials {
     trial.paint == :sound or not shelf.place_of(blend).is_within(40, shelf.place_of(trial.blend))
+  }
+}
+
+// Its dispersion is at most 10 points below that of any blend that moved paint.
+spec fn does_not_escalate(shelf: Shelf, trials: [Trial], blend: Blend) -> Bool {
+  every trial in trials {
+    trial.paint == :sound
+      or shelf.place_of(trial.blend).dispersion - shelf.place_of(blend).dispersion <= 100
   }
 }
 

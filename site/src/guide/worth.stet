@@ -3,8 +3,12 @@
 import ../estimate/forecast { Odds }
 import ../rules/teas { Point }
 
-// No trial is worth more than this chance of moving paint.
-pub const acceptable_risk = 0.3
+// The chance of moving paint that a trial may be worth, which falls each time that paint has moved.
+pub table acceptable_risk(times_moved: Int) -> F64 {
+  0    => 0.3
+  1    => 0.22
+  else => 0.1
+}
 
 // Once a blend has worked, there's less to gain, and so less to risk.
 const acceptable_risk_after_success = 0.15
@@ -18,15 +22,16 @@ const least_gain = 20
 
 // Higher is better, and none means that the trial shouldn't be made. `best` is the place of the
 // mildest success so far.
-pub fn of_trial(place: Point, odds: Odds, best: Point?) -> F64? {
+pub fn of_trial(place: Point, odds: Odds, best: Point?, times_moved: Int) -> F64? {
+  if odds.harm > acceptable_risk(times_moved) { return none }
   if best is some(to_beat) { of_milder_trial(place, odds, to_beat) } else { of_search(place, odds) }
 }
 
 // The search comes in from the mild side, since a swab that does nothing costs little.
 fn of_search(place: Point, odds: Odds) -> F64? {
-  if odds.harm > acceptable_risk or odds.success() < least_hope { return none }
+  if odds.success() < least_hope { return none }
   mildness = F64(place.dispersion) / F64(teas.whole)
-  odds.success() - 2.5 * odds.harm + 0.6 * mildness
+  odds.success() - 2.0 * odds.harm + 0.4 * mildness
 }
 
 // The gain in points that can be expected, less a heavy charge for the risk.

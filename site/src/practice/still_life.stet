@@ -26,7 +26,7 @@ pub table Subject.layers(self) -> Layers {
   :curtain => Layers { varnish: region(48.0, 24.0, 20.0, 16.0, 0.2), paint: region(43.0, 33.0, 15.0, 11.0, -0.4) }
   :lemons  => Layers { varnish: region(56.0, 20.0, 27.0, 19.0, -0.5), paint: region(33.0, 22.0, 14.0, 10.0, 0.6) }
   :cloth   => Layers { varnish: region(50.0, 23.0, 21.0, 16.0, -0.2), paint: region(51.0, 23.0, 24.0, 19.0, -0.2) }
-  :wall    => Layers { varnish: region(47.0, 21.0, 22.0, 15.0, 0.0), paint: region(55.0, 28.0, 19.0, 12.0, -0.9) }
+  :wall    => Layers { varnish: region(50.0, 17.0, 19.0, 15.0, 0.0), paint: region(52.0, 31.0, 14.0, 11.0, -0.9) }
 }
 
 fn region(dispersion: F64, polar: F64, long_radius: F64, short_radius: F64, angle: F64) -> Region {
@@ -36,9 +36,7 @@ fn region(dispersion: F64, polar: F64, long_radius: F64, short_radius: F64, angl
 pub fn untouched() -> Painting {
   var canvas = Painting("Still Life with Lemons", Shelf {})
   for solvent in common_solvents {
-    if solvent.name is "Isooctane" | "Xylene" | "Acetone" | "Ethanol" {
-      canvas.add_solvent(solvent)
-    }
+    if solvent.name is "Isooctane" | "Acetone" | "Ethanol" { canvas.add_solvent(solvent) }
   }
 
   for subject in Subject.all { _ = canvas.add_area(subject.label, subject.color) }

@@ -17,9 +17,9 @@ test "following the guide clears four colors, each by its own blend, and stops a
   }
 
   expect endings == [
-    "3 Isooctane : 2 Acetone",
-    "3 Xylene : 1 Acetone : 1 Ethanol",
-    "3 Isooctane : 1 Acetone",
+    "2 Isooctane : 1 Ethanol",
+    "3 Isooctane : 5 Acetone",
+    "5 Isooctane : 2 Acetone",
     "too close",
     "1 Isooctane : 1 Ethanol",
   ]
@@ -27,7 +27,7 @@ test "following the guide clears four colors, each by its own blend, and stops a
 
 test "the jug's blend fails on the red, which is why one color can't clear another" {
   shelf = untouched().shelf
-  blend = shelf.recipes().first_where(it => wording.recipe(shelf, it) == "3 Isooctane : 2 Acetone")
+  blend = shelf.recipes().first_where(it => wording.recipe(shelf, it) == "2 Isooctane : 1 Ethanol")
     else panic("that's a recipe")
   expect Subject.jug.layers().swab(shelf, blend).is_clean()
   expect not Subject.cloth.layers().swab(shelf, blend).is_clean()

@@ -39,11 +39,24 @@ pub fn has_moved_paint(trials: [Trial], blend: Blend) -> Bool {
   trials.any(trial => trial.moved_paint() and trial.blend.is_same_as(blend))
 }
 
+pub fn times_moved(trials: [Trial]) -> Int { trials.count(trial => trial.moved_paint()) }
+
 // This goes by place and not by recipe, so it also catches a solvent that's listed under two names.
 pub fn is_near_damage(shelf: Shelf, trials: [Trial], place: Point) -> Bool {
   trials.any(
     trial => trial.moved_paint() and place.is_within(clearance, shelf.place_of(trial.blend))
   )
+}
+
+// Paint that has moved once is tender, so a blend that's this many tenths stronger isn't tried.
+const most_escalation = 100
+
+// Whether damage that has been seen is reason enough not to try a blend at this place.
+pub fn is_ruled_out(shelf: Shelf, trials: [Trial], place: Point) -> Bool {
+  is_near_damage(shelf, trials, place) or trials.any(trial => {
+    trial.moved_paint()
+      and place.dispersion < shelf.place_of(trial.blend).dispersion - most_escalation
+  })
 }
 
 // Of the trials that moved paint, the position of the one that's nearest to a place.

@@ -1,0 +1,71 @@
+// The advice, explained in a sentence or two.
+import ../estimate/forecast { Odds }
+import ../rules/blend { Blend }
+import ../rules/shelf { Shelf }
+import ../rules/trial { Trial, mildest_success, nearest_damage }
+import ../wording
+import ./advice { Advice, Reason, most_damage }
+import ./worth
+
+pub table status(latest: Advice) -> Str {
+  :test(_)      => "Testing"
+  :recommend(_) => "Blend found"
+  :stop(_)      => "Stop"
+  :add_solvents => "Needs solvents"
+}
+
+pub fn for_trial(shelf: Shelf, trials: [Trial], blend: Blend, odds: Odds) -> Text {
+  if odds.harm > worth.acceptable_risk(0) {
+    return "This is a risky start, but it's the mildest that you can mix. Add a milder solvent if you have one."
+  }
+
+  last = trials.last() else return "A cautious start, from the mild side."
+  if mildest_success(shelf, trials) is some(best) {
+    gain = wording.points(shelf.place_of(blend).dispersion - shelf.place_of(best).dispersion)
+    return "{wording.recipe(shelf, best)} works. This is {gain} points milder, and might work too."
+  }
+
+  if last.moved_paint() {
+    "The last trial moved paint, so this one keeps away from it."
+  } else if last.varnish == :softened {
+    "The last trial softened the varnish, so the edge of its region is near."
+  } else {
+    "There's no clean lift yet. This has the best prospects for its risk."
+  }
+}
+
+pub fn for_recommendation(shelf: Shelf, trials: [Trial], blend: Blend) -> Text {
+  number = (trials.find_where(trial => trial.blend == blend) else panic("it was tested")) + 1
+  margin = if distance_to_damage(shelf, trials, blend) is some(distance) {
+    "It's {distance}."
+  } else {
+    "No trial here moved paint, so its margin is only estimated."
+  }
+
+  "It lifted the varnish and left the paint in trial {number}, and nothing milder is worth another swab. {margin}"
+}
+
+pub table stop_title(reason: Reason) -> Str {
+  :thin_margin(_) or :too_close => "Stop: the regions lie too close"
+  :damage_limit                 => "Stop: paint has moved too often"
+  :out_of_reach                 => "Stop: these solvents won't do it"
+}
+
+pub fn for_stopping(shelf: Shelf, trials: [Trial], reason: Reason) -> Text {
+  match reason {
+    :thin_margin(blend) => {
+      distance = distance_to_damage(shelf, trials, blend) else panic("the margin is to damage")
+      "The mildest blend that worked, {wording.recipe(shelf, blend)}, is only {distance}. A slip in mixing could cross that gap."
+    }
+    :too_close => "Whatever you can mix that might lift this varnish is too likely to move the paint too. Leave the varnish on, or consider another method."
+    :damage_limit => "{most_damage} trials have moved paint here, and there's no blend to recommend. More swabs would only cost more paint."
+    :out_of_reach => "Nothing more that you can mix is likely to lift this varnish. If you add a solvent, the guide will look again."
+  }
+}
+
+fn distance_to_damage(shelf: Shelf, trials: [Trial], blend: Blend) -> Text? {
+  place = shelf.place_of(blend)
+  position = try nearest_damage(shelf, trials, place)
+  distance = place.distance_to(shelf.place_of(trials[position].blend))
+  "{distance.to_fixed(1)} points from trial {position + 1}, which moved paint"
+}

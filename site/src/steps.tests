@@ -1,0 +1,18 @@
+// Steps and readings that the page tests share.
+import test_tabs { BrowserTab, css }
+
+with test_tabs
+
+pub fn answer(tab: BrowserTab, varnish: Str, paint: Str) {
+  tab.click(varnish)
+  tab.click(paint)
+  tab.click("Record this trial")
+}
+
+pub fn text_of(tab: BrowserTab, selector: Str) -> Text { tab.texts(css(selector)).join(" | ") }
+
+pub fn heading(tab: BrowserTab) -> Text { text_of(tab, ".next-step h2") }
+
+pub fn recipe_shown(tab: BrowserTab) -> Text { text_of(tab, ".next-step .recipe li") }
+
+pub fn number(text: Text?) -> F64 { text?.to_float() else panic("that's not a number") }

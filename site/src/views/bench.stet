@@ -1,0 +1,34 @@
+// Where the testing is done: the areas, the chart of the chosen one, and what to do next there.
+import ../chart/triangle { Triangle }
+import ../guide/assessment { Assessment }
+import ../rules/painting { Area, AreaId }
+import ../studio
+import ./next_step { NextStep }
+
+pub view Bench() {
+  <div class="bench">
+    if studio.area_id is some(id)
+        and studio.current.areas.get(id) is some(area)
+        and studio.assessments.get(id) is some(assessment) {
+      <Workspace id={id} area={area} assessment={assessment}/>
+    }
+  </div>
+}
+
+view Workspace(id: AreaId, area: Area, assessment: Assessment) {
+  live blend = match assessment.advice {
+    :test(advised) | :recommend(advised) => some(advised)
+    else => none
+  }
+
+  <div class="chart">
+    <Triangle
+      aria-label="Teas triangle for {area.name}"
+      shelf={studio.shelf}
+      trials={area.trials}
+      forecast={assessment.forecast}
+      blend={@blend}
+    />
+  </div>
+  <div class="step"><NextStep key={id} id={id} area={area} assessment={assessment}/></div>
+}
