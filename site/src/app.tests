@@ -1,5 +1,5 @@
 import test_tabs { css, open_tab }
-import ./steps { answer, heading, number, recipe_shown, text_of }
+import ./steps { answer, clear_area, heading, number, recipe_shown, text_of }
 
 with test_tabs
 
@@ -59,4 +59,27 @@ test "if paint moves wherever the varnish does, it advises stopping" {
   expect heading(tab) == "Stop: the regions lie too close"
   expect tab.count(css(".recipe")) == 0 and tab.count(css(".target")) == 0
   expect tab.texts(css(".mark.damage")) == ["2"]
+}
+
+test "success on one color clears no other" {
+  tab = open_tab("/")
+  clear_area(tab)
+  expect text_of(tab, ".choose small") == "Blend found | Untested | Untested | Untested | Untested"
+  expect tab.count(css(".cleared")) == 1 and tab.count(css(".jug.cleared")) == 1
+
+  tab.click("Red cloth")
+  expect heading(tab) == "Trial 1: try this blend"
+  expect tab.count(css(".mark")) == 0
+  answer(tab, "Untouched", "Unchanged")
+  expect text_of(tab, ".choose small") == "Blend found | Untested | Untested | 1 trial | Untested"
+  expect tab.count(css(".cloth .spot")) == 1 and tab.count(css(".jug .spot")) == 3
+}
+
+test "answers that were begun on one color aren't carried to the next" {
+  tab = open_tab("/")
+  tab.click("Lifted")
+  tab.click("Unchanged")
+  tab.click(css(".passage.curtain"))
+  expect text_of(tab, ".next-step hgroup p") == "Blue curtain"
+  expect not tab.is_checked("Lifted") and tab.is_disabled("Record this trial")
 }

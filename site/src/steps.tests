@@ -9,6 +9,11 @@ pub fn answer(tab: BrowserTab, varnish: Str, paint: Str) {
   tab.click("Record this trial")
 }
 
+// What the practice jug really does, which ends with 2 Isooctane : 1 Ethanol.
+pub fn clear_area(tab: BrowserTab) {
+  for varnish in ["Untouched", "Lifted", "Softened"] { answer(tab, varnish, "Unchanged") }
+}
+
 pub fn text_of(tab: BrowserTab, selector: Str) -> Text { tab.texts(css(selector)).join(" | ") }
 
 pub fn heading(tab: BrowserTab) -> Text { text_of(tab, ".next-step h2") }

@@ -7,11 +7,12 @@ import ../wording
 import ./advice { Advice, Reason, most_damage }
 import ./worth
 
-pub table status(latest: Advice) -> Str {
-  :test(_)      => "Testing"
-  :recommend(_) => "Blend found"
-  :stop(_)      => "Stop"
-  :add_solvents => "Needs solvents"
+pub fn status(latest: Advice, trial_count: Int) -> Text {
+  match latest {
+    :recommend(_) => "Blend found"
+    :stop(_) => "Stop"
+    else => if trial_count == 0 { "Untested" } else { trial_count.with_noun("trial", "trials") }
+  }
 }
 
 pub fn for_trial(shelf: Shelf, trials: [Trial], blend: Blend, odds: Odds) -> Text {

@@ -3,10 +3,12 @@ import ../chart/triangle { Triangle }
 import ../guide/assessment { Assessment }
 import ../rules/painting { Area, AreaId }
 import ../studio
+import ./areas { Areas }
 import ./next_step { NextStep }
 
 pub view Bench() {
   <div class="bench">
+    <div class="areas"><Areas/></div>
     if studio.area_id is some(id)
         and studio.current.areas.get(id) is some(area)
         and studio.assessments.get(id) is some(assessment) {

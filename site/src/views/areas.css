@@ -1,0 +1,17 @@
+.areas { display: grid; gap: 0.9rem; align-content: start; }
+ul { display: grid; gap: 2px; margin: 0; padding: 0; list-style: none; }
+li { display: flex; align-items: center; min-width: 0; border-radius: var(--radius); }
+li:hover { background: color-mix(in srgb, var(--card) 60%, transparent); }
+li:has([aria-pressed="true"]) { background: var(--card); box-shadow: 0 0 0 1.5px var(--primary-text); }
+
+.choose { display: flex; flex: 1; align-items: center; gap: 0.6rem; min-width: 0; min-height: 2.5rem; padding: 0.3rem 0.6rem; background: none; text-align: left; }
+.dab { width: 1.4rem; height: 1.4rem; border-radius: 45% 55% 50% 40%; }
+.name { flex: 1; font-weight: 500; overflow-wrap: anywhere; }
+small { color: var(--muted-foreground); white-space: nowrap; }
+.found { color: var(--success); font-weight: 600; }
+.stopped { color: var(--paint); font-weight: 600; }
+
+@media (max-width: 68rem) and (min-width: 36rem) {
+  .areas:has(:global(.picture)) { grid-template-columns: 16rem minmax(0, 24rem); gap: 1.5rem; }
+  ul { align-content: start; }
+}
