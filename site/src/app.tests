@@ -1,4 +1,4 @@
-import test_tabs { css, open_tab }
+import test_tabs { css, open_tab, wait }
 import ./steps { answer, clear_area, heading, number, recipe_shown, text_of }
 
 with test_tabs
@@ -82,4 +82,24 @@ test "answers that were begun on one color aren't carried to the next" {
   tab.click(css(".passage.curtain"))
   expect text_of(tab, ".next-step hgroup p") == "Blue curtain"
   expect not tab.is_checked("Lifted") and tab.is_disabled("Record this trial")
+}
+
+test "a practice swab fills in what the hidden painting does" {
+  tab = open_tab("/")
+  tab.click("Lemons")
+  tab.click("Roll a practice swab")
+  wait(1s)
+  expect text_of(tab, ".signs")
+    == "The varnish turns tacky or cloudy, but stays. The paint is firm."
+  expect tab.is_checked("Softened") and tab.is_checked("Unchanged")
+  tab.press("enter")
+  expect tab.count(css(".mark.softened")) == 1
+}
+
+test "a swab that's still rolling doesn't answer for another color" {
+  tab = open_tab("/")
+  tab.click("Roll a practice swab")
+  tab.click("Lemons")
+  wait(1s)
+  expect tab.is_disabled("Record this trial") and tab.is_visible("Roll a practice swab")
 }

@@ -25,6 +25,9 @@ pub live area_id = if @current.areas.has(@chosen_area) {
   @current.areas.keys().first()
 }
 
+// What's really under the varnish, which is known only for the practice painting.
+pub live true_layers = still_life.subject_of(@area_id else 0)?.layers()
+
 pub fn choose_area(id: AreaId) { @chosen_area = id }
 
 // Every change goes through here, and is made to the newest saved version of the painting.

@@ -29,7 +29,13 @@ pub view NextStep(id: AreaId, area: Area, assessment: Assessment) {
         <Recipe shelf={studio.shelf} blend={blend}/>
         <p class="why">{reasons.for_trial(studio.shelf, area.trials, blend, odds)}</p>
         <Chances odds={odds}/>
-        <Answers key={json.encode(blend)} blend={blend} on.record={record(value)}/>
+        <Answers
+          key={json.encode(blend)}
+          blend={blend}
+          color={area.color}
+          outcome={studio.true_layers?.swab(studio.shelf, blend)}
+          on.record={record(value)}
+        />
       }
       :recommend(blend) => <Recommendation area={area} blend={blend}/>
       :stop(reason) => <Stop area={area} reason={reason}/>
