@@ -103,3 +103,42 @@ test "a swab that's still rolling doesn't answer for another color" {
   wait(1s)
   expect tab.is_disabled("Record this trial") and tab.is_visible("Roll a practice swab")
 }
+
+test "the log has each trial's blend, place and results" {
+  tab = open_tab("/")
+  expect tab.is_visible("No trials on this color yet.")
+  answer(tab, "Untouched", "Unchanged")
+  answer(tab, "Lifted", "Swelled")
+  expect tab.texts(css(".trial-log tbody tr")) == [
+    "1 4 Isooctane : 1 Acetone 89.4 6.4 4.2 Untouched Unchanged",
+    "2 2 Isooctane : 1 Ethanol 78.7 6.0 15.3 Lifted Swelled",
+  ]
+}
+
+test "striking a trial that moved paint asks first, and says what may follow" {
+  tab = open_tab("/")
+  answer(tab, "Untouched", "Unchanged")
+  answer(tab, "Lifted", "Swelled")
+  tab.click("Strike trial 2")
+  expect tab.has_text(css("dialog"), "the guide may propose that blend here again")
+  tab.click("Cancel")
+  expect tab.count(css(".mark")) == 2
+
+  tab.click("Strike trial 2")
+  tab.click("Strike it")
+  expect tab.texts(css(".mark")) == ["1"]
+  expect recipe_shown(tab) == "2 parts Isooctane | 1 part Ethanol"
+}
+
+test "two tabs add to one record, and each follows the other" {
+  (first, second) = (open_tab("/"), open_tab("/"))
+  second.click("Lifted")
+  second.click("Unchanged")
+  answer(first, "Untouched", "Unchanged")
+
+  // The answers that were waiting were about the first blend, and not this one.
+  expect heading(second) == "Trial 2: try this blend"
+  expect second.is_disabled("Record this trial")
+  answer(second, "Lifted", "Unchanged")
+  expect first.texts(css(".mark")) == ["1", "2"]
+}

@@ -36,3 +36,7 @@ fn change<R: Owned>(make_change: pure fn(edit Painting) -> R) -> R {
 }
 
 pub fn record(area: AreaId, trial: Trial) -> Bool { change(it => it.record(area, trial)) }
+
+pub fn strike(area: AreaId, position: Int, trial: Trial) {
+  change(it => it.strike(area, position, trial))
+}

@@ -5,6 +5,7 @@ import ../rules/painting { Area, AreaId }
 import ../studio
 import ./areas { Areas }
 import ./next_step { NextStep }
+import ./trial_log { TrialLog }
 
 pub view Bench() {
   <div class="bench">
@@ -33,4 +34,5 @@ view Workspace(id: AreaId, area: Area, assessment: Assessment) {
     />
   </div>
   <div class="step"><NextStep key={id} id={id} area={area} assessment={assessment}/></div>
+  <div class="log"><TrialLog key={id} area={id} name={area.name} trials={area.trials}/></div>
 }

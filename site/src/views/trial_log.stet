@@ -1,0 +1,94 @@
+// The table of an area's trials.
+import fields
+import icons { Icon }
+import extra/data_table { Query }
+import widgets/dialog
+import ../rules/painting { AreaId }
+import ../rules/shelf { Shelf }
+import ../rules/trial { Trial }
+import ../studio
+import ../wording
+
+data Line { number: Int, blend: Text, fd: F64, fp: F64, fh: F64, varnish: Text, paint: Text }
+Line is fields.Fields
+
+fn line_of(shelf: Shelf, position: Int, trial: Trial) -> Line {
+  place = shelf.place_of(trial.blend)
+  Line {
+    number: position + 1,
+    blend: wording.recipe(shelf, trial.blend),
+    fd: F64(place.dispersion) / 10.0,
+    fp: F64(place.polar) / 10.0,
+    fh: F64(place.hydrogen) / 10.0,
+    varnish: trial.varnish.label,
+    paint: trial.paint.label,
+  }
+}
+
+pub view TrialLog(area: AreaId, name: Str, trials: [Trial]) {
+  live lines = List.filled_by(trials.size, i => line_of(studio.shelf, i, trials[i]))
+  live columns = [
+    data_table.column("number", "Trial"),
+    data_table.column("blend", "Blend, in parts"),
+    data_table.column("fd", "fd", numeric: true),
+    data_table.column("fp", "fp", numeric: true),
+    data_table.column("fh", "fh", numeric: true),
+    data_table.column("varnish", "Varnish"),
+    data_table.column("paint", "Paint"),
+    data_table.actions_column("Corrections"),
+  ]
+
+  // The pages are long, so that a printout has every trial.
+  var query = Query { page_size: 500 }
+  live table =
+    data_table.table(@lines, line => "{line.number}", @columns, @query, on.query: @query = value)
+
+  <data_table.Table
+    table={@table}
+    label="Trials on {name}"
+    empty="No trials on this color yet."
+    class="trial-log"
+  >
+    view cell(line, field) {
+      trial = trials.get(line.number - 1) else return
+      match field {
+        "fd" => "{line.fd.to_fixed(1)}"
+        "fp" => "{line.fp.to_fixed(1)}"
+        "fh" => "{line.fh.to_fixed(1)}"
+        "varnish" => <span class.success={trial.is_clean()}>{line.varnish}</span>
+        "paint" => <span class.moved={trial.moved_paint()}>{line.paint}</span>
+        "actions" => <StrikeButton area={area} position={line.number - 1} trial={trial}/>
+        else => "{@table.cell_text(line, field)}"
+      }
+    }
+  </data_table.Table>
+  if @table.page_count > 1 { <data_table.Footer table={@table}/> }
+}
+
+view StrikeButton(area: AreaId, position: Int, trial: Trial) {
+  <button
+    class="ghost icon small"
+    aria-label="Strike trial {position + 1}"
+    data-tip="Strike a mistaken entry"
+    on.click={await strike(area, position, copy trial)}
+  >
+    <Icon name={icons.eraser}/>
+  </button>
+}
+
+fn strike(area: AreaId, position: Int, take trial: Trial) {
+  consequence = if trial.moved_paint() {
+    "It moved paint. Once it's struck, the guide may propose that blend here again."
+  } else {
+    "The guide will go on as if it had never been made."
+  }
+
+  is_sure = await dialog.confirm(
+    "Strike trial {position + 1}?",
+    detail: "Do this only if it was entered by mistake. {consequence}",
+    accept: "Strike it",
+    is_destructive: true,
+  )
+
+  if is_sure { studio.strike(area, position, trial) }
+}
