@@ -1,3 +1,4 @@
+import colors
 import random { Rng }
 import ../estimate/plane
 import ../estimate/region { Region }
@@ -8,7 +9,10 @@ import ../rules/samples { acetone, clean, three_solvents }
 
 test "a success on one color changes neither the estimate nor the advice for another" {
   var painting = Painting("Study", three_solvents())
-  (sky, cloak) = (painting.add_area("Sky", 0x88aadd), painting.add_area("Cloak", 0xaa2222))
+  (sky, cloak) = (
+    painting.add_area("Sky", colors.rgb(136, 170, 221)),
+    painting.add_area("Cloak", colors.rgb(170, 34, 34)),
+  )
   before = assess(painting, cloak)
   expect painting.record(sky, clean(Blend.neat(acetone)))
   expect assess(painting, cloak) == before
@@ -24,7 +28,7 @@ fn random_region(edit rng: Rng, dispersion: F64, polar: F64, least_radius: F64) 
 // Does as the guide says until it concludes.
 fn follow_advice(layers: Layers) -> (Advice, List<Trial>) {
   var painting = Painting("Study", three_solvents())
-  area = painting.add_area("Sky", 0x88aadd)
+  area = painting.add_area("Sky", colors.rgb(136, 170, 221))
   loop {
     latest = assess(painting, area).advice
     :test(blend) = latest else return (latest, painting.trials_on(area).list())

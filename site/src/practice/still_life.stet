@@ -1,18 +1,19 @@
 // The practice painting, whose true regions are hidden until an area is concluded.
+import colors { Color }
 import ../estimate/plane
 import ../estimate/region { Region }
-import ../rules/painting { AreaId, Color, Painting }
+import ../rules/painting { AreaId, Painting }
 import ../rules/reference { common_solvents }
 import ../rules/shelf { Shelf }
 import ./layers { Layers }
 
 // In the order of their area ids, which start at 1.
 pub table Subject | label: Str     | color: Color {
-  jug             | "White jug"    | 0xe9e4d6
-  curtain         | "Blue curtain" | 0x2c5596
-  lemons          | "Lemons"       | 0xeec83a
-  cloth           | "Red cloth"    | 0xa82432
-  wall            | "Umber wall"   | 0x4a3a2c
+  jug             | "White jug"    | colors.rgb(233, 228, 214)
+  curtain         | "Blue curtain" | colors.rgb(44, 85, 150)
+  lemons          | "Lemons"       | colors.rgb(238, 200, 58)
+  cloth           | "Red cloth"    | colors.rgb(168, 36, 50)
+  wall            | "Umber wall"   | colors.rgb(74, 58, 44)
 }
 
 pub fn Subject.area(self) -> AreaId { Int(self) + 1 }

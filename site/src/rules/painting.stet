@@ -1,13 +1,11 @@
 // A painting's record: its solvents, its color areas and the trials on each.
+import colors { Color }
 import json { Json }
 import ./blend { SolventId }
 import ./shelf { Shelf, Solvent }
 import ./trial { Trial }
 
 pub type AreaId = Int
-
-// Red, green and blue, as 0xRRGGBB.
-pub type Color = Int where 0 <= it <= 0xffffff
 
 pub data Area { name: Text, color: Color, trials: List<Trial> = [] }
 pub Area is Json

@@ -1,3 +1,4 @@
+import colors
 import ./blend { Blend }
 import ./samples { acetone, clean, ethanol, harmful, isooctane, three_solvents }
 
@@ -6,8 +7,8 @@ const cloak = 2
 
 fn two_colors() -> Painting {
   var painting = Painting("Study", three_solvents())
-  _ = painting.add_area("Sky", 0x88aadd)
-  _ = painting.add_area("Cloak", 0xaa2222)
+  _ = painting.add_area("Sky", colors.rgb(136, 170, 221))
+  _ = painting.add_area("Cloak", colors.rgb(170, 34, 34))
   painting
 }
 

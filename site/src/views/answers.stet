@@ -1,6 +1,6 @@
 // Asks what one swab did. Give it a key, so that the answers never outlive their blend or area.
+import colors { Color }
 import ../rules/blend { Blend }
-import ../rules/painting { Color }
 import ../rules/trial { PaintResult, Trial, VarnishResult }
 import ./swab { Swab }
 

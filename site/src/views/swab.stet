@@ -1,7 +1,6 @@
 // A cotton swab, stained as the answers say, beside a sentence on what that looks like.
-import ../rules/painting { Color }
+import colors { Color }
 import ../rules/trial { PaintResult, VarnishResult }
-import ./swatch
 
 table varnish_signs(result: VarnishResult) -> Str {
   :untouched => "The varnish looks as it did."
@@ -23,8 +22,6 @@ pub view Swab(
   is_rolling: Bool,
   children: view(),
 ) {
-  (red, green, blue) = swatch.channels(color)
-
   <div class="swab" class.rolling={is_rolling} data-varnish={varnish} data-paint={paint}>
     <svg viewBox="0 0 64 48" aria-hidden="true">
       <g class="stick">
@@ -32,14 +29,7 @@ pub view Swab(
         <g transform="translate(17 35) rotate(-34)">
           <path class="cotton" d="M-13 0C-13 -9 2 -9 14 -2V2C2 9 -13 9 -13 0Z"/>
           <ellipse class="resin" cx="-4" rx="8.5" ry="6"/>
-          <ellipse
-            class="pigment"
-            cx="-7"
-            cy="1"
-            rx="5.5"
-            ry="4.4"
-            fill="rgb({red} {green} {blue})"
-          />
+          <ellipse class="pigment" cx="-7" cy="1" rx="5.5" ry="4.4" fill={color}/>
         </g>
       </g>
     </svg>
