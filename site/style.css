@@ -8,6 +8,7 @@
 
   --paper: light-dark(#f6f1e7, #191613);
   --chart-ground: light-dark(#fffdf8, #221e1a);
+  --rule: light-dark(#dfd5c3, #38312a);
 
   /* The two regions, and then what a trial can show. */
   --varnish: light-dark(#d9920b, #e8ab33);

@@ -1,14 +1,35 @@
 import widgets/dialog
 import widgets/toasts
 import widgets/tooltips
+import ./studio
 import ./views/bench { Bench }
+import ./views/painting_menu { PaintingMenu, ask_for_new_painting }
 
 view Page() {
   <div class="page">
-    <header><h1>"The Next Cleaning Test"</h1></header>
-    <main><Bench/></main>
+    <header>
+      <h1>"The Next Cleaning Test"</h1>
+      <PaintingMenu/>
+    </header>
+    <main key={studio.painting_id}>
+      if studio.is_unreadable {
+        <p class="alert danger" role="alert">
+          "The records in this browser couldn't be read, so earlier trials are missing here. Don't rely on the guide to remember them."
+        </p>
+      }
+      if studio.is_practice { <Welcome/> }
+      <Bench/>
+    </main>
     <dialog.ConfirmDialog/>
     <tooltips.Tooltips/>
     <toasts.ToastList/>
   </div>
+}
+
+view Welcome() {
+  <p class="welcome">
+    "Find the mildest solvent blend that lifts old varnish and leaves the paint alone, one tiny swab at a time. Practice on this make-believe still life, or "
+    <button class="link" on.click={ask_for_new_painting()}>"start your own painting"</button>
+    "."
+  </p>
 }

@@ -14,6 +14,23 @@ pub fn clear_area(tab: BrowserTab) {
   for varnish in ["Untouched", "Lifted", "Softened"] { answer(tab, varnish, "Unchanged") }
 }
 
+pub fn pick_from_menu(tab: BrowserTab, item: Str) {
+  tab.click("Paintings")
+  tab.click(item)
+}
+
+pub fn begin_painting(tab: BrowserTab, title: Str) {
+  pick_from_menu(tab, "New painting…")
+  tab.type("Title", title)
+  tab.click("Save painting")
+}
+
+pub fn add_area(tab: BrowserTab, name: Str) {
+  tab.click("Add a color area")
+  tab.type("Name", name)
+  tab.click("Save area")
+}
+
 pub fn text_of(tab: BrowserTab, selector: Str) -> Text { tab.texts(css(selector)).join(" | ") }
 
 pub fn heading(tab: BrowserTab) -> Text { text_of(tab, ".next-step h2") }

@@ -1,42 +1,84 @@
 // The page's state: the paintings that are saved in this browser, and which area is on the bench.
+import colors { Color }
 import json { Json }
 import storage
+import ./collection { Collection, PaintingId, practice_id }
 import ./guide/assessment { assess }
 import ./practice/still_life
 import ./rules/painting { AreaId, Painting }
 import ./rules/trial { Trial }
 
-data Saved { practice: Painting = still_life.untouched() }
-Saved is Json
+data Bookmark { painting: PaintingId = practice_id, area: AreaId = 1 }
+Bookmark is Json
 
 // A lost trial could mean repeating one that did damage, so this area outlasts a browser's crash.
-live saved = storage.slot("studio", Saved {}, area: :unsent)
+live saved = storage.slot("studio", Collection {}, area: :unsent)
 
-var chosen_area: AreaId = 1
+// The page opens where it was left, but after that each tab keeps its own place.
+live last_bookmark = storage.slot("bookmark", Bookmark {}, shows_notice: false)
+var bookmark = @last_bookmark.value
 
-pub live current = @saved.value.practice
+pub live is_unreadable = @saved.is_unreadable
+pub live own_titles = @saved.value.own.map((id, it) => (id, it.title))
+
+pub live painting_id = if @saved.value.own.has(@bookmark.painting) {
+  @bookmark.painting
+} else {
+  practice_id
+}
+
+pub live is_practice = @painting_id == practice_id
+pub live current = @saved.value.find(@painting_id) else panic("the id is one that's there")
 pub live shelf = @current.shelf
 pub live assessments = Map.of(@current.areas.keys(), id => (id, assess(@current, id)))
 
 // This is none only while the painting has no areas.
-pub live area_id = if @current.areas.has(@chosen_area) {
-  some(@chosen_area)
+pub live area_id = if @current.areas.has(@bookmark.area) {
+  some(@bookmark.area)
 } else {
   @current.areas.keys().first()
 }
 
 // What's really under the varnish, which is known only for the practice painting.
-pub live true_layers = still_life.subject_of(@area_id else 0)?.layers()
-
-pub fn choose_area(id: AreaId) { @chosen_area = id }
-
-// Every change goes through here, and is made to the newest saved version of the painting.
-fn change<R: Owned>(make_change: pure fn(edit Painting) -> R) -> R {
-  @saved.change(it => make_change(edit it.practice))
+pub live true_layers = if @is_practice and @area_id is some(id) {
+  still_life.subject_of(id)?.layers()
+} else {
+  none
 }
 
-pub fn record(area: AreaId, trial: Trial) -> Bool { change(it => it.record(area, trial)) }
+fn go_to(place: Bookmark) {
+  @bookmark = place
+  @last_bookmark.set(place)
+}
+
+pub fn open_painting(id: PaintingId) { go_to(Bookmark { painting: id }) }
+
+pub fn choose_area(id: AreaId) { go_to(Bookmark { painting: @painting_id, area: id }) }
+
+pub fn begin_painting(title: Str) { open_painting(@saved.change(it => it.begin(title))) }
+
+pub fn remove_painting(id: PaintingId) { @saved.change(it => it.remove(id)) }
+
+pub fn restart_practice() {
+  @saved.change(it => it.practice = still_life.untouched())
+  open_painting(practice_id)
+}
+
+// Changes the newest saved version of the open painting. It's none if another tab has deleted that.
+pub fn change<R: Owned>(make_change: pure fn(edit Painting) -> R) -> ignorable R? {
+  id = @painting_id
+  @saved.change(it => {
+    edit found = it.find(id) else return none
+    some(make_change(edit found))
+  })
+}
+
+pub fn record(area: AreaId, trial: Trial) -> Bool { change(it => it.record(area, trial)) == true }
 
 pub fn strike(area: AreaId, position: Int, trial: Trial) {
   change(it => it.strike(area, position, trial))
+}
+
+pub fn add_area(name: Str, color: Color) {
+  if change(it => it.add_area(name, color)) is some(id) { choose_area(id) }
 }

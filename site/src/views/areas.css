@@ -1,4 +1,6 @@
 .areas { display: grid; gap: 0.9rem; align-content: start; }
+h2 { margin: 0; font-size: 1.2rem; }
+ul:empty { display: none; }
 ul { display: grid; gap: 2px; margin: 0; padding: 0; list-style: none; }
 li { display: flex; align-items: center; min-width: 0; border-radius: var(--radius); }
 li:hover { background: color-mix(in srgb, var(--card) 60%, transparent); }

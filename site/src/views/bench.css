@@ -8,6 +8,8 @@
 .chart { grid-area: chart; }
 .step { grid-area: step; }
 .log { grid-area: log; }
+.empty { grid-area: chart / chart / step / step; padding: 4rem 1.5rem; }
+.empty p { max-width: 30rem; }
 
 @media (max-width: 68rem) {
   .bench { grid-template: "areas areas" "chart step" "log log" / minmax(0, 1fr) 21rem; }

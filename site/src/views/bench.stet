@@ -14,6 +14,13 @@ pub view Bench() {
         and studio.current.areas.get(id) is some(area)
         and studio.assessments.get(id) is some(assessment) {
       <Workspace id={id} area={area} assessment={assessment}/>
+    } else {
+      <div class="empty">
+        <h2>"Begin with one color"</h2>
+        <p>
+          "Each color area is tested by itself, since a blend that's safe on a white may strip a red. Start with the one that you expect to be toughest."
+        </p>
+      </div>
     }
   </div>
 }

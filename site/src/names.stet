@@ -1,0 +1,14 @@
+// Two areas or two solvents with one name could be mistaken for each other at the bench.
+import unicode
+
+// What's wrong with a name that was typed, if anything.
+pub fn problem(typed: Str, taken: [Text]) -> Text? {
+  name = unicode.trim(typed)
+  if name.is_empty() { return "Give it a name." }
+  same = try taken.first_where(other => unicode.name_key(other) == unicode.name_key(name))
+  "“{same}” is already on the list."
+}
+
+expect problem(" ", []) == "Give it a name."
+expect problem(" ACETONE", ["Ethanol", "Acetone"]) == "“Acetone” is already on the list."
+expect problem("Acetone 2", ["Acetone"]) is none

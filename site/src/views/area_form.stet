@@ -1,0 +1,61 @@
+// Adds a color area, or changes or removes one.
+import colors
+import unicode
+import widgets/dialog
+import ../names
+import ../rules/painting { Area, AreaId }
+import ../studio
+import ./form_dialog { FormDialog }
+
+pub view AreaForm(editing: (AreaId, Area)?, on.close) {
+  var name: Text = editing?.1.name else ""
+  var color = editing?.1.color else colors.rgb(92, 128, 168)
+  var problem: Text? = none
+
+  fn save() {
+    others = studio.current.areas.filter((id, _) => editing?.0 != id)
+    @problem = names.problem(@name, others.map((_, area) => area.name))
+    if @problem is not none { return }
+
+    (new_name, new_color) = (Text(unicode.trim(@name)), @color)
+    if editing is some((id, _)) {
+      studio.change(it => it.relabel_area(id, new_name, new_color))
+    } else {
+      studio.add_area(new_name, new_color)
+    }
+
+    on.close()
+  }
+
+  fn remove(id: AreaId, take area: Area) {
+    is_sure = await dialog.confirm(
+      "Remove “{area.name}”?",
+      detail: "It has {area.trials.size.with_noun("trial", "trials")}, and the guide will forget what was learned there.",
+      accept: "Remove it",
+      is_destructive: true,
+    )
+
+    if is_sure {
+      on.close()
+      studio.change(it => it.remove_area(id))
+    }
+  }
+
+  <FormDialog
+    title={if editing is none { "New color area" } else { "Edit color area" }}
+    accept="Save area"
+    problem={@problem}
+    on.submit={save()}
+    on.close={on.close()}
+  >
+    <label>"Name" <input value={edit @name} placeholder="Sky, upper left" autofocus/></label>
+    <label>"Color" <input type="color" value={edit @color}/></label>
+    view extra_button() {
+      if editing is some((id, area)) {
+        <button type="button" class="ghost danger" on.click={await remove(id, copy area)}>
+          "Remove area"
+        </button>
+      }
+    }
+  </FormDialog>
+}

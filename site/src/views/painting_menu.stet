@@ -1,0 +1,96 @@
+// Switches between paintings, and starts, renames or deletes one.
+import icons { Icon }
+import unicode
+import widgets/dialog
+import widgets/menus
+import ../collection { PaintingId, practice_id }
+import ../names
+import ../studio
+import ./form_dialog { FormDialog }
+
+type Naming = new_painting | open_painting
+
+var naming: Naming? = none
+
+pub fn ask_for_new_painting() { @naming = :new_painting }
+
+pub view PaintingMenu() {
+  <menus.Menu class="painting-menu" aria-label="Paintings">
+    view label() {
+      <span>
+        if studio.is_practice { "Practice painting" } else { {studio.current.title} }
+      </span>
+      <Icon name={icons.chevron_down}/>
+    }
+    <Choice id={practice_id} title="Practice painting"/>
+    for (id, title) in studio.own_titles key id { <Choice id={id} title={title}/> }
+    <hr/>
+    <menus.MenuItem on.click={ask_for_new_painting()}>"New painting…"</menus.MenuItem>
+    if studio.is_practice {
+      <menus.MenuItem on.click={restart_practice()}>"Start the practice over"</menus.MenuItem>
+    } else {
+      <menus.MenuItem on.click={@naming = :open_painting}>"Rename…"</menus.MenuItem>
+      <menus.MenuItem on.click={delete_painting()}>"Delete…"</menus.MenuItem>
+    }
+  </menus.Menu>
+  if @naming is some(purpose) {
+    <TitleForm key={studio.painting_id} is_new={purpose == :new_painting}/>
+  }
+}
+
+view Choice(id: PaintingId, title: Str) {
+  <menus.RadioItem checked={studio.painting_id == id} on.click={studio.open_painting(id)}>
+    {title}
+  </menus.RadioItem>
+}
+
+view TitleForm(is_new: Bool) {
+  var title: Text = if is_new { "" } else { studio.current.title }
+  var problem: Text? = none
+
+  fn save() {
+    others = studio.own_titles.filter(((id, _)) => is_new or id != studio.painting_id)
+    @problem = names.problem(@title, others.map(other => other.1))
+    if @problem is not none { return }
+
+    typed = Text(unicode.trim(@title))
+    if is_new { studio.begin_painting(typed) } else { studio.change(it => it.retitle(typed)) }
+    @naming = none
+  }
+
+  <FormDialog
+    title={if is_new { "New painting" } else { "Rename painting" }}
+    accept="Save painting"
+    problem={@problem}
+    on.submit={save()}
+    on.close={@naming = none}
+  >
+    <label>"Title" <input value={edit @title} autofocus/></label>
+  </FormDialog>
+}
+
+action restart_practice() {
+  skip if running
+
+  if await dialog.confirm(
+    "Start the practice over?",
+    detail: "Its trials and solvents go back to how they began.",
+    accept: "Start over",
+  ) {
+    studio.restart_practice()
+  }
+}
+
+action delete_painting() {
+  skip if running
+
+  id = studio.painting_id
+  is_sure = await dialog.confirm(
+    "Delete “{studio.current.title}”?",
+    detail: "All of its trials will be erased from this browser.",
+    accept: "Delete it",
+    is_destructive: true,
+  )
+
+  if is_sure { studio.remove_painting(id) }
+}
