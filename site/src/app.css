@@ -4,3 +4,5 @@ h1 { margin: 0; font-size: 1.5rem; white-space: nowrap; }
 
 .alert, .welcome { margin: 0 0 1rem; }
 .welcome { color: var(--muted-foreground); }
+.tabs { margin-left: auto; border: 0; box-shadow: none; }
+.panel { padding: 0; }

@@ -1,15 +1,28 @@
 import widgets/dialog
+import widgets/tabs
 import widgets/toasts
 import widgets/tooltips
+import ./screens { Screen }
 import ./studio
 import ./views/bench { Bench }
 import ./views/painting_menu { PaintingMenu, ask_for_new_painting }
+import ./views/solvents { Solvents }
 
 view Page() {
   <div class="page">
     <header>
       <h1>"The Next Cleaning Test"</h1>
       <PaintingMenu/>
+      <tabs.Tabs
+        id="screens"
+        class="tabs"
+        aria-label="Screens"
+        items={Screen.all}
+        selected={screens.showing}
+        on.select={screens.show(value)}
+      >
+        view label(screen) { {screen.label} }
+      </tabs.Tabs>
     </header>
     <main key={studio.painting_id}>
       if studio.is_unreadable {
@@ -17,8 +30,15 @@ view Page() {
           "The records in this browser couldn't be read, so earlier trials are missing here. Don't rely on the guide to remember them."
         </p>
       }
-      if studio.is_practice { <Welcome/> }
-      <Bench/>
+      <tabs.Panel id="screens" class="panel">
+        match screens.showing {
+          :bench => {
+            if studio.is_practice { <Welcome/> }
+            <Bench/>
+          }
+          :solvents => <Solvents/>
+        }
+      </tabs.Panel>
     </main>
     <dialog.ConfirmDialog/>
     <tooltips.Tooltips/>

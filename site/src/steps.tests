@@ -23,6 +23,7 @@ pub fn begin_painting(tab: BrowserTab, title: Str) {
   pick_from_menu(tab, "New painting…")
   tab.type("Title", title)
   tab.click("Save painting")
+  tab.click("Testing")
 }
 
 pub fn add_area(tab: BrowserTab, name: Str) {

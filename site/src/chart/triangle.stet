@@ -14,9 +14,9 @@ const percents = [25, 50, 75]
 // `size` scales the marks, so that they can keep their size on screen while the chart is zoomed.
 pub view Triangle(
   shelf: Shelf,
-  trials: [Trial],
-  forecast: Forecast,
-  blend: Blend?,
+  trials: [Trial] = [],
+  forecast: Forecast? = none,
+  blend: Blend? = none,
   size: F64 = 1.0,
   ...svg,
 ) {
@@ -29,10 +29,12 @@ pub view Triangle(
     <path class="ground" d={geometry.triangle()}/>
     <path class="grid" d={geometry.grid()}/>
     <Definitions/>
-    <g clip-path="url(#inside-triangle)">
-      <g class="region varnish"><Layers chances={forecast.varnish}/></g>
-      <g class="region paint"><Layers chances={forecast.paint}/></g>
-    </g>
+    if forecast is some(regions) {
+      <g clip-path="url(#inside-triangle)">
+        <g class="region varnish"><Layers chances={regions.varnish}/></g>
+        <g class="region paint"><Layers chances={regions.paint}/></g>
+      </g>
+    }
     <Axes/>
     <Recipes shelf={shelf} size={size}/>
     if blend is some(chosen) { <Mixture shelf={shelf} blend={chosen} size={size}/> }

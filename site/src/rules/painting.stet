@@ -89,8 +89,11 @@ pub fn Painting.add_solvent(edit self, solvent: Solvent) {
   @shelf.solvents[unused_id(@shelf.solvents.keys())] = solvent
 }
 
+// Its list of what it won't mix with replaces whatever the others have said about it.
 pub fn Painting.correct_solvent(edit self, id: SolventId, solvent: Solvent) {
-  if @shelf.solvents.has(id) { @shelf.solvents[id] = solvent }
+  if not @shelf.solvents.has(id) { return }
+  @shelf.forget_separation_from(id)
+  @shelf.solvents[id] = solvent
 }
 
 pub fn Painting.set_on_hand(edit self, id: SolventId, is_on_hand: Bool) {
@@ -108,7 +111,7 @@ pub fn Painting.remove_solvent(edit self, id: SolventId) -> Bool {
   @shelf.solvents.retain((other, _) => other != id)
 
   // The id may be given out again, so nothing can go on naming it.
-  for _, edit solvent in @shelf.solvents { solvent.wont_mix_with.retain(other => other != id) }
+  @shelf.forget_separation_from(id)
   true
 }
 

@@ -40,6 +40,14 @@ pub fn Shelf.would_separate(self, a: SolventId, b: SolventId) -> Bool {
   a != b and (@refuses(a, b) or @refuses(b, a))
 }
 
+pub fn Shelf.separating_from(self, id: SolventId) -> List<SolventId> {
+  @solvents.keys().filter(other => @would_separate(id, other))
+}
+
+pub fn Shelf.forget_separation_from(edit self, id: SolventId) {
+  for _, edit solvent in @solvents { solvent.wont_mix_with.retain(other => other != id) }
+}
+
 fn Shelf.refuses(self, id: SolventId, other: SolventId) -> Bool {
   @solvents.get(id) is some(solvent) and solvent.wont_mix_with.has(other)
 }

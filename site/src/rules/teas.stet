@@ -45,6 +45,10 @@ pub fn Point.is_on_triangle(self) -> Bool {
   (@dispersion + @polar + @hydrogen - whole).abs() <= rounding_allowance
 }
 
+pub fn Point.in_points(self) -> (F64, F64, F64) {
+  (F64(@dispersion) / 10.0, F64(@polar) / 10.0, F64(@hydrogen) / 10.0)
+}
+
 // Milder means less polar, as in the Feller and Cremonesi series of cleaning tests.
 pub fn Point.is_milder_than(self, other: Point) -> Bool { @dispersion > other.dispersion }
 

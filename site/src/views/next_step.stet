@@ -7,6 +7,7 @@ import ../guide/reasons
 import ../rules/blend { Blend }
 import ../rules/painting { Area, AreaId }
 import ../rules/trial { Trial }
+import ../screens
 import ../studio
 import ./answers { Answers }
 import ./recipe { Chances, Recipe }
@@ -42,6 +43,7 @@ pub view NextStep(id: AreaId, area: Area, assessment: Assessment) {
       :add_solvents => {
         <Heading area={area}>"No solvents on hand"</Heading>
         <p class="why">"Blends are mixed only from what you have, so add a solvent or two."</p>
+        <ShelfButton class="primary"/>
       }
     }
   </section>
@@ -66,4 +68,7 @@ view Recommendation(area: Area, blend: Blend) {
 view Stop(area: Area, reason: Reason) {
   <Heading area={area} class="stopped">{reasons.stop_title(reason)}</Heading>
   <p class="why">{reasons.for_stopping(studio.shelf, area.trials, reason)}</p>
+  if reason == :out_of_reach { <ShelfButton/> }
 }
+
+view ShelfButton(...button) {<button on.click={screens.show(:solvents)} ...>"Add solvents"</button>}

@@ -5,6 +5,7 @@ import widgets/dialog
 import widgets/menus
 import ../collection { PaintingId, practice_id }
 import ../names
+import ../screens
 import ../studio
 import ./form_dialog { FormDialog }
 
@@ -54,7 +55,13 @@ view TitleForm(is_new: Bool) {
     if @problem is not none { return }
 
     typed = Text(unicode.trim(@title))
-    if is_new { studio.begin_painting(typed) } else { studio.change(it => it.retitle(typed)) }
+    if is_new {
+      studio.begin_painting(typed)
+      screens.show(if studio.shelf.on_hand().is_empty() { :solvents } else { :bench })
+    } else {
+      studio.change(it => it.retitle(typed))
+    }
+
     @naming = none
   }
 

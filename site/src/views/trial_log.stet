@@ -13,13 +13,13 @@ data Line { number: Int, blend: Text, fd: F64, fp: F64, fh: F64, varnish: Text, 
 Line is fields.Fields
 
 fn line_of(shelf: Shelf, position: Int, trial: Trial) -> Line {
-  place = shelf.place_of(trial.blend)
+  (fd, fp, fh) = shelf.place_of(trial.blend).in_points()
   Line {
     number: position + 1,
     blend: wording.recipe(shelf, trial.blend),
-    fd: F64(place.dispersion) / 10.0,
-    fp: F64(place.polar) / 10.0,
-    fh: F64(place.hydrogen) / 10.0,
+    fd,
+    fp,
+    fh,
     varnish: trial.varnish.label,
     paint: trial.paint.label,
   }

@@ -1,0 +1,9 @@
+// Which of the page's tabs is showing.
+pub table Screen | label: Str {
+  bench          | "Testing"
+  solvents       | "Solvents"
+}
+
+pub var showing = Screen.bench
+
+pub fn show(screen: Screen) { @showing = screen }

@@ -1,0 +1,133 @@
+// Adds a solvent by its three solubility values, or corrects or removes one.
+import text_search
+import unicode
+import widgets/combobox { MultiSelect, Option }
+import ../names
+import ../rules/blend { SolventId }
+import ../rules/shelf { Solvent }
+import ../rules/teas { Point, Tenths }
+import ../studio
+import ../wording
+import ./form_dialog { FormDialog }
+
+type Value = Decimal(1)
+
+table Scale | label: Str                            | symbols: [Str] {
+  fractions | "Teas fractions, which add up to 100" | ["fd", "fp", "fh"]
+  hansen    | "Hansen parameters, in MPa½"          | ["δd", "δp", "δh"]
+}
+
+const forces = ["Dispersion", "Polar", "H-bonding"]
+
+type Misfit { message: Text }
+
+fn read_place(scale: Scale, values: [Value?]) -> Point {
+  [d, p, h] = values.filter_map(value => Tenths.of(value?.units else -1))
+    else fail Misfit { message: "Give all three values, each from 0 to 100." }
+  match scale {
+    :fractions => teas.from_fractions(d, p, h) else fail Misfit {
+      message: "These add up to {wording.points(Int(d) + p + h)}, and Teas fractions add up to 100.",
+    }
+    :hansen => teas.from_hansen(d, p, h) else fail Misfit { message: "They can't all be zero." }
+  }
+}
+
+fn values_of(place: Point) -> List<Value?> {
+  [place.dispersion, place.polar, place.hydrogen].map(tenths => some(Value.units(tenths)))
+}
+
+pub view SolventForm(editing: (SolventId, Solvent)?, on.close) {
+  var name: Text = editing?.1.name else ""
+  var scale = Scale.fractions
+  var values = editing.map(it => values_of(it.1.place)) else [none, none, none]
+  var wont_mix_with = editing.map(it => studio.shelf.separating_from(it.0)) else []
+  var problem: Text? = none
+
+  live others = studio.shelf.solvents.filter((id, _) => editing?.0 != id)
+
+  fn save() {
+    @problem = names.problem(@name, @others.map((_, other) => other.name))
+    if @problem is not none { return }
+    place = read_place(@scale, @values) catch misfit {
+      @problem = misfit.message
+      return
+    }
+
+    is_on_hand = editing?.1.is_on_hand else true
+    solvent = Solvent {
+      name: unicode.trim(@name),
+      place,
+      is_on_hand,
+      wont_mix_with: @wont_mix_with,
+    }
+
+    if editing is some((id, _)) {
+      studio.change(it => it.correct_solvent(id, solvent))
+    } else {
+      studio.change(it => it.add_solvent(solvent))
+    }
+
+    on.close()
+  }
+
+  fn remove(id: SolventId) {
+    if studio.change(it => it.remove_solvent(id)) == false {
+      @problem =
+        "A trial has used this solvent, so it stays on record. If it has run out, untick “On hand”."
+    } else {
+      on.close()
+    }
+  }
+
+  <FormDialog
+    title={if editing is none { "New solvent" } else { "Edit solvent" }}
+    accept="Save solvent"
+    problem={@problem}
+    on.submit={save()}
+    on.close={on.close()}
+  >
+    if editing is some((id, _)) and studio.current.has_used(id) {
+      <p class="alert">
+        "Changes apply to the trials that have used it too. For a different solvent, add a new one."
+      </p>
+    }
+    <label>"Name" <input value={edit @name} autofocus/></label>
+    <label>
+      "Its values are"
+      <select value={edit @scale}>
+        for choice in Scale.all { <option value={choice.name}>{choice.label}</option> }
+      </select>
+    </label>
+    <div class="three">
+      for i in 0..3 {
+        <label>
+          "{forces[i]}, {@scale.symbols[i]}" <input inputmode="decimal" value={edit @values[i]}/>
+        </label>
+      }
+    </div>
+    if not @others.is_empty() { <WontMix others={@others} chosen={edit @wont_mix_with}/> }
+    view extra_button() {
+      if editing is some((id, _)) {
+        <button type="button" class="ghost danger" on.click={remove(id)}>"Remove solvent"</button>
+      }
+    }
+  </FormDialog>
+}
+
+view WontMix(others: Map<SolventId, Solvent>, edit chosen: List<SolventId>) {
+  var search = ""
+
+  live options = others.map((id, other) => Option { value: "{id}", label: other.name })
+
+  <div class="wont-mix">
+    <label for="wont-mix">"Won't mix with"</label>
+    <MultiSelect
+      id="wont-mix"
+      chosen={@options.filter(option => @chosen.any(id => option.value == "{id}"))}
+      options={@options.filter(option => text_search.contains(option.label, @search))}
+      on.search={@search = value}
+      on.change={@chosen = value.filter_map(option => option.value.to_int())}
+    />
+    <small class="muted">"The guide never puts these in one blend with it."</small>
+  </div>
+}
