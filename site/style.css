@@ -8,7 +8,9 @@
 
   --paper: light-dark(#f6f1e7, #191613);
   --chart-ground: light-dark(#fffdf8, #221e1a);
-  --rule: light-dark(#dfd5c3, #38312a);
+  --background: var(--paper);
+  --secondary: light-dark(#ebe3d3, #332d27);
+  --border: light-dark(#dfd5c3, #38312a);
 
   /* The two regions, and then what a trial can show. */
   --varnish: light-dark(#d9920b, #e8ab33);
@@ -18,7 +20,6 @@
   --damage: #b01f52;
 }
 
-html, body { background: var(--paper); }
 h1, h2, h3 { font-family: var(--font-heading); font-weight: 600; letter-spacing: 0; }
 
 .card { padding: 1.1rem; }

@@ -1,5 +1,5 @@
 .page { max-width: 92rem; margin: 0 auto; padding: 0 clamp(0.9rem, 2vw, 1.75rem) 2.5rem; }
-header { display: flex; flex-wrap: wrap; align-items: center; gap: 0.6rem 1.25rem; margin-bottom: 1rem; padding: 0.75rem 0; border-bottom: 1px solid var(--rule); }
+header { display: flex; flex-wrap: wrap; align-items: center; gap: 0.6rem 1.25rem; margin-bottom: 1rem; padding: 0.75rem 0; border-bottom: 1px solid var(--border); }
 h1 { margin: 0; font-size: 1.5rem; white-space: nowrap; }
 
 .alert, .welcome { margin: 0 0 1rem; }

@@ -16,6 +16,11 @@ pub fn drawn(place: Point) -> Spot { flip(plane.spot_of(place)) }
 
 pub fn drawn_at(dispersion: F64, polar: F64) -> Spot { flip(plane.at(dispersion, polar)) }
 
+// The place that's these shares of the way across and down the drawing.
+pub fn place_under(across: F64, down: F64) -> Point? {
+  flip(Spot { x: left + across * width, y: top + down * height }).point()
+}
+
 pub fn pair(spot: Spot) -> Text { "{spot.x.to_fixed(2)} {spot.y.to_fixed(2)}" }
 
 pub fn line(from: Spot, to: Spot) -> Text { "M{pair(from)}L{pair(to)}" }

@@ -1,6 +1,6 @@
 .triangle { display: block; width: 100%; user-select: none; }
 path, circle { stroke-linejoin: round; }
-text { text-anchor: middle; dominant-baseline: central; }
+text { text-anchor: middle; dominant-baseline: central; text-rendering: geometricPrecision; }
 
 .ground { fill: var(--chart-ground); }
 .grid, .edge, .ties, .region path { vector-effect: non-scaling-stroke; }
@@ -18,6 +18,14 @@ text { text-anchor: middle; dominant-baseline: central; }
 .paint [data-percent="50"] { fill: url(#hatch-50); }
 .paint [data-percent="75"] { fill: url(#hatch-75); }
 .region path[data-percent="50"] { stroke-opacity: 1; stroke-width: 1.75; }
+
+.true-edge {
+  fill: none;
+  stroke: color-mix(in srgb, currentColor 70%, var(--foreground));
+  stroke-width: 0.6;
+  stroke-dasharray: 0 1.3;
+  stroke-linecap: round;
+}
 
 .recipes { stroke: var(--foreground); stroke-opacity: 0.3; stroke-linecap: round; }
 

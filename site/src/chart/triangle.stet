@@ -2,6 +2,8 @@
 import ../estimate/field { Field }
 import ../estimate/forecast { Forecast }
 import ../estimate/plane { Spot }
+import ../estimate/region { Region }
+import ../practice/layers { Layers }
 import ../rules/blend { Blend }
 import ../rules/shelf { Shelf }
 import ../rules/trial { Trial }
@@ -17,6 +19,7 @@ pub view Triangle(
   trials: [Trial] = [],
   forecast: Forecast? = none,
   blend: Blend? = none,
+  truth: Layers? = none,
   size: F64 = 1.0,
   ...svg,
 ) {
@@ -31,8 +34,12 @@ pub view Triangle(
     <Definitions/>
     if forecast is some(regions) {
       <g clip-path="url(#inside-triangle)">
-        <g class="region varnish"><Layers chances={regions.varnish}/></g>
-        <g class="region paint"><Layers chances={regions.paint}/></g>
+        <g class="region varnish"><Contours chances={regions.varnish}/></g>
+        <g class="region paint"><Contours chances={regions.paint}/></g>
+        if truth is some(layers) {
+          <TrueEdge class="varnish" region={layers.varnish}/>
+          <TrueEdge class="paint" region={layers.paint}/>
+        }
       </g>
     }
     <Axes/>
@@ -64,10 +71,18 @@ view Definitions() {
   </defs>
 }
 
-view Layers(chances: Field) {
+view Contours(chances: Field) {
   for percent in percents {
     <path data-percent={percent} d={geometry.outline(chances, F64(percent) / 100.0)}/>
   }
+}
+
+view TrueEdge(region: Region, ...g) {
+  center = geometry.flip(region.center)
+
+  <g transform="translate({geometry.pair(center)}) rotate({-region.angle.to_degrees()})" ...>
+    <ellipse class="true-edge" rx={region.long_radius} ry={region.short_radius}/>
+  </g>
 }
 
 view Axes() {

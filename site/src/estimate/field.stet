@@ -52,6 +52,11 @@ pub fn Field.pull(edit self, spot: Spot, target: F64, radius: F64) {
   }
 }
 
+// The field that's this share of the way to another.
+pub fn Field.toward(self, other: Field, share: F64) -> Field {
+  Field { values: List.filled_by(@values.size, i => between(@values[i], other.values[i], share)) }
+}
+
 pub fn Field.at(self, spot: Spot) -> F64 {
   (column, across) = locate(spot.x, columns - 2)
   (row, up) = locate(spot.y, rows - 2)

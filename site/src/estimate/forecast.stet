@@ -23,6 +23,13 @@ pub fn Forecast.odds_at(self, place: Point) -> Odds {
   Odds { lift: @varnish.at(spot), harm: @paint.at(spot) }
 }
 
+pub fn Forecast.toward(self, other: Forecast, share: F64) -> Forecast {
+  Forecast {
+    varnish: @varnish.toward(other.varnish, share),
+    paint: @paint.toward(other.paint, share),
+  }
+}
+
 // What's assumed about a region before any trial.
 data Prior { center: Spot, spread: F64, least_radius: F64, most_radius: F64 }
 

@@ -26,6 +26,7 @@ view Passage(subject: Subject, children: view()) {
   live is_cleared = studio.assessments.get(subject.area())?.advice is some(:recommend(_))
 
   <g
+    role="presentation"
     class="passage {subject.name}"
     class.cleared={@is_cleared}
     class.chosen={studio.area_id == subject.area()}

@@ -1,5 +1,5 @@
 // Where the testing is done: the areas, the chart of the chosen one, and what to do next there.
-import ../chart/triangle { Triangle }
+import ../chart/panel { ChartPanel }
 import ../guide/assessment { Assessment }
 import ../rules/painting { Area, AreaId }
 import ../studio
@@ -32,12 +32,13 @@ view Workspace(id: AreaId, area: Area, assessment: Assessment) {
   }
 
   <div class="chart">
-    <Triangle
-      aria-label="Teas triangle for {area.name}"
+    <ChartPanel
+      name={area.name}
       shelf={studio.shelf}
       trials={area.trials}
       forecast={assessment.forecast}
       blend={@blend}
+      truth={if assessment.advice is :recommend(_) | :stop(_) { studio.true_layers } else { none }}
     />
   </div>
   <div class="step"><NextStep key={id} id={id} area={area} assessment={assessment}/></div>

@@ -1,0 +1,74 @@
+// The triangle at the bench, which can be zoomed and pointed at, and which moves with each answer.
+import extra/zoomable { Zoom, Zoomable }
+import ../estimate/forecast { Forecast }
+import ../practice/layers { Layers }
+import ../rules/blend { Blend }
+import ../rules/shelf { Shelf }
+import ../rules/teas { Point }
+import ../rules/trial { Trial }
+import ../wording
+import ./geometry
+import ./legend { Legend }
+import ./triangle { Triangle }
+
+const reshaping_ms = 700.0
+
+pub view ChartPanel(
+  name: Str,
+  shelf: Shelf,
+  trials: [Trial],
+  forecast: Forecast,
+  blend: Blend?,
+  truth: Layers?,
+) {
+  var shown = forecast
+  var zoom = Zoom()
+  var pointed: Point? = none
+
+  live latest = forecast
+
+  task reshape {
+    restart on @latest
+
+    start = copy @shown
+    if start != @latest and not Window.matches_media("(prefers-reduced-motion: reduce)") {
+      began = await Window.next_frame()
+      loop {
+        progress = (await Window.next_frame() - began) / reshaping_ms
+        if progress >= 1.0 { break }
+        @shown = start.toward(@latest, 1.0 - (1.0 - progress).powi(3))
+      }
+    }
+
+    @shown = @latest
+  }
+
+  <div class="chart-panel">
+    <Zoomable class="frame" label="Chart" zoom={edit @zoom} most={4.0}>
+      <Triangle
+        aria-label="Teas triangle for {name}"
+        shelf={shelf}
+        trials={trials}
+        forecast={@shown}
+        blend={blend}
+        truth={truth}
+        size={1.0 / @zoom.scale.pow(0.75)}
+        on.pointermove={
+          @pointed = geometry.place_under(event.x / event.width, event.y / event.height)
+        }
+        on.pointerleave={@pointed = none}
+      />
+    </Zoomable>
+    <div class="key" class.zoomed={@zoom.scale > 1.0}>
+      <Legend shows_truth={truth is not none}/>
+    </div>
+    if @pointed is some(place) {
+      odds = forecast.odds_at(place)
+      <ul class="readout">
+        <li>{wording.values(place)}</li>
+        <li>"Lifts varnish " <b>{wording.chance(odds.lift)}</b></li>
+        <li>"Moves paint " <b>{wording.chance(odds.harm)}</b></li>
+      </ul>
+    }
+  </div>
+}
