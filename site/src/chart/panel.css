@@ -1,5 +1,6 @@
 .chart-panel { position: relative; container-type: inline-size; max-width: 50rem; margin: 0 auto; }
 .frame, .frame :global(.zoomable-frame) { background: none; }
+.picking { cursor: crosshair; }
 
 /* The key and the readout sit in the empty corners on either side of the triangle's peak. */
 .key, .readout { position: absolute; top: 0; border-radius: var(--radius); pointer-events: none; }

@@ -13,6 +13,10 @@ import ./triangle { Triangle }
 
 const reshaping_ms = 700.0
 
+fn place_of(event: PointerEvent) -> Point? {
+  geometry.place_under(event.x / event.width, event.y / event.height)
+}
+
 pub view ChartPanel(
   name: Str,
   shelf: Shelf,
@@ -20,6 +24,8 @@ pub view ChartPanel(
   forecast: Forecast,
   blend: Blend?,
   truth: Layers?,
+  is_picking: Bool,
+  on.pick: Point,
 ) {
   var shown = forecast
   var zoom = Zoom()
@@ -53,9 +59,9 @@ pub view ChartPanel(
         blend={blend}
         truth={truth}
         size={1.0 / @zoom.scale.pow(0.75)}
-        on.pointermove={
-          @pointed = geometry.place_under(event.x / event.width, event.y / event.height)
-        }
+        on.pointermove={@pointed = place_of(event)}
+        class.picking={is_picking}
+        on.click={if is_picking { on.pick(place_of(event) else return) }}
         on.pointerleave={@pointed = none}
       />
     </Zoomable>

@@ -3,8 +3,9 @@
 import ../estimate/forecast { Forecast }
 import ../rules/blend { Blend }
 import ../rules/shelf { Shelf }
+import ../rules/teas { Point }
 import ../rules/trial {
-  Trial, has_moved_paint, is_near_damage, is_ruled_out, mildest_success, times_moved, was_tried,
+  Trial, is_near_damage, is_ruled_out, mildest_success, times_moved, was_tried,
 }
 import ./promises
 import ./worth
@@ -16,6 +17,11 @@ pub type Reason =
   | too_close           // Whatever might lift the varnish might well move the paint.
   | damage_limit        // Paint has moved as often as is tolerable.
   | out_of_reach        // Nothing on the shelf is likely to lift the varnish.
+
+// The blend to try or to use.
+pub fn Advice.blend(self) -> Blend? {
+  if self is :test(advised) | :recommend(advised) { advised } else { none }
+}
 
 pub const most_damage = 3
 
@@ -58,6 +64,12 @@ pub fn open_recipes(shelf: Shelf, trials: [Trial]) -> List<Blend> {
   shelf.recipes().filter(recipe => {
     not was_tried(trials, recipe) and not is_ruled_out(shelf, trials, shelf.place_of(recipe))
   })
+}
+
+pub fn nearest_open_recipe(shelf: Shelf, trials: [Trial], place: Point) -> Blend? {
+  claim if result is some(blend) { promises.is_fit_to_try(shelf, trials, blend) }
+
+  open_recipes(shelf, trials).min_by(recipe => shelf.place_of(recipe).distance_to(place))
 }
 
 fn next_trial(shelf: Shelf, trials: [Trial], forecast: Forecast, best: Blend?) -> Blend? {

@@ -2,7 +2,7 @@
 import ../estimate/forecast { Odds }
 import ../rules/blend { Blend }
 import ../rules/shelf { Shelf }
-import ../rules/trial { Trial, mildest_success, nearest_damage }
+import ../rules/trial { Trial, damage_by, is_ruled_out, mildest_success, nearest_damage }
 import ../wording
 import ./advice { Advice, Reason, most_damage }
 import ./worth
@@ -32,6 +32,17 @@ pub fn for_trial(shelf: Shelf, trials: [Trial], blend: Blend, odds: Odds) -> Tex
     "The last trial softened the varnish, so the edge of its region is near."
   } else {
     "There's no clean lift yet. This has the best prospects for its risk."
+  }
+}
+
+// A warning about a blend that she has chosen herself.
+pub fn against_trial(shelf: Shelf, trials: [Trial], blend: Blend) -> Text? {
+  if damage_by(trials, blend) is some(position) {
+    "This blend moved paint here in trial {position + 1}. Don't use it again."
+  } else if is_ruled_out(shelf, trials, shelf.place_of(blend)) {
+    "This is close to a blend that moved paint here, or far stronger. The guide wouldn't try it."
+  } else {
+    none
   }
 }
 

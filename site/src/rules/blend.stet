@@ -26,6 +26,17 @@ pub fn Blend.uses(self, solvent: SolventId) -> Bool {
   @portions.any(portion => portion.solvent == solvent)
 }
 
+// None of a solvent takes it out. The result is none if that leaves nothing, or parts is too many.
+pub fn Blend.with_parts(self, solvent: SolventId, parts: Int) -> Blend? {
+  var portions = @portions.filter(portion => portion.solvent != solvent)
+  if parts != 0 {
+    portions.push(Portion { solvent, parts: try Parts.of(parts) })
+  }
+
+  if portions.is_empty() { return none }
+  Blend { portions: portions.sorted_by(portion => portion.solvent) }
+}
+
 // Two recipes make the same liquid if every solvent has the same share in both. So 2 : 4 is the
 // same as 1 : 2, in whichever order it's written.
 pub fn Blend.is_same_as(self, other: Blend) -> Bool {

@@ -12,3 +12,11 @@ test "another ratio or another solvent makes another blend" {
   expect not blend.is_same_as(mix([(1, 1), (3, 2)]))
   expect not blend.is_same_as(mix([(1, 1), (2, 2), (3, 1)]))
 }
+
+test "parts can be changed, but a blend can't be emptied or go past its limit" {
+  blend = mix([(1, 1), (3, 2)])
+  expect blend.with_parts(2, 5) == mix([(1, 1), (2, 5), (3, 2)])
+  expect blend.with_parts(3, 0) == Blend.neat(1)
+  expect Blend.neat(1).with_parts(1, 0) is none
+  expect blend.with_parts(2, -1) is none and blend.with_parts(3, most_parts + 1) is none
+}

@@ -35,6 +35,10 @@ pub fn Shelf.has_on_hand(self, id: SolventId) -> Bool {
 
 pub fn Shelf.on_hand(self) -> List<SolventId> { @solvents.keys().filter(id => @has_on_hand(id)) }
 
+pub fn Shelf.mildest_solvent(self) -> Blend? {
+  Blend.neat(try @on_hand().max_by(id => @solvent(id).place.dispersion))
+}
+
 // Whether the two would separate in the jar. It's enough for one of them to say so.
 pub fn Shelf.would_separate(self, a: SolventId, b: SolventId) -> Bool {
   a != b and (@refuses(a, b) or @refuses(b, a))

@@ -35,8 +35,9 @@ pub fn was_tried(trials: [Trial], blend: Blend) -> Bool {
   trials.any(trial => trial.blend.is_same_as(blend))
 }
 
-pub fn has_moved_paint(trials: [Trial], blend: Blend) -> Bool {
-  trials.any(trial => trial.moved_paint() and trial.blend.is_same_as(blend))
+// The position of the first trial in which this blend moved paint.
+pub fn damage_by(trials: [Trial], blend: Blend) -> Int? {
+  trials.find_where(trial => trial.moved_paint() and trial.blend.is_same_as(blend))
 }
 
 pub fn times_moved(trials: [Trial]) -> Int { trials.count(trial => trial.moved_paint()) }

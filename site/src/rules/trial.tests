@@ -15,8 +15,8 @@ test "softening the varnish or swelling the paint is no success" {
   softened = Trial { blend: weak, varnish: :softened, paint: :sound }
   swelled = Trial { blend: middling, varnish: :lifted, paint: :swelled }
   expect mildest_success(three_solvents(), [softened, swelled]) is none
-  expect has_moved_paint([softened, swelled], middling)
-  expect not has_moved_paint([softened, swelled], weak)
+  expect damage_by([softened, swelled], middling) == 1
+  expect damage_by([softened, swelled], weak) is none
 }
 
 test "a success is withdrawn if the same liquid goes worse another time" {

@@ -1,6 +1,8 @@
 // Where the testing is done: the areas, the chart of the chosen one, and what to do next there.
 import ../chart/panel { ChartPanel }
+import ../guide/advice
 import ../guide/assessment { Assessment }
+import ../rules/blend { Blend }
 import ../rules/painting { Area, AreaId }
 import ../studio
 import ./areas { Areas }
@@ -26,21 +28,33 @@ pub view Bench() {
 }
 
 view Workspace(id: AreaId, area: Area, assessment: Assessment) {
-  live blend = match assessment.advice {
-    :test(advised) | :recommend(advised) => some(advised)
-    else => none
+  // A blend of her own, and the area that she's mixing it for.
+  var draft: (AreaId, Blend)? = none
+
+  live own = if @draft is some((meant_for, blend))
+      and meant_for == id
+      and studio.shelf.can_mix(blend) {
+    some(blend)
+  } else {
+    none
   }
 
+  fn mix(blend: Blend?) { @draft = blend.map(it => (id, it)) }
+
+  <div class="step">
+    <NextStep key={id} id={id} area={area} assessment={assessment} own={@own} on.mix={mix(value)}/>
+  </div>
   <div class="chart">
     <ChartPanel
       name={area.name}
       shelf={studio.shelf}
       trials={area.trials}
       forecast={assessment.forecast}
-      blend={@blend}
+      blend={@own else assessment.advice.blend()}
       truth={if assessment.advice is :recommend(_) | :stop(_) { studio.true_layers } else { none }}
+      is_picking={@own is not none}
+      on.pick={mix(advice.nearest_open_recipe(studio.shelf, area.trials, value) else return)}
     />
   </div>
-  <div class="step"><NextStep key={id} id={id} area={area} assessment={assessment}/></div>
   <div class="log"><TrialLog key={id} area={id} name={area.name} trials={area.trials}/></div>
 }

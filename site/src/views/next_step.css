@@ -9,3 +9,6 @@ h2 { margin: 0; font-size: 1.35rem; line-height: 1.2; }
 
 .why { margin: 0; font-size: 0.9rem; line-height: 1.45; }
 .caveat { margin: 0; padding: 0.6rem 0.75rem; border-radius: var(--radius); background: var(--paper); font-size: 0.85rem; }
+.alert { margin: 0; }
+button:not(.link) { height: auto; min-height: 2.5rem; white-space: normal; }
+.link { justify-self: center; font-size: 0.85rem; }

@@ -10,50 +10,83 @@ import ../rules/trial { Trial }
 import ../screens
 import ../studio
 import ./answers { Answers }
+import ./mixer { Mixer }
 import ./recipe { Chances, Recipe }
 import ./swatch { Swatch }
 
-pub view NextStep(id: AreaId, area: Area, assessment: Assessment) {
+// While she mixes a blend of her own, `own` is that blend, and it takes the advice's place.
+pub view NextStep(id: AreaId, area: Area, assessment: Assessment, own: Blend?, on.mix: Blend?) {
+  fn mix(blend: Blend?) {
+    on.mix(blend)
+    Window.focus("next-step")
+  }
+
   fn record(trial: Trial) {
     if not studio.record(id, trial) {
       toasts.show("That wasn't recorded, since its area or a solvent has gone.", kind: :error)
     }
 
-    Window.focus("next-step")
+    mix(none)
   }
 
   <section class="card next-step" id="next-step" tabindex="-1" aria-label="Next step">
-    match assessment.advice {
-      :test(blend) => {
-        odds = assessment.forecast.odds_at(studio.shelf.place_of(blend))
-        <Heading area={area}>"Trial {area.trials.size + 1}: try this blend"</Heading>
-        <Recipe shelf={studio.shelf} blend={blend}/>
-        <p class="why">{reasons.for_trial(studio.shelf, area.trials, blend, odds)}</p>
-        <Chances odds={odds}/>
-        <Answers
-          key={json.encode(blend)}
-          blend={blend}
-          color={area.color}
-          outcome={studio.true_layers?.swab(studio.shelf, blend)}
-          on.record={record(value)}
-        />
+    if own is some(blend) {
+      <OwnBlend area={area} blend={blend} on.change={on.mix(value)}/>
+      <Questions area={area} assessment={assessment} blend={blend} on.record={record(value)}/>
+      <button class="link" on.click={mix(none)}>"Back to the guide's advice"</button>
+    } else {
+      match assessment.advice {
+        :test(blend) => {
+          <Proposal area={area} assessment={assessment} blend={blend}/>
+          <Questions area={area} assessment={assessment} blend={blend} on.record={record(value)}/>
+        }
+        :recommend(blend) => <Recommendation area={area} blend={blend}/>
+        :stop(reason) => <Stop area={area} reason={reason}/>
+        :add_solvents => <NoSolvents area={area}/>
       }
-      :recommend(blend) => <Recommendation area={area} blend={blend}/>
-      :stop(reason) => <Stop area={area} reason={reason}/>
-      :add_solvents => {
-        <Heading area={area}>"No solvents on hand"</Heading>
-        <p class="why">"Blends are mixed only from what you have, so add a solvent or two."</p>
-        <ShelfButton class="primary"/>
+      if (assessment.advice.blend() else studio.shelf.mildest_solvent()) is some(start) {
+        <button class="link" on.click={mix(start)}>"Test a blend of my own"</button>
       }
     }
   </section>
 }
 
 view Heading(area: Area, children: view(), ...h2) {
-  <hgroup>
+  <hgroup aria-live="polite">
     <p><Swatch color={area.color}/>{area.name}</p>
     <h2 ...>children()</h2>
   </hgroup>
+}
+
+view Proposal(area: Area, assessment: Assessment, blend: Blend) {
+  odds = assessment.forecast.odds_at(studio.shelf.place_of(blend))
+
+  <Heading area={area}>"Trial {area.trials.size + 1}: try this blend"</Heading>
+  <Recipe shelf={studio.shelf} blend={blend}/>
+  <p class="why">{reasons.for_trial(studio.shelf, area.trials, blend, odds)}</p>
+}
+
+view OwnBlend(area: Area, blend: Blend, on.change: Blend) {
+  <Heading area={area}>"Trial {area.trials.size + 1}: your own blend"</Heading>
+  <Mixer shelf={studio.shelf} blend={blend} on.change={on.change(value)}/>
+  if reasons.against_trial(studio.shelf, area.trials, blend) is some(warning) {
+    <p class="alert danger" role="alert">{warning}</p>
+  } else {
+    <p class="why">
+      "Set the parts, or click the chart for the nearest blend that the guide would allow."
+    </p>
+  }
+}
+
+view Questions(area: Area, assessment: Assessment, blend: Blend, on.record: Trial) {
+  <Chances odds={assessment.forecast.odds_at(studio.shelf.place_of(blend))}/>
+  <Answers
+    key={json.encode(blend)}
+    blend={blend}
+    color={area.color}
+    outcome={studio.true_layers?.swab(studio.shelf, blend)}
+    on.record={on.record(value)}
+  />
 }
 
 view Recommendation(area: Area, blend: Blend) {
@@ -63,12 +96,33 @@ view Recommendation(area: Area, blend: Blend) {
   <p class="caveat">
     "This holds for “{area.name}” alone. Every other color needs its own trials."
   </p>
+  <MoveOn/>
 }
 
 view Stop(area: Area, reason: Reason) {
   <Heading area={area} class="stopped">{reasons.stop_title(reason)}</Heading>
   <p class="why">{reasons.for_stopping(studio.shelf, area.trials, reason)}</p>
-  if reason == :out_of_reach { <ShelfButton/> }
+  if reason == :out_of_reach {
+    <button on.click={screens.show(:solvents)}>"Add solvents"</button>
+  }
+  <MoveOn/>
 }
 
-view ShelfButton(...button) {<button on.click={screens.show(:solvents)} ...>"Add solvents"</button>}
+view NoSolvents(area: Area) {
+  <Heading area={area}>"No solvents on hand"</Heading>
+  <p class="why">"Blends are mixed only from what you have, so add a solvent or two."</p>
+  <button class="primary" on.click={screens.show(:solvents)}>"Add solvents"</button>
+}
+
+view MoveOn() {
+  live unfinished = studio.assessments.filter((_, it) => it.advice is :test(_)).keys().first()
+
+  fn go_on(id: AreaId) {
+    studio.choose_area(id)
+    Window.focus("next-step")
+  }
+
+  if @unfinished is some(id) and studio.current.areas.get(id) is some(area) {
+    <button class="primary" on.click={go_on(id)}>"Go on to {area.name}"</button>
+  }
+}
