@@ -24,3 +24,7 @@ h1, h2, h3 { font-family: var(--font-heading); font-weight: 600; letter-spacing:
 
 .card { padding: 1.1rem; }
 .swatch { display: inline-block; flex: none; width: 0.9rem; height: 0.9rem; border-radius: 4px; box-shadow: inset 0 0 0 1px #8886; }
+
+@media print {
+  :root { --paper: white; }
+}

@@ -6,3 +6,7 @@ h1 { margin: 0; font-size: 1.5rem; white-space: nowrap; }
 .welcome { color: var(--muted-foreground); }
 .tabs { margin-left: auto; border: 0; box-shadow: none; }
 .panel { padding: 0; }
+
+@media print {
+  header { display: none; }
+}

@@ -2,10 +2,12 @@ import widgets/dialog
 import widgets/tabs
 import widgets/toasts
 import widgets/tooltips
+import ./chart/triangle
 import ./screens { Screen }
 import ./studio
 import ./views/bench { Bench }
 import ./views/painting_menu { PaintingMenu, ask_for_new_painting }
+import ./views/report { Report }
 import ./views/solvents { Solvents }
 
 view Page() {
@@ -37,9 +39,11 @@ view Page() {
             <Bench/>
           }
           :solvents => <Solvents/>
+          :report => <Report/>
         }
       </tabs.Panel>
     </main>
+    <triangle.Definitions/>
     <dialog.ConfirmDialog/>
     <tooltips.Tooltips/>
     <toasts.ToastList/>

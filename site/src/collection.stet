@@ -1,5 +1,6 @@
 // All that's saved: the practice painting, and the conservator's own.
 import json { Json }
+import ./names
 import ./practice/still_life
 import ./rules/painting { Painting }
 import ./rules/shelf { Shelf }
@@ -21,7 +22,7 @@ pub fn Collection.find(self, id: PaintingId) -> edit Painting? {
   if id == practice_id { some(@practice) } else { @own.get(id) }
 }
 
-pub fn Collection.add(edit self, painting: Painting) -> PaintingId {
+fn Collection.add(edit self, painting: Painting) -> PaintingId {
   @last_id += 1
   @own[@last_id] = painting
   @last_id
@@ -31,6 +32,16 @@ pub fn Collection.add(edit self, painting: Painting) -> PaintingId {
 pub fn Collection.begin(edit self, title: Str) -> PaintingId {
   shelf = @own.values().last()?.shelf else Shelf {}
   @add(Painting(title, shelf))
+}
+
+// A record from a file never replaces one that's here, which may have later trials.
+pub fn Collection.adopt(edit self, take record: Painting) -> PaintingId {
+  titles = @own.map((_, other) => other.title)
+  while names.problem(record.title, titles) is not none {
+    record.retitle("{record.title} (from a file)")
+  }
+
+  @add(record)
 }
 
 pub fn Collection.remove(edit self, id: PaintingId) { @own.retain((other, _) => other != id) }

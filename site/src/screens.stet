@@ -2,6 +2,7 @@
 pub table Screen | label: Str {
   bench          | "Testing"
   solvents       | "Solvents"
+  report         | "Report"
 }
 
 pub var showing = Screen.bench

@@ -57,6 +57,8 @@ pub fn choose_area(id: AreaId) { go_to(Bookmark { painting: @painting_id, area: 
 
 pub fn begin_painting(title: Str) { open_painting(@saved.change(it => it.begin(title))) }
 
+pub fn adopt_painting(record: Painting) { open_painting(@saved.change(it => it.adopt(record))) }
+
 pub fn remove_painting(id: PaintingId) { @saved.change(it => it.remove(id)) }
 
 pub fn restart_practice() {

@@ -1,4 +1,5 @@
 .triangle { display: block; width: 100%; user-select: none; }
+.definitions { position: absolute; width: 0; height: 0; }
 path, circle { stroke-linejoin: round; }
 text { text-anchor: middle; dominant-baseline: central; text-rendering: geometricPrecision; }
 

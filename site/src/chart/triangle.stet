@@ -31,7 +31,6 @@ pub view Triangle(
   >
     <path class="ground" d={geometry.triangle()}/>
     <path class="grid" d={geometry.grid()}/>
-    <Definitions/>
     if forecast is some(regions) {
       <g clip-path="url(#inside-triangle)">
         <g class="region varnish"><Contours chances={regions.varnish}/></g>
@@ -52,9 +51,10 @@ pub view Triangle(
   </svg>
 }
 
-// The first two hatchings interleave, and the third crosses them.
-view Definitions() {
-  <defs>
+// What every triangle on the page shares. The first two hatchings interleave, and the third crosses
+// them.
+pub view Definitions() {
+  <svg class="definitions" aria-hidden="true">
     <clipPath id="inside-triangle"><path d={geometry.triangle()}/></clipPath>
     for (percent, line) in [(25, "M0.5 0V2"), (50, "M1.5 0V2"), (75, "M0 0.5H2M0 1.5H2")]
         key percent {
@@ -68,7 +68,7 @@ view Definitions() {
         <path class="hatch" d={line}/>
       </pattern>
     }
-  </defs>
+  </svg>
 }
 
 view Contours(chances: Field) {

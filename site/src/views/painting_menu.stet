@@ -8,8 +8,9 @@ import ../names
 import ../screens
 import ../studio
 import ./form_dialog { FormDialog }
+import ./record_file
 
-type Naming = new_painting | open_painting
+type Naming = new_painting | rename(PaintingId)
 
 var naming: Naming? = none
 
@@ -30,12 +31,12 @@ pub view PaintingMenu() {
     if studio.is_practice {
       <menus.MenuItem on.click={restart_practice()}>"Start the practice over"</menus.MenuItem>
     } else {
-      <menus.MenuItem on.click={@naming = :open_painting}>"Rename…"</menus.MenuItem>
+      <menus.MenuItem on.click={@naming = :rename(studio.painting_id)}>"Rename…"</menus.MenuItem>
       <menus.MenuItem on.click={delete_painting()}>"Delete…"</menus.MenuItem>
     }
   </menus.Menu>
   if @naming is some(purpose) {
-    <TitleForm key={studio.painting_id} is_new={purpose == :new_painting}/>
+    <TitleForm renaming={if purpose is :rename(id) { id } else { none }}/>
   }
 }
 
@@ -45,20 +46,22 @@ view Choice(id: PaintingId, title: Str) {
   </menus.RadioItem>
 }
 
-view TitleForm(is_new: Bool) {
-  var title: Text = if is_new { "" } else { studio.current.title }
+view TitleForm(renaming: PaintingId?) {
+  live is_new = renaming is none
+
+  var title: Text = if renaming is none { "" } else { studio.current.title }
   var problem: Text? = none
 
   fn save() {
-    others = studio.own_titles.filter(((id, _)) => is_new or id != studio.painting_id)
+    others = studio.own_titles.filter(((id, _)) => renaming != id)
     @problem = names.problem(@title, others.map(other => other.1))
     if @problem is not none { return }
 
     typed = Text(unicode.trim(@title))
-    if is_new {
+    if @is_new {
       studio.begin_painting(typed)
       screens.show(if studio.shelf.on_hand().is_empty() { :solvents } else { :bench })
-    } else {
+    } else if renaming == studio.painting_id {
       studio.change(it => it.retitle(typed))
     }
 
@@ -66,13 +69,18 @@ view TitleForm(is_new: Bool) {
   }
 
   <FormDialog
-    title={if is_new { "New painting" } else { "Rename painting" }}
+    title={if @is_new { "New painting" } else { "Rename painting" }}
     accept="Save painting"
     problem={@problem}
     on.submit={save()}
     on.close={@naming = none}
   >
     <label>"Title" <input value={edit @title} autofocus/></label>
+    view extra_button() {
+      if @is_new {
+        <record_file.OpenButton on.open={@naming = none} on.refuse={@problem = value}/>
+      }
+    }
   </FormDialog>
 }
 

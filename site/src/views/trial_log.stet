@@ -25,7 +25,7 @@ fn line_of(shelf: Shelf, position: Int, trial: Trial) -> Line {
   }
 }
 
-pub view TrialLog(area: AreaId, name: Str, trials: [Trial]) {
+pub view TrialLog(area: AreaId, name: Str, trials: [Trial], can_strike: Bool = true) {
   live lines = List.filled_by(trials.size, i => line_of(studio.shelf, i, trials[i]))
   live columns = [
     data_table.column("number", "Trial"),
@@ -35,7 +35,7 @@ pub view TrialLog(area: AreaId, name: Str, trials: [Trial]) {
     data_table.column("fh", "fh", numeric: true),
     data_table.column("varnish", "Varnish"),
     data_table.column("paint", "Paint"),
-    data_table.actions_column("Corrections"),
+    data_table.Column { ..data_table.actions_column("Corrections"), hidden: not can_strike },
   ]
 
   // The pages are long, so that a printout has every trial.

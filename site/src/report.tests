@@ -1,0 +1,78 @@
+import test_tabs { BrowserTab, css, open_tab }
+import ./steps { add_area, answer, begin_painting, clear_area, heading, pick_from_menu, text_of }
+
+with test_tabs
+
+test "the report gives each color its own verdict and trials" {
+  tab = open_tab("/")
+  clear_area(tab)
+  for name in ["Red cloth", "Umber wall"] {
+    tab.click(name)
+    answer(tab, "Untouched", "Unchanged")
+    answer(tab, "Softened", "Color on swab")
+  }
+
+  tab.click("Lemons")
+  answer(tab, "Lifted", "Unchanged")
+  tab.click("Strike trial 1")
+  tab.click("Strike it")
+  answer(tab, "Softened", "Unchanged")
+  tab.click("Report")
+  expect tab.texts(css(".stats dd")) == ["8", "1", "2", "2"]
+  expect tab.texts(css(".verdict")) == [
+    "Use 2 Isooctane : 1 Ethanol",
+    "No blend is recommended for this color yet.",
+    "No blend is recommended for this color yet.",
+    "Stop: the regions lie too close",
+    "Stop: the regions lie too close",
+  ]
+
+  expect text_of(tab, "[aria-label=Lemons] tbody tr")
+    == "1 4 Isooctane : 1 Acetone 89.4 6.4 4.2 Softened Unchanged"
+  expect tab.texts(css("[aria-label='Red cloth'] .mark.damage")) == ["2"]
+  expect tab.count(css(".triangle")) == 4 and tab.count(css(".target")) == 1
+  expect tab.is_visible("Acetone fd 47 · fp 32 · fh 21")
+}
+
+test "a painting with nothing in it has an empty report" {
+  tab = open_tab("/")
+  begin_painting(tab, "Harbor")
+  tab.click("Report")
+  expect tab.texts(css(".stats dd")) == ["0", "0", "0", "0"]
+}
+
+fn open_file(tab: BrowserTab, contents: [u8]) {
+  pick_from_menu(tab, "New painting…")
+  tab.add_file("record.json", "application/json", contents)
+  tab.type(css("input[type=file]"), "record.json")
+}
+
+test "a saved file opens in another browser, and beside the painting that it came from" {
+  tab = open_tab("/")
+  begin_painting(tab, "Harbor")
+  add_area(tab, "Sky")
+  tab.click("Add solvents")
+  tab.click("Add Acetone")
+  tab.click("Go to testing")
+  answer(tab, "Lifted", "Color on swab")
+  tab.click("Report")
+  tab.click("Save to a file")
+  file = tab.downloads()[0]
+  expect file.name == "Harbor.cleaning-tests.json"
+
+  laptop = open_tab("/", browser: "laptop")
+  open_file(laptop, file.body)
+  expect text_of(laptop, ".painting-menu") == "Harbor" and laptop.count(css("dialog")) == 0
+  expect heading(laptop) == "Stop: the regions lie too close"
+
+  open_file(tab, file.body)
+  expect text_of(tab, ".painting-menu") == "Harbor (from a file)"
+}
+
+test "a file that isn't a record is refused" {
+  tab = open_tab("/")
+  open_file(tab, `{"title": "Harbor"}`)
+  expect tab.has_text(css("dialog [role=alert]"), "isn't a record")
+  tab.click("Cancel")
+  expect text_of(tab, ".painting-menu") == "Practice painting"
+}
