@@ -7,6 +7,13 @@ h1 { margin: 0; font-size: 1.5rem; white-space: nowrap; }
 .tabs { margin-left: auto; border: 0; box-shadow: none; }
 .panel { padding: 0; }
 
+@media (max-width: 46rem) {
+  header { gap: 0.3rem 0.75rem; }
+  h1 { order: -2; width: calc(100% - 3.5rem); }
+  .help { order: -1; margin-left: auto; }
+  .welcome { font-size: 0.9rem; }
+}
+
 @media print {
   header { display: none; }
 }

@@ -6,6 +6,7 @@ import ./chart/triangle
 import ./screens { Screen }
 import ./studio
 import ./views/bench { Bench }
+import ./views/help { Help }
 import ./views/painting_menu { PaintingMenu, ask_for_new_painting }
 import ./views/report { Report }
 import ./views/solvents { Solvents }
@@ -25,6 +26,7 @@ view Page() {
       >
         view label(screen) { {screen.label} }
       </tabs.Tabs>
+      <div class="help"><Help/></div>
     </header>
     <main key={studio.painting_id}>
       if studio.is_unreadable {

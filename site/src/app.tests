@@ -142,3 +142,11 @@ test "two tabs add to one record, and each follows the other" {
   answer(second, "Lifted", "Unchanged")
   expect first.texts(css(".mark")) == ["1", "2"]
 }
+
+test "the help opens and closes" {
+  tab = open_tab("/")
+  tab.click("How it works")
+  expect tab.is_visible("Success on one color never clears another.")
+  tab.press("escape")
+  expect tab.count(css("dialog")) == 0
+}
