@@ -9,7 +9,7 @@
   --paper: light-dark(#f6f1e7, #191613);
   --chart-ground: light-dark(#fffdf8, #221e1a);
   --background: var(--paper);
-  --secondary: light-dark(#ebe3d3, #332d27);
+  --secondary: light-dark(#eee7d9, #332d27);
   --border: light-dark(#dfd5c3, #38312a);
 
   /* The two regions, and then what a trial can show. */

@@ -106,7 +106,7 @@ test "a swab that's still rolling doesn't answer for another color" {
 
 test "the log has each trial's blend, place and results" {
   tab = open_tab("/")
-  expect tab.is_visible("No trials on this color yet.")
+  expect tab.count(css(".trial-log")) == 0
   answer(tab, "Untouched", "Unchanged")
   answer(tab, "Lifted", "Swelled")
   expect tab.texts(css(".trial-log tbody tr")) == [
@@ -149,4 +149,19 @@ test "the help opens and closes" {
   expect tab.is_visible("Success on one color never clears another.")
   tab.press("escape")
   expect tab.count(css("dialog")) == 0
+}
+
+test "every screen fits a phone" {
+  tab = open_tab("/")
+  tab.resize(360, 740)
+  clear_area(tab)
+  for screen in ["Testing", "Solvents", "Report"] {
+    tab.click(screen)
+    expect not tab.overflows_horizontally(css("html"))
+  }
+}
+
+test "random clicking never panics" {
+  set_time_limit(2m)
+  open_tab("/").run_random_steps(120)
 }

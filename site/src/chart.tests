@@ -62,10 +62,14 @@ fn reads_acetone(tab: BrowserTab) -> Bool {
 test "pointing at the chart reads its values, zoomed in or not" {
   tab = open_tab("/")
   tab.resize(1366, 800)
+  expect tab.bounding_box(css(".triangle")).width > 600.0
   point_at_acetone(tab)
   expect reads_acetone(tab)
   tab.click("Zoom in")
   wait(1s)
+  (frame, target) =
+    (tab.bounding_box(css(".zoomable-frame")), tab.bounding_box(css(".target .ring")))
+  expect target.x < frame.x + frame.width and target.y < frame.y + frame.height
   point_at_acetone(tab)
   expect reads_acetone(tab)
   tab.hover(css("h1"))

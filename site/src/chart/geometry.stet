@@ -21,6 +21,11 @@ pub fn place_under(across: F64, down: F64) -> Point? {
   flip(Spot { x: left + across * width, y: top + down * height }).point()
 }
 
+pub fn shares_of(place: Point) -> (F64, F64) {
+  spot = drawn(place)
+  ((spot.x - left) / width, (spot.y - top) / height)
+}
+
 pub fn pair(spot: Spot) -> Text { "{spot.x.to_fixed(2)} {spot.y.to_fixed(2)}" }
 
 pub fn line(from: Spot, to: Spot) -> Text { "M{pair(from)}L{pair(to)}" }

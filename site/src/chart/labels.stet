@@ -35,7 +35,7 @@ fn around(dot: Spot, name: Str, size: F64) -> List<Box> {
   offsets = if dot.x < 75.0 {
     [(-across, 0.0), (0.0, -down), (0.0, down), (across, 0.0), (-across, -down), (across, -down)]
   } else {
-    [(0.0, -down), (0.0, down), (across, 0.0), (-across, 0.0), (-across, -down), (across, -down)]
+    [(0.0, down), (0.0, -down), (across, 0.0), (-across, 0.0), (-across, -down), (across, -down)]
   }
 
   offsets.map(((x, y)) => Box {

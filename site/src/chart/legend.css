@@ -8,6 +8,7 @@ i { flex: none; box-sizing: border-box; width: 1.1rem; height: 0.8rem; border-ra
 .truth { height: 0; border-top: 3px dotted; }
 
 .dot { width: 0.8rem; margin: 0 0.15rem; border: 1px solid; border-radius: 50%; background: var(--card); }
+.ring { border: 2px solid var(--primary-text); background: none; }
 .softened { background: var(--softened); }
 .lifted { border: 0; background: var(--clean); }
 .damage { border: 0; border-radius: 0; background: var(--damage); rotate: 45deg; scale: 0.85; }

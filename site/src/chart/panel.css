@@ -1,5 +1,7 @@
 .chart-panel { position: relative; container-type: inline-size; max-width: 50rem; margin: 0 auto; }
 .frame, .frame :global(.zoomable-frame) { background: none; }
+.frame :global(.zoomable-buttons) { right: auto; left: 0; }
+.surface { width: 100cqw; }
 .picking { cursor: crosshair; }
 
 /* The key and the readout sit in the empty corners on either side of the triangle's peak. */
@@ -10,4 +12,5 @@
 
 @container (max-width: 32rem) {
   .key { position: static; }
+  .frame :global(.zoomable-buttons) { top: 0; bottom: auto; }
 }

@@ -30,8 +30,32 @@ pub view ChartPanel(
   var shown = forecast
   var zoom = Zoom()
   var pointed: Point? = none
+  var is_narrow = false
 
   live latest = forecast
+  live is_zoomed = @zoom.scale > 1.0
+
+  // Marks are drawn larger on a phone, and grow less than the chart does, so that zooming parts
+  // them.
+  live mark_size = (if @is_narrow { 1.35 } else { 1.0 }) / @zoom.scale.pow(0.75)
+
+  task follow_width {
+    loop {
+      @is_narrow = Window.matches_media("(max-width: 30rem)")
+      await Window.wait_for(["resize"])
+    }
+  }
+
+  // The button zooms in on the middle, but the trials are usually off in a corner.
+  task zoom_on_trials {
+    run while @is_zoomed
+
+    if @zoom.x != 0.5 or @zoom.y != 0.5 { return }
+    focus = blend else (trials.last()?.blend else return)
+    (x, y) = geometry.shares_of(shelf.place_of(focus))
+    half = 0.5 / @zoom.scale
+    @zoom = Zoom(scale: @zoom.scale, x: x.clamp(half, 1.0 - half), y: y.clamp(half, 1.0 - half))
+  }
 
   task reshape {
     restart on @latest
@@ -51,21 +75,27 @@ pub view ChartPanel(
 
   <div class="chart-panel">
     <Zoomable class="frame" label="Chart" zoom={edit @zoom} most={4.0}>
-      <Triangle
-        aria-label="Teas triangle for {name}"
-        shelf={shelf}
-        trials={trials}
-        forecast={@shown}
-        blend={blend}
-        truth={truth}
-        size={1.0 / @zoom.scale.pow(0.75)}
+      // The mixer's buttons do for the keyboard what a click does here.
+      <div
+        role="presentation"
+        class="surface"
         on.pointermove={@pointed = place_of(event)}
         class.picking={is_picking}
         on.click={if is_picking { on.pick(place_of(event) else return) }}
         on.pointerleave={@pointed = none}
-      />
+      >
+        <Triangle
+          aria-label="Teas triangle for {name}"
+          shelf={shelf}
+          trials={trials}
+          forecast={@shown}
+          blend={blend}
+          truth={truth}
+          size={@mark_size}
+        />
+      </div>
     </Zoomable>
-    <div class="key" class.zoomed={@zoom.scale > 1.0}>
+    <div class="key" class.zoomed={@is_zoomed}>
       <Legend shows_truth={truth is not none}/>
     </div>
     if @pointed is some(place) {

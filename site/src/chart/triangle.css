@@ -1,7 +1,7 @@
 .triangle { display: block; width: 100%; user-select: none; }
 .definitions { position: absolute; width: 0; height: 0; }
 path, circle { stroke-linejoin: round; }
-text { text-anchor: middle; dominant-baseline: central; text-rendering: geometricPrecision; }
+text { text-anchor: middle; text-rendering: geometricPrecision; }
 
 .ground { fill: var(--chart-ground); }
 .grid, .edge, .ties, .region path { vector-effect: non-scaling-stroke; }

@@ -90,12 +90,12 @@ view Axes() {
     <path class="edge" d={geometry.triangle()}/>
     for value in 20..100 by 20 {
       (share, rest) = (F64(value), F64(100 - value))
-      <text x={drawn_at(share, 0.0).x} y={drawn_at(share, 0.0).y + 3.0}>"{value}"</text>
-      <text x={drawn_at(rest, share).x + 2.8} y={drawn_at(rest, share).y - 0.6}>"{value}"</text>
-      <text x={drawn_at(0.0, rest).x - 2.8} y={drawn_at(0.0, rest).y - 0.6}>"{value}"</text>
+      <text x={drawn_at(share, 0.0).x} y={drawn_at(share, 0.0).y + 3.6}>"{value}"</text>
+      <text x={drawn_at(rest, share).x + 2.8} y={drawn_at(rest, share).y}>"{value}"</text>
+      <text x={drawn_at(0.0, rest).x - 2.8} y={drawn_at(0.0, rest).y}>"{value}"</text>
     }
-    <text class="title" x="50" y="93.6">"Dispersion, fd →"</text>
-    <text class="title" transform="translate(81.5 39.5) rotate(60)">"← Polar, fp"</text>
+    <text class="title" x="50" y="94.6">"Dispersion, fd →"</text>
+    <text class="title" transform="translate(81 39.8) rotate(60)">"← Polar, fp"</text>
     <text class="title" transform="translate(18.5 39.5) rotate(-60)">"← Hydrogen bonding, fh"</text>
   </g>
 }
@@ -113,7 +113,7 @@ view Solvents(shelf: Shelf, size: F64) {
   for i, solvent in shelf.solvents.values() key i {
     <g class="solvent" data-name={solvent.name} class.run-out={not solvent.is_on_hand}>
       <circle cx={@dots[i].0.x} cy={@dots[i].0.y} r={0.85 * size}/>
-      <text x={@middles[i].x} y={@middles[i].y} font-size={labels.font_size * size}>
+      <text dy="0.35em" x={@middles[i].x} y={@middles[i].y} font-size={labels.font_size * size}>
         {solvent.name}
       </text>
     </g>
@@ -141,6 +141,6 @@ view Mark(trial: Trial, number: Int, at: Spot, size: F64) {
     transform="translate({geometry.pair(at)}) scale({size})"
   >
     if trial.moved_paint() { <path d="M0 -2.1L2.1 0L0 2.1L-2.1 0Z"/> } else { <circle r="1.55"/> }
-    <text>"{number}"</text>
+    <text dy="0.35em">"{number}"</text>
   </g>
 }

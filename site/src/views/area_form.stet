@@ -7,9 +7,19 @@ import ../rules/painting { Area, AreaId }
 import ../studio
 import ./form_dialog { FormDialog }
 
+// New areas take these in turn, so that they can be told apart even if she doesn't pick a color.
+const pigments = [
+  colors.rgb(92, 128, 168),
+  colors.rgb(196, 148, 62),
+  colors.rgb(160, 58, 48),
+  colors.rgb(96, 124, 84),
+  colors.rgb(226, 190, 164),
+  colors.rgb(84, 62, 46),
+]
+
 pub view AreaForm(editing: (AreaId, Area)?, on.close) {
   var name: Text = editing?.1.name else ""
-  var color = editing?.1.color else colors.rgb(92, 128, 168)
+  var color = editing?.1.color else pigments[studio.current.areas.size % pigments.size]
   var problem: Text? = none
 
   fn save() {

@@ -17,3 +17,11 @@ small { color: var(--muted-foreground); white-space: nowrap; }
   .areas:has(:global(.picture)) { grid-template-columns: 16rem minmax(0, 24rem); gap: 1.5rem; }
   ul { align-content: start; }
 }
+
+/* On a phone the list goes beside the picture, which brings the next trial onto the first screen. */
+@media (max-width: 35.99rem) {
+  .areas:has(:global(.picture)) { grid-template-columns: minmax(0, 5fr) minmax(0, 6fr); gap: 0.6rem; align-items: center; }
+  .areas:has(:global(.picture)) .choose { gap: 0.35rem; min-height: 2.1rem; padding: 0.1rem 0.35rem; font-size: 0.8rem; }
+  .areas:has(:global(.picture)) small { font-size: 0.7rem; }
+  .dab { width: 1rem; height: 1rem; }
+}

@@ -51,7 +51,7 @@ view AreaRow(id: AreaId, area: Area, advice: Advice) {
       </button>
     }
     if @is_editing {
-      <AreaForm editing={(id, area)} on.close={@is_editing = false}/>
+      <AreaForm editing={(id, copy area)} on.close={@is_editing = false}/>
     }
   </li>
 }

@@ -56,5 +56,7 @@ view Workspace(id: AreaId, area: Area, assessment: Assessment) {
       on.pick={mix(advice.nearest_open_recipe(studio.shelf, area.trials, value) else return)}
     />
   </div>
-  <div class="log"><TrialLog key={id} area={id} name={area.name} trials={area.trials}/></div>
+  if not area.trials.is_empty() {
+    <div class="log"><TrialLog key={id} area={id} name={area.name} trials={area.trials}/></div>
+  }
 }

@@ -5,7 +5,12 @@ import widgets/dialog
 pub view Help() {
   var is_open = false
 
-  <button class="ghost icon" aria-label="How it works" data-tip="How it works" on.click={@is_open = true}>
+  <button
+    class="ghost icon"
+    aria-label="How it works"
+    data-tip="How it works"
+    on.click={@is_open = true}
+  >
     <Icon name={icons.circle_question_mark}/>
   </button>
   if @is_open {
@@ -15,13 +20,17 @@ pub view Help() {
         "A solvent's three Teas values give it a place on the triangle, and a blend lies between its solvents. Varnish dissolves in one region and paint in another. Cleaning needs a blend that's inside the first and outside the second."
       </p>
       <p>
-        "The guide weighs thousands of guesses at each region against your answers, and proposes a blend that's promising for its risk. " <b>"Milder"</b> " means less polar: a higher fd, toward the right corner."
+        "The guide weighs thousands of guesses at each region against your answers, and proposes a blend that's promising for its risk. "
+        <b>"Milder"</b>
+        " means less polar: a higher fd, toward the right corner."
       </p>
       <h3>"What it keeps to"</h3>
       <ul>
         <li>"Blends are whole parts of the solvents that you have on hand."</li>
         <li>"It recommends only a blend that you've tested on that color."</li>
-        <li>"A blend that moved paint is never proposed there again, and nor is one within 4 points of it. Swelling counts."</li>
+        <li>
+          "A blend that moved paint is never proposed there again, and nor is one within 4 points of it. Swelling counts."
+        </li>
         <li>"Success on one color never clears another."</li>
       </ul>
       <h3>"What it can't know"</h3>

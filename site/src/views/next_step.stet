@@ -45,7 +45,7 @@ pub view NextStep(id: AreaId, area: Area, assessment: Assessment, own: Blend?, o
         :add_solvents => <NoSolvents area={area}/>
       }
       if (assessment.advice.blend() else studio.shelf.mildest_solvent()) is some(start) {
-        <button class="link" on.click={mix(start)}>"Test a blend of my own"</button>
+        <button class="link" on.click={mix(copy start)}>"Test a blend of my own"</button>
       }
     }
   </section>
@@ -73,7 +73,7 @@ view OwnBlend(area: Area, blend: Blend, on.change: Blend) {
     <p class="alert danger" role="alert">{warning}</p>
   } else {
     <p class="why">
-      "Set the parts, or click the chart for the nearest blend that the guide would allow."
+      "Set the parts, or click the chart for the nearest untried blend that's clear of damage."
     </p>
   }
 }

@@ -69,11 +69,13 @@ view Findings(id: AreaId, area: Area, assessment: Assessment) {
         aria-label="Teas triangle for {area.name}"
         shelf={studio.shelf}
         trials={area.trials}
-        forecast={assessment.forecast}
-        blend={if assessment.advice is :recommend(blend) { blend } else { none }}
+        forecast={copy assessment.forecast}
+        blend={if assessment.advice is :recommend(blend) { copy blend } else { none }}
         size={1.25}
       />
-      <div class="log"><TrialLog area={id} name={area.name} trials={area.trials} can_strike={false}/></div>
+      <div class="log">
+        <TrialLog area={id} name={area.name} trials={area.trials} can_strike={false}/>
+      </div>
     }
   </section>
 }

@@ -43,12 +43,7 @@ pub view TrialLog(area: AreaId, name: Str, trials: [Trial], can_strike: Bool = t
   live table =
     data_table.table(@lines, line => "{line.number}", @columns, @query, on.query: @query = value)
 
-  <data_table.Table
-    table={@table}
-    label="Trials on {name}"
-    empty="No trials on this color yet."
-    class="trial-log"
-  >
+  <data_table.Table table={@table} label="Trials on {name}" class="trial-log">
     view cell(line, field) {
       trial = trials.get(line.number - 1) else return
       match field {
