@@ -31,6 +31,9 @@ pub fn advise(shelf: Shelf, trials: [Trial], forecast: Forecast) -> Advice {
   claim if result is :recommend(blend) { promises.is_fit_to_use(shelf, trials, blend) }
   claim if result is :recommend(blend) { promises.is_mildest(shelf, trials, blend) }
 
+  // An untested area always gets a trial, as long as there's a solvent on hand.
+  claim if trials.is_empty() and not shelf.on_hand().is_empty() { result is :test(_) }
+
   // It gives up on an area where something has worked only if the mildest is right beside damage.
   claim if result is :stop(:thin_margin(blend)) {
     promises.is_mildest(shelf, trials, blend)
@@ -60,6 +63,7 @@ pub fn advise(shelf: Shelf, trials: [Trial], forecast: Forecast) -> Advice {
 // The recipes that may be offered on an area with these trials.
 pub fn open_recipes(shelf: Shelf, trials: [Trial]) -> List<Blend> {
   claim every recipe in result { promises.is_fit_to_try(shelf, trials, recipe) }
+  claim if trials.is_empty() and not shelf.on_hand().is_empty() { not result.is_empty() }
 
   shelf.recipes().filter(recipe => {
     not was_tried(trials, recipe) and not is_ruled_out(shelf, trials, shelf.place_of(recipe))
@@ -74,6 +78,7 @@ pub fn nearest_open_recipe(shelf: Shelf, trials: [Trial], place: Point) -> Blend
 
 fn next_trial(shelf: Shelf, trials: [Trial], forecast: Forecast, best: Blend?) -> Blend? {
   claim if result is some(blend) { promises.is_fit_to_try(shelf, trials, blend) }
+  claim if trials.is_empty() and not shelf.on_hand().is_empty() { result is not none }
 
   recipes = open_recipes(shelf, trials)
   to_beat = best.map(blend => shelf.place_of(blend))

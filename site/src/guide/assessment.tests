@@ -4,8 +4,9 @@ import ../estimate/plane
 import ../estimate/region { Region }
 import ../practice/layers { Layers }
 import ../rules/blend { Blend }
-import ../rules/trial { Trial }
 import ../rules/samples { acetone, clean, three_solvents }
+import ../rules/trial { PaintResult, Trial, VarnishResult }
+import ./reasons
 
 test "a success on one color changes neither the estimate nor the advice for another" {
   var painting = Painting("Study", three_solvents())
@@ -69,3 +70,29 @@ test "on a hundred hidden paintings, it finds nearly the mildest blend in a few 
   expect solvable < 100 and solved * 100 >= solvable * 85
   expect tenths_short < solved * 15
 }
+
+// Answers needn't agree with any real painting, or with each other.
+test "whatever the answers, the advice can be put into words" (
+  answers: List<(VarnishResult, PaintResult)>,
+) {
+  set_time_limit(2m)
+  var painting = Painting("Study", three_solvents())
+  area = painting.add_area("Sky", colors.rgb(136, 170, 221))
+  for (varnish, paint) in answers {
+    (shelf, trials) = (copy painting.shelf, painting.trials_on(area).list())
+    latest = assess(painting, area)
+    match latest.advice {
+      :test(blend) => {
+        odds = latest.forecast.odds_at(shelf.place_of(blend))
+        expect odds.harm <= 0.3
+        expect not reasons.for_trial(shelf, trials, blend, odds).is_empty()
+        expect painting.record(area, Trial { blend, varnish, paint })
+      }
+      :recommend(blend) => return expect_sentence(reasons.for_recommendation(shelf, trials, blend))
+      :stop(reason) => return expect_sentence(reasons.for_stopping(shelf, trials, reason))
+      :add_solvents => panic("there are three")
+    }
+  }
+}
+
+fn expect_sentence(text: Str) { expect text.ends_with(".") }

@@ -88,22 +88,27 @@ pub fn Shelf.place_of(self, blend: Blend) -> Point {
 // Every recipe that the guide considers, each in its lowest terms.
 pub fn Shelf.recipes(self) -> List<Blend> {
   claim every recipe in result { @can_mix(recipe) }
+  claim result.size >= @on_hand().size
 
   ids = @on_hand()
+  ids.map(id => Blend.neat(id)) + mixtures(ids).filter(recipe => @can_mix(recipe))
+}
+
+fn mixtures(ids: [SolventId]) -> List<Blend> {
   pairs = ratios(2, most_parts_of_two)
   triples = if ids.size <= longest_shelf_for_triples { ratios(3, most_parts_of_three) } else { [] }
 
-  var recipes = ids.map(id => Blend.neat(id))
+  var found = List<Blend>()
   for i, first in ids {
     for j in i + 1..ids.size {
-      for ratio in pairs { recipes.push(in_ratio([first, ids[j]], ratio)) }
+      for ratio in pairs { found.push(in_ratio([first, ids[j]], ratio)) }
       for third in ids[j + 1..] {
-        for ratio in triples { recipes.push(in_ratio([first, ids[j], third], ratio)) }
+        for ratio in triples { found.push(in_ratio([first, ids[j], third], ratio)) }
       }
     }
   }
 
-  recipes.filter(recipe => @can_mix(recipe))
+  found
 }
 
 fn in_ratio(ids: [SolventId], ratio: [Int]) -> Blend {

@@ -32,3 +32,11 @@ test "two solvents that won't mix are never in one recipe, whichever of them say
 }
 
 test "an empty shelf has no recipes" { expect Shelf {}.recipes().is_empty() }
+
+test "past twelve solvents, only pairs are mixed" {
+  var shelf = Shelf {}
+  for id in 0..12 { shelf.solvents[id] = samples.solvent("Any", 500, 250, 250) }
+  expect shelf.recipes().size == 12 + 66 * 31 + 220 * 19
+  shelf.solvents[12] = samples.solvent("Any", 500, 250, 250)
+  expect shelf.recipes().size == 13 + 78 * 31
+}
