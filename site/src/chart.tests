@@ -3,7 +3,8 @@ import ./chart/geometry
 import ./estimate/forecast { Forecast }
 import ./practice/still_life
 import ./rules/samples { acetone, ethanol, harmful, inert, isooctane, mix }
-import ./steps { answer, clear_area, text_of }
+import ./steps { answer, clear_area, number, text_of }
+import ./wording
 
 with test_tabs
 
@@ -27,6 +28,10 @@ test "each answer reshapes both regions, for that area alone" {
   expect outline_shown(tab, "paint") == geometry.outline(expected.paint, 0.5)
   expect outline_shown(tab, "varnish") != before.0 and outline_shown(tab, "paint") != before.1
 
+  tab.click("Report")
+  expect outline_shown(tab, "paint") == geometry.outline(expected.paint, 0.5)
+
+  tab.click("Testing")
   tab.click("Lemons")
   wait(1s)
   expect (outline_shown(tab, "varnish"), outline_shown(tab, "paint")) == before
@@ -45,6 +50,12 @@ test "the practice painting's true edges show only once an area is concluded" {
   expect tab.count(css(".true-edge")) == 0
   clear_area(tab)
   expect tab.count(css(".true-edge")) == 2 and tab.is_visible("The true edges")
+  expect number(tab.attribute(css(".paint > .true-edge"), "rx")) == 13.0
+
+  // The jug's paint is centered on fd 38 and fp 42.
+  expect (tab.attribute(css("g.paint:has(> .true-edge)"), "transform") else "").starts_with(
+    "translate(59.00 50.23)"
+  )
 }
 
 fn point_at_acetone(tab: BrowserTab) {
@@ -65,6 +76,9 @@ test "pointing at the chart reads its values, zoomed in or not" {
   expect tab.bounding_box(css(".triangle")).width > 600.0
   point_at_acetone(tab)
   expect reads_acetone(tab)
+  shelf = still_life.untouched().shelf
+  odds = Forecast(shelf, []).odds_at(shelf.solvent(acetone).place)
+  expect tab.texts(css(".readout b")) == [wording.chance(odds.lift), wording.chance(odds.harm)]
   tab.click("Zoom in")
   wait(1s)
   (frame, target) =
@@ -74,4 +88,14 @@ test "pointing at the chart reads its values, zoomed in or not" {
   expect reads_acetone(tab)
   tab.hover(css("h1"))
   expect tab.count(css(".readout")) == 0
+}
+
+test "the picture has a window in its varnish for each trial that lifted it" {
+  tab = open_tab("/")
+  answer(tab, "Untouched", "Unchanged")
+  answer(tab, "Lifted", "Swelled")
+  varnish = tab.attribute(css(".jug .varnish"), "d") else ""
+  expect varnish.ends_with("ZM166 128a4 4 0 0 0 8 0a4 4 0 0 0 -8 0Z")
+    and not varnish.contains("M156 128")
+  expect tab.attribute(css(".jug .spot.damage"), "cx") == "170"
 }

@@ -86,3 +86,16 @@ test "records that can't be read are reported" {
   tab.store(:unsent, "studio", "not a record")
   expect tab.has_text(css("main .alert"), "couldn't be read")
 }
+
+test "a question that outlives its painting removes nothing from another" {
+  first = open_tab("/")
+  begin_painting(first, "Harbor")
+  add_area(first, "Sky")
+  second = open_tab("/")
+  second.click("Edit Sky")
+  second.click("Remove area")
+  pick_from_menu(first, "Delete…")
+  first.click("Delete it")
+  if second.is_visible("Remove it") { second.click("Remove it") }
+  expect second.count(css(".choose")) == 5
+}

@@ -124,3 +124,9 @@ test "when her only solvent does nothing, adding another reopens the area" {
   tab.click("Go to testing")
   expect text_of(tab, ".recipe .name") == "White spirit | Isopropanol"
 }
+
+test "a double click on a common solvent adds only that one" {
+  tab = open_shelf()
+  tab.double_click("Add White spirit")
+  expect rows(tab)[3..] == ["White spirit 90 4 6"]
+}

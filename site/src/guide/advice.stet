@@ -23,7 +23,7 @@ pub fn Advice.blend(self) -> Blend? {
   if self is :test(advised) | :recommend(advised) { advised } else { none }
 }
 
-pub const most_damage = 3
+const most_damage = 3
 
 pub fn advise(shelf: Shelf, trials: [Trial], forecast: Forecast) -> Advice {
   claim if result is :test(blend) { promises.is_fit_to_try(shelf, trials, blend) }

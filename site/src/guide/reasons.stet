@@ -2,9 +2,11 @@
 import ../estimate/forecast { Odds }
 import ../rules/blend { Blend }
 import ../rules/shelf { Shelf }
-import ../rules/trial { Trial, damage_by, is_ruled_out, mildest_success, nearest_damage }
+import ../rules/trial {
+  Trial, damage_by, is_ruled_out, mildest_success, nearest_damage, times_moved,
+}
 import ../wording
-import ./advice { Advice, Reason, most_damage }
+import ./advice { Advice, Reason }
 import ./worth
 
 pub fn status(latest: Advice, trial_count: Int) -> Text {
@@ -69,8 +71,8 @@ pub fn for_stopping(shelf: Shelf, trials: [Trial], reason: Reason) -> Text {
       distance = distance_to_damage(shelf, trials, blend) else panic("the margin is to damage")
       "The mildest blend that worked, {wording.recipe(shelf, blend)}, is only {distance}. A slip in mixing could cross that gap."
     }
-    :too_close => "Whatever you can mix that might lift this varnish is too likely to move the paint too. Leave the varnish on, or consider another method."
-    :damage_limit => "{most_damage} trials have moved paint here, and there's no blend to recommend. More swabs would only cost more paint."
+    :too_close => "Whatever you can mix that might lift this varnish is too likely to move the paint too. Leave the varnish on, or consider other solvents or another method."
+    :damage_limit => "{times_moved(trials)} trials have moved paint here, and there's no blend to recommend. More swabs would only cost more paint."
     :out_of_reach => "Nothing more that you can mix is likely to lift this varnish. If you add a solvent, the guide will look again."
   }
 }

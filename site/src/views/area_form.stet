@@ -38,6 +38,7 @@ pub view AreaForm(editing: (AreaId, Area)?, on.close) {
   }
 
   fn remove(id: AreaId, take area: Area) {
+    asked_about = studio.painting_id
     is_sure = await dialog.confirm(
       "Remove “{area.name}”?",
       detail: "It has {area.trials.size.with_noun("trial", "trials")}, and the guide will forget what was learned there.",
@@ -45,7 +46,8 @@ pub view AreaForm(editing: (AreaId, Area)?, on.close) {
       is_destructive: true,
     )
 
-    if is_sure {
+    // Another tab may have deleted the painting while the question was up.
+    if is_sure and studio.painting_id == asked_about {
       on.close()
       studio.change(it => it.remove_area(id))
     }
