@@ -127,6 +127,10 @@ test "when her only solvent does nothing, adding another reopens the area" {
 
 test "a double click on a common solvent adds only that one" {
   tab = open_shelf()
-  tab.double_click("Add White spirit")
-  expect rows(tab)[3..] == ["White spirit 90 4 6"]
+  tab.resize(1366, 800)
+
+  // The new row pushes the first line of buttons down to where the second was.
+  expect tab.bounding_box("Add Isopropanol").y > tab.bounding_box("Add White spirit").y
+  tab.double_click("Add Isopropanol")
+  expect rows(tab)[3..] == ["Isopropanol 41 18 41"]
 }

@@ -8,7 +8,9 @@
 .chart { grid-area: chart; }
 .step { grid-area: step; }
 .log { grid-area: log; }
-.empty { grid-area: chart / chart / step / step; padding: 4rem 1.5rem; }
+.empty { grid-area: chart / chart / step / step; padding: 1rem 0; }
+.empty h2 { font-size: 1.5rem; }
+.preview { width: min(100%, 36rem); }
 .empty p { max-width: 30rem; }
 
 @media (max-width: 68rem) {

@@ -1,5 +1,6 @@
 // Where the testing is done: the areas, the chart of the chosen one, and what to do next there.
 import ../chart/panel { ChartPanel }
+import ../chart/triangle { Triangle }
 import ../guide/advice
 import ../guide/assessment { Assessment }
 import ../rules/blend { Blend }
@@ -22,6 +23,7 @@ pub view Bench() {
         <p>
           "Each color area is tested by itself, since a blend that's safe on a white may strip a red. Start with the one that you expect to be toughest."
         </p>
+        <div class="preview"><Triangle aria-label="Your solvents on the Teas triangle" shelf={studio.shelf}/></div>
       </div>
     }
   </div>

@@ -122,7 +122,7 @@ view CommonSolvents() {
   if not @offered.is_empty() {
     <div class="common" tabindex="-1">
       <p>"Or start from commonly published values, and check them against your own source."</p>
-      // The next button slides under the pointer, so a double click mustn't add that one too.
+      // Another button slides under the pointer, so a double click mustn't add that one too.
       for solvent in @offered key solvent.name {
         <button
           class="small"
