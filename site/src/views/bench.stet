@@ -23,7 +23,9 @@ pub view Bench() {
         <p>
           "Each color area is tested by itself, since a blend that's safe on a white may strip a red. Start with the one that you expect to be toughest."
         </p>
-        <div class="preview"><Triangle aria-label="Your solvents on the Teas triangle" shelf={studio.shelf}/></div>
+        <div class="preview">
+          <Triangle aria-label="Your solvents on the Teas triangle" shelf={studio.shelf}/>
+        </div>
       </div>
     }
   </div>

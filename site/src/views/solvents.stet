@@ -122,13 +122,12 @@ view CommonSolvents() {
   if not @offered.is_empty() {
     <div class="common" tabindex="-1">
       <p>"Or start from commonly published values, and check them against your own source."</p>
-      // Another button slides under the pointer, so a double click mustn't add that one too.
       for solvent in @offered key solvent.name {
         <button
           class="small"
           aria-label="Add {solvent.name}"
           data-tip={wording.values(solvent.place)}
-          on.click={if event.click_count <= 1 { add(copy solvent) }}
+          on.click={add(copy solvent)}
         >
           "+ {solvent.name}"
         </button>
