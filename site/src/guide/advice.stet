@@ -28,6 +28,7 @@ const most_damage = 3
 pub fn advise(shelf: Shelf, trials: [Trial], forecast: Forecast) -> Advice {
   claim if result is :test(blend) { promises.is_fit_to_try(shelf, trials, blend) }
   claim if result is :test(_) { trials.count(trial => trial.paint != :sound) < 3 }
+  claim if result is :test(_) { trials.size < 15 }
   claim if result is :recommend(blend) { promises.is_fit_to_use(shelf, trials, blend) }
   claim if result is :recommend(blend) { promises.is_mildest(shelf, trials, blend) }
 

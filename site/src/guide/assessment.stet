@@ -16,6 +16,14 @@ pub fn assess(painting: Painting, area: AreaId) -> Assessment {
       and promises.is_mildest(painting.shelf, painting.trials_on(area), blend)
   }
 
+  // It never asks for a sixteenth swab on one color.
+  claim if painting.trials_on(area).size >= 15 { result.advice is :recommend(_) | :stop(_) }
+
+  // However many swabs the other colors have had, an untested one gets its first.
+  claim if painting.trials_on(area).is_empty() and not painting.shelf.on_hand().is_empty() {
+    result.advice is :test(_)
+  }
+
   // However well the other colors have gone, an untested one is never cleared.
   claim if painting.trials_on(area).is_empty() { result.advice is not :recommend(_) }
 
