@@ -147,6 +147,7 @@ test "the help opens and closes" {
   tab = open_tab("/")
   tab.click("How it works")
   expect tab.is_visible("Success on one color never clears another.")
+  expect tab.has_text(css("dialog"), "nothing more on a color that has had 15 trials")
   tab.press("escape")
   expect tab.count(css("dialog")) == 0
 }

@@ -16,6 +16,7 @@ pub type Reason =
   | thin_margin(Blend)  // The mildest success is right beside a blend that moved paint.
   | too_close           // Whatever might lift the varnish might well move the paint.
   | damage_limit        // Paint has moved as often as is tolerable.
+  | swab_limit          // The color has as many spots as is tolerable.
   | out_of_reach        // Nothing on the shelf is likely to lift the varnish.
 
 // The blend to try or to use.
@@ -24,6 +25,7 @@ pub fn Advice.blend(self) -> Blend? {
 }
 
 const most_damage = 3
+pub const most_swabs = 15
 
 pub fn advise(shelf: Shelf, trials: [Trial], forecast: Forecast) -> Advice {
   claim if result is :test(blend) { promises.is_fit_to_try(shelf, trials, blend) }
@@ -41,13 +43,24 @@ pub fn advise(shelf: Shelf, trials: [Trial], forecast: Forecast) -> Advice {
       and not promises.is_clear_of_damage(shelf, trials, blend)
   }
 
-  claim if result is :stop(:too_close | :damage_limit | :out_of_reach) | :add_solvents {
+  claim if result is :stop(:too_close | :damage_limit | :swab_limit | :out_of_reach)
+      | :add_solvents {
     every trial in trials { not promises.has_worked(shelf, trials, trial.blend) }
   }
 
+  // With no success to conclude on, the limit gives its own stop, unless damage has given one.
+  claim if result is not :recommend(_) | :stop(:thin_margin(_)) {
+    (result is :stop(:damage_limit)) == (trials.count(trial => trial.paint != :sound) >= 3)
+      and (result is :stop(:swab_limit))
+        == (trials.size >= 15 and result is not :stop(:damage_limit))
+  }
+
   best = mildest_success(shelf, trials)
-  is_spent = times_moved(trials) >= most_damage
-  if not is_spent and next_trial(shelf, trials, forecast, best) is some(blend) {
+  is_too_damaged = times_moved(trials) >= most_damage
+  has_had_enough = trials.size >= most_swabs
+  if not is_too_damaged
+      and not has_had_enough
+      and next_trial(shelf, trials, forecast, best) is some(blend) {
     return :test(blend)
   }
 
@@ -56,7 +69,8 @@ pub fn advise(shelf: Shelf, trials: [Trial], forecast: Forecast) -> Advice {
     return if is_marginal { :stop(:thin_margin(blend)) } else { :recommend(blend) }
   }
 
-  if is_spent { return :stop(:damage_limit) }
+  if is_too_damaged { return :stop(:damage_limit) }
+  if has_had_enough { return :stop(:swab_limit) }
   if shelf.on_hand().is_empty() { return :add_solvents }
   :stop(if is_blocked_by_paint(shelf, trials, forecast) { :too_close } else { :out_of_reach })
 }

@@ -53,6 +53,28 @@ test "three trials that move paint end the testing" {
   expect advice_for(trials) == :stop(:damage_limit)
 }
 
+fn after_idle_swabs(count: Int, trials: [Trial]) -> List<Trial> {
+  [inert(Blend.neat(isooctane))].repeat(count) + trials
+}
+
+test "at the limit on swabs, a success still concludes, and damage keeps its own stops" {
+  success = clean(with_acetone(1, 1))
+  expect advice_for(after_idle_swabs(13, [success])) is :test(_)
+  expect advice_for(after_idle_swabs(14, [success])) == :recommend(success.blend)
+  expect advice_for(after_idle_swabs(13, [success, harmful(with_acetone(4, 5))]))
+    == :stop(:thin_margin(success.blend))
+
+  damage = [Blend.neat(acetone), Blend.neat(ethanol), with_acetone(1, 9)].map(harmful)
+  expect advice_for(after_idle_swabs(12, damage)) == :stop(:damage_limit)
+  expect advice_for(after_idle_swabs(13, damage[..2])) == :stop(:swab_limit)
+}
+
+test "at the limit on swabs, it doesn't ask for solvents, even if those that worked have run out" {
+  trials = after_idle_swabs(14, [clean(with_acetone(1, 1))])
+  expect advice_for(trials, shelf: only([isooctane])) == :stop(:swab_limit)
+  expect advice_for(trials, shelf: only([])) == :stop(:swab_limit)
+}
+
 test "an estimate that sees no risk can't bring back a blend that moved paint, under any name" {
   reckless = Forecast { varnish: Field.of(_ => 1.0), paint: Field.of(_ => 0.0) }
   var shelf = only([acetone])

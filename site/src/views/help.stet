@@ -1,6 +1,7 @@
 // Says how the guide works, and what it can't know.
 import icons { Icon }
 import widgets/dialog
+import ../guide/advice
 
 pub view Help() {
   var is_open = false
@@ -30,6 +31,9 @@ pub view Help() {
         <li>"It recommends only a blend that you've tested on that color."</li>
         <li>
           "A blend that moved paint is never proposed there again, and nor is one within 4 points of it. Swelling counts."
+        </li>
+        <li>
+          "It proposes nothing more on a color that has had {advice.most_swabs} trials, counting your own. So it may stop short of a blend that would work."
         </li>
         <li>"Success on one color never clears another."</li>
       </ul>
