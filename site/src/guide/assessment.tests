@@ -4,7 +4,8 @@ import ../estimate/plane
 import ../estimate/region { Region }
 import ../practice/layers { Layers }
 import ../rules/blend { Blend }
-import ../rules/samples { acetone, clean, three_solvents }
+import ../rules/samples { acetone, clean, three_solvents, twelve_solvents }
+import ../rules/shelf { Shelf }
 import ../rules/trial { PaintResult, Trial, VarnishResult }
 import ./reasons
 
@@ -27,13 +28,13 @@ fn random_region(edit rng: Rng, dispersion: F64, polar: F64, least_radius: F64) 
 }
 
 // Does as the guide says until it concludes.
-fn follow_advice(layers: Layers) -> (Advice, List<Trial>) {
-  var painting = Painting("Study", three_solvents())
+fn follow_advice(shelf: Shelf, swab: fn(Blend) -> Trial) -> (Advice, List<Trial>) {
+  var painting = Painting("Study", shelf)
   area = painting.add_area("Sky", colors.rgb(136, 170, 221))
   loop {
     latest = assess(painting, area).advice
     :test(blend) = latest else return (latest, painting.trials_on(area).list())
-    expect painting.record(area, layers.swab(painting.shelf, blend))
+    expect painting.record(area, swab(blend))
   }
 }
 
@@ -46,12 +47,13 @@ fn truly_mildest(layers: Layers) -> Int? {
 
 test "on a hundred hidden paintings, it finds nearly the mildest blend in a few swabs" {
   set_time_limit(2m)
+  shelf = three_solvents()
   var rng = random.new(7)
   var swabs = 0, damage = 0, solvable = 0, solved = 0, tenths_short = 0
   for _ in 0..100 {
     varnish = random_region(edit rng, 50.0, 24.0, 14.0)
     layers = Layers { varnish, paint: random_region(edit rng, 44.0, 27.0, 8.0) }
-    (conclusion, trials) = follow_advice(layers)
+    (conclusion, trials) = follow_advice(shelf, blend => layers.swab(shelf, blend))
     swabs += trials.size
     damage += trials.count(trial => trial.moved_paint())
 
@@ -63,12 +65,44 @@ test "on a hundred hidden paintings, it finds nearly the mildest blend in a few 
     solvable += 1
     :recommend(blend) = conclusion else continue
     solved += 1
-    tenths_short += best - three_solvents().place_of(blend).dispersion
+    tenths_short += best - shelf.place_of(blend).dispersion
   }
 
   expect swabs < 600 and damage < 50
   expect solvable < 100 and solved * 100 >= solvable * 85
   expect tenths_short < solved * 15
+}
+
+// A varnish over tough paint, which softens at one fd or less, and lifts at another or less.
+fn follow_on_stubborn(shelf: Shelf, softens_at: Int, lifts_at: Int?) -> (Advice, List<Trial>) {
+  follow_advice(shelf, blend => {
+    tenths = shelf.place_of(blend).dispersion
+    varnish: VarnishResult = if lifts_at is some(fd) and tenths <= fd * 10 {
+      :lifted
+    } else if tenths <= softens_at * 10 {
+      :softened
+    } else {
+      :untouched
+    }
+
+    Trial { blend, varnish, paint: :sound }
+  })
+}
+
+test "on a varnish that only softens, it reaches fd 50 and stops within 15 swabs" {
+  shelf = each(three_solvents(), twelve_solvents())
+  (conclusion, trials) = follow_on_stubborn(shelf, 75, none)
+  expect conclusion is :stop(_) and trials.size <= 15
+  expect trials.any(trial => shelf.place_of(trial.blend).dispersion <= 500)
+}
+
+test "a varnish that softens at fd 75 and lifts at 50 gets its blend within 15 swabs" {
+  shelf = three_solvents()
+  (conclusion, trials) = follow_on_stubborn(shelf, 75, 50)
+  expect trials.size <= 15
+  expect conclusion is :recommend(blend)
+    and trials.has(clean(blend))
+    and shelf.place_of(blend).dispersion <= 500
 }
 
 // Answers needn't agree with any real painting, or with each other.

@@ -1,5 +1,6 @@
 // Solvents and blends that the tests share.
 import ./blend { Blend, Parts, Portion, SolventId }
+import ./reference { common_solvents }
 import ./shelf { Shelf, Solvent }
 import ./teas { Point, Tenths }
 import ./trial { Trial }
@@ -17,6 +18,18 @@ pub fn three_solvents() -> Shelf {
   shelf.solvents[isooctane] = solvent("Isooctane", 1000, 0, 0)
   shelf.solvents[acetone] = solvent("Acetone", 470, 320, 210)
   shelf.solvents[ethanol] = solvent("Ethanol", 360, 180, 460)
+  shelf
+}
+
+// Those three, and then the other common solvents in the order that they're offered.
+pub fn twelve_solvents() -> Shelf {
+  var shelf = three_solvents()
+  for common in common_solvents {
+    if shelf.solvents.values().has(common) { continue }
+    id = shelf.solvents.size + 1
+    shelf.solvents[id] = common
+  }
+
   shelf
 }
 
