@@ -105,6 +105,19 @@ test "a varnish that softens at fd 75 and lifts at 50 gets its blend within 15 s
     and shelf.place_of(blend).dispersion <= 500
 }
 
+type SoftensAt = Int where 60 <= it <= 100
+type LiftsAt = Int where 45 <= it <= 60
+
+test "however widely a varnish softens first, the swabs reach a blend that lifts it" (
+  softens_at: SoftensAt,
+  lifts_at: LiftsAt,
+  has_twelve: Bool,
+) {
+  set_time_limit(2m)
+  shelf = if has_twelve { twelve_solvents() } else { three_solvents() }
+  expect follow_on_stubborn(shelf, softens_at, lifts_at).0 is :recommend(_)
+}
+
 // Answers needn't agree with any real painting, or with each other.
 test "whatever the answers, the advice can be put into words" (
   answers: List<(VarnishResult, PaintResult)>,
