@@ -52,6 +52,15 @@ test "it concludes with the mildest blend that worked, and remembers after a rel
   expect tab.has_text(css(".why"), "No trial here moved paint")
 }
 
+test "after three softenings, it no longer says that the edge is near" {
+  tab = open_tab("/")
+  for _ in 0..2 { answer(tab, "Softened", "Unchanged") }
+  expect tab.has_text(css(".why"), "the edge of its region is near")
+  answer(tab, "Softened", "Unchanged")
+  expect text_of(tab, ".why")
+    == "Several trials have only softened the varnish, so this one moves on from them."
+}
+
 test "if paint moves wherever the varnish does, it advises stopping" {
   tab = open_tab("/")
   answer(tab, "Untouched", "Unchanged")

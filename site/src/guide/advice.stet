@@ -97,13 +97,16 @@ fn next_trial(shelf: Shelf, trials: [Trial], forecast: Forecast, best: Blend?) -
 
   recipes = open_recipes(shelf, trials)
   to_beat = best.map(blend => shelf.place_of(blend))
+  run = worth.softened_run(shelf, trials)
+
+  // Headway only ranks the trials that are worth making, so it never raises the limits on risk.
   scores = recipes.map(recipe => {
     place = shelf.place_of(recipe)
     worth.of_trial(place, forecast.odds_at(place), to_beat, times_moved(trials))
-      .map(value => score(value, recipe))
+      .map(value => (Int(worth.headway(place, run)), score(value, recipe)))
   })
 
-  top = try scores.find_max_by(it => it else Int.min_value())
+  top = try scores.find_max_by(it => it else (-1, 0))
   if scores[top] is not none { return recipes[top] }
 
   // The guide never gives up on an area from its assumptions alone.

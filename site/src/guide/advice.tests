@@ -1,5 +1,7 @@
 import ../estimate/field { Field }
-import ../rules/samples { acetone, clean, ethanol, harmful, inert, isooctane, mix, three_solvents }
+import ../rules/samples {
+  acetone, clean, ethanol, harmful, inert, isooctane, mix, softened, three_solvents,
+}
 
 fn advice_for(trials: [Trial], shelf: Shelf = three_solvents()) -> Advice {
   advise(shelf, trials, Forecast(shelf, trials))
@@ -80,6 +82,21 @@ test "an estimate that sees no risk can't bring back a blend that moved paint, u
   var shelf = only([acetone])
   shelf.solvents[4] = samples.solvent("Propanone", 470, 320, 210)
   expect advise(shelf, [harmful(mix([(acetone, 3)]))], reckless) == :stop(:too_close)
+}
+
+test "a run of softening moves the search on, but not to where the risk is too high" {
+  shelf = only([isooctane, acetone])
+  trials = [with_acetone(4, 1), with_acetone(2, 1), with_acetone(1, 1)].map(softened)
+  lifts = Field.of(_ => 0.5)
+  :test(onward) = advise(shelf, trials, Forecast { varnish: lifts, paint: Field.of(_ => 0.0) })
+    else panic("it should go on testing")
+  expect shelf.place_of(onward).dispersion <= 735 - 40
+
+  // Along these blends, x is below 82 once fd is below 73.
+  tender = Field.of(spot => if spot.x < 82.0 { 0.35 } else { 0.0 })
+  :test(wary) = advise(shelf, trials, Forecast { varnish: lifts, paint: tender })
+    else panic("milder blends are still safe")
+  expect shelf.place_of(wary).dispersion > 735
 }
 
 test "correcting a solvent's values doesn't clear a blend that moved paint" {

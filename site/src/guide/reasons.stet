@@ -28,9 +28,12 @@ pub fn for_trial(shelf: Shelf, trials: [Trial], blend: Blend, odds: Odds) -> Tex
     return "{wording.recipe(shelf, best)} works. This is {gain} points milder, and might work too."
   }
 
+  run = worth.softened_run(shelf, trials)
   if last.moved_paint() {
     "The last trial moved paint, so this one keeps away from it."
-  } else if last.varnish == :softened {
+  } else if not run.is_empty() and worth.headway(shelf.place_of(blend), run) != :beside {
+    "Several trials have only softened the varnish, so this one moves on from them."
+  } else if run.is_empty() and last.varnish == :softened {
     "The last trial softened the varnish, so the edge of its region is near."
   } else {
     "There's no clean lift yet. This has the best prospects for its risk."

@@ -1,7 +1,9 @@
 // How much a trial is worth making. This is judgment, and the rules in advice.stet don't rely on
 // it.
 import ../estimate/forecast { Odds }
+import ../rules/shelf { Shelf }
 import ../rules/teas { Point }
+import ../rules/trial { Trial, mildest_success }
 
 // The chance of moving paint that a trial may be worth, which falls each time that paint has moved.
 pub table acceptable_risk(times_moved: Int) -> F64 {
@@ -19,6 +21,28 @@ const least_hope_after_success = 0.22
 
 // Another swab isn't worth a gain of fewer tenths of dispersion than this.
 const least_gain = 20
+
+// The estimate takes softening to mean that the edge is near, but some varnishes soften far and
+// wide. So after this many such trials, the search moves on by at least this many tenths.
+const shortest_run = 3
+const stride = 40
+
+// Where the varnish has only softened since paint last moved. It's empty until that makes a run,
+// and once a blend has worked, since the swabs then have to close in on the edge.
+pub fn softened_run(shelf: Shelf, trials: [Trial]) -> List<Point> {
+  start = (trials.find_last_where(it => it.moved_paint()) else -1) + 1
+  run = trials[start..].filter(it => it.varnish == :softened)
+  if run.size < shortest_run or mildest_success(shelf, trials) is not none { return [] }
+  run.map(it => shelf.place_of(it.blend))
+}
+
+// How a place stands to a run, from the worst to the best.
+pub type Headway = beside | apart | stronger
+
+pub fn headway(place: Point, run: [Point]) -> Headway {
+  if run.all(softened => place.dispersion <= softened.dispersion - stride) { return :stronger }
+  if run.any(softened => place.is_within(stride, softened)) { :beside } else { :apart }
+}
 
 // Higher is better, and none means that the trial shouldn't be made. `best` is the place of the
 // mildest success so far.

@@ -39,6 +39,8 @@ pub fn mix(portions: [(SolventId, Parts)]) -> Blend {
 
 pub fn clean(blend: Blend) -> Trial { Trial { blend, varnish: :lifted, paint: :sound } }
 
+pub fn softened(blend: Blend) -> Trial { Trial { blend, varnish: :softened, paint: :sound } }
+
 pub fn inert(blend: Blend) -> Trial { Trial { blend, varnish: :untouched, paint: :sound } }
 
 pub fn harmful(blend: Blend) -> Trial { Trial { blend, varnish: :lifted, paint: :on_swab } }
