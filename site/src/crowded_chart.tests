@@ -1,7 +1,11 @@
+import colors
+import json
+import random { Rng }
 import test_tabs { BrowserTab, css, open_tab, wait }
-import ./rules/samples { twelve_solvents }
+import ./rules/painting { Painting }
+import ./rules/samples { harmful, inert, twelve_solvents }
 import ./rules/shelf { Shelf }
-import ./steps { answer }
+import ./steps { answer, open_file }
 
 with test_tabs
 
@@ -73,4 +77,46 @@ test "the twelve common solvents can be told apart on every chart, on a phone an
     tab.resize(width, 800)
     expect faults_everywhere(tab, twelve_solvents()) == []
   }
+}
+
+const odd_names: List<Text> = [
+  "Ethanol",
+  "MEK",
+  "WWW MMM",
+  "lilt",
+  "1-Methoxy-2-propanol acetate, technical grade",
+  "酢酸エチル",
+]
+
+// Solvents that huddle round one place, which may be on an edge, with trials among them.
+fn random_painting(edit rng: Rng) -> Painting {
+  var painting = Painting("Study", Shelf {})
+  (dispersion, spread) = (rng.below(1001), [1, 60, 200, 600][rng.below(4)])
+  polar = rng.below(1001 - dispersion)
+  for i in 0..2 + rng.below(19) {
+    fd = (dispersion + rng.below(spread) - spread / 2).clamp(0, 1000)
+    fp = (polar + rng.below(spread) - spread / 2).clamp(0, 1000 - fd)
+    name = "{odd_names[rng.below(odd_names.size)]} {i}"
+    painting.add_solvent(samples.solvent(name, fd, fp, 1000 - fd - fp))
+  }
+
+  area = painting.add_area("Sky", colors.rgb(136, 170, 221))
+  recipes = painting.shelf.recipes()
+  for i in 0..1 + rng.below(15) {
+    blend = recipes[rng.below(recipes.size)]
+    expect painting.record(area, if i % 5 == 4 { harmful(blend) } else { inert(blend) })
+  }
+
+  painting
+}
+
+test "any shelf's solvents can be told apart, among any trials" {
+  set_time_limit(2m)
+  var rng = random.new(each(0..12))
+  painting = random_painting(edit rng)
+  tab = open_tab("/")
+  tab.resize([1366, 360][rng.below(2)], 800)
+  tab.set_reduced_motion(true)
+  open_file(tab, json.encode(painting))
+  expect faults_everywhere(tab, painting.shelf) == []
 }

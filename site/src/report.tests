@@ -1,5 +1,5 @@
-import test_tabs { BrowserTab, css, open_tab }
-import ./steps { add_area, answer, begin_painting, clear_area, heading, pick_from_menu, text_of }
+import test_tabs { css, open_tab }
+import ./steps { add_area, answer, begin_painting, clear_area, heading, open_file, text_of }
 
 with test_tabs
 
@@ -39,12 +39,6 @@ test "a painting with nothing in it has an empty report" {
   begin_painting(tab, "Harbor")
   tab.click("Report")
   expect tab.texts(css(".stats dd")) == ["0", "0", "0", "0"]
-}
-
-fn open_file(tab: BrowserTab, contents: [u8]) {
-  pick_from_menu(tab, "New painting…")
-  tab.add_file("record.json", "application/json", contents)
-  tab.type(css("input[type=file]"), "record.json")
 }
 
 test "a saved file opens in another browser, and beside the painting that it came from" {

@@ -26,6 +26,12 @@ pub fn begin_painting(tab: BrowserTab, title: Str) {
   tab.click("Testing")
 }
 
+pub fn open_file(tab: BrowserTab, contents: [u8]) {
+  pick_from_menu(tab, "New painting…")
+  tab.add_file("record.json", "application/json", contents)
+  tab.type(css("input[type=file]"), "record.json")
+}
+
 pub fn add_area(tab: BrowserTab, name: Str) {
   tab.click("Add a color area")
   tab.type("Name", name)
