@@ -31,7 +31,8 @@ fn faults(tab: BrowserTab, shelf: Shelf) -> List<Text> {
   expect labels.size == names.size and boxes.size == names.size
 
   keyed = tab.texts(css(".solvent-key li"))
-  others = tab.bounding_boxes(css(".solvent circle, .mark, .axes text:not(.title)"))
+  expect tab.count(css(".leader")) >= keyed.size
+  others = tab.bounding_boxes(css(".solvent circle, .mark, .target .ring, .axes text:not(.title)"))
   chart = tab.bounding_box(css(".triangle"))
   var found = List<Text>()
   for i, box in boxes {

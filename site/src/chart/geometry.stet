@@ -48,6 +48,18 @@ pub fn grid() -> Text {
   path
 }
 
+// The numbers along the three sides, and the middle of each.
+pub fn ticks() -> List<(Int, Spot)> {
+  [20, 40, 60, 80].flat_map(value => {
+    (share, rest) = (F64(value), F64(100 - value))
+    [
+      (value, drawn_at(share, 0.0).moved(0.0, 2.9)),
+      (value, drawn_at(rest, share).moved(2.8, -0.7)),
+      (value, drawn_at(0.0, rest).moved(-2.8, -0.7)),
+    ]
+  })
+}
+
 // With round caps, each of these empty strokes is a dot.
 pub fn dots(places: [Point]) -> Text { places.map(place => "M{pair(drawn(place))}h0").join("") }
 

@@ -1,65 +1,145 @@
-// Finds room for each solvent's name beside its dot.
+// Finds room for a label for each solvent: its name beside its dot, or else its number in a key.
+import math { pi }
 import ../estimate/plane { Spot }
-import ./geometry
+import ../rules/blend { Blend }
+import ../rules/shelf { Shelf }
+import ../rules/trial { Trial }
+import ./geometry { drawn }
 
 pub const font_size = 2.3
 
-data Box { middle: Spot, half_width: F64, half_height: F64 }
+// A number counts from 1 along the shelf, so it's the same on every chart.
+pub data Label { dot: Spot, name: Text, number: Int?, box: Box }
+
+pub data Box { middle: Spot, half_width: F64, half_height: F64 }
+
+fn square(middle: Spot, half_side: F64) -> Box {
+  Box { middle, half_width: half_side, half_height: half_side }
+}
 
 fn Box.overlaps(self, other: Box) -> Bool {
   (@middle.x - other.middle.x).abs() < @half_width + other.half_width
     and (@middle.y - other.middle.y).abs() < @half_height + other.half_height
 }
 
-// The middle of each name: on the first side of its dot where it's in sight and covers the least.
-// `size` scales the dots and the names, which shrink as the chart is zoomed in.
-pub fn place(dots: [(Spot, Text)], size: F64) -> List<Spot> {
-  var taken = dots.map(((dot, _)) => Box { middle: dot, half_width: size, half_height: size })
-  var middles = List<Spot>()
-  for (dot, name) in dots {
-    choices = around(dot, name, size)
-    best = choices.min_by(box => (not is_in_sight(box), taken.count(other => box.overlaps(other))))
-      else panic("there are always choices")
-    middles.push(best.middle)
-    taken.push(best)
+fn Box.nearest_to(self, spot: Spot) -> Spot {
+  Spot {
+    x: spot.x.clamp(@middle.x - @half_width, @middle.x + @half_width),
+    y: spot.y.clamp(@middle.y - @half_height, @middle.y + @half_height),
   }
-
-  middles
 }
 
-// Left comes first, since trials gather to the right of the strong solvents.
-fn around(dot: Spot, name: Str, size: F64) -> List<Box> {
-  half_width = F64(name.char_count()) * font_size * size * 0.28
-  half_height = font_size * size * 0.55
-  (across, down) = (half_width + 1.6 * size, half_height + 1.4 * size)
-  offsets = if dot.x < 75.0 {
-    [(-across, 0.0), (0.0, -down), (0.0, down), (across, 0.0), (-across, -down), (across, -down)]
-  } else {
-    [(0.0, down), (0.0, -down), (across, 0.0), (-across, 0.0), (-across, -down), (across, -down)]
+fn Box.distance_to(self, spot: Spot) -> F64 { @nearest_to(spot).distance_to(spot) }
+
+// The far end of the line from its dot, which is none if the label is right beside that.
+pub fn Label.line_end(self, size: F64) -> Spot? {
+  if @box.distance_to(@dot) > 1.5 * size { @box.nearest_to(@dot) } else { none }
+}
+
+// `size` scales the dots, the trials' marks and the labels, which shrink as the chart is zoomed in.
+pub fn place(shelf: Shelf, trials: [Trial], blend: Blend?, size: F64) -> List<Label> {
+  solvents = shelf.solvents.values()
+  dots = solvents.map(solvent => drawn(solvent.place))
+  var taken = dots.map(dot => square(dot, size))
+    + trials.map(trial => mark_of(shelf, trial, size))
+    + geometry.ticks().map(((_, spot)) => square(spot, 2.1))
+  if blend is some(ringed) {
+    taken.push(square(drawn(shelf.place_of(ringed)), 2.75 * size))
   }
 
-  offsets.map(((x, y)) => Box {
-    middle: Spot { x: dot.x + x, y: dot.y + y },
-    half_width,
-    half_height,
+  // Every solvent gets room for a number first, so that no name can crowd another's number out.
+  var labels = List<Label>()
+  for i, dot in dots {
+    box = room_for_number(dot, i + 1, size, taken, dots)
+    labels.push(Label { dot, name: solvents[i].name, number: i + 1, box })
+    taken.push(box)
+  }
+
+  for i, edit label in labels {
+    taken.retain(other => other != label.box)
+    if beside(label.dot, label.name, size)
+          .first_where(it => is_free(it, taken) and belongs_to(it, i, dots))
+        is some(box) {
+      (label.number, label.box) = (none, box)
+    }
+
+    taken.push(label.box)
+  }
+
+  labels
+}
+
+fn mark_of(shelf: Shelf, trial: Trial, size: F64) -> Box {
+  square(drawn(shelf.place_of(trial.blend)), size * if trial.moved_paint() { 2.3 } else { 1.75 })
+}
+
+// A number goes as far out as it has to. It keeps away from every dot, so that only its line says
+// which is meant.
+fn room_for_number(dot: Spot, number: Int, size: F64, taken: [Box], dots: [Spot]) -> Box {
+  shape = box_round("{number}", dot, size)
+  for ring in 3..100 {
+    (radius, steps) = (F64(ring) * 1.3 * size, 4 * ring)
+    for step in 0..steps {
+      angle = 2.0 * pi * F64(step) / F64(steps)
+      box = Box { ..shape, middle: dot.moved(-radius * angle.sin(), radius * angle.cos()) }
+      if is_free(box, taken) and dots.all(it => box.distance_to(it) > 2.4 * size) { return box }
+    }
+  }
+
+  // Only a shelf of hundreds can fill the whole drawing.
+  shape
+}
+
+// Left comes first, since trials gather to the right of the strong solvents. The wider gap clears a
+// mark or a ring on the dot itself.
+fn beside(dot: Spot, name: Str, size: F64) -> List<Box> {
+  shape = box_round(name, dot, size)
+  [1.3, 2.9].flat_map(gap => {
+    (across, down) = (shape.half_width + gap * size, shape.half_height + gap * size)
+    offsets = if dot.x < 75.0 {
+      [(-across, 0.0), (0.0, -down), (0.0, down), (across, 0.0), (-across, -down), (across, -down)]
+    } else {
+      [(0.0, down), (0.0, -down), (across, 0.0), (-across, 0.0), (-across, -down), (across, -down)]
+    }
+
+    offsets.map(((x, y)) => Box { ..shape, middle: dot.moved(x, y) })
   })
+}
+
+// A name is read as the nearest dot's, so every other dot has to be clearly farther from it.
+fn belongs_to(box: Box, own: Int, dots: [Spot]) -> Bool {
+  reach = 1.5 * box.distance_to(dots[own])
+  dots.count(dot => box.distance_to(dot) < reach) == 1
+}
+
+fn is_free(box: Box, taken: [Box]) -> Bool {
+  is_in_sight(box) and not taken.any(other => box.overlaps(other))
 }
 
 fn is_in_sight(box: Box) -> Bool {
   box.middle.x - box.half_width >= geometry.left
     and box.middle.x + box.half_width <= geometry.left + geometry.width
+    and box.middle.y - box.half_height >= geometry.top
+    and box.middle.y + box.half_height <= geometry.top + geometry.height
 }
 
-test "the names of two neighbors go to different sides" {
-  dots: List<(Spot, Text)> = [
-    (Spot { x: 50.0, y: 70.0 }, "Ethanol"),
-    (Spot { x: 54.0, y: 70.0 }, "Isopropanol"),
-  ]
-  middles = place(dots, 1.0)
-  expect middles[0].x < 50.0 and middles[0].y == 70.0
-  expect middles[1].x == 54.0 and middles[1].y < 70.0
+fn box_round(text: Str, middle: Spot, size: F64) -> Box {
+  em = font_size * size
+  Box { middle, half_width: width_of(text, size) / 2.0 + 0.15 * em, half_height: 0.7 * em }
 }
 
-test "a long name in the corner stays inside the drawing" {
-  expect place([(Spot { x: 100.0, y: 86.6 }, "2,2,4-Trimethylpentane")], 1.0)[0].x < 90.0
+// Text is drawn at just this width, so that it fits its box whatever font the browser has.
+pub fn width_of(text: Str, size: F64) -> F64 {
+  var ems = 0.0
+  for letter in text.chars { ems += ems_of(letter) }
+  ems * font_size * size
+}
+
+fn ems_of(letter: Char) -> F64 {
+  match letter {
+    ' ' | ',' | '-' | '.' | '(' | ')' | 'I' | 'f' | 'i' | 'j' | 'l' | 'r' | 't' => 0.32
+    'M' | 'W' | 'm' | 'w' => 0.87
+    'A'..='Z' => 0.7
+    else => if letter < '⺀' { 0.58 } else { 1.0 }  // Chinese and Japanese letters are square.
+  }
 }

@@ -9,6 +9,7 @@ import ../rules/trial { Trial }
 import ../wording
 import ./geometry
 import ./legend { Legend }
+import ./solvent_key { SolventKey }
 import ./triangle { Triangle }
 
 const reshaping_ms = 700.0
@@ -92,9 +93,11 @@ pub view ChartPanel(
           blend={blend}
           truth={truth}
           size={@mark_size}
+          shows_key={false}
         />
       </div>
     </Zoomable>
+    <SolventKey shelf={shelf} trials={trials} blend={blend} size={@mark_size}/>
     <div class="key" class.zoomed={@is_zoomed}>
       <Legend shows_truth={truth is not none}/>
     </div>

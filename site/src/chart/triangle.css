@@ -4,7 +4,7 @@ path, circle { stroke-linejoin: round; }
 text { text-anchor: middle; text-rendering: geometricPrecision; }
 
 .ground { fill: var(--chart-ground); }
-.grid, .edge, .ties, .region path { vector-effect: non-scaling-stroke; }
+.grid, .edge, .ties, .leader, .region path { vector-effect: non-scaling-stroke; }
 .grid { fill: none; stroke: var(--foreground); stroke-opacity: 0.09; }
 .edge { fill: none; stroke: var(--foreground); stroke-opacity: 0.7; stroke-width: 1.25; }
 .axes text { fill: var(--muted-foreground); font-size: 2px; }
@@ -39,6 +39,7 @@ text { text-anchor: middle; text-rendering: geometricPrecision; }
   stroke-width: 0.2em;
   stroke-linejoin: round;
 }
+.leader { stroke: var(--foreground); }
 .solvent.run-out { opacity: 0.45; }
 .solvent.run-out circle { fill: none; stroke: var(--foreground); stroke-width: 0.2; }
 

@@ -7,13 +7,15 @@ import ../practice/layers { Layers }
 import ../rules/blend { Blend }
 import ../rules/shelf { Shelf }
 import ../rules/trial { Trial }
-import ./geometry { drawn, drawn_at }
+import ./geometry { drawn }
 import ./labels
+import ./solvent_key { SolventKey }
 
 // A region gets one more layer of wash or hatching at each of these chances.
 const percents = [25, 50, 75]
 
 // `size` scales the marks, so that they can keep their size on screen while the chart is zoomed.
+// A caller that leaves out the key has to draw a SolventKey of its own.
 pub view Triangle(
   shelf: Shelf,
   trials: [Trial] = [],
@@ -21,6 +23,7 @@ pub view Triangle(
   blend: Blend? = none,
   truth: Layers? = none,
   size: F64 = 1.0,
+  shows_key: Bool = true,
   ...svg,
 ) {
   <svg
@@ -44,11 +47,14 @@ pub view Triangle(
     <Axes/>
     <Recipes shelf={shelf} size={size}/>
     if blend is some(chosen) { <Mixture shelf={shelf} blend={chosen} size={size}/> }
-    <Solvents shelf={shelf} size={size}/>
+    <Solvents shelf={shelf} trials={trials} blend={blend} size={size}/>
     for i, trial in trials key i {
       <Mark trial={trial} number={i + 1} at={drawn(shelf.place_of(trial.blend))} size={size}/>
     }
   </svg>
+  if shows_key {
+    <SolventKey shelf={shelf} trials={trials} blend={blend} size={size}/>
+  }
 }
 
 // What every triangle on the page shares. The first two hatchings interleave, and the third crosses
@@ -88,11 +94,8 @@ view TrueEdge(region: Region, ...g) {
 view Axes() {
   <g class="axes">
     <path class="edge" d={geometry.triangle()}/>
-    for value in 20..100 by 20 {
-      (share, rest) = (F64(value), F64(100 - value))
-      <text x={drawn_at(share, 0.0).x} y={drawn_at(share, 0.0).y + 3.6}>"{value}"</text>
-      <text x={drawn_at(rest, share).x + 2.8} y={drawn_at(rest, share).y}>"{value}"</text>
-      <text x={drawn_at(0.0, rest).x - 2.8} y={drawn_at(0.0, rest).y}>"{value}"</text>
+    for i, (value, spot) in geometry.ticks() key i {
+      <text dy="0.35em" x={spot.x} y={spot.y}>"{value}"</text>
     }
     <text class="title" x="50" y="94.6">"Dispersion, fd →"</text>
     <text class="title" transform="translate(81 39.8) rotate(60)">"← Polar, fp"</text>
@@ -106,15 +109,26 @@ view Recipes(shelf: Shelf, size: F64) {
   <path class="recipes" d={@path} stroke-width={0.42 * size}/>
 }
 
-view Solvents(shelf: Shelf, size: F64) {
-  live dots = shelf.solvents.values().map(solvent => (drawn(solvent.place), solvent.name))
-  live middles = labels.place(@dots, size)
+view Solvents(shelf: Shelf, trials: [Trial], blend: Blend?, size: F64) {
+  live placed = labels.place(shelf, trials, blend, size)
 
   for i, solvent in shelf.solvents.values() key i {
+    (dot, box) = (@placed[i].dot, @placed[i].box)
+    text = if @placed[i].number is some(number) { "{number}" } else { solvent.name }
     <g class="solvent" data-name={solvent.name} class.run-out={not solvent.is_on_hand}>
-      <circle cx={@dots[i].0.x} cy={@dots[i].0.y} r={0.85 * size}/>
-      <text dy="0.35em" x={@middles[i].x} y={@middles[i].y} font-size={labels.font_size * size}>
-        {solvent.name}
+      if @placed[i].line_end(size) is some(end) {
+        <path class="leader" d={geometry.line(dot, end)}/>
+      }
+      <circle cx={dot.x} cy={dot.y} r={0.85 * size}/>
+      // A browser rounds a letter's outline to whole units, so this is set large and scaled down.
+      <text
+        dy="0.35em"
+        transform="translate({geometry.pair(box.middle)}) scale({size / 10.0})"
+        font-size={labels.font_size * 10.0}
+        textLength={labels.width_of(text, 10.0)}
+        lengthAdjust="spacingAndGlyphs"
+      >
+        {text}
       </text>
     </g>
   }

@@ -30,6 +30,8 @@ pub fn Spot.point(self) -> Point? {
 
 fn to_tenths(points: F64) -> Int? { (points * 10.0).round().to_int() }
 
+pub fn Spot.moved(self, x: F64, y: F64) -> Spot { Spot { x: @x + x, y: @y + y } }
+
 pub fn Spot.distance_to(self, other: Spot) -> F64 { (@x - other.x).hypot(@y - other.y) }
 
 expect spot_of(Point { dispersion: 1000, polar: 0, hydrogen: 0 }) == Spot { x: 100.0, y: 0.0 }

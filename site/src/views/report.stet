@@ -65,14 +65,16 @@ view Findings(id: AreaId, area: Area, assessment: Assessment) {
       <Verdict trials={area.trials} advice={assessment.advice}/>
     </div>
     if not area.trials.is_empty() {
-      <Triangle
-        aria-label="Teas triangle for {area.name}"
-        shelf={studio.shelf}
-        trials={area.trials}
-        forecast={copy assessment.forecast}
-        blend={if assessment.advice is :recommend(blend) { copy blend } else { none }}
-        size={1.25}
-      />
+      <div>
+        <Triangle
+          aria-label="Teas triangle for {area.name}"
+          shelf={studio.shelf}
+          trials={area.trials}
+          forecast={copy assessment.forecast}
+          blend={if assessment.advice is :recommend(blend) { copy blend } else { none }}
+          size={1.25}
+        />
+      </div>
       <div class="log">
         <TrialLog area={id} name={area.name} trials={area.trials} can_strike={false}/>
       </div>
