@@ -5,7 +5,7 @@ import test_tabs { BrowserTab, css, open_tab, wait }
 import ./rules/painting { Painting }
 import ./rules/samples { harmful, inert, twelve_solvents }
 import ./rules/shelf { Shelf }
-import ./steps { answer, open_file }
+import ./steps { answer, number, open_file }
 
 with test_tabs
 
@@ -77,6 +77,19 @@ test "the twelve common solvents can be told apart on every chart, on a phone an
   for width in [1366, 360] {
     tab.resize(width, 800)
     expect faults_everywhere(tab, twelve_solvents()) == []
+  }
+}
+
+test "the fine dots of twelve solvents leave the regions in sight" {
+  set_time_limit(2m)
+  tab = open_with_twelve()
+  for screen in ["Testing", "Solvents", "Report"] {
+    tab.click(screen)
+    count = (tab.attribute(css(".recipes"), "d") else "").bytes.count(it => it == 'M')
+    width = number(tab.attribute(css(".recipes"), "stroke-width"))
+
+    // These solvents span some 470 square points of the triangle, and dots cover under a tenth.
+    expect count > 50 and F64(count) * 0.785 * width * width < 47.0
   }
 }
 
