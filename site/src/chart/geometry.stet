@@ -60,8 +60,31 @@ pub fn ticks() -> List<(Int, Spot)> {
   })
 }
 
+const dot_spacing = 1.5
+
 // With round caps, each of these empty strokes is a dot.
-pub fn dots(places: [Point]) -> Text { places.map(place => "M{pair(drawn(place))}h0").join("") }
+pub fn dots(places: [Point]) -> Text {
+  thinned(places.map(drawn)).map(spot => "M{pair(spot)}h0").join("")
+}
+
+// Thousands of dots would hide the regions. So each cell of a grid keeps its first one that's clear
+// of those in the cells around it.
+fn thinned(spots: [Spot]) -> List<Spot> {
+  var kept = Map<(Int, Int), Spot>()
+  for spot in spots {
+    (column, row) = (cell_of(spot.x), cell_of(spot.y))
+    is_crowded = kept.has((column, row)) or [-1, 0, 1].any(across => [-1, 0, 1].any(down => {
+      kept.get((column + across, row + down)) is some(other)
+        and other.distance_to(spot) < dot_spacing
+    }))
+
+    if not is_crowded { kept[(column, row)] = spot }
+  }
+
+  kept.values()
+}
+
+fn cell_of(coordinate: F64) -> Int { (coordinate / dot_spacing).floor().to_int_clamped() }
 
 // Curves from the middle of each side of an outline to the middle of the next, to round it off.
 pub fn outline(chances: Field, level: F64) -> Text {

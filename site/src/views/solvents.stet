@@ -42,7 +42,7 @@ pub view Solvents() {
     <figure>
       <Triangle aria-label="Your solvents on the Teas triangle" shelf={studio.shelf}/>
       <figcaption>
-        "The guide chooses among {@recipe_count.with_noun("blend", "blends")}, shown as fine dots. A mild solvent and two different strong ones reach the most."
+        "The guide chooses among {@recipe_count.with_noun("blend", "blends")}, and the fine dots show where they lie. A mild solvent and two different strong ones reach the most."
       </figcaption>
     </figure>
     if @is_adding {
