@@ -40,33 +40,35 @@ pub fn Label.line_end(self, size: F64) -> Spot? {
 pub fn place(shelf: Shelf, trials: [Trial], blend: Blend?, size: F64) -> List<Label> {
   solvents = shelf.solvents.values()
   dots = solvents.map(solvent => drawn(solvent.place))
-  var taken = dots.map(dot => square(dot, size))
+  var marks = dots.map(dot => square(dot, size))
     + trials.map(trial => mark_of(shelf, trial, size))
     + geometry.ticks().map(((_, spot)) => square(spot, 2.1))
   if blend is some(ringed) {
-    taken.push(square(drawn(shelf.place_of(ringed)), 2.75 * size))
+    marks.push(square(drawn(shelf.place_of(ringed)), 2.75 * size))
   }
 
   // Every solvent gets room for a number first, so that no name can crowd another's number out.
-  var labels = List<Label>()
+  var labels = List<Label>(), taken = copy marks
   for i, dot in dots {
     box = room_for_number(dot, i + 1, size, taken, dots)
     labels.push(Label { dot, name: solvents[i].name, number: i + 1, box })
     taken.push(box)
   }
 
-  for i, edit label in labels {
-    taken.retain(other => other != label.box)
-    if beside(label.dot, label.name, size)
-          .first_where(it => is_free(it, taken) and belongs_to(it, i, dots))
-        is some(box) {
-      (label.number, label.box) = (none, box)
-    }
-
-    taken.push(label.box)
+  for i, dot in dots {
+    others = (labels[..i] + labels[i + 1..]).map(it => it.kept_from_names(size))
+    box = beside(dot, solvents[i].name, size)
+        .first_where(it => is_free(it, marks) and is_free(it, others) and belongs_to(it, i, dots))
+      else continue
+    (labels[i].number, labels[i].box) = (none, box)
   }
 
   labels
+}
+
+// A number right before another solvent's name would read as that one's.
+fn Label.kept_from_names(self, size: F64) -> Box {
+  if @number is none { @box } else { Box { ..@box, half_width: @box.half_width + 2.5 * size } }
 }
 
 fn mark_of(shelf: Shelf, trial: Trial, size: F64) -> Box {
@@ -102,8 +104,17 @@ fn beside(dot: Spot, name: Str, size: F64) -> List<Box> {
       [(0.0, down), (0.0, -down), (across, 0.0), (-across, 0.0), (-across, -down), (across, -down)]
     }
 
-    offsets.map(((x, y)) => Box { ..shape, middle: dot.moved(x, y) })
+    offsets.map(((x, y)) => slid_into_sight(Box { ..shape, middle: dot.moved(x, y) }))
   })
+}
+
+fn slid_into_sight(box: Box) -> Box {
+  center = geometry.left + geometry.width / 2.0
+  slack = max(0.0, geometry.width / 2.0 - box.half_width - 0.1)
+  Box {
+    ..box,
+    middle: Spot { ..box.middle, x: box.middle.x.clamp(center - slack, center + slack) },
+  }
 }
 
 // A name is read as the nearest dot's, so every other dot has to be clearly farther from it.

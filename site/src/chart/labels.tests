@@ -1,4 +1,4 @@
-import ../rules/samples { solvent, three_solvents, twelve_solvents }
+import ../rules/samples { acetone, inert, isooctane, mix, solvent, three_solvents, twelve_solvents }
 import ../rules/shelf { Solvent }
 
 fn shelf_of(solvents: [Solvent]) -> Shelf {
@@ -17,7 +17,20 @@ test "the names of two neighbors go to different sides" {
 
 test "a long name in the corner stays inside the drawing" {
   label = place(shelf_of([solvent("2,2,4-Trimethylpentane", 1000, 0, 0)]), [], none, 1.0)[0]
-  expect label.number is none and label.box.middle.x < 90.0
+  expect label.number is none and label.box.middle.x + label.box.half_width <= 108.0
+}
+
+test "the name in the corner slides along to clear the first trial, at every size" {
+  first = inert(mix([(isooctane, 4), (acetone, 1)]))
+  expect place(three_solvents(), [first], none, each(1.0, 1.25, 1.35)).all(it => it.number is none)
+}
+
+test "no number stands right beside another solvent's name" {
+  placed = place(twelve_solvents(), [], none, each(1.0, 1.25, 1.35))
+  for numbered in placed.filter(it => it.number is not none) {
+    reach = Box { ..numbered.box, half_width: numbered.box.half_width + font_size }
+    expect placed.all(it => it.number is not none or not it.box.overlaps(reach))
+  }
 }
 
 test "two solvents in one place are numbered, since a name could be taken for either" {

@@ -9,8 +9,11 @@ pub view SolventKey(shelf: Shelf, trials: [Trial], blend: Blend?, size: F64) {
     .filter_map(it => it.number.map(number => (number, it.name)))
 
   if not @numbered.is_empty() {
-    <ul class="solvent-key" aria-label="Numbered solvents">
-      for (number, name) in @numbered key number { <li><b>"{number}"</b>" {name}"</li> }
-    </ul>
+    <div class="solvent-key">
+      <span class="muted">"Solvents:"</span>
+      <ul>
+        for (number, name) in @numbered key number { <li><b>"{number}"</b>" {name}"</li> }
+      </ul>
+    </div>
   }
 }
