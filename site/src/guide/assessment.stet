@@ -19,7 +19,8 @@ pub fn assess(painting: Painting, area: AreaId) -> Assessment {
   // It never asks for a sixteenth swab on one color.
   claim if painting.trials_on(area).size >= 15 { result.advice is :recommend(_) | :stop(_) }
 
-  // However many swabs the other colors have had, an untested one gets its first.
+  // Only a color's own swabs count against it, so an untested one always gets its first.
+  claim if result.advice is :stop(:swab_limit) { painting.trials_on(area).size >= 15 }
   claim if painting.trials_on(area).is_empty() and not painting.shelf.on_hand().is_empty() {
     result.advice is :test(_)
   }
