@@ -1,6 +1,7 @@
 // The rules that advice has to keep, in the conservator's terms. They're written apart from the
 // code that keeps them, so that one slip can't change both.
-import ../rules/blend { Blend, SolventId }
+import ../rules/blend { Blend }
+import ../rules/measures { are_within, is_same_liquid, of_blend }
 import ../rules/shelf { Shelf }
 import ../rules/trial { Trial }
 
@@ -31,7 +32,7 @@ pub spec fn has_worked(shelf: Shelf, trials: [Trial], blend: Blend) -> Bool {
 pub spec fn is_mildest(shelf: Shelf, trials: [Trial], blend: Blend) -> Bool {
   has_worked(shelf, trials, blend) and every trial in trials {
     if has_worked(shelf, trials, trial.blend) {
-      shelf.place_of(trial.blend).dispersion <= shelf.place_of(blend).dispersion
+      of_blend(shelf, trial.blend).fd <= of_blend(shelf, blend).fd
     }
   }
 }
@@ -56,18 +57,14 @@ pub spec fn never_moved_paint(trials: [Trial], blend: Blend) -> Bool {
 // It's more than 4 points from every blend that moved paint.
 pub spec fn is_clear_of_damage(shelf: Shelf, trials: [Trial], blend: Blend) -> Bool {
   every trial in trials {
-    trial.paint == :sound or not shelf.place_of(blend).is_within(40, shelf.place_of(trial.blend))
+    trial.paint == :sound
+      or not are_within(40, of_blend(shelf, blend), of_blend(shelf, trial.blend))
   }
 }
 
 // Its dispersion is at most 10 points below that of any blend that moved paint.
 spec fn does_not_escalate(shelf: Shelf, trials: [Trial], blend: Blend) -> Bool {
   every trial in trials {
-    trial.paint == :sound
-      or shelf.place_of(trial.blend).dispersion - shelf.place_of(blend).dispersion <= 100
+    trial.paint == :sound or of_blend(shelf, trial.blend).fd - of_blend(shelf, blend).fd <= 100
   }
-}
-
-spec fn is_same_liquid(a: Blend, b: Blend) -> Bool {
-  every id: SolventId { a.parts_of(id) * b.total() == b.parts_of(id) * a.total() }
 }

@@ -1,5 +1,6 @@
 // A blend is a recipe: so many whole parts of each of a few solvents.
 import json { Json }
+import ./measures
 
 pub const most_parts = 20
 
@@ -16,9 +17,15 @@ pub fn Blend.neat(solvent: SolventId) -> Blend {
   Blend { portions: [Portion { solvent, parts: 1 }] }
 }
 
-pub fn Blend.total(self) -> Int { @portions.sum(portion => Int(portion.parts)) }
+pub fn Blend.total(self) -> Int {
+  claim result == measures.all_parts(self)
+
+  @portions.sum(portion => Int(portion.parts))
+}
 
 pub fn Blend.parts_of(self, solvent: SolventId) -> Int {
+  claim result == measures.parts_of(self, solvent)
+
   @portions.sum(portion => if portion.solvent == solvent { Int(portion.parts) } else { 0 })
 }
 
@@ -40,9 +47,7 @@ pub fn Blend.with_parts(self, solvent: SolventId, parts: Int) -> Blend? {
 // Two recipes make the same liquid if every solvent has the same share in both. So 2 : 4 is the
 // same as 1 : 2, in whichever order it's written.
 pub fn Blend.is_same_as(self, other: Blend) -> Bool {
-  claim result == every solvent: SolventId {
-    @parts_of(solvent) * other.total() == other.parts_of(solvent) * @total()
-  }
+  claim result == measures.is_same_liquid(self, other)
 
   @portions.all(portion => has_same_share(self, other, portion.solvent))
     and other.portions.all(portion => has_same_share(self, other, portion.solvent))

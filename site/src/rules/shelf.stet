@@ -1,6 +1,7 @@
 // The conservator's solvents, and what can be mixed from them.
 import json { Json }
 import ./blend { Blend, Portion, SolventId }
+import ./measures { of_solvent }
 import ./teas { Point, Tenths }
 
 pub data Solvent {
@@ -68,8 +69,15 @@ pub fn Shelf.can_mix(self, blend: Blend) -> Bool {
 
 // A blend lies at the average of its solvents, weighted by their parts.
 pub fn Shelf.place_of(self, blend: Blend) -> Point {
+  claim measures.at(result) == measures.of_blend(self, blend)
+
   var dispersion = 0, polar = 0, hydrogen = 0
-  for portion in blend.portions {
+  for i, portion in blend.portions {
+    invariant dispersion
+      == blend.portions[..i].sum(it => it.parts * of_solvent(self, it.solvent).fd)
+    invariant polar == blend.portions[..i].sum(it => it.parts * of_solvent(self, it.solvent).fp)
+    invariant hydrogen == blend.portions[..i].sum(it => it.parts * of_solvent(self, it.solvent).fh)
+
     place = @solvent(portion.solvent).place
     parts = Int(portion.parts)
     dispersion += parts * place.dispersion

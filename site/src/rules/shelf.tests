@@ -8,6 +8,14 @@ test "a blend lies at the average of its solvents, by their parts" {
     == Point { dispersion: 610, polar: 167, hydrogen: 223 }
 }
 
+type Few = Int where 1 <= it <= 4
+
+test "a recipe lies in the same place in any multiple" (a: Few, b: Few, c: Few, times: Few) {
+  shelf = three_solvents()
+  expect shelf.place_of(mix([(isooctane, a), (acetone, b), (ethanol, c)]))
+    == shelf.place_of(mix([(ethanol, c * times), (isooctane, a * times), (acetone, b * times)]))
+}
+
 test "three solvents give 3 neat, 31 of each pair and 19 of all three, with none repeated" {
   recipes = three_solvents().recipes()
   expect recipes.size == 3 + 3 * 31 + 19

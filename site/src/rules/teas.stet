@@ -1,5 +1,6 @@
 // Places on the Teas triangle, where three solubility values that add up to 100 fix a point.
 import json { Json }
+import ./measures
 
 // The rules count in whole tenths of a point, so that no comparison depends on a float's rounding.
 pub const whole = 1000
@@ -36,6 +37,7 @@ pub fn from_hansen(dispersion: Tenths, polar: Tenths, hydrogen: Tenths) -> Point
 
 pub fn divide_rounding(amount: Int, count: Int) -> Int {
   require amount >= 0 and count > 0
+  claim result == measures.average(amount, count)
   claim 2 * (result * count - amount) <= count and 2 * (amount - result * count) <= count
 
   (2 * amount + count) / (2 * count)
@@ -54,6 +56,7 @@ pub fn Point.is_milder_than(self, other: Point) -> Bool { @dispersion > other.di
 
 // Distances are measured on a triangle whose side is 100 points, and `tenths` is one of them.
 pub fn Point.is_within(self, tenths: Tenths, other: Point) -> Bool {
+  claim result == measures.are_within(tenths, measures.at(self), measures.at(other))
   claim if self == other { result }
 
   twice_squared_distance(self, other) <= 2 * tenths * tenths

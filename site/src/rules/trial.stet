@@ -1,6 +1,7 @@
 // One swab test, and what the trials of a single color area say about a blend.
 import json { Json }
 import ./blend { Blend }
+import ./measures { are_within, of_blend }
 import ./shelf { Shelf }
 import ./teas { Point }
 
@@ -54,6 +55,12 @@ const most_escalation = 100
 
 // Whether damage that has been seen is reason enough not to try a blend at this place.
 pub fn is_ruled_out(shelf: Shelf, trials: [Trial], place: Point) -> Bool {
+  claim result == any trial in trials {
+    trial.paint != :sound
+      and (are_within(40, measures.at(place), of_blend(shelf, trial.blend))
+        or of_blend(shelf, trial.blend).fd - place.dispersion > 100)
+  }
+
   is_near_damage(shelf, trials, place) or trials.any(trial => {
     trial.moved_paint()
       and place.dispersion < shelf.place_of(trial.blend).dispersion - most_escalation
