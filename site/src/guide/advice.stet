@@ -2,12 +2,12 @@
 // allow, so every claim here holds whatever the estimate says.
 import ../estimate/forecast { Forecast }
 import ../rules/blend { Blend }
+import ../rules/promises
 import ../rules/shelf { Shelf }
 import ../rules/teas { Point }
 import ../rules/trial {
   Trial, is_near_damage, is_ruled_out, mildest_success, times_moved, was_tried,
 }
-import ./promises
 import ./worth
 
 pub type Advice = test(Blend) | recommend(Blend) | stop(Reason) | add_solvents

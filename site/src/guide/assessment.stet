@@ -1,8 +1,8 @@
 // The estimate and the advice for one color area of a painting. The page gets both from here alone.
 import ../estimate/forecast { Forecast }
 import ../rules/painting { AreaId, Painting }
+import ../rules/promises
 import ./advice { Advice }
-import ./promises
 
 pub data Assessment { forecast: Forecast, advice: Advice }
 

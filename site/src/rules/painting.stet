@@ -25,6 +25,23 @@ pub type Painting {
     every id: AreaId { @trials_on(id).starts_with(old @trials_on(id)) }
   }
 
+  // Nor does a trial appear that she didn't record.
+  claim every method except [record] {
+    every id: AreaId { @trials_on(id).size <= old @trials_on(id).size }
+  }
+
+  // An area stays until she removes it.
+  claim every method except [remove_area] {
+    every id, _ in old @areas { @areas.has(id) }
+  }
+
+  // A solvent that has been used keeps its place unless she corrects it, so its trials keep theirs.
+  claim every method except [correct_solvent] {
+    every id, solvent in old @shelf.solvents {
+      if old @has_used(id) { @shelf.solvents.get(id)?.place == solvent.place }
+    }
+  }
+
 pub Painting is Json
 
 pub fn Painting.new(title: Str, shelf: Shelf) -> Painting {
@@ -61,9 +78,20 @@ pub fn Painting.record(edit self, id: AreaId, trial: Trial) -> Bool {
 
 // Takes out a trial that was entered by mistake. It does nothing if another has taken its place.
 pub fn Painting.strike(edit self, id: AreaId, position: Int, trial: Trial) {
+  // That trial is the only one lost, even if others are just like it.
+  spec before = old @trials_on(id)
+  claim @trials_on(id)
+    == if 0 <= position < before.size and before[position] == trial {
+      before[..position] + before[position + 1..]
+    } else {
+      before
+    }
+
   claim every other: AreaId {
     other == id or identical(@trials_on(other), old @trials_on(other))
   }
+
+  claim identical(@shelf, old @shelf) and @areas.keys() == old @areas.keys()
 
   edit area = @areas.get(id) else return
   if area.trials.get(position) == trial { area.trials.remove(position) }
@@ -83,7 +111,12 @@ pub fn Painting.relabel_area(edit self, id: AreaId, name: Str, color: Color) {
   (area.name, area.color) = (name, color)
 }
 
-pub fn Painting.remove_area(edit self, id: AreaId) { @areas.retain((other, _) => other != id) }
+pub fn Painting.remove_area(edit self, id: AreaId) {
+  claim not @areas.has(id) and identical(@shelf, old @shelf)
+  claim every other: AreaId { other == id or @areas.get(other) == old @areas.get(other) }
+
+  @areas.retain((other, _) => other != id)
+}
 
 pub fn Painting.add_solvent(edit self, solvent: Solvent) {
   @shelf.solvents[unused_id(@shelf.solvents.keys())] = solvent
@@ -97,6 +130,11 @@ pub fn Painting.correct_solvent(edit self, id: SolventId, solvent: Solvent) {
 }
 
 pub fn Painting.set_on_hand(edit self, id: SolventId, is_on_hand: Bool) {
+  claim every other, solvent in old @shelf.solvents {
+    @shelf.solvents.get(other)
+      == if other == id { Solvent { ..solvent, is_on_hand } } else { solvent }
+  }
+
   if edit @shelf.solvents.get(id) is some(solvent) { solvent.is_on_hand = is_on_hand }
 }
 
@@ -107,6 +145,9 @@ pub fn Painting.has_used(self, id: SolventId) -> Bool {
 // Returns false if a trial has used the solvent. Were it removed and added again, the guide would
 // lose track of what it had done.
 pub fn Painting.remove_solvent(edit self, id: SolventId) -> Bool {
+  claim result == not old @has_used(id)
+  claim if result { not @shelf.solvents.has(id) } else { identical(self, old self) }
+
   if @has_used(id) { return false }
   @shelf.solvents.retain((other, _) => other != id)
 

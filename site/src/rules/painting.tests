@@ -35,6 +35,14 @@ test "striking the same trial twice doesn't take out the next one" {
   expect painting.trials_on(sky) == [damage]
 }
 
+test "striking one of several trials that are alike takes out just that one" {
+  var painting = two_colors()
+  (repeated, damage) = (clean(Blend.neat(acetone)), harmful(Blend.neat(ethanol)))
+  for trial in [repeated, damage, repeated] { expect painting.record(sky, trial) }
+  painting.strike(sky, 2, repeated)
+  expect painting.trials_on(sky) == [repeated, damage]
+}
+
 test "a solvent can be removed only while no trial has used it" {
   var painting = two_colors()
   expect painting.record(cloak, harmful(Blend.neat(acetone)))

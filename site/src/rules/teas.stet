@@ -51,9 +51,6 @@ pub fn Point.in_points(self) -> (F64, F64, F64) {
   (F64(@dispersion) / 10.0, F64(@polar) / 10.0, F64(@hydrogen) / 10.0)
 }
 
-// Milder means less polar, as in the Feller and Cremonesi series of cleaning tests.
-pub fn Point.is_milder_than(self, other: Point) -> Bool { @dispersion > other.dispersion }
-
 // Distances are measured on a triangle whose side is 100 points, and `tenths` is one of them.
 pub fn Point.is_within(self, tenths: Tenths, other: Point) -> Bool {
   claim result == measures.are_within(tenths, measures.at(self), measures.at(other))

@@ -22,5 +22,4 @@ test "moving 3 points from one value to another is a distance of 3" {
   moved = Point { dispersion: 440, polar: 350, hydrogen: 210 }
   expect acetone.distance_to(moved) == 3.0
   expect acetone.is_within(30, moved) and not acetone.is_within(29, moved)
-  expect acetone.is_milder_than(moved) and not moved.is_milder_than(acetone)
 }

@@ -2,6 +2,7 @@
 import json { Json }
 import ./blend { Blend }
 import ./measures { are_within, of_blend }
+import ./promises
 import ./shelf { Shelf }
 import ./teas { Point }
 
@@ -81,23 +82,18 @@ pub fn nearest_damage(shelf: Shelf, trials: [Trial], place: Point) -> Int? {
 }
 
 // A clean trial is a success unless another trial of the same blend went worse.
-pub fn is_success(trials: [Trial], trial: Trial) -> Bool {
+fn is_success(trials: [Trial], trial: Trial) -> Bool {
   trial.is_clean()
     and trials.all(other => other.is_clean() or not other.blend.is_same_as(trial.blend))
 }
 
 // The mildest success that can still be mixed, or the earliest of several that are equally mild.
+// Milder means less polar, as in the Feller and Cremonesi series of cleaning tests.
 pub fn mildest_success(shelf: Shelf, trials: [Trial]) -> Blend? {
   claim if result is some(blend) {
-    shelf.can_mix(blend)
-      and any trial in trials { trial.blend == blend and is_success(trials, trial) }
-  }
-
-  claim every trial in trials {
-    if is_success(trials, trial) and shelf.can_mix(trial.blend) {
-      result is some(blend)
-        and not shelf.place_of(trial.blend).is_milder_than(shelf.place_of(blend))
-    }
+    promises.is_mildest(shelf, trials, blend)
+  } else {
+    every trial in trials { not promises.has_worked(shelf, trials, trial.blend) }
   }
 
   successes = trials.filter(trial => is_success(trials, trial) and shelf.can_mix(trial.blend))

@@ -1,9 +1,9 @@
 // The rules that advice has to keep, in the conservator's terms. They're written apart from the
 // code that keeps them, so that one slip can't change both.
-import ../rules/blend { Blend }
-import ../rules/measures { are_within, is_same_liquid, of_blend }
-import ../rules/shelf { Shelf }
-import ../rules/trial { Trial }
+import ./blend { Blend }
+import ./measures { are_within, is_same_liquid, of_blend }
+import ./shelf { Shelf }
+import ./trial { Trial }
 
 pub spec fn is_fit_to_try(shelf: Shelf, trials: [Trial], blend: Blend) -> Bool {
   is_from_the_shelf(shelf, blend)
@@ -29,10 +29,13 @@ pub spec fn has_worked(shelf: Shelf, trials: [Trial], blend: Blend) -> Bool {
     }
 }
 
+// Nothing milder has worked, and nothing as mild that has worked was tried before it.
 pub spec fn is_mildest(shelf: Shelf, trials: [Trial], blend: Blend) -> Bool {
-  has_worked(shelf, trials, blend) and every trial in trials {
+  has_worked(shelf, trials, blend) and every i, trial in trials {
     if has_worked(shelf, trials, trial.blend) {
-      of_blend(shelf, trial.blend).fd <= of_blend(shelf, blend).fd
+      of_blend(shelf, trial.blend).fd < of_blend(shelf, blend).fd
+        or (of_blend(shelf, trial.blend).fd == of_blend(shelf, blend).fd
+          and any j in 0..=i { trials[j].blend == blend })
     }
   }
 }
