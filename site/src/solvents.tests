@@ -125,6 +125,15 @@ test "when her only solvent does nothing, adding another reopens the area" {
   expect text_of(tab, ".recipe .name") == "White spirit | Isopropanol"
 }
 
+test "a shelf with nothing mild starts from its least risky blend, with a warning" {
+  tab = open_shelf()
+  tab.click("Isooctane is on hand")
+  tab.click("Go to testing")
+  expect recipe_shown(tab) == "1 part Ethanol"
+  expect text_of(tab, ".chances .paint") == "Moves paint 35%"
+  expect tab.has_text(css(".why"), "This is a risky start, but nothing that you can mix is safer.")
+}
+
 test "a double click on a common solvent adds only that one" {
   tab = open_shelf()
   tab.resize(1366, 800)

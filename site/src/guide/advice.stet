@@ -8,6 +8,7 @@ import ../rules/teas { Point }
 import ../rules/trial {
   Trial, is_near_damage, is_ruled_out, mildest_success, times_moved, was_tried,
 }
+import ./risk
 import ./worth
 
 pub type Advice = test(Blend) | recommend(Blend) | stop(Reason) | add_solvents
@@ -29,6 +30,7 @@ pub const most_swabs = 15
 
 pub fn advise(shelf: Shelf, trials: [Trial], forecast: Forecast) -> Advice {
   claim if result is :test(blend) { promises.is_fit_to_try(shelf, trials, blend) }
+  claim if result is :test(blend) { risk.is_acceptable(shelf, trials, forecast, blend) }
   claim if result is :test(_) { trials.count(trial => trial.paint != :sound) < 3 }
   claim if result is :test(_) { trials.size < 15 }
   claim if result is :recommend(blend) { promises.is_fit_to_use(shelf, trials, blend) }
@@ -92,7 +94,10 @@ pub fn nearest_open_recipe(shelf: Shelf, trials: [Trial], place: Point) -> Blend
 }
 
 fn next_trial(shelf: Shelf, trials: [Trial], forecast: Forecast, best: Blend?) -> Blend? {
+  proved require best is not none
+    or every trial in trials { not promises.has_worked(shelf, trials, trial.blend) }
   claim if result is some(blend) { promises.is_fit_to_try(shelf, trials, blend) }
+  claim if result is some(blend) { risk.is_acceptable(shelf, trials, forecast, blend) }
   claim if trials.is_empty() and not shelf.on_hand().is_empty() { result is not none }
 
   recipes = open_recipes(shelf, trials)
@@ -111,7 +116,7 @@ fn next_trial(shelf: Shelf, trials: [Trial], forecast: Forecast, best: Blend?) -
 
   // The guide never gives up on an area from its assumptions alone.
   if not trials.is_empty() { return none }
-  recipes.max_by(recipe => shelf.place_of(recipe).dispersion)
+  recipes.min_by(recipe => forecast.odds_at(shelf.place_of(recipe)).harm)
 }
 
 // In thousandths, with a small charge for each solvent and each part, so that of two blends that

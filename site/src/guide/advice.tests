@@ -2,6 +2,7 @@ import ../estimate/field { Field }
 import ../rules/samples {
   acetone, clean, ethanol, harmful, inert, isooctane, mix, softened, three_solvents,
 }
+import ../rules/shelf { Solvent }
 
 fn advice_for(trials: [Trial], shelf: Shelf = three_solvents()) -> Advice {
   advise(shelf, trials, Forecast(shelf, trials))
@@ -21,6 +22,21 @@ test "any solvent on hand gets a first trial, however unpromising" {
   expect advice_for([], shelf: only([isooctane])) == :test(Blend.neat(isooctane))
   expect advice_for([], shelf: only([acetone])) == :test(Blend.neat(acetone))
   expect advice_for([], shelf: only([])) == :add_solvents
+}
+
+test "if every first trial is over the limit on risk, it proposes the least risky" {
+  // Acetone is the milder, but its chance of moving paint is 45%, and ethanol's is 35%.
+  expect advice_for([], shelf: only([acetone, ethanol])) == :test(Blend.neat(ethanol))
+}
+
+test "a first trial keeps to the limit on risk if any can, even one with little hope" {
+  var shelf = only([acetone])
+  shelf.solvents[4] = Solvent {
+    ..samples.solvent("Far off", 100, 850, 50),
+    wont_mix_with: [acetone],
+  }
+
+  expect advice_for([], shelf: shelf) == :test(Blend.neat(4))
 }
 
 test "after a success, the next trial is milder" {

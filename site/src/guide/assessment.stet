@@ -3,12 +3,17 @@ import ../estimate/forecast { Forecast }
 import ../rules/painting { AreaId, Painting }
 import ../rules/promises
 import ./advice { Advice }
+import ./risk
 
 pub data Assessment { forecast: Forecast, advice: Advice }
 
 pub fn assess(painting: Painting, area: AreaId) -> Assessment {
   claim if result.advice is :test(blend) {
     promises.is_fit_to_try(painting.shelf, painting.trials_on(area), blend)
+  }
+
+  claim if result.advice is :test(blend) {
+    risk.is_acceptable(painting.shelf, painting.trials_on(area), result.forecast, blend)
   }
 
   claim if result.advice is :recommend(blend) {

@@ -18,8 +18,10 @@ pub fn status(latest: Advice, trial_count: Int) -> Text {
 }
 
 pub fn for_trial(shelf: Shelf, trials: [Trial], blend: Blend, odds: Odds) -> Text {
+  claim if odds.harm > 0.3 { result.starts_with("This is a risky start") }
+
   if odds.harm > worth.acceptable_risk(0) {
-    return "This is a risky start, but it's the mildest that you can mix. Add a milder solvent if you have one."
+    return "This is a risky start, but nothing that you can mix is safer. Add a milder solvent if you have one."
   }
 
   last = trials.last() else return "A cautious start, from the mild side."

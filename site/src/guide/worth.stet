@@ -1,5 +1,5 @@
-// How much a trial is worth making. This is judgment, and the rules in advice.stet don't rely on
-// it.
+// How much a trial is worth making. This is judgment, and the rules in advice.stet rely only on its
+// limits on risk.
 import ../estimate/forecast { Odds }
 import ../rules/shelf { Shelf }
 import ../rules/teas { Point }
@@ -47,7 +47,8 @@ pub fn headway(place: Point, run: [Point]) -> Headway {
 // Higher is better, and none means that the trial shouldn't be made. `best` is the place of the
 // mildest success so far.
 pub fn of_trial(place: Point, odds: Odds, best: Point?, times_moved: Int) -> F64? {
-  if odds.harm > acceptable_risk(times_moved) { return none }
+  // It's written this way round so that a chance that isn't a number is refused too.
+  if not (odds.harm <= acceptable_risk(times_moved)) { return none }
   if best is some(to_beat) { of_milder_trial(place, odds, to_beat) } else { of_search(place, odds) }
 }
 
