@@ -3,7 +3,7 @@ import colors { Color }
 import json { Json }
 import storage
 import ./collection { Collection, PaintingId, practice_id }
-import ./guide/assessment { assess }
+import ./guide/assessment { assess_all }
 import ./practice/still_life
 import ./rules/painting { AreaId, Painting }
 import ./rules/trial { Trial }
@@ -30,7 +30,7 @@ pub live painting_id = if @saved.value.own.has(@bookmark.painting) {
 pub live is_practice = @painting_id == practice_id
 pub live current = @saved.value.find(@painting_id) else panic("the id is one that's there")
 pub live shelf = @current.shelf
-pub live assessments = Map.of(@current.areas.keys(), id => (id, assess(@current, id)))
+pub live assessments = assess_all(@current)
 
 // This is none only while the painting has no areas.
 pub live area_id = if @current.areas.has(@bookmark.area) {

@@ -2,10 +2,19 @@
 import ../estimate/forecast { Forecast }
 import ../rules/painting { AreaId, Painting }
 import ../rules/promises
+import ../rules/trial { Trial }
 import ./advice { Advice }
 import ./risk
 
 pub data Assessment { forecast: Forecast, advice: Advice }
+
+// Each area gets its own assessment, and not a neighbor's.
+pub fn assess_all(painting: Painting) -> Map<AreaId, Assessment> {
+  claim every id: AreaId { result.has(id) == painting.areas.has(id) }
+  claim every id, assessment in result { identical(assessment, assess(painting, id)) }
+
+  Map.of(painting.areas.keys(), id => (id, assess(painting, id)))
+}
 
 pub fn assess(painting: Painting, area: AreaId) -> Assessment {
   claim if result.advice is :test(blend) {
@@ -37,4 +46,36 @@ pub fn assess(painting: Painting, area: AreaId) -> Assessment {
   forecast = Forecast(painting.shelf, trials)
   advice = advice.advise(painting.shelf, trials, forecast)
   Assessment { forecast, advice }
+}
+
+// An area's estimate and advice come from the shelf and its own trials, and from nothing else. So
+// no success on another color can lower its chance of moving paint.
+pub proof fn only_its_own_trials_count(a: Painting, in_a: AreaId, b: Painting, in_b: AreaId) {
+  require identical(a.shelf, b.shelf) and a.trials_on(in_a) == b.trials_on(in_b)
+
+  claim if assess(a, in_a) returns one and assess(b, in_b) returns other { identical(one, other) }
+}
+
+// Whatever is recorded on one color, every other keeps its estimate and its advice.
+pub fn recording_leaves_other_colors(
+  take painting: Painting,
+  area: AreaId,
+  trial: Trial,
+  other: AreaId,
+) -> ProofOnly<Bool> {
+  claim result
+
+  before = assess(painting, other)
+  _ = painting.record(area, trial)
+  after = assess(painting, other)
+  proof_only(other == area or identical(after, before))
+}
+
+// A struck trial no longer counts toward the 15.
+pub fn striking_frees_a_swab(take painting: Painting, area: AreaId, position: Int) -> Bool {
+  require 0 <= position < painting.trials_on(area).size <= 15
+  claim result
+
+  painting.strike(area, position, copy painting.trials_on(area)[position])
+  assess(painting, area).advice is not :stop(:swab_limit)
 }
