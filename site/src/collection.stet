@@ -1,6 +1,6 @@
 // All that's saved: the practice painting, and the conservator's own.
 import json { Json }
-import ./names
+import ./rules/names
 import ./practice/still_life
 import ./rules/painting { Painting }
 import ./rules/shelf { Shelf }

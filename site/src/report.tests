@@ -63,6 +63,29 @@ test "a saved file opens in another browser, and beside the painting that it cam
   expect text_of(tab, ".painting-menu") == "Harbor (from a file)"
 }
 
+test "a damaged or ambiguous file is refused with its reason, and adds no painting" {
+  tab = open_tab("/")
+  answer(tab, "Lifted", "Color on swab")
+  tab.click("Report")
+  tab.click("Save to a file")
+  saved = tab.downloads()[0].body
+  for (from, to, reason) in [
+    (`"trials":[{`, `"trails":[{`, "it's damaged"),
+    (`"on_swab"}]`, `"on_swab"}],"trials":[]`, "it's damaged"),
+    (`[2,{"name":"Blue`, `[1,{"name":"Blue`, "it's damaged"),
+    ("Ethanol", "acetone", "with the same name"),
+    (`"solvent":1`, `"solvent":2`, "lists one solvent twice"),
+  ] {
+    open_file(tab, saved.replace(from, to))
+    expect tab.has_text(css("dialog [role=alert]"), reason)
+    tab.click("Cancel")
+  }
+
+  expect text_of(tab, ".painting-menu") == "Practice painting"
+  open_file(tab, saved)
+  expect text_of(tab, ".painting-menu") == "Still Life with Lemons"
+}
+
 test "a file that isn't a record is refused" {
   tab = open_tab("/")
   open_file(tab, `{"title": "Harbor"}`)

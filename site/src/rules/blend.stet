@@ -33,6 +33,14 @@ pub fn Blend.uses(self, solvent: SolventId) -> Bool {
   @portions.any(portion => portion.solvent == solvent)
 }
 
+pub fn Blend.has_repeat(self) -> Bool {
+  for i, portion in @portions {
+    if @portions[..i].any(earlier => earlier.solvent == portion.solvent) { return true }
+  }
+
+  false
+}
+
 // None of a solvent takes it out. The result is none if that leaves nothing, or parts is too many.
 pub fn Blend.with_parts(self, solvent: SolventId, parts: Int) -> Blend? {
   var portions = @portions.filter(portion => portion.solvent != solvent)

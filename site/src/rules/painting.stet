@@ -2,6 +2,7 @@
 import colors { Color }
 import json { Json }
 import ./blend { SolventId }
+import ./names
 import ./shelf { Shelf, Solvent }
 import ./trial { Trial }
 
@@ -97,6 +98,10 @@ pub fn Painting.strike(edit self, id: AreaId, position: Int, trial: Trial) {
   if area.trials.get(position) == trial { area.trials.remove(position) }
 }
 
+pub fn Painting.has_area_named(self, name: Str, besides: AreaId? = none) -> Bool {
+  @areas.any((id, area) => besides != id and names.are_same(area.name, name))
+}
+
 pub fn Painting.add_area(edit self, name: Str, color: Color) -> AreaId {
   // A new color starts with no trials, whatever is known about the others.
   claim not old @areas.has(result) and @areas.has(result) and @trials_on(result).is_empty()
@@ -116,6 +121,10 @@ pub fn Painting.remove_area(edit self, id: AreaId) {
   claim every other: AreaId { other == id or @areas.get(other) == old @areas.get(other) }
 
   @areas.retain((other, _) => other != id)
+}
+
+pub fn Painting.has_solvent_named(self, name: Str, besides: SolventId? = none) -> Bool {
+  @shelf.solvents.any((id, solvent) => besides != id and names.are_same(solvent.name, name))
 }
 
 pub fn Painting.add_solvent(edit self, solvent: Solvent) {

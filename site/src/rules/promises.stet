@@ -1,7 +1,9 @@
-// The rules that advice has to keep, in the conservator's terms. They're written apart from the
-// code that keeps them, so that one slip can't change both.
+// The rules that advice and records have to keep, in the conservator's terms. They're written apart
+// from the code that keeps them, so that one slip can't change both.
+import unicode { name_key }
 import ./blend { Blend }
 import ./measures { are_within, is_same_liquid, of_blend }
+import ./painting { Painting }
 import ./shelf { Shelf }
 import ./trial { Trial }
 
@@ -69,5 +71,30 @@ pub spec fn is_clear_of_damage(shelf: Shelf, trials: [Trial], blend: Blend) -> B
 spec fn does_not_escalate(shelf: Shelf, trials: [Trial], blend: Blend) -> Bool {
   every trial in trials {
     trial.paint == :sound or of_blend(shelf, trial.blend).fd - of_blend(shelf, blend).fd <= 100
+  }
+}
+
+// No two solvents share a name, and nor do two areas, whatever their case or the spaces around
+// them.
+pub spec fn has_distinct_names(painting: Painting) -> Bool {
+  (every a, one in painting.shelf.solvents {
+    every b, other in painting.shelf.solvents {
+      a == b or name_key(one.name) != name_key(other.name)
+    }
+  })
+    and every a, one in painting.areas {
+      every b, other in painting.areas { a == b or name_key(one.name) != name_key(other.name) }
+    }
+}
+
+pub spec fn has_plain_blends(painting: Painting) -> Bool {
+  every _, area in painting.areas {
+    every trial in area.trials { lists_each_solvent_once(trial.blend) }
+  }
+}
+
+pub spec fn lists_each_solvent_once(blend: Blend) -> Bool {
+  every i, portion in blend.portions {
+    every earlier in blend.portions[..i] { earlier.solvent != portion.solvent }
   }
 }

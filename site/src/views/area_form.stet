@@ -2,7 +2,7 @@
 import colors
 import unicode
 import widgets/dialog
-import ../names
+import ../rules/names
 import ../rules/painting { Area, AreaId }
 import ../studio
 import ./form_dialog { FormDialog }

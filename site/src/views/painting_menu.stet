@@ -4,7 +4,7 @@ import unicode
 import widgets/dialog
 import widgets/menus
 import ../collection { PaintingId, practice_id }
-import ../names
+import ../rules/names
 import ../screens
 import ../studio
 import ./form_dialog { FormDialog }

@@ -1,13 +1,12 @@
 // Saves a painting's record to a file, and opens one, to keep it safe or to move it to another
 // browser.
 import browser
-import json
 import uploads
-import ../rules/painting { Painting }
+import ../rules/record
 import ../studio
 
 pub fn download() {
-  Files.download(File([json.encode(studio.current)], "{studio.current.title}.cleaning-tests.json"))
+  Files.download(File([record.write(studio.current)], "{studio.current.title}.cleaning-tests.json"))
 }
 
 pub view OpenButton(on.open, on.refuse: Text) {
@@ -15,12 +14,13 @@ pub view OpenButton(on.open, on.refuse: Text) {
     skip if running
 
     text = await Files.read_text(file)
-    if json.try_decode<Painting>(text else "") is some(record) {
-      studio.adopt_painting(record)
-      await on.open()
-    } else {
-      await on.refuse("That file isn't a record that this page saved, or it's damaged.")
+    opened = record.parse(text else "") catch refusal {
+      await on.refuse(refusal.message)
+      return
     }
+
+    studio.adopt_painting(opened)
+    await on.open()
   }
 
   <uploads.FileButton

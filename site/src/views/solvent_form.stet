@@ -2,7 +2,7 @@
 import text_search
 import unicode
 import widgets/combobox { MultiSelect, Option }
-import ../names
+import ../rules/names
 import ../rules/blend { SolventId }
 import ../rules/shelf { Solvent }
 import ../rules/teas { Point, Tenths }

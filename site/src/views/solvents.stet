@@ -3,7 +3,7 @@ import fields
 import icons { Icon }
 import extra/data_table
 import ../chart/triangle { Triangle }
-import ../names
+import ../rules/names
 import ../rules/blend { SolventId }
 import ../rules/reference { common_solvents }
 import ../rules/shelf { Solvent }

@@ -5,9 +5,11 @@ import unicode
 pub fn problem(typed: Str, taken: [Text]) -> Text? {
   name = unicode.trim(typed)
   if name.is_empty() { return "Give it a name." }
-  same = try taken.first_where(other => unicode.name_key(other) == unicode.name_key(name))
+  same = try taken.first_where(other => are_same(other, name))
   "“{same}” is already on the list."
 }
+
+pub fn are_same(a: Str, b: Str) -> Bool { unicode.name_key(a) == unicode.name_key(b) }
 
 expect problem(" ", []) == "Give it a name."
 expect problem(" ACETONE", ["Ethanol", "Acetone"]) == "“Acetone” is already on the list."

@@ -1,0 +1,50 @@
+import ./samples { acetone, harmful, isooctane, mix }
+
+// As the page has always saved it.
+const saved = `
+  {"title":"Harbor","shelf":{"solvents":[
+  [1,{"name":"Isooctane","place":{"dispersion":1000,"polar":0,"hydrogen":0},"is_on_hand":false,"wont_mix_with":[2]}],
+  [2,{"name":"Acetone","place":{"dispersion":470,"polar":320,"hydrogen":210},"is_on_hand":true,"wont_mix_with":[]}]]},
+  "areas":[
+  [1,{"name":"Sky","color":"#88aadd","trials":[{"blend":{"portions":[{"solvent":1,"parts":3},{"solvent":2,"parts":1}]},"varnish":"lifted","paint":"on_swab"}]}],
+  [2,{"name":"Sea","color":"#2255aa","trials":[]}]]}
+  `
+
+fn edited(from: Str, to: Str) -> Text {
+  expect saved.contains(from)
+  saved.replace(from, to)
+}
+
+test "a saved file opens with all that it holds" {
+  painting = parse(saved)
+  expect painting.trials_on(1) == [harmful(mix([(isooctane, 3), (acetone, 1)]))]
+  expect painting.areas.has(2) and painting.trials_on(2).is_empty()
+  expect painting.shelf.on_hand() == [acetone] and painting.shelf.would_separate(isooctane, acetone)
+  expect parse(write(painting)) == painting
+}
+
+test "a file is refused if an area has lost its list of trials" {
+  expect parse(edited(`,"trials":[]`, "")) fails Refusal.damaged
+  expect parse(edited(`"trials":[]`, `"trials":null`)) fails Refusal.damaged
+  expect parse(edited(`"trials":[{`, `"trails":[{`)) fails Refusal.damaged
+}
+
+test "a file is refused if a later entry would hide an area's trials" {
+  expect parse(edited(`"on_swab"}]`, `"on_swab"}],"trials":[]`)) fails Refusal.damaged
+  expect parse(edited(`[2,{"name":"Sea"`, `[1,{"name":"Sea"`)) fails Refusal.damaged
+}
+
+test "a file is refused if it no longer says what's on hand, or what won't mix" {
+  expect parse(edited(`,"is_on_hand":false`, "")) fails Refusal.damaged
+  expect parse(edited(`,"wont_mix_with":[2]`, "")) fails Refusal.damaged
+}
+
+test "a file is refused if two solvents or two areas have one name" {
+  expect parse(edited("Isooctane", each("Acetone", " ACETONE"))) fails Refusal.repeated_name
+  expect parse(edited("Sea", "sky")) fails Refusal.repeated_name
+  expect parse(edited("Sea", "Acetone")) succeeds
+}
+
+test "a file is refused if a blend lists a solvent twice" {
+  expect parse(edited(`"solvent":1`, `"solvent":2`)) fails Refusal.repeated_solvent
+}
