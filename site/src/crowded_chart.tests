@@ -111,10 +111,10 @@ fn random_painting(edit rng: Rng) -> Painting {
     fd = (dispersion + rng.below(spread) - spread / 2).clamp(0, 1000)
     fp = (polar + rng.below(spread) - spread / 2).clamp(0, 1000 - fd)
     name = "{odd_names[rng.below(odd_names.size)]} {i}"
-    painting.add_solvent(samples.solvent(name, fd, fp, 1000 - fd - fp))
+    expect painting.add_solvent(samples.solvent(name, fd, fp, 1000 - fd - fp))
   }
 
-  area = painting.add_area("Sky", colors.rgb(136, 170, 221))
+  area = painting.add_area("Sky", colors.rgb(136, 170, 221)) else panic("it has no other area")
   recipes = painting.shelf.recipes()
   for i in 0..1 + rng.below(15) {
     blend = recipes[rng.below(recipes.size)]

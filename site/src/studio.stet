@@ -81,6 +81,9 @@ pub fn strike(area: AreaId, position: Int, trial: Trial) {
   change(it => it.strike(area, position, trial))
 }
 
-pub fn add_area(name: Str, color: Color) {
-  if change(it => it.add_area(name, color)) is some(id) { choose_area(id) }
+// Returns false if the name is taken.
+pub fn add_area(name: Str, color: Color) -> Bool {
+  added = change(it => it.add_area(name, color)) else return true
+  if added is some(id) { choose_area(id) }
+  added is not none
 }

@@ -9,12 +9,13 @@ import ../rules/shelf { Shelf }
 import ../rules/trial { PaintResult, Trial, VarnishResult }
 import ./reasons
 
+fn add_area(edit painting: Painting, name: Str) -> AreaId {
+  painting.add_area(name, colors.rgb(136, 170, 221)) else panic("the name is taken")
+}
+
 test "a success on one color changes neither the estimate nor the advice for another" {
   var painting = Painting("Study", three_solvents())
-  (sky, cloak) = (
-    painting.add_area("Sky", colors.rgb(136, 170, 221)),
-    painting.add_area("Cloak", colors.rgb(170, 34, 34)),
-  )
+  (sky, cloak) = (add_area(edit painting, "Sky"), add_area(edit painting, "Cloak"))
   before = assess(painting, cloak)
   expect painting.record(sky, clean(Blend.neat(acetone)))
   expect assess(painting, cloak) == before
@@ -30,7 +31,7 @@ fn random_region(edit rng: Rng, dispersion: F64, polar: F64, least_radius: F64) 
 // Does as the guide says until it concludes.
 fn follow_advice(shelf: Shelf, swab: fn(Blend) -> Trial) -> (Advice, List<Trial>) {
   var painting = Painting("Study", shelf)
-  area = painting.add_area("Sky", colors.rgb(136, 170, 221))
+  area = add_area(edit painting, "Sky")
   loop {
     latest = assess(painting, area).advice
     :test(blend) = latest else return (latest, painting.trials_on(area).list())
@@ -124,7 +125,7 @@ test "whatever the answers, the advice can be put into words" (
 ) {
   set_time_limit(2m)
   var painting = Painting("Study", three_solvents())
-  area = painting.add_area("Sky", colors.rgb(136, 170, 221))
+  area = add_area(edit painting, "Sky")
   for (varnish, paint) in answers {
     (shelf, trials) = (copy painting.shelf, painting.trials_on(area).list())
     latest = assess(painting, area)

@@ -37,7 +37,7 @@ fn region(dispersion: F64, polar: F64, long_radius: F64, short_radius: F64, angl
 pub fn untouched() -> Painting {
   var canvas = Painting("Still Life with Lemons", Shelf {})
   for solvent in common_solvents {
-    if solvent.name is "Isooctane" | "Acetone" | "Ethanol" { canvas.add_solvent(solvent) }
+    if solvent.name is "Isooctane" | "Acetone" | "Ethanol" { _ = canvas.add_solvent(solvent) }
   }
 
   for subject in Subject.all { _ = canvas.add_area(subject.label, subject.color) }

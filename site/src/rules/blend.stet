@@ -1,6 +1,7 @@
 // A blend is a recipe: so many whole parts of each of a few solvents.
 import json { Json }
 import ./measures
+import ./promises
 
 pub const most_parts = 20
 
@@ -43,6 +44,17 @@ pub fn Blend.has_repeat(self) -> Bool {
 
 // None of a solvent takes it out. The result is none if that leaves nothing, or parts is too many.
 pub fn Blend.with_parts(self, solvent: SolventId, parts: Int) -> Blend? {
+  claim if result is some(blend) {
+    every id: SolventId {
+      measures.parts_of(blend, id)
+        == if id == solvent { parts } else { measures.parts_of(self, id) }
+    }
+  }
+
+  claim if result is some(blend) and promises.lists_each_solvent_once(self) {
+    promises.lists_each_solvent_once(blend)
+  }
+
   var portions = @portions.filter(portion => portion.solvent != solvent)
   if parts != 0 {
     portions.push(Portion { solvent, parts: try Parts.of(parts) })

@@ -6,8 +6,10 @@ pub fn problem(typed: Str, taken: [Text]) -> Text? {
   name = unicode.trim(typed)
   if name.is_empty() { return "Give it a name." }
   same = try taken.first_where(other => are_same(other, name))
-  "“{same}” is already on the list."
+  already_listed(same)
 }
+
+pub fn already_listed(name: Str) -> Text { "“{name}” is already on the list." }
 
 pub fn are_same(a: Str, b: Str) -> Bool { unicode.name_key(a) == unicode.name_key(b) }
 

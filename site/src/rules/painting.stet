@@ -3,6 +3,7 @@ import colors { Color }
 import json { Json }
 import ./blend { SolventId }
 import ./names
+import ./promises
 import ./shelf { Shelf, Solvent }
 import ./trial { Trial }
 
@@ -41,6 +42,11 @@ pub type Painting {
     every id, solvent in old @shelf.solvents {
       if old @has_used(id) { @shelf.solvents.get(id)?.place == solvent.place }
     }
+  }
+
+  // A name that's taken is refused here as well as in its form, whose tab may be behind another.
+  claim every method {
+    if promises.has_distinct_names(old self) { promises.has_distinct_names(self) }
   }
 
 pub Painting is Json
@@ -102,18 +108,25 @@ pub fn Painting.has_area_named(self, name: Str, besides: AreaId? = none) -> Bool
   @areas.any((id, area) => besides != id and names.are_same(area.name, name))
 }
 
-pub fn Painting.add_area(edit self, name: Str, color: Color) -> AreaId {
-  // A new color starts with no trials, whatever is known about the others.
-  claim not old @areas.has(result) and @areas.has(result) and @trials_on(result).is_empty()
+pub fn Painting.add_area(edit self, name: Str, color: Color) -> AreaId? {
+  claim (result is none) == old @has_area_named(name)
 
+  // A new color starts with no trials, whatever is known about the others.
+  claim if result is some(id) {
+    not old @areas.has(id) and @areas.get(id) == Area { name, color, trials: [] }
+  }
+
+  if @has_area_named(name) { return none }
   id = unused_id(@areas.keys())
   @areas[id] = Area { name, color }
   id
 }
 
-pub fn Painting.relabel_area(edit self, id: AreaId, name: Str, color: Color) {
-  edit area = @areas.get(id) else return
-  (area.name, area.color) = (name, color)
+// Returns false if another area has that name.
+pub fn Painting.relabel_area(edit self, id: AreaId, name: Str, color: Color) -> Bool {
+  if @has_area_named(name, besides: id) { return false }
+  if edit @areas.get(id) is some(area) { (area.name, area.color) = (name, color) }
+  true
 }
 
 pub fn Painting.remove_area(edit self, id: AreaId) {
@@ -127,15 +140,28 @@ pub fn Painting.has_solvent_named(self, name: Str, besides: SolventId? = none) -
   @shelf.solvents.any((id, solvent) => besides != id and names.are_same(solvent.name, name))
 }
 
-pub fn Painting.add_solvent(edit self, solvent: Solvent) {
+pub fn Painting.add_solvent(edit self, solvent: Solvent) -> Bool {
+  claim result == not old @has_solvent_named(solvent.name)
+  claim every id, other in old @shelf.solvents { @shelf.solvents.get(id) == other }
+  claim if result {
+    any _, added in @shelf.solvents { added == solvent }
+  }
+
+  if @has_solvent_named(solvent.name) { return false }
   @shelf.solvents[unused_id(@shelf.solvents.keys())] = solvent
+  true
 }
 
-// Its list of what it won't mix with replaces whatever the others have said about it.
-pub fn Painting.correct_solvent(edit self, id: SolventId, solvent: Solvent) {
-  if not @shelf.solvents.has(id) { return }
-  @shelf.forget_separation_from(id)
-  @shelf.solvents[id] = solvent
+// Its list of what it won't mix with replaces whatever the others have said about it. Returns false
+// if another solvent has that name.
+pub fn Painting.correct_solvent(edit self, id: SolventId, solvent: Solvent) -> Bool {
+  if @has_solvent_named(solvent.name, besides: id) { return false }
+  if @shelf.solvents.has(id) {
+    @shelf.forget_separation_from(id)
+    @shelf.solvents[id] = solvent
+  }
+
+  true
 }
 
 pub fn Painting.set_on_hand(edit self, id: SolventId, is_on_hand: Bool) {

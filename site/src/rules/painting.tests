@@ -51,13 +51,23 @@ test "a solvent can be removed only while no trial has used it" {
   expect painting.shelf.on_hand() == [acetone, ethanol]
 }
 
+test "a name that's taken is refused, but a solvent or an area can keep its own" {
+  var painting = two_colors()
+  (twin, gray) = (samples.solvent(" acetone", 480, 310, 210), colors.rgb(128, 128, 128))
+  expect not painting.add_solvent(twin) and not painting.correct_solvent(ethanol, twin)
+  expect painting.add_area("SKY", gray) is none and not painting.relabel_area(cloak, "SKY", gray)
+  expect painting == two_colors()
+  expect painting.correct_solvent(acetone, twin) and painting.relabel_area(sky, "SKY", gray)
+  expect painting.shelf.solvent(acetone) == twin and painting.areas.get(sky)?.name == "SKY"
+}
+
 test "a new solvent doesn't inherit what was said about a removed one" {
   var painting = two_colors()
   fussy = Solvent { ..painting.shelf.solvent(isooctane), wont_mix_with: [ethanol] }
-  painting.correct_solvent(isooctane, fussy)
+  expect painting.correct_solvent(isooctane, fussy)
   expect painting.shelf.would_separate(isooctane, ethanol)
   expect painting.remove_solvent(ethanol)
-  painting.add_solvent(samples.solvent("Xylene", 830, 50, 120))
+  expect painting.add_solvent(samples.solvent("Xylene", 830, 50, 120))
   expect painting.shelf.solvent(ethanol).name == "Xylene"
   expect not painting.shelf.would_separate(isooctane, ethanol)
 }

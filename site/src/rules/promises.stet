@@ -9,6 +9,7 @@ import ./trial { Trial }
 
 pub spec fn is_fit_to_try(shelf: Shelf, trials: [Trial], blend: Blend) -> Bool {
   is_from_the_shelf(shelf, blend)
+    and lists_each_solvent_once(blend)
     and never_moved_paint(trials, blend)
     and is_clear_of_damage(shelf, trials, blend)
     and does_not_escalate(shelf, trials, blend)

@@ -1,4 +1,7 @@
-import ./samples { acetone, harmful, isooctane, mix }
+import colors
+import ./samples { acetone, harmful, isooctane, mix, three_solvents }
+import ./shelf { Solvent }
+import ./trial { PaintResult, VarnishResult }
 
 // As the page has always saved it.
 const saved = `
@@ -47,4 +50,51 @@ test "a file is refused if two solvents or two areas have one name" {
 
 test "a file is refused if a blend lists a solvent twice" {
   expect parse(edited(`"solvent":1`, `"solvent":2`)) fails Refusal.repeated_solvent
+}
+
+// With so few ids and names, the changes often meet.
+type Id = Int where 1 <= it <= 4
+
+table Name | text: Str {
+  plain    | "Acetone"
+  shouted  | "ACETONE"
+  quoted   | `"Sky" \ 空`
+  other    | "Sea"
+}
+
+type Change =
+  | add_area(Name)
+  | relabel(Id, Name)
+  | remove_area(Id)
+  | add_solvent(Name, Id)
+  | correct(Id, Name)
+  | set_on_hand(Id, Bool)
+  | remove_solvent(Id)
+  | record(Id, u8, VarnishResult, PaintResult)
+
+test "whatever she does to a painting, its file opens just as it was" (changes: List<Change>) {
+  var painting = Painting("Study", three_solvents())
+  color = colors.rgb(136, 170, 221)
+  _ = painting.add_area("Sky", color)
+  for change in changes {
+    match change {
+      :add_area(name) => _ = painting.add_area(name.text, color)
+      :relabel(id, name) => _ = painting.relabel_area(id, name.text, color)
+      :remove_area(id) => painting.remove_area(id)
+      :add_solvent(name, id) => _ = painting.add_solvent(Solvent {
+        ..samples.solvent(name.text, 830, 50, 120),
+        wont_mix_with: [id],
+      })
+      :correct(id, name) =>
+        _ = painting.correct_solvent(id, samples.solvent(name.text, 530, 300, 170))
+      :set_on_hand(id, is_on_hand) => painting.set_on_hand(id, is_on_hand)
+      :remove_solvent(id) => _ = painting.remove_solvent(id)
+      :record(id, choice, varnish, paint) => if painting.shelf.recipes().get(choice)
+          is some(blend) {
+        _ = painting.record(id, Trial { blend, varnish, paint })
+      }
+    }
+
+    expect parse(write(painting)) == painting
+  }
 }

@@ -2,6 +2,7 @@
 import json { Json }
 import ./blend { Blend, Portion, SolventId }
 import ./measures { of_solvent }
+import ./promises
 import ./teas { Point, Tenths }
 
 pub data Solvent {
@@ -96,6 +97,7 @@ pub fn Shelf.place_of(self, blend: Blend) -> Point {
 // Every recipe that the guide considers, each in its lowest terms.
 pub fn Shelf.recipes(self) -> List<Blend> {
   claim every recipe in result { @can_mix(recipe) }
+  claim every recipe in result { promises.lists_each_solvent_once(recipe) }
   claim result.size >= @on_hand().size
 
   ids = @on_hand()
@@ -103,6 +105,9 @@ pub fn Shelf.recipes(self) -> List<Blend> {
 }
 
 fn mixtures(ids: [SolventId]) -> List<Blend> {
+  proved require every j, id in ids { not ids[..j].has(id) }
+  claim every blend in result { promises.lists_each_solvent_once(blend) }
+
   pairs = ratios(2, most_parts_of_two)
   triples = if ids.size <= longest_shelf_for_triples { ratios(3, most_parts_of_three) } else { [] }
 

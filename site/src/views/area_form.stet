@@ -28,13 +28,13 @@ pub view AreaForm(editing: (AreaId, Area)?, on.close) {
     if @problem is not none { return }
 
     (new_name, new_color) = (Text(unicode.trim(@name)), @color)
-    if editing is some((id, _)) {
-      studio.change(it => it.relabel_area(id, new_name, new_color))
+    is_free = if editing is some((id, _)) {
+      studio.change(it => it.relabel_area(id, new_name, new_color)) != false
     } else {
       studio.add_area(new_name, new_color)
     }
 
-    on.close()
+    if is_free { on.close() } else { @problem = names.already_listed(new_name) }
   }
 
   fn remove(id: AreaId, take area: Area) {

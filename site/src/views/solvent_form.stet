@@ -61,13 +61,13 @@ pub view SolventForm(editing: (SolventId, Solvent)?, on.close) {
       wont_mix_with: @wont_mix_with,
     }
 
-    if editing is some((id, _)) {
-      studio.change(it => it.correct_solvent(id, solvent))
+    is_free = if editing is some((id, _)) {
+      studio.change(it => it.correct_solvent(id, solvent)) != false
     } else {
-      studio.change(it => it.add_solvent(solvent))
+      studio.change(it => it.add_solvent(solvent)) != false
     }
 
-    on.close()
+    if is_free { on.close() } else { @problem = names.already_listed(solvent.name) }
   }
 
   fn remove(id: SolventId) {
