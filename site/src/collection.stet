@@ -1,7 +1,7 @@
 // All that's saved: the practice painting, and the conservator's own.
 import json { Json }
-import ./rules/names
 import ./practice/still_life
+import ./rules/names
 import ./rules/painting { Painting }
 import ./rules/shelf { Shelf }
 
@@ -9,33 +9,71 @@ pub type PaintingId = Int
 
 pub const practice_id = 0
 
-pub data Collection {
+pub type Collection {
   practice: Painting = still_life.untouched(),
-  own: Map<PaintingId, Painting> = Map(),
+  pub readonly own: Map<PaintingId, Painting> = Map(),
   // Ids are never used twice, so a tab that's behind can't write to the wrong painting.
   last_id: PaintingId = practice_id,
 }
+  // A painting stays just as it is, unless she changes it, deletes it or starts it over.
+  claim every method except [change, remove, restart_practice] {
+    every id: PaintingId { old @find(id) is none or identical(@find(id), old @find(id)) }
+  }
+
+  claim every method { @last_id >= old @last_id }
 
 pub Collection is Json
 
-pub fn Collection.find(self, id: PaintingId) -> edit Painting? {
+pub fn Collection.new() -> Collection { Collection {} }
+
+pub fn Collection.find(self, id: PaintingId) -> read Painting? {
   if id == practice_id { some(@practice) } else { @own.get(id) }
 }
 
+// The result is none if that painting has gone, and no other is changed in its place.
+pub fn Collection.change<R: Owned>(
+  edit self,
+  id: PaintingId,
+  make_change: pure fn(edit Painting) -> R,
+) -> R? {
+  claim (result is none) == (old @find(id) is none)
+  claim if result is none { identical(self, old self) }
+  claim every other: PaintingId { other == id or identical(@find(other), old @find(other)) }
+
+  if id == practice_id { return some(make_change(edit @practice)) }
+  edit found = @own.get(id) else return none
+  some(make_change(edit found))
+}
+
 fn Collection.add(edit self, painting: Painting) -> PaintingId {
-  @last_id += 1
+  claim old @find(result) is none and old @last_id < result and result == @last_id
+  claim identical(@find(result), some(painting))
+
+  // The counter is only as good as what was saved, so the ids that are in use count too.
+  @last_id = max(max(@last_id, practice_id), @own.keys().max() else practice_id) + 1
   @own[@last_id] = painting
   @last_id
 }
 
 // A new painting starts with the solvents of her latest one. The practice solvents aren't hers.
 pub fn Collection.begin(edit self, title: Str) -> PaintingId {
+  claim old @find(result) is none and old @last_id < result and result == @last_id
+  claim @find(result) is some(painting)
+    and painting.title == title
+    and painting.areas.is_empty()
+    and painting.shelf == ((old @own).values().last()?.shelf else Shelf {})
+
   shelf = @own.values().last()?.shelf else Shelf {}
   @add(Painting(title, shelf))
 }
 
 // A record from a file never replaces one that's here, which may have later trials.
 pub fn Collection.adopt(edit self, take record: Painting) -> PaintingId {
+  claim old @find(result) is none and old @last_id < result and result == @last_id
+  claim @find(result) is some(painting)
+    and identical(painting.areas, old record.areas)
+    and identical(painting.shelf, old record.shelf)
+
   titles = @own.map((_, other) => other.title)
   while names.problem(record.title, titles) is not none {
     record.retitle("{record.title} (from a file)")
@@ -44,4 +82,15 @@ pub fn Collection.adopt(edit self, take record: Painting) -> PaintingId {
   @add(record)
 }
 
-pub fn Collection.remove(edit self, id: PaintingId) { @own.retain((other, _) => other != id) }
+pub fn Collection.remove(edit self, id: PaintingId) {
+  claim not @own.has(id)
+  claim every other: PaintingId { other == id or identical(@find(other), old @find(other)) }
+
+  @own.retain((other, _) => other != id)
+}
+
+pub fn Collection.restart_practice(edit self) {
+  claim identical(@own, old @own)
+
+  @practice = still_life.untouched()
+}

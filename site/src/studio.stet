@@ -12,7 +12,7 @@ data Bookmark { painting: PaintingId = practice_id, area: AreaId = 1 }
 Bookmark is Json
 
 // A lost trial could mean repeating one that did damage, so this area outlasts a browser's crash.
-live saved = storage.slot("studio", Collection {}, area: :unsent)
+live saved = storage.slot("studio", Collection(), area: :unsent)
 
 // The page opens where it was left, but after that each tab keeps its own place.
 live last_bookmark = storage.slot("bookmark", Bookmark {}, shows_notice: false)
@@ -62,17 +62,14 @@ pub fn adopt_painting(record: Painting) { open_painting(@saved.change(it => it.a
 pub fn remove_painting(id: PaintingId) { @saved.change(it => it.remove(id)) }
 
 pub fn restart_practice() {
-  @saved.change(it => it.practice = still_life.untouched())
+  @saved.change(it => it.restart_practice())
   open_painting(practice_id)
 }
 
 // Changes the newest saved version of the open painting. It's none if another tab has deleted that.
 pub fn change<R: Owned>(make_change: pure fn(edit Painting) -> R) -> ignorable R? {
   id = @painting_id
-  @saved.change(it => {
-    edit found = it.find(id) else return none
-    some(make_change(edit found))
-  })
+  @saved.change(it => it.change(id, make_change))
 }
 
 pub fn record(area: AreaId, trial: Trial) -> Bool { change(it => it.record(area, trial)) == true }
