@@ -1,5 +1,5 @@
 import test_tabs { css, open_tab }
-import ./steps { add_area, answer, begin_painting, heading, pick_from_menu, text_of }
+import ./steps { add_area, answer, begin_painting, heading, open_file, pick_from_menu, text_of }
 
 with test_tabs
 
@@ -98,4 +98,37 @@ test "a question that outlives its painting removes nothing from another" {
   first.click("Delete it")
   if second.is_visible("Remove it") { second.click("Remove it") }
   expect second.count(css(".choose")) == 5
+}
+
+test "a question about a trial that outlives its painting strikes nothing from another" {
+  first = open_tab("/")
+  answer(first, "Lifted", "Swelled")
+  first.click("Report")
+  first.click("Save to a file")
+  open_file(first, first.downloads()[0].body)
+
+  // The practice painting has the very same trial, in the same place.
+  second = open_tab("/")
+  second.click("Strike trial 1")
+  pick_from_menu(first, "Delete…")
+  first.click("Delete it")
+  if second.is_visible("Strike it") { second.click("Strike it") }
+  expect text_of(second, ".painting-menu") == "Practice painting"
+  expect second.texts(css(".mark.damage")) == ["1"]
+}
+
+test "a question that outlives its area doesn't remove the one that took its place" {
+  first = open_tab("/")
+  begin_painting(first, "Harbor")
+  add_area(first, "Sky")
+  second = open_tab("/")
+  for tab in [second, first] {
+    tab.click("Edit Sky")
+    tab.click("Remove area")
+  }
+
+  first.click("Remove it")
+  add_area(first, "Sea")
+  if second.is_visible("Remove it") { second.click("Remove it") }
+  expect text_of(first, ".choose .name") == "Sea"
 }

@@ -68,14 +68,25 @@ pub fn restart_practice() {
 
 // Changes the newest saved version of the open painting. It's none if another tab has deleted that.
 pub fn change<R: Owned>(make_change: pure fn(edit Painting) -> R) -> ignorable R? {
-  id = @painting_id
+  change_painting(@painting_id, make_change)
+}
+
+fn change_painting<R: Owned>(
+  id: PaintingId,
+  make_change: pure fn(edit Painting) -> R,
+) -> ignorable R? {
   @saved.change(it => it.change(id, make_change))
 }
 
 pub fn record(area: AreaId, trial: Trial) -> Bool { change(it => it.record(area, trial)) == true }
 
-pub fn strike(area: AreaId, position: Int, trial: Trial) {
-  change(it => it.strike(area, position, trial))
+// These two follow a question, and another painting may be open by the time that it's answered.
+pub fn strike(painting: PaintingId, area: AreaId, position: Int, trial: Trial) {
+  change_painting(painting, it => it.strike(area, position, trial))
+}
+
+pub fn remove_area(painting: PaintingId, area: AreaId) {
+  change_painting(painting, it => it.remove_area(area))
 }
 
 // Returns false if the name is taken.

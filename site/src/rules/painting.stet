@@ -16,6 +16,8 @@ pub type Painting {
   pub readonly title: Text,
   pub readonly shelf: Shelf,
   pub readonly areas: Map<AreaId, Area>,
+  // A question in another tab may still name an area that has gone, so its id isn't used again.
+  highest_removed: AreaId = 0,
 }
   // Every trial can be read and placed, since the solvents that it names are still listed.
   claim every _, area in @areas {
@@ -30,6 +32,14 @@ pub type Painting {
   // Nor does a trial appear that she didn't record.
   claim every method except [record] {
     every id: AreaId { @trials_on(id).size <= old @trials_on(id).size }
+  }
+
+  // No area ever takes the id of one that was removed.
+  claim every method {
+    @highest_removed >= old @highest_removed and every id: AreaId {
+      (if old @areas.has(id) and not @areas.has(id) { id <= @highest_removed })
+        and if @areas.has(id) and not old @areas.has(id) { id > old @highest_removed }
+    }
   }
 
   // An area stays until she removes it.
@@ -117,7 +127,7 @@ pub fn Painting.add_area(edit self, name: Str, color: Color) -> AreaId? {
   }
 
   if @has_area_named(name) { return none }
-  id = unused_id(@areas.keys())
+  id = unused_id(@areas.keys() + [@highest_removed])
   @areas[id] = Area { name, color }
   id
 }
@@ -134,6 +144,7 @@ pub fn Painting.remove_area(edit self, id: AreaId) {
   claim every other: AreaId { other == id or @areas.get(other) == old @areas.get(other) }
 
   @areas.retain((other, _) => other != id)
+  @highest_removed = max(@highest_removed, id)
 }
 
 pub fn Painting.has_solvent_named(self, name: Str, besides: SolventId? = none) -> Bool {
@@ -192,7 +203,7 @@ pub fn Painting.remove_solvent(edit self, id: SolventId) -> Bool {
 }
 
 pub fn unused_id(ids: [Int]) -> Int {
-  claim not ids.has(result)
+  claim every id in ids { id < result }
 
   (ids.max() else 0) + 1
 }

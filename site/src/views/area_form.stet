@@ -46,10 +46,9 @@ pub view AreaForm(editing: (AreaId, Area)?, on.close) {
       is_destructive: true,
     )
 
-    // Another tab may have deleted the painting while the question was up.
-    if is_sure and studio.painting_id == asked_about {
+    if is_sure {
       on.close()
-      studio.change(it => it.remove_area(id))
+      studio.remove_area(asked_about, id)
     }
   }
 

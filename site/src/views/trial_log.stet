@@ -72,6 +72,7 @@ view StrikeButton(area: AreaId, position: Int, trial: Trial) {
 }
 
 fn strike(area: AreaId, position: Int, take trial: Trial) {
+  asked_about = studio.painting_id
   consequence = if trial.moved_paint() {
     "It moved paint. Once it's struck, the guide may propose that blend here again."
   } else {
@@ -85,5 +86,5 @@ fn strike(area: AreaId, position: Int, take trial: Trial) {
     is_destructive: true,
   )
 
-  if is_sure { studio.strike(area, position, trial) }
+  if is_sure { studio.strike(asked_about, area, position, trial) }
 }
