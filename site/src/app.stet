@@ -3,13 +3,27 @@ import widgets/tabs
 import widgets/toasts
 import widgets/tooltips
 import ./chart/triangle
+import ./collection { Collection }
+import ./rules/painting { Painting }
 import ./screens { Screen }
 import ./studio
+import ./views/answers
 import ./views/bench { Bench }
 import ./views/help { Help }
 import ./views/painting_menu { PaintingMenu, ask_for_new_painting }
 import ./views/report { Report }
 import ./views/solvents { Solvents }
+
+// No button erases a trial until she has said yes to a question.
+claim before Painting.strike(_, _, _, _) { dialog.confirm returned true }
+claim before Painting.remove_area(_, _) { dialog.confirm returned true }
+claim before Collection.remove(_, _) { dialog.confirm returned true }
+claim before Collection.restart_practice(_) { dialog.confirm returned true }
+
+// An answer is recorded only for the color and the blend that its form named when it was drawn.
+claim before Painting.record(_, area, trial) {
+  answers.subject(area: area, blend: trial.blend) called
+}
 
 view Page() {
   <div class="page">

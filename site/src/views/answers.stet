@@ -1,19 +1,33 @@
 // Asks what one swab did. Give it a key, so that the answers never outlive their blend or area.
 import colors { Color }
+import widgets/toasts
 import ../rules/blend { Blend }
+import ../rules/painting { AreaId, Painting }
 import ../rules/trial { PaintResult, Trial, VarnishResult }
+import ../studio
+import ../wording
 import ./swab { Swab }
 
+// Names the blend and the color that the questions are about.
+fn subject(painting: Painting, area: AreaId, blend: Blend) -> Text? {
+  "{wording.recipe(painting.shelf, blend)} on {(try painting.areas.get(area)).name}"
+}
+
 // On the practice painting, `outcome` is what a swab of this blend would really do.
-pub view Answers(blend: Blend, color: Color, outcome: Trial?, on.record: Trial) {
+pub view Answers(area: AreaId, blend: Blend, color: Color, outcome: Trial?, on.done) {
   var varnish: VarnishResult? = none
   var paint: PaintResult? = none
 
-  fn submit() {
-    trial = Trial { blend, varnish: @varnish else return, paint: @paint else return }
+  // The form passes in the area and the blend that it was drawn with.
+  fn submit(shown_area: AreaId, shown_blend: Blend) {
+    trial = Trial { blend: shown_blend, varnish: @varnish else return, paint: @paint else return }
     roll.stop()
     (@varnish, @paint) = (none, none)
-    on.record(trial)
+    if not studio.record(shown_area, trial) {
+      toasts.show("That wasn't recorded, since its area or a solvent has gone.", kind: :error)
+    }
+
+    on.done()
   }
 
   action roll(seen: Trial) {
@@ -24,7 +38,11 @@ pub view Answers(blend: Blend, color: Color, outcome: Trial?, on.record: Trial) 
     Window.focus("record")
   }
 
-  <form class="answers" on.submit={submit()}>
+  <form
+    class="answers"
+    aria-label={subject(studio.current, area, blend)}
+    on.submit={submit(area, blend)}
+  >
     <Swab varnish={@varnish} paint={@paint} color={color} is_rolling={roll.running}>
       if outcome is some(seen) {
         <button type="button" class="primary" on.click={roll(seen)}>"Roll a practice swab"</button>

@@ -1,12 +1,10 @@
 // The card that says what to do on an area: the next trial, or the conclusion.
 import json
-import widgets/toasts
 import ../guide/advice { Reason }
 import ../guide/assessment { Assessment }
 import ../guide/reasons
 import ../rules/blend { Blend }
 import ../rules/painting { Area, AreaId }
-import ../rules/trial { Trial }
 import ../screens
 import ../studio
 import ./answers { Answers }
@@ -21,24 +19,16 @@ pub view NextStep(id: AreaId, area: Area, assessment: Assessment, own: Blend?, o
     Window.focus("next-step")
   }
 
-  fn record(trial: Trial) {
-    if not studio.record(id, trial) {
-      toasts.show("That wasn't recorded, since its area or a solvent has gone.", kind: :error)
-    }
-
-    mix(none)
-  }
-
   <section class="card next-step" id="next-step" tabindex="-1" aria-label="Next step">
     if own is some(blend) {
       <OwnBlend area={area} blend={blend} on.change={on.mix(value)}/>
-      <Questions area={area} assessment={assessment} blend={blend} on.record={record(value)}/>
+      <Questions id={id} area={area} assessment={assessment} blend={blend} on.done={mix(none)}/>
       <button class="link" on.click={mix(none)}>"Back to the guide's advice"</button>
     } else {
       match assessment.advice {
         :test(blend) => {
           <Proposal area={area} assessment={assessment} blend={blend}/>
-          <Questions area={area} assessment={assessment} blend={blend} on.record={record(value)}/>
+          <Questions id={id} area={area} assessment={assessment} blend={blend} on.done={mix(none)}/>
         }
         :recommend(blend) => <Recommendation area={area} blend={blend}/>
         :stop(reason) => <Stop area={area} reason={reason}/>
@@ -78,14 +68,15 @@ view OwnBlend(area: Area, blend: Blend, on.change: Blend) {
   }
 }
 
-view Questions(area: Area, assessment: Assessment, blend: Blend, on.record: Trial) {
+view Questions(id: AreaId, area: Area, assessment: Assessment, blend: Blend, on.done) {
   <Chances odds={assessment.forecast.odds_at(studio.shelf.place_of(blend))}/>
   <Answers
     key={json.encode(blend)}
+    area={id}
     blend={blend}
     color={area.color}
     outcome={studio.true_layers?.swab(studio.shelf, blend)}
-    on.record={on.record(value)}
+    on.done={on.done()}
   />
 }
 
