@@ -5,7 +5,9 @@ import storage
 import ./collection { Collection, PaintingId, practice_id }
 import ./guide/assessment { assess_all }
 import ./practice/still_life
+import ./rules/blend { SolventId }
 import ./rules/painting { AreaId, Painting }
+import ./rules/shelf { Solvent }
 import ./rules/trial { Trial }
 
 data Bookmark { painting: PaintingId = practice_id, area: AreaId = 1 }
@@ -66,32 +68,51 @@ pub fn restart_practice() {
   open_painting(practice_id)
 }
 
-// Changes the newest saved version of the open painting. It's none if another tab has deleted that.
-pub fn change<R: Owned>(make_change: pure fn(edit Painting) -> R) -> ignorable R? {
-  change_painting(@painting_id, make_change)
-}
-
-fn change_painting<R: Owned>(
-  id: PaintingId,
-  make_change: pure fn(edit Painting) -> R,
-) -> ignorable R? {
+// Changes the newest saved version of a painting. It's none if another tab has deleted that.
+// It's private, since a closure could replace the whole painting and so go around its claims.
+fn change<R: Owned>(id: PaintingId, make_change: pure fn(edit Painting) -> R) -> ignorable R? {
   @saved.change(it => it.change(id, make_change))
 }
 
-pub fn record(area: AreaId, trial: Trial) -> Bool { change(it => it.record(area, trial)) == true }
+pub fn retitle(painting: PaintingId, title: Str) { change(painting, it => it.retitle(title)) }
+
+pub fn record(area: AreaId, trial: Trial) -> Bool {
+  change(@painting_id, it => it.record(area, trial)) == true
+}
 
 // These two follow a question, and another painting may be open by the time that it's answered.
 pub fn strike(painting: PaintingId, area: AreaId, position: Int, trial: Trial) {
-  change_painting(painting, it => it.strike(area, position, trial))
+  change(painting, it => it.strike(area, position, trial))
 }
 
 pub fn remove_area(painting: PaintingId, area: AreaId) {
-  change_painting(painting, it => it.remove_area(area))
+  change(painting, it => it.remove_area(area))
 }
 
-// Returns false if the name is taken.
+// These four return false if the name is taken.
 pub fn add_area(name: Str, color: Color) -> Bool {
-  added = change(it => it.add_area(name, color)) else return true
+  added = change(@painting_id, it => it.add_area(name, color)) else return true
   if added is some(id) { choose_area(id) }
   added is not none
+}
+
+pub fn relabel_area(id: AreaId, name: Str, color: Color) -> Bool {
+  change(@painting_id, it => it.relabel_area(id, name, color)) != false
+}
+
+pub fn add_solvent(solvent: Solvent) -> Bool {
+  change(@painting_id, it => it.add_solvent(solvent)) != false
+}
+
+pub fn correct_solvent(id: SolventId, solvent: Solvent) -> Bool {
+  change(@painting_id, it => it.correct_solvent(id, solvent)) != false
+}
+
+pub fn set_on_hand(id: SolventId, is_on_hand: Bool) {
+  change(@painting_id, it => it.set_on_hand(id, is_on_hand))
+}
+
+// Returns false if a trial has used it.
+pub fn remove_solvent(id: SolventId) -> Bool {
+  change(@painting_id, it => it.remove_solvent(id)) != false
 }

@@ -29,7 +29,7 @@ pub view AreaForm(editing: (AreaId, Area)?, on.close) {
 
     (new_name, new_color) = (Text(unicode.trim(@name)), @color)
     is_free = if editing is some((id, _)) {
-      studio.change(it => it.relabel_area(id, new_name, new_color)) != false
+      studio.relabel_area(id, new_name, new_color)
     } else {
       studio.add_area(new_name, new_color)
     }

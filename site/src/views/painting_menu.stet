@@ -58,11 +58,11 @@ view TitleForm(renaming: PaintingId?) {
     if @problem is not none { return }
 
     typed = Text(unicode.trim(@title))
-    if @is_new {
+    if renaming is some(id) {
+      studio.retitle(id, typed)
+    } else {
       studio.begin_painting(typed)
       screens.show(if studio.shelf.on_hand().is_empty() { :solvents } else { :bench })
-    } else if renaming == studio.painting_id {
-      studio.change(it => it.retitle(typed))
     }
 
     @naming = none

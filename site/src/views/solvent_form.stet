@@ -62,16 +62,16 @@ pub view SolventForm(editing: (SolventId, Solvent)?, on.close) {
     }
 
     is_free = if editing is some((id, _)) {
-      studio.change(it => it.correct_solvent(id, solvent)) != false
+      studio.correct_solvent(id, solvent)
     } else {
-      studio.change(it => it.add_solvent(solvent)) != false
+      studio.add_solvent(solvent)
     }
 
     if is_free { on.close() } else { @problem = names.already_listed(solvent.name) }
   }
 
   fn remove(id: SolventId) {
-    if studio.change(it => it.remove_solvent(id)) == false {
+    if not studio.remove_solvent(id) {
       @problem =
         "A trial has used this solvent, so it stays on record. If it has run out, untick “On hand”."
     } else {

@@ -103,21 +103,17 @@ view Name(id: SolventId, name: Str) {
 }
 
 view OnHand(line: Line) {
-  fn set(id: SolventId, is_on_hand: Bool) { studio.change(it => it.set_on_hand(id, is_on_hand)) }
-
   <input
     type="checkbox"
     aria-label="{line.name} is on hand"
     checked={line.is_on_hand}
-    on.change={set(line.id, checked)}
+    on.change={studio.set_on_hand(line.id, checked)}
   />
 }
 
 view CommonSolvents() {
   live taken = studio.shelf.solvents.map((_, solvent) => solvent.name)
   live offered = common_solvents.filter(solvent => names.problem(solvent.name, @taken) is none)
-
-  fn add(take solvent: Solvent) { studio.change(it => it.add_solvent(solvent)) }
 
   if not @offered.is_empty() {
     <div class="common" tabindex="-1">
@@ -127,7 +123,7 @@ view CommonSolvents() {
           class="small"
           aria-label="Add {solvent.name}"
           data-tip={wording.values(solvent.place)}
-          on.click={add(copy solvent)}
+          on.click={_ = studio.add_solvent(solvent)}
         >
           "+ {solvent.name}"
         </button>
