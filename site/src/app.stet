@@ -5,6 +5,7 @@ import widgets/tooltips
 import ./chart/triangle
 import ./collection { Collection }
 import ./rules/painting { Painting }
+import ./rules/record
 import ./screens { Screen }
 import ./studio
 import ./views/answers
@@ -24,6 +25,9 @@ claim before Collection.restart_practice(_) { dialog.confirm returned true }
 claim before Painting.record(_, area, trial) {
   answers.subject(area: area, blend: trial.blend) called
 }
+
+// A record from outside is taken in only after a file has passed its checks.
+claim before Collection.adopt(_, _) { record.parse returned _ }
 
 view Page() {
   <div class="page">

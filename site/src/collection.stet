@@ -90,7 +90,7 @@ pub fn Collection.remove(edit self, id: PaintingId) {
 }
 
 pub fn Collection.restart_practice(edit self) {
-  claim identical(@own, old @own)
+  claim identical(@own, old @own) and @practice == still_life.untouched()
 
   @practice = still_life.untouched()
 }

@@ -39,6 +39,8 @@ pub fn advise(shelf: Shelf, trials: [Trial], forecast: Forecast) -> Advice {
   // An untested area always gets a trial, as long as there's a solvent on hand.
   claim if trials.is_empty() and not shelf.on_hand().is_empty() { result is :test(_) }
 
+  claim if result is :add_solvents { shelf.on_hand().is_empty() }
+
   // It gives up on an area where something has worked only if the mildest is right beside damage.
   claim if result is :stop(:thin_margin(blend)) {
     promises.is_mildest(shelf, trials, blend)

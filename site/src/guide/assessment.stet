@@ -17,6 +17,9 @@ pub fn assess_all(painting: Painting) -> Map<AreaId, Assessment> {
 }
 
 pub fn assess(painting: Painting, area: AreaId) -> Assessment {
+  // So every claim of `advise` holds of what the page gets.
+  claim result.advice == advice.advise(painting.shelf, painting.trials_on(area), result.forecast)
+
   claim if result.advice is :test(blend) {
     promises.is_fit_to_try(painting.shelf, painting.trials_on(area), blend)
   }

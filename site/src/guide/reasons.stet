@@ -1,6 +1,7 @@
 // The advice, explained in a sentence or two.
 import ../estimate/forecast { Odds }
 import ../rules/blend { Blend }
+import ../rules/promises
 import ../rules/shelf { Shelf }
 import ../rules/trial {
   Trial, damage_by, is_ruled_out, mildest_success, nearest_damage, times_moved,
@@ -44,6 +45,10 @@ pub fn for_trial(shelf: Shelf, trials: [Trial], blend: Blend, odds: Odds) -> Tex
 
 // A warning about a blend that she has chosen herself.
 pub fn against_trial(shelf: Shelf, trials: [Trial], blend: Blend) -> Text? {
+  claim if result is none {
+    promises.never_moved_paint(trials, blend) and promises.is_clear_of_damage(shelf, trials, blend)
+  }
+
   if damage_by(trials, blend) is some(position) {
     "This blend moved paint here in trial {position + 1}. Don't use it again."
   } else if is_ruled_out(shelf, trials, shelf.place_of(blend)) {

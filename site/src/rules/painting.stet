@@ -166,6 +166,15 @@ pub fn Painting.add_solvent(edit self, solvent: Solvent) -> Bool {
 // Its list of what it won't mix with replaces whatever the others have said about it. Returns false
 // if another solvent has that name.
 pub fn Painting.correct_solvent(edit self, id: SolventId, solvent: Solvent) -> Bool {
+  claim if result and old @shelf.solvents.has(id) { @shelf.solvents.get(id) == solvent }
+  claim every other, was in old @shelf.solvents {
+    other == id
+      or (@shelf.solvents.get(other) is some(now)
+        and now.place == was.place
+        and now.is_on_hand == was.is_on_hand
+        and every third in was.wont_mix_with { third == id or now.wont_mix_with.has(third) })
+  }
+
   if @has_solvent_named(solvent.name, besides: id) { return false }
   if @shelf.solvents.has(id) {
     @shelf.forget_separation_from(id)

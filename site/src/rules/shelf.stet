@@ -35,7 +35,11 @@ pub fn Shelf.has_on_hand(self, id: SolventId) -> Bool {
   @solvents.get(id) is some(solvent) and solvent.is_on_hand
 }
 
-pub fn Shelf.on_hand(self) -> List<SolventId> { @solvents.keys().filter(id => @has_on_hand(id)) }
+pub fn Shelf.on_hand(self) -> List<SolventId> {
+  claim every id: SolventId { result.has(id) == (@solvents.get(id)?.is_on_hand == true) }
+
+  @solvents.keys().filter(id => @has_on_hand(id))
+}
 
 pub fn Shelf.mildest_solvent(self) -> Blend? {
   Blend.neat(try @on_hand().max_by(id => @solvent(id).place.dispersion))
@@ -59,10 +63,14 @@ fn Shelf.refuses(self, id: SolventId, other: SolventId) -> Bool {
 }
 
 pub fn Shelf.lists(self, blend: Blend) -> Bool {
+  claim result == every portion in blend.portions { @solvents.has(portion.solvent) }
+
   blend.portions.all(portion => @solvents.has(portion.solvent))
 }
 
 pub fn Shelf.can_mix(self, blend: Blend) -> Bool {
+  claim result == promises.is_from_the_shelf(self, blend)
+
   blend.portions.all(a => {
     @has_on_hand(a.solvent) and not blend.portions.any(b => @would_separate(a.solvent, b.solvent))
   })
