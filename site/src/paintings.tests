@@ -132,3 +132,34 @@ test "a question that outlives its area doesn't remove the one that took its pla
   if second.is_visible("Remove it") { second.click("Remove it") }
   expect text_of(first, ".choose .name") == "Sea"
 }
+
+test "a trial that was entered twice, and is struck in two tabs, stays on record once" {
+  first = open_tab("/")
+  answer(first, "Lifted", "Swelled")
+  first.click("Test a blend of my own")
+  for name in ["Isooctane", "Isooctane", "Isooctane", "Acetone"] { first.click("More {name}") }
+  answer(first, "Lifted", "Swelled")
+
+  second = open_tab("/")
+  for tab in [second, first] { tab.click("Strike trial 1") }
+  for tab in [first, second] { tab.click("Strike it") }
+  expect text_of(first, ".trial-log tbody tr")
+    == "1 4 Isooctane : 1 Acetone 89.4 6.4 4.2 Lifted Swelled"
+  expect second.is_visible("Nothing was struck, since the trials changed in another tab.")
+}
+
+test "a yes to removing an area with no trials doesn't erase one that was recorded since" {
+  first = open_tab("/")
+  begin_painting(first, "Harbor")
+  add_area(first, "Sky")
+  for step in ["Add solvents", "Add Acetone", "Go to testing"] { first.click(step) }
+
+  second = open_tab("/")
+  second.click("Edit Sky")
+  second.click("Remove area")
+  expect text_of(second, "dialog").contains("It has 0 trials")
+  answer(first, "Lifted", "Swelled")
+  second.click("Remove it")
+  expect first.texts(css(".mark.damage")) == ["1"]
+  expect second.is_visible("Nothing was removed, since the trials changed in another tab.")
+}
