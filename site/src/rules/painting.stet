@@ -114,6 +114,17 @@ pub fn Painting.strike(edit self, id: AreaId, position: Int, trial: Trial) {
   if area.trials.get(position) == trial { area.trials.remove(position) }
 }
 
+// However alike the trials are, a question that was asked in two tabs costs only one of them.
+pub fn a_second_yes_strikes_nothing(take painting: Painting, area: AreaId, position: Int) -> Bool {
+  require 0 <= position < painting.trials_on(area).size
+  claim result
+
+  shown = painting.trials_on(area).list()
+  painting.strike(area, position, shown[position])
+  painting.strike(area, position, shown[position])
+  painting.trials_on(area) == shown[..position] + shown[position + 1..]
+}
+
 pub fn Painting.has_area_named(self, name: Str, besides: AreaId? = none) -> Bool {
   @areas.any((id, area) => besides != id and names.are_same(area.name, name))
 }
