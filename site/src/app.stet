@@ -17,7 +17,7 @@ import ./views/solvents { Solvents }
 
 // No button erases a trial until she has said yes to a question.
 claim before Painting.strike(_, _, _, _) { dialog.confirm returned true }
-claim before Painting.remove_area(_, _) { dialog.confirm returned true }
+claim before Painting.remove_area(_, _, _) { dialog.confirm returned true }
 claim before Collection.remove(_, _) { dialog.confirm returned true }
 claim before Collection.restart_practice(_) { dialog.confirm returned true }
 

@@ -81,12 +81,13 @@ pub fn record(area: AreaId, trial: Trial) -> Bool {
 }
 
 // These two follow a question, and another painting may be open by the time that it's answered.
-pub fn strike(painting: PaintingId, area: AreaId, position: Int, trial: Trial) {
-  change(painting, it => it.strike(area, position, trial))
+// They return false if the area's trials are no longer those that were shown.
+pub fn strike(painting: PaintingId, area: AreaId, position: Int, shown: [Trial]) -> Bool {
+  change(painting, it => it.strike(area, position, shown)) != false
 }
 
-pub fn remove_area(painting: PaintingId, area: AreaId) {
-  change(painting, it => it.remove_area(area))
+pub fn remove_area(painting: PaintingId, area: AreaId, shown: [Trial]) -> Bool {
+  change(painting, it => it.remove_area(area, shown)) != false
 }
 
 // These four return false if the name is taken.

@@ -79,6 +79,6 @@ pub fn striking_frees_a_swab(take painting: Painting, area: AreaId, position: In
   require 0 <= position < painting.trials_on(area).size <= 15
   claim result
 
-  painting.strike(area, position, copy painting.trials_on(area)[position])
+  _ = painting.strike(area, position, painting.trials_on(area).list())
   assess(painting, area).advice is not :stop(:swab_limit)
 }

@@ -93,16 +93,17 @@ pub fn Painting.record(edit self, id: AreaId, trial: Trial) -> Bool {
   true
 }
 
-// Takes out a trial that was entered by mistake. It does nothing if another has taken its place.
-pub fn Painting.strike(edit self, id: AreaId, position: Int, trial: Trial) {
+// Takes out a trial that was entered by mistake. Trials can be alike, so a position says which is
+// meant only in the log that she was shown. Returns false if that has changed.
+pub fn Painting.strike(edit self, id: AreaId, position: Int, shown: [Trial]) -> Bool {
+  claim result == (old @trials_on(id) == shown and 0 <= position < shown.size)
+
   // That trial is the only one lost, even if others are just like it.
-  spec before = old @trials_on(id)
-  claim @trials_on(id)
-    == if 0 <= position < before.size and before[position] == trial {
-      before[..position] + before[position + 1..]
-    } else {
-      before
-    }
+  claim if result {
+    @trials_on(id) == shown[..position] + shown[position + 1..]
+  } else {
+    identical(self, old self)
+  }
 
   claim every other: AreaId {
     other == id or identical(@trials_on(other), old @trials_on(other))
@@ -110,8 +111,10 @@ pub fn Painting.strike(edit self, id: AreaId, position: Int, trial: Trial) {
 
   claim identical(@shelf, old @shelf) and @areas.keys() == old @areas.keys()
 
-  edit area = @areas.get(id) else return
-  if area.trials.get(position) == trial { area.trials.remove(position) }
+  edit area = @areas.get(id) else return false
+  if area.trials != shown or shown.get(position) is none { return false }
+  area.trials.remove(position)
+  true
 }
 
 // However alike the trials are, a question that was asked in two tabs costs only one of them.
@@ -120,8 +123,8 @@ pub fn a_second_yes_strikes_nothing(take painting: Painting, area: AreaId, posit
   claim result
 
   shown = painting.trials_on(area).list()
-  painting.strike(area, position, shown[position])
-  painting.strike(area, position, shown[position])
+  _ = painting.strike(area, position, shown)
+  _ = painting.strike(area, position, shown)
   painting.trials_on(area) == shown[..position] + shown[position + 1..]
 }
 
@@ -150,12 +153,17 @@ pub fn Painting.relabel_area(edit self, id: AreaId, name: Str, color: Color) -> 
   true
 }
 
-pub fn Painting.remove_area(edit self, id: AreaId) {
-  claim not @areas.has(id) and identical(@shelf, old @shelf)
+// Returns false unless its trials are the ones that she was shown.
+pub fn Painting.remove_area(edit self, id: AreaId, shown: [Trial]) -> Bool {
+  claim result == (old @trials_on(id) == shown)
+  claim if result { not @areas.has(id) } else { identical(self, old self) }
+  claim identical(@shelf, old @shelf)
   claim every other: AreaId { other == id or @areas.get(other) == old @areas.get(other) }
 
+  if @trials_on(id) != shown { return false }
   @areas.retain((other, _) => other != id)
   @highest_removed = max(@highest_removed, id)
+  true
 }
 
 pub fn Painting.has_solvent_named(self, name: Str, besides: SolventId? = none) -> Bool {

@@ -30,8 +30,8 @@ test "striking the same trial twice doesn't take out the next one" {
   var painting = two_colors()
   (mistake, damage) = (clean(Blend.neat(acetone)), harmful(Blend.neat(ethanol)))
   expect painting.record(sky, mistake) and painting.record(sky, damage)
-  painting.strike(sky, 0, mistake)
-  painting.strike(sky, 0, mistake)
+  expect painting.strike(sky, 0, [mistake, damage])
+  expect not painting.strike(sky, 0, [mistake, damage])
   expect painting.trials_on(sky) == [damage]
 }
 
@@ -39,7 +39,7 @@ test "striking one of several trials that are alike takes out just that one" {
   var painting = two_colors()
   (repeated, damage) = (clean(Blend.neat(acetone)), harmful(Blend.neat(ethanol)))
   for trial in [repeated, damage, repeated] { expect painting.record(sky, trial) }
-  painting.strike(sky, 2, repeated)
+  expect painting.strike(sky, 2, [repeated, damage, repeated])
   expect painting.trials_on(sky) == [repeated, damage]
 }
 

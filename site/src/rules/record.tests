@@ -80,7 +80,7 @@ test "whatever she does to a painting, its file opens just as it was" (changes: 
     match change {
       :add_area(name) => _ = painting.add_area(name.text, color)
       :relabel(id, name) => _ = painting.relabel_area(id, name.text, color)
-      :remove_area(id) => painting.remove_area(id)
+      :remove_area(id) => _ = painting.remove_area(id, painting.trials_on(id).list())
       :add_solvent(name, id) => _ = painting.add_solvent(Solvent {
         ..samples.solvent(name.text, 830, 50, 120),
         wont_mix_with: [id],

@@ -2,6 +2,7 @@
 import colors
 import unicode
 import widgets/dialog
+import widgets/toasts
 import ../rules/names
 import ../rules/painting { Area, AreaId }
 import ../studio
@@ -46,9 +47,10 @@ pub view AreaForm(editing: (AreaId, Area)?, on.close) {
       is_destructive: true,
     )
 
-    if is_sure {
-      on.close()
-      studio.remove_area(asked_about, id)
+    if not is_sure { return }
+    on.close()
+    if not studio.remove_area(asked_about, id, area.trials) {
+      toasts.show("Nothing was removed, since the trials changed in another tab.", kind: :error)
     }
   }
 

@@ -3,6 +3,7 @@ import fields
 import icons { Icon }
 import extra/data_table { Query }
 import widgets/dialog
+import widgets/toasts
 import ../rules/painting { AreaId }
 import ../rules/shelf { Shelf }
 import ../rules/trial { Trial }
@@ -52,7 +53,7 @@ pub view TrialLog(area: AreaId, name: Str, trials: [Trial], can_strike: Bool = t
         "fh" => "{line.fh.to_fixed(1)}"
         "varnish" => <span class.success={trial.is_clean()}>{line.varnish}</span>
         "paint" => <span class.moved={trial.moved_paint()}>{line.paint}</span>
-        "actions" => <StrikeButton area={area} position={line.number - 1} trial={trial}/>
+        "actions" => <StrikeButton area={area} position={line.number - 1} trials={trials}/>
         else => "{@table.cell_text(line, field)}"
       }
     }
@@ -60,20 +61,20 @@ pub view TrialLog(area: AreaId, name: Str, trials: [Trial], can_strike: Bool = t
   if @table.page_count > 1 { <data_table.Footer table={@table}/> }
 }
 
-view StrikeButton(area: AreaId, position: Int, trial: Trial) {
+view StrikeButton(area: AreaId, position: Int, trials: [Trial]) {
   <button
     class="ghost icon small"
     aria-label="Strike trial {position + 1}"
     data-tip="Strike a mistaken entry"
-    on.click={await strike(area, position, copy trial)}
+    on.click={await strike(area, position, trials.list())}
   >
     <Icon name={icons.eraser}/>
   </button>
 }
 
-fn strike(area: AreaId, position: Int, take trial: Trial) {
+fn strike(area: AreaId, position: Int, take shown: List<Trial>) {
   asked_about = studio.painting_id
-  consequence = if trial.moved_paint() {
+  consequence = if shown[position].moved_paint() {
     "It moved paint. Once it's struck, the guide may propose that blend here again."
   } else {
     "The guide will go on as if it had never been made."
@@ -86,5 +87,7 @@ fn strike(area: AreaId, position: Int, take trial: Trial) {
     is_destructive: true,
   )
 
-  if is_sure { studio.strike(asked_about, area, position, trial) }
+  if is_sure and not studio.strike(asked_about, area, position, shown) {
+    toasts.show("Nothing was struck, since the trials changed in another tab.", kind: :error)
+  }
 }
