@@ -87,3 +87,11 @@ test "a conclusion leads on to the next color that needs testing" {
   expect text_of(tab, ".next-step hgroup p") == "Blue curtain"
   expect tab.is_focused(css(".next-step"))
 }
+
+test "a solvent that's removed in another tab isn't replaced in her blend by the next one added" {
+  (first, second) = (open_tab("/"), open_tab("/"))
+  first.click("Test a blend of my own")
+  first.click("More Ethanol")
+  for step in ["Solvents", "Edit Ethanol", "Remove solvent", "Add Xylene"] { second.click(step) }
+  expect heading(first) == "Trial 1: try this blend"
+}
