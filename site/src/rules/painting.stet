@@ -42,6 +42,16 @@ pub type Painting {
     }
   }
 
+  // Nor does a solvent.
+  claim every method {
+    every id: SolventId {
+      (if old @shelf.solvents.has(id) and not @shelf.solvents.has(id) { id <= @highest_removed })
+        and if @shelf.solvents.has(id) and not old @shelf.solvents.has(id) {
+          id > old @highest_removed
+        }
+    }
+  }
+
   // An area stays until she removes it.
   claim every method except [remove_area] {
     every id, _ in old @areas { @areas.has(id) }
