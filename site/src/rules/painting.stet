@@ -16,8 +16,8 @@ pub type Painting {
   pub readonly title: Text,
   pub readonly shelf: Shelf,
   pub readonly areas: Map<AreaId, Area>,
-  // A question in another tab may still name an area that has gone, so its id isn't used again.
-  highest_removed: AreaId = 0,
+  // Another tab may still name an area or a solvent that has gone, so its id isn't used again.
+  highest_removed: Int = 0,
 }
   // Every trial can be read and placed, since the solvents that it names are still listed.
   claim every _, area in @areas {
@@ -188,7 +188,7 @@ pub fn Painting.add_solvent(edit self, solvent: Solvent) -> Bool {
   }
 
   if @has_solvent_named(solvent.name) { return false }
-  @shelf.solvents[unused_id(@shelf.solvents.keys())] = solvent
+  @shelf.solvents[unused_id(@shelf.solvents.keys() + [@highest_removed])] = solvent
   true
 }
 
@@ -234,9 +234,8 @@ pub fn Painting.remove_solvent(edit self, id: SolventId) -> Bool {
 
   if @has_used(id) { return false }
   @shelf.solvents.retain((other, _) => other != id)
-
-  // The id may be given out again, so nothing can go on naming it.
   @shelf.forget_separation_from(id)
+  @highest_removed = max(@highest_removed, id)
   true
 }
 

@@ -68,8 +68,10 @@ test "a new solvent doesn't inherit what was said about a removed one" {
   expect painting.shelf.would_separate(isooctane, ethanol)
   expect painting.remove_solvent(ethanol)
   expect painting.add_solvent(samples.solvent("Xylene", 830, 50, 120))
-  expect painting.shelf.solvent(ethanol).name == "Xylene"
-  expect not painting.shelf.would_separate(isooctane, ethanol)
+  xylene = ethanol + 1
+  expect painting.shelf.solvent(xylene).name == "Xylene"
+    and not painting.shelf.solvents.has(ethanol)
+  expect painting.shelf.separating_from(isooctane).is_empty()
 }
 
 test "a saved record is refused if a trial names a solvent that isn't listed" {
