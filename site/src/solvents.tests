@@ -77,12 +77,26 @@ test "a solvent that runs out leaves the proposals, and withdraws a recommendati
   expect not recipe_shown(tab).contains("Ethanol")
 }
 
+fn keep_apart(tab: BrowserTab, solvent: Str, other: Str) {
+  tab.click("Edit {solvent}")
+  tab.type("Won't mix with", other.first_bytes(3))
+  tab.click(css("[role=option]", text: other))
+  tab.click("Save solvent")
+}
+
+test "a form that was left open doesn't undo what another tab has said won't mix" {
+  (first, second) = (open_shelf(), open_shelf())
+  first.click("Edit Isooctane")
+  keep_apart(second, "Acetone", "Isooctane")
+  first.type("Name", "Iso-octane")
+  first.click("Save solvent")
+  second.click("Go to testing")
+  expect recipe_shown(second).contains("Ethanol") and not recipe_shown(second).contains("Acetone")
+}
+
 test "solvents that won't mix are kept apart, until that's undone from either of them" {
   tab = open_shelf()
-  tab.click("Edit Acetone")
-  tab.type("Won't mix with", "iso")
-  tab.click(css("[role=option]", text: "Isooctane"))
-  tab.click("Save solvent")
+  keep_apart(tab, "Acetone", "Isooctane")
   expect rows(tab)[0] == "Isooctane won't mix with Acetone 100 0 0"
   tab.click("Go to testing")
   expect not recipe_shown(tab).contains("Acetone")
