@@ -1,0 +1,50 @@
+// A form holds a copy of what it edits, and another tab may change the original meanwhile.
+import test_tabs { BrowserTab, css, open_tab }
+import ./steps { add_area, begin_painting }
+
+with test_tabs
+
+table Edit          | screen: Str | form: Str      | save: Str {
+  solvent_name      | "Solvents"  | "Edit Acetone" | "Save solvent"
+  solvent_values    | "Solvents"  | "Edit Acetone" | "Save solvent"
+  its_own_list      | "Solvents"  | "Edit Acetone" | "Save solvent"
+  its_partners_list | "Solvents"  | "Edit Ethanol" | "Save solvent"
+  area_name         | "Testing"   | "Edit Sky"     | "Save area"
+  area_color        | "Testing"   | "Edit Sky"     | "Save area"
+}
+
+fn make(tab: BrowserTab, change: Edit) {
+  match change {
+    :solvent_name | :area_name => tab.type("Name", "Renamed")
+    :solvent_values => tab.type("Dispersion, fd", "47.5")
+    :its_own_list | :its_partners_list => {
+      tab.type("Won't mix with", "e")
+      tab.click(css("[role=option]"))
+    }
+    :area_color => tab.type("Color", "#ff8800")
+  }
+
+  tab.click(change.save)
+}
+
+fn saved(tab: BrowserTab) -> Text? { tab.stored(:unsent, "studio") }
+
+test "whatever another tab has edited, a form that was opened before that can't undo it" {
+  change = each(Edit.all)
+  behind = open_tab("/")
+  begin_painting(behind, "Harbor")
+  add_area(behind, "Sky")
+  for step in ["Solvents", "Add Acetone", "Add Ethanol", change.screen] { behind.click(step) }
+  behind.click(if change.screen == "Solvents" { "Edit Acetone" } else { "Edit Sky" })
+
+  ahead = open_tab("/")
+  before = saved(ahead)
+  for step in [change.screen, change.form] { ahead.click(step) }
+  make(ahead, change)
+  after = saved(ahead)
+  expect after != before
+
+  behind.click(change.save)
+  expect saved(behind) == after
+  expect behind.has_text(css("dialog [role=alert]"), "changed in another tab")
+}
