@@ -6,7 +6,7 @@ import ./collection { Collection, PaintingId, practice_id }
 import ./guide/assessment { assess_all }
 import ./practice/still_life
 import ./rules/blend { SolventId }
-import ./rules/painting { AreaId, Painting }
+import ./rules/painting { Area, AreaId, Outcome, Painting }
 import ./rules/shelf { Solvent }
 import ./rules/trial { Trial }
 
@@ -90,23 +90,23 @@ pub fn remove_area(painting: PaintingId, area: AreaId, shown: [Trial]) -> Bool {
   change(painting, it => it.remove_area(area, shown)) != false
 }
 
-// These four return false if the name is taken.
-pub fn add_area(name: Str, color: Color) -> Bool {
-  added = change(@painting_id, it => it.add_area(name, color)) else return true
-  if added is some(id) { choose_area(id) }
-  added is not none
+pub fn add_area(name: Str, color: Color) -> Outcome {
+  added = change(@painting_id, it => it.add_area(name, color)) else return :outdated
+  choose_area(added else return :name_taken)
+  :saved
 }
 
-pub fn relabel_area(id: AreaId, name: Str, color: Color) -> Bool {
-  change(@painting_id, it => it.relabel_area(id, name, color)) != false
+pub fn relabel_area(id: AreaId, shown: Area, name: Str, color: Color) -> Outcome {
+  change(@painting_id, it => it.relabel_area(id, shown, name, color)) else :outdated
 }
 
-pub fn add_solvent(solvent: Solvent) -> Bool {
-  change(@painting_id, it => it.add_solvent(solvent)) != false
+pub fn add_solvent(solvent: Solvent) -> Outcome {
+  is_added = change(@painting_id, it => it.add_solvent(solvent)) else return :outdated
+  if is_added { :saved } else { :name_taken }
 }
 
-pub fn correct_solvent(id: SolventId, solvent: Solvent) -> Bool {
-  change(@painting_id, it => it.correct_solvent(id, solvent)) != false
+pub fn correct_solvent(id: SolventId, shown: Solvent, solvent: Solvent) -> Outcome {
+  change(@painting_id, it => it.correct_solvent(id, shown, solvent)) else :outdated
 }
 
 pub fn set_on_hand(id: SolventId, is_on_hand: Bool) {

@@ -12,6 +12,9 @@ pub type AreaId = Int
 pub data Area { name: Text, color: Color, trials: List<Trial> = [] }
 pub Area is Json
 
+// A form is outdated if what it edits has changed since it was opened, as it may in another tab.
+pub type Outcome = saved | name_taken | outdated
+
 pub type Painting {
   pub readonly title: Text,
   pub readonly shelf: Shelf,
@@ -156,11 +159,31 @@ pub fn Painting.add_area(edit self, name: Str, color: Color) -> AreaId? {
   id
 }
 
-// Returns false if another area has that name.
-pub fn Painting.relabel_area(edit self, id: AreaId, name: Str, color: Color) -> Bool {
-  if @has_area_named(name, besides: id) { return false }
-  if edit @areas.get(id) is some(area) { (area.name, area.color) = (name, color) }
-  true
+// `shown` is the area as it was when its form was opened.
+pub fn Painting.relabel_area(
+  edit self,
+  id: AreaId,
+  shown: Area,
+  name: Str,
+  color: Color,
+) -> Outcome {
+  claim (result != :outdated)
+    == (old @areas.get(id) is some(was) and was.name == shown.name and was.color == shown.color)
+  claim (result == :name_taken) == (result != :outdated and old @has_area_named(name, besides: id))
+  claim if result == :saved {
+    @areas.get(id) is some(now) and now.name == name and now.color == color
+  } else {
+    identical(self, old self)
+  }
+
+  claim every other: AreaId { other == id or @areas.get(other) == old @areas.get(other) }
+
+  is_name_taken = @has_area_named(name, besides: id)
+  edit area = @areas.get(id) else return :outdated
+  if area.name != shown.name or area.color != shown.color { return :outdated }
+  if is_name_taken { return :name_taken }
+  (area.name, area.color) = (name, color)
+  :saved
 }
 
 // Returns false unless its trials are the ones that she was shown.
@@ -192,10 +215,23 @@ pub fn Painting.add_solvent(edit self, solvent: Solvent) -> Bool {
   true
 }
 
-// Its list of what it won't mix with replaces whatever the others have said about it. Returns false
-// if another solvent has that name.
-pub fn Painting.correct_solvent(edit self, id: SolventId, solvent: Solvent) -> Bool {
-  claim if result and old @shelf.solvents.has(id) { @shelf.solvents.get(id) == solvent }
+// Its list of what it won't mix with replaces whatever the others have said about it. `shown` is
+// its entry as it was when its form was opened.
+pub fn Painting.correct_solvent(
+  edit self,
+  id: SolventId,
+  shown: Solvent,
+  solvent: Solvent,
+) -> Outcome {
+  claim (result == :outdated) == (old @shelf.entry(id) != shown)
+  claim (result == :name_taken)
+    == (result != :outdated and old @has_solvent_named(solvent.name, besides: id))
+  claim if result == :saved {
+    @shelf.solvents.get(id) == solvent
+  } else {
+    identical(self, old self)
+  }
+
   claim every other, was in old @shelf.solvents {
     other == id
       or (@shelf.solvents.get(other) is some(now)
@@ -204,13 +240,11 @@ pub fn Painting.correct_solvent(edit self, id: SolventId, solvent: Solvent) -> B
         and every third in was.wont_mix_with { third == id or now.wont_mix_with.has(third) })
   }
 
-  if @has_solvent_named(solvent.name, besides: id) { return false }
-  if @shelf.solvents.has(id) {
-    @shelf.forget_separation_from(id)
-    @shelf.solvents[id] = solvent
-  }
-
-  true
+  if @shelf.entry(id) != shown { return :outdated }
+  if @has_solvent_named(solvent.name, besides: id) { return :name_taken }
+  @shelf.forget_separation_from(id)
+  @shelf.solvents[id] = solvent
+  :saved
 }
 
 pub fn Painting.set_on_hand(edit self, id: SolventId, is_on_hand: Bool) {

@@ -51,20 +51,31 @@ test "a solvent can be removed only while no trial has used it" {
   expect painting.shelf.on_hand() == [acetone, ethanol]
 }
 
+fn correct(edit painting: Painting, id: SolventId, solvent: Solvent) -> Outcome {
+  painting.correct_solvent(id, painting.shelf.entry(id) else panic("it's listed"), solvent)
+}
+
+fn relabel(edit painting: Painting, id: AreaId, name: Str) -> Outcome {
+  shown = copy painting.areas.get(id) else panic("it's listed")
+  painting.relabel_area(id, shown, name, shown.color)
+}
+
 test "a name that's taken is refused, but a solvent or an area can keep its own" {
   var painting = two_colors()
   (twin, gray) = (samples.solvent(" acetone", 480, 310, 210), colors.rgb(128, 128, 128))
-  expect not painting.add_solvent(twin) and not painting.correct_solvent(ethanol, twin)
-  expect painting.add_area("SKY", gray) is none and not painting.relabel_area(cloak, "SKY", gray)
+  expect not painting.add_solvent(twin) and correct(edit painting, ethanol, twin) == :name_taken
+  expect painting.add_area("SKY", gray) is none
+    and relabel(edit painting, cloak, "SKY") == :name_taken
   expect painting == two_colors()
-  expect painting.correct_solvent(acetone, twin) and painting.relabel_area(sky, "SKY", gray)
+  expect correct(edit painting, acetone, twin) == :saved
+    and relabel(edit painting, sky, "SKY") == :saved
   expect painting.shelf.solvent(acetone) == twin and painting.areas.get(sky)?.name == "SKY"
 }
 
 test "a new solvent doesn't inherit what was said about a removed one" {
   var painting = two_colors()
   fussy = Solvent { ..painting.shelf.solvent(isooctane), wont_mix_with: [ethanol] }
-  expect painting.correct_solvent(isooctane, fussy)
+  expect correct(edit painting, isooctane, fussy) == :saved
   expect painting.shelf.would_separate(isooctane, ethanol)
   expect painting.remove_solvent(ethanol)
   expect painting.add_solvent(samples.solvent("Xylene", 830, 50, 120))

@@ -79,14 +79,17 @@ test "whatever she does to a painting, its file opens just as it was" (changes: 
   for change in changes {
     match change {
       :add_area(name) => _ = painting.add_area(name.text, color)
-      :relabel(id, name) => _ = painting.relabel_area(id, name.text, color)
+      :relabel(id, name) => if copy painting.areas.get(id) is some(shown) {
+        _ = painting.relabel_area(id, shown, name.text, color)
+      }
       :remove_area(id) => _ = painting.remove_area(id, painting.trials_on(id).list())
       :add_solvent(name, id) => _ = painting.add_solvent(Solvent {
         ..samples.solvent(name.text, 830, 50, 120),
         wont_mix_with: [id],
       })
-      :correct(id, name) =>
-        _ = painting.correct_solvent(id, samples.solvent(name.text, 530, 300, 170))
+      :correct(id, name) => if painting.shelf.entry(id) is some(shown) {
+        _ = painting.correct_solvent(id, shown, samples.solvent(name.text, 530, 300, 170))
+      }
       :set_on_hand(id, is_on_hand) => painting.set_on_hand(id, is_on_hand)
       :remove_solvent(id) => _ = painting.remove_solvent(id)
       :record(id, choice, varnish, paint) => if painting.shelf.recipes().get(choice)

@@ -54,6 +54,12 @@ pub fn Shelf.separating_from(self, id: SolventId) -> List<SolventId> {
   @solvents.keys().filter(other => @would_separate(id, other))
 }
 
+// A solvent as its form shows it, with all that it won't mix with, whichever of the two said so.
+pub fn Shelf.entry(self, id: SolventId) -> Solvent? {
+  solvent = try @solvents.get(id)
+  Solvent { ..solvent, wont_mix_with: @separating_from(id) }
+}
+
 pub fn Shelf.forget_separation_from(edit self, id: SolventId) {
   for _, edit solvent in @solvents { solvent.wont_mix_with.retain(other => other != id) }
 }

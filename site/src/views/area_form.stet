@@ -22,6 +22,7 @@ pub view AreaForm(editing: (AreaId, Area)?, on.close) {
   var name: Text = editing?.1.name else ""
   var color = editing?.1.color else pigments[studio.current.areas.size % pigments.size]
   var problem: Text? = none
+  var opened_on = editing
 
   fn save() {
     others = studio.current.areas.filter((id, _) => editing?.0 != id)
@@ -29,13 +30,14 @@ pub view AreaForm(editing: (AreaId, Area)?, on.close) {
     if @problem is not none { return }
 
     (new_name, new_color) = (Text(unicode.trim(@name)), @color)
-    is_free = if editing is some((id, _)) {
-      studio.relabel_area(id, new_name, new_color)
+    outcome = if @opened_on is some((id, shown)) {
+      studio.relabel_area(id, shown, new_name, new_color)
     } else {
       studio.add_area(new_name, new_color)
     }
 
-    if is_free { on.close() } else { @problem = names.already_listed(new_name) }
+    @problem = form_dialog.refusal(outcome, new_name)
+    if @problem is none { on.close() }
   }
 
   fn remove(id: AreaId, take area: Area) {

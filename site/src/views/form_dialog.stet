@@ -1,4 +1,15 @@
 import widgets/dialog
+import ../rules/names
+import ../rules/painting { Outcome }
+
+// Why a form with this name in it wasn't saved, if it wasn't.
+pub fn refusal(outcome: Outcome, name: Str) -> Text? {
+  match outcome {
+    :saved => none
+    :name_taken => names.already_listed(name)
+    :outdated => "This has been changed in another tab. Cancel, and open it again."
+  }
+}
 
 // A form in a dialog. A click outside leaves it open, so that what was typed isn't lost.
 pub view FormDialog(

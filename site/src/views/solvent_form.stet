@@ -40,8 +40,9 @@ pub view SolventForm(editing: (SolventId, Solvent)?, on.close) {
   var name: Text = editing?.1.name else ""
   var scale = Scale.fractions
   var values = editing.map(it => values_of(it.1.place)) else [none, none, none]
-  var wont_mix_with = editing.map(it => studio.shelf.separating_from(it.0)) else []
+  var wont_mix_with = editing?.1.wont_mix_with else []
   var problem: Text? = none
+  var opened_on = editing
 
   live others = studio.shelf.solvents.filter((id, _) => editing?.0 != id)
 
@@ -61,13 +62,14 @@ pub view SolventForm(editing: (SolventId, Solvent)?, on.close) {
       wont_mix_with: @wont_mix_with,
     }
 
-    is_free = if editing is some((id, _)) {
-      studio.correct_solvent(id, solvent)
+    outcome = if @opened_on is some((id, shown)) {
+      studio.correct_solvent(id, shown, solvent)
     } else {
       studio.add_solvent(solvent)
     }
 
-    if is_free { on.close() } else { @problem = names.already_listed(solvent.name) }
+    @problem = form_dialog.refusal(outcome, solvent.name)
+    if @problem is none { on.close() }
   }
 
   fn remove(id: SolventId) {

@@ -88,7 +88,7 @@ view SolventTable() {
     }
   </data_table.Table>
   if @table.page_count > 1 { <data_table.Footer table={@table}/> }
-  if @editing is some(id) and studio.shelf.solvents.get(id) is some(solvent) {
+  if @editing is some(id) and studio.shelf.entry(id) is some(solvent) {
     <SolventForm editing={(id, solvent)} on.close={@editing = none}/>
   }
 }
