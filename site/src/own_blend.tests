@@ -69,6 +69,15 @@ test "her own blend stays with its area" {
   expect recipe_shown(tab) == "4 parts Isooctane | 1 part Acetone"
 }
 
+test "her own blend is still on the card after a look at the solvents, and after a reload" {
+  tab = open_tab("/")
+  for step in ["Test a blend of my own", "More Ethanol", "Solvents", "Testing"] { tab.click(step) }
+  expect parts(tab) == "4 | 1 | 1"
+  tab.reload()
+  answer(tab, "Lifted", "Swelled")
+  expect tab.has_text(css(".trial-log"), "4 Isooctane : 1 Acetone : 1 Ethanol")
+}
+
 test "a click on the chart picks the nearest blend, but only while she's mixing" {
   tab = open_tab("/")
   tab.resize(1366, 800)
