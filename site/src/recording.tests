@@ -1,4 +1,5 @@
-// Whatever she presses, each color's log has to be just what she was shown and what she answered.
+// Whatever she presses, each color's log has to be just what she was shown and what she answered,
+// and a blend of her own has to stay on its color's card until it's recorded.
 import random { Rng }
 import test_tabs { BrowserTab, css, open_tab }
 import ./rules/trial { PaintResult, VarnishResult }
@@ -11,7 +12,13 @@ table Color | label: Str {
   lemons    | "Lemons"
 }
 
-type Move = choose(Color) | answer(VarnishResult, PaintResult) | mix_her_own | strike_first | reload
+type Move =
+  | choose(Color)
+  | answer(VarnishResult, PaintResult)
+  | mix_her_own
+  | strike_first
+  | read_report
+  | reload
 
 // The blend on the card, whether it's the guide's or hers, written as the log would have it.
 fn blend_shown(tab: BrowserTab) -> Text {
@@ -38,6 +45,9 @@ fn log_of(tab: BrowserTab) -> List<Text> {
 fn expect_logs_to_follow(moves: [(Bool, Move)]) {
   (first, second) = (open_tab("/"), open_tab("/"))
   var logs = Map<Text, List<Text>>()
+
+  // What she has set out in each tab for each color, and hasn't yet recorded.
+  var own_blends = Map<(Bool, Text), Text>()
   for (is_in_first, move) in moves {
     tab = if is_in_first { first } else { second }
     color = text_of(tab, ".next-step hgroup p")
@@ -48,18 +58,24 @@ fn expect_logs_to_follow(moves: [(Bool, Move)]) {
         expect tab.attribute(css(".answers"), "aria-label") == "{blend} on {color}"
         answer(tab, varnish.label, paint.label)
         logs.get_or_insert(color, []).push("{blend} / {varnish.label} / {paint.label}")
+        _ = own_blends.swap_remove((is_in_first, color))
       }
       :mix_her_own => {
         if tab.count(css(".mixer")) == 0 { tab.click("Test a blend of my own") }
         tab.click("More Ethanol")
+        own_blends[(is_in_first, color)] = blend_shown(tab)
       }
       :strike_first => if edit logs.get(color) is some(log) and not log.is_empty() {
         tab.click("Strike trial 1")
         tab.click("Strike it")
         log.remove(0)
       }
+      :read_report => for screen in ["Report", "Testing"] { tab.click(screen) }
       :reload => tab.reload()
     }
+
+    own_shown = if tab.count(css(".mixer")) > 0 { some(blend_shown(tab)) } else { none }
+    expect own_shown == own_blends.get((is_in_first, text_of(tab, ".next-step hgroup p")))
   }
 
   for color in Color.all {
@@ -83,11 +99,12 @@ test "two tabs take turns on two colors, with the guide's blends and her own" {
 }
 
 fn random_move(edit rng: Rng) -> Move {
-  match rng.below(10) {
+  match rng.below(11) {
     0..=1 => :choose(Color.all[rng.below(2)])
     2..=3 => :mix_her_own
     4 => :strike_first
     5 => :reload
+    6 => :read_report
     else => :answer(VarnishResult.all[rng.below(3)], PaintResult.all[rng.below(3)])
   }
 }
