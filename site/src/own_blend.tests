@@ -1,5 +1,7 @@
 import test_tabs { BrowserTab, css, open_tab }
-import ./steps { answer, clear_area, heading, recipe_shown, text_of }
+import ./steps {
+  add_area, answer, begin_painting, clear_area, heading, pick_from_menu, recipe_shown, text_of,
+}
 
 with test_tabs
 
@@ -76,6 +78,20 @@ test "her own blend is still on the card after a look at the solvents, and after
   tab.reload()
   answer(tab, "Lifted", "Swelled")
   expect tab.has_text(css(".trial-log"), "4 Isooctane : 1 Acetone : 1 Ethanol")
+}
+
+test "her own blend goes with neither a fresh start of the practice nor another painting" {
+  tab = open_tab("/")
+  tab.click("Test a blend of my own")
+  begin_painting(tab, "Harbor")
+  add_area(tab, "Sky")
+  for step in ["Add solvents", "Add Xylene", "Add Acetone", "Go to testing"] { tab.click(step) }
+  expect heading(tab) == "Trial 1: try this blend"
+  pick_from_menu(tab, "Practice painting")
+  expect heading(tab) == "Trial 1: your own blend"
+  pick_from_menu(tab, "Start the practice over")
+  tab.click("Start over")
+  expect heading(tab) == "Trial 1: try this blend"
 }
 
 test "a click on the chart picks the nearest blend, but only while she's mixing" {

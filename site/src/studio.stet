@@ -5,7 +5,7 @@ import storage
 import ./collection { Collection, PaintingId, practice_id }
 import ./guide/assessment { assess_all }
 import ./practice/still_life
-import ./rules/blend { SolventId }
+import ./rules/blend { Blend, SolventId }
 import ./rules/painting { Area, AreaId, Outcome, Painting }
 import ./rules/shelf { Solvent }
 import ./rules/trial { Trial }
@@ -13,12 +13,19 @@ import ./rules/trial { Trial }
 data Bookmark { painting: PaintingId = practice_id, area: AreaId = 1 }
 Bookmark is Json
 
+data OwnBlends { by_area: Map<(PaintingId, AreaId), Blend> = Map() }
+OwnBlends is Json
+
 // A lost trial could mean repeating one that did damage, so this area outlasts a browser's crash.
 live saved = storage.slot("studio", Collection(), area: :unsent)
 
 // The page opens where it was left, but after that each tab keeps its own place.
 live last_bookmark = storage.slot("bookmark", Bookmark {}, shows_notice: false)
 var bookmark = @last_bookmark.value
+
+// The blends that she has set out herself and not yet recorded. A phone may drop the tab while a
+// swab dries, so they outlast a reload.
+live own_blends = storage.slot("own-blends", OwnBlends {}, area: :session, shows_notice: false)
 
 pub live is_unreadable = @saved.is_unreadable
 pub live own_titles = @saved.value.own.map((id, it) => (id, it.title))
@@ -39,6 +46,19 @@ pub live area_id = if @current.areas.has(@bookmark.area) {
   some(@bookmark.area)
 } else {
   @current.areas.keys().first()
+}
+
+pub fn own_blend(area: AreaId) -> Blend? {
+  blend = try @own_blends.value.by_area.get((@painting_id, area))
+  if @shelf.can_mix(blend) { blend } else { none }
+}
+
+// With none, the area goes back to the guide's advice.
+pub fn set_own_blend(area: AreaId, blend: Blend?) {
+  place = (@painting_id, area)
+  @own_blends.change(it => {
+    if blend is some(mixed) { it.by_area[place] = mixed } else { _ = it.by_area.swap_remove(place) }
+  })
 }
 
 // What's really under the varnish, which is known only for the practice painting.
@@ -65,6 +85,7 @@ pub fn remove_painting(id: PaintingId) { @saved.change(it => it.remove(id)) }
 
 pub fn restart_practice() {
   @saved.change(it => it.restart_practice())
+  @own_blends.change(it => it.by_area.retain((place, _) => place.0 != practice_id))
   open_painting(practice_id)
 }
 

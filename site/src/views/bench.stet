@@ -32,18 +32,9 @@ pub view Bench() {
 }
 
 view Workspace(id: AreaId, area: Area, assessment: Assessment) {
-  // A blend of her own, and the area that she's mixing it for.
-  var draft: (AreaId, Blend)? = none
+  live own = studio.own_blend(id)
 
-  live own = if @draft is some((meant_for, blend))
-      and meant_for == id
-      and studio.shelf.can_mix(blend) {
-    some(blend)
-  } else {
-    none
-  }
-
-  fn mix(blend: Blend?) { @draft = blend.map(it => (id, it)) }
+  fn mix(blend: Blend?) { studio.set_own_blend(id, blend) }
 
   <div class="step">
     <NextStep key={id} id={id} area={area} assessment={assessment} own={@own} on.mix={mix(value)}/>
