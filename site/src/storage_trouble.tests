@@ -1,11 +1,58 @@
 // If the browser loses her records or won't take them, she has to be told for as long as it
 // matters.
 import test_tabs { BrowserTab, css, open_tab }
-import ./steps { answer, text_of }
+import ./steps { add_area, answer, begin_painting, pick_from_menu, text_of }
 
 with test_tabs
 
 fn warnings(tab: BrowserTab) -> Text { text_of(tab, "[role=alert]") }
+
+type Change = record | strike | add_area | add_solvent | run_out | begin_painting | delete_painting
+
+// A painting of her own, with one trial on it.
+fn open_harbor() -> BrowserTab {
+  tab = open_tab("/")
+  begin_painting(tab, "Harbor")
+  add_area(tab, "Sky")
+  for step in ["Add solvents", "Add Isooctane", "Go to testing"] { tab.click(step) }
+  answer(tab, "Untouched", "Unchanged")
+  tab
+}
+
+fn make(tab: BrowserTab, change: Change) {
+  match change {
+    :record => {
+      tab.click("Test a blend of my own")
+      answer(tab, "Untouched", "Swelled")
+    }
+    :strike => for step in ["Strike trial 1", "Strike it"] { tab.click(step) }
+    :add_area => add_area(tab, "Sea")
+    :add_solvent => for step in ["Solvents", "Add Xylene"] { tab.click(step) }
+    :run_out => for step in ["Solvents", "Isooctane is on hand"] { tab.click(step) }
+    :begin_painting => begin_painting(tab, "Portrait")
+    :delete_painting => {
+      pick_from_menu(tab, "Delete…")
+      tab.click("Delete it")
+    }
+  }
+}
+
+test "whatever wasn't saved, every screen says so until a later save has caught up" {
+  tab = open_harbor()
+  tab.set_storage_full(true)
+  make(tab, each(Change.all))
+  if tab.is_visible("Dismiss") { tab.click("Dismiss") }
+  for screen in ["Solvents", "Report", "Testing"] {
+    tab.click(screen)
+    expect warnings(tab).contains("couldn't be saved")
+  }
+
+  tab.set_storage_full(false)
+  begin_painting(tab, "Study")
+  expect warnings(tab) == ""
+  tab.reload()
+  expect tab.browser_messages().is_empty()
+}
 
 test "a trial that couldn't be saved is warned of, even if an earlier warning was dismissed" {
   tab = open_tab("/")
