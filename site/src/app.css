@@ -2,8 +2,7 @@
 header { display: flex; flex-wrap: wrap; align-items: center; gap: 0.6rem 1.25rem; margin-bottom: 1rem; padding: 0.75rem 0; border-bottom: 1px solid var(--border); }
 h1 { margin: 0; font-size: 1.5rem; white-space: nowrap; }
 
-.alert, .welcome { margin: 0 0 1rem; }
-.welcome { color: var(--muted-foreground); }
+.welcome { margin: 0 0 1rem; color: var(--muted-foreground); }
 .tabs { margin-left: auto; border: 0; box-shadow: none; }
 .panel { padding: 0; }
 

@@ -14,6 +14,7 @@ import ./views/help { Help }
 import ./views/painting_menu { PaintingMenu, ask_for_new_painting }
 import ./views/report { Report }
 import ./views/solvents { Solvents }
+import ./views/storage_alerts { StorageAlerts }
 
 // No button erases a trial until she has said yes to a question.
 claim before Painting.strike(_, _, _, _) { dialog.confirm returned true }
@@ -47,11 +48,7 @@ view Page() {
       <div class="help"><Help/></div>
     </header>
     <main key={studio.painting_id}>
-      if studio.is_unreadable {
-        <p class="alert danger" role="alert">
-          "The records in this browser couldn't be read, so earlier trials are missing here. Don't rely on the guide to remember them."
-        </p>
-      }
+      <StorageAlerts/>
       <tabs.Panel id="screens" class="panel">
         match screens.showing {
           :bench => {

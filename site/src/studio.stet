@@ -17,7 +17,7 @@ data OwnBlends { by_area: Map<(PaintingId, AreaId), Blend> = Map() }
 OwnBlends is Json
 
 // A lost trial could mean repeating one that did damage, so this area outlasts a browser's crash.
-live saved = storage.slot("studio", Collection(), area: :unsent)
+live saved = storage.slot("studio", Collection(), area: :unsent, shows_notice: false)
 
 // The page opens where it was left, but after that each tab keeps its own place.
 live last_bookmark = storage.slot("bookmark", Bookmark {}, shows_notice: false)
@@ -27,6 +27,7 @@ var bookmark = @last_bookmark.value
 // swab dries, so they outlast a reload.
 live own_blends = storage.slot("own-blends", OwnBlends {}, area: :session, shows_notice: false)
 
+pub live has_unsaved_changes = @saved.has_failed
 pub live is_unreadable = @saved.is_unreadable
 pub live own_titles = @saved.value.own.map((id, it) => (id, it.title))
 

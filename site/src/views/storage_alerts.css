@@ -1,0 +1,1 @@
+.alert { margin: 0 0 1rem; }
