@@ -54,6 +54,21 @@ test "whatever wasn't saved, every screen says so until a later save has caught 
   expect tab.browser_messages().is_empty()
 }
 
+// Returns the text that the browser now holds.
+fn garble(tab: BrowserTab) -> Text {
+  garbled = (tab.stored(:unsent, "studio") else panic("it has saved")).replace("untouched", "?")
+  tab.store(:unsent, "studio", garbled)
+  tab.reload()
+  garbled
+}
+
+test "the warning about unreadable records is still there once she has begun the painting again" {
+  tab = open_harbor()
+  _ = garble(tab)
+  begin_painting(tab, "Harbor")
+  expect warnings(tab).contains("couldn't be read")
+}
+
 test "a trial that couldn't be saved is warned of, even if an earlier warning was dismissed" {
   tab = open_tab("/")
   tab.set_storage_full(true)
