@@ -69,6 +69,34 @@ test "the warning about unreadable records is still there once she has begun the
   expect warnings(tab).contains("couldn't be read")
 }
 
+type Step = practice | begin_again | reload
+
+test "whatever follows, unreadable records are warned of and can be had, until she gives them up" {
+  tab = open_harbor()
+  garbled = garble(tab)
+  for i, step in [each(Step.all), each(Step.all)] {
+    match step {
+      :practice => {
+        pick_from_menu(tab, "Practice painting")
+        answer(tab, "Untouched", "Unchanged")
+      }
+      :begin_again => begin_painting(tab, "Harbor {i}")
+      :reload => tab.reload()
+    }
+
+    expect warnings(tab).contains("couldn't be read")
+    tab.click("Save them to a file")
+    expect tab.downloads().last()?.body == garbled.bytes.list()
+  }
+
+  begin_painting(tab, "Study")
+  for step in ["Give them up…", "Cancel"] { tab.click(step) }
+  expect warnings(tab).contains("couldn't be read")
+  for step in ["Give them up…", "Erase them"] { tab.click(step) }
+  tab.reload()
+  expect warnings(tab) == "" and text_of(tab, ".painting-menu") == "Study"
+}
+
 test "a trial that couldn't be saved is warned of, even if an earlier warning was dismissed" {
   tab = open_tab("/")
   tab.set_storage_full(true)
