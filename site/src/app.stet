@@ -21,6 +21,7 @@ claim before Painting.strike(_, _, _, _) { dialog.confirm returned true }
 claim before Painting.remove_area(_, _, _) { dialog.confirm returned true }
 claim before Collection.remove(_, _) { dialog.confirm returned true }
 claim before Collection.restart_practice(_) { dialog.confirm returned true }
+claim before studio.erase_set_aside() { dialog.confirm returned true }
 
 // An answer is recorded only for the color and the blend that its form named when it was drawn.
 claim before Painting.record(_, area, trial) {

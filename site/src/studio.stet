@@ -19,6 +19,14 @@ OwnBlends is Json
 // A lost trial could mean repeating one that did damage, so this area outlasts a browser's crash.
 live saved = storage.slot("studio", Collection(), area: :unsent, shows_notice: false)
 
+// Where a slot puts text that it couldn't read, as it saves over it.
+live set_aside =
+  storage.slot("studio.unread", "", from_text: as_found, to_text: as_is, area: :unsent)
+
+fn as_is(text: Text) -> Text { text }
+
+fn as_found(text: Str) -> Text? { Text(text) }
+
 // The page opens where it was left, but after that each tab keeps its own place.
 live last_bookmark = storage.slot("bookmark", Bookmark {}, shows_notice: false)
 var bookmark = @last_bookmark.value
@@ -29,6 +37,7 @@ live own_blends = storage.slot("own-blends", OwnBlends {}, area: :session, shows
 
 pub live has_unsaved_changes = @saved.has_failed
 pub live is_unreadable = @saved.is_unreadable
+pub live has_set_aside = not @set_aside.value.is_empty()
 pub live own_titles = @saved.value.own.map((id, it) => (id, it.title))
 
 pub live painting_id = if @saved.value.own.has(@bookmark.painting) {
@@ -48,6 +57,12 @@ pub live area_id = if @current.areas.has(@bookmark.area) {
 } else {
   @current.areas.keys().first()
 }
+
+pub fn unreadable_text() -> Text {
+  if @is_unreadable { Storage.get(:unsent, "studio") else "" } else { @set_aside.value }
+}
+
+pub fn erase_set_aside() { @set_aside.set("") }
 
 pub fn own_blend(area: AreaId) -> Blend? {
   blend = try @own_blends.value.by_area.get((@painting_id, area))

@@ -1,5 +1,7 @@
 // Says when the records in this browser aren't all that she has entered.
+import browser
 import router
+import widgets/dialog
 import ../studio
 
 pub view StorageAlerts() {
@@ -14,9 +16,32 @@ pub view StorageAlerts() {
       "Your latest changes couldn't be saved in this browser, and will be lost when this tab is closed or reloaded. To keep a painting, save it to a file from the Report."
     </p>
   }
-  if studio.is_unreadable {
-    <p class="alert danger" role="alert">
-      "The records in this browser couldn't be read, so earlier trials are missing here. Don't rely on the guide to remember them."
-    </p>
+  if studio.is_unreadable or studio.has_set_aside {
+    <div class="alert danger" role="alert">
+      <p>
+        "Records in this browser couldn't be read, so earlier trials are missing here. Don't rely on the guide to remember them."
+      </p>
+      <button class="small" on.click={download_unreadable()}>"Save them to a file"</button>
+      if not studio.is_unreadable {
+        <button class="small" on.click={give_up()}>"Give them up…"</button>
+      }
+    </div>
+  }
+}
+
+fn download_unreadable() {
+  Files.download(File([studio.unreadable_text()], "unreadable-records.txt"))
+}
+
+action give_up() {
+  skip if running
+
+  if await dialog.confirm(
+    "Erase the records that couldn't be read?",
+    detail: "Someone may be able to recover their trials, if you save them to a file first.",
+    accept: "Erase them",
+    is_destructive: true,
+  ) {
+    studio.erase_set_aside()
   }
 }
