@@ -86,6 +86,16 @@ test "a damaged or ambiguous file is refused with its reason, and adds no painti
   expect text_of(tab, ".painting-menu") == "Still Life with Lemons"
 }
 
+test "she's told as she saves a file that it won't open, if the browser's record is ambiguous" {
+  tab = open_tab("/")
+  answer(tab, "Lifted", "Color on swab")
+  stored = tab.stored(:unsent, "studio") else panic("it has saved")
+  tab.store(:unsent, "studio", stored.replace("Ethanol", "acetone"))
+  tab.click("Report")
+  tab.click("Save to a file")
+  expect text_of(tab, "body").contains("won't open")
+}
+
 test "a file that isn't a record is refused" {
   tab = open_tab("/")
   open_file(tab, `{"title": "Harbor"}`)
