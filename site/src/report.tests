@@ -96,6 +96,29 @@ test "she's told as she saves a file that it won't open, if the browser's record
   expect text_of(tab, "body").contains("won't open")
 }
 
+test "whatever the browser holds, its file opens unless she was told why it wouldn't" {
+  (from, to) = each(
+    ("Ethanol", "Spirit of wine"),
+    ("Ethanol", "ACETONE "),
+    ("Red cloth", "lemons"),
+    (`"solvent":1`, `"solvent":2`),
+    (`,"is_on_hand":true`, ""),
+  )
+
+  tab = open_tab("/")
+  answer(tab, "Lifted", "Color on swab")
+  stored = tab.stored(:unsent, "studio") else panic("it has saved")
+  tab.store(:unsent, "studio", stored.replace(from, to))
+  tab.click("Report")
+  tab.click("Save to a file")
+
+  laptop = open_tab("/", browser: "laptop")
+  open_file(laptop, tab.downloads()[0].body)
+  refusal = laptop.texts(css("dialog [role=alert]")).first()
+  expect tab.texts(css(".report .alert")).first()
+    == refusal.map(it => "It was saved, but won't open until this is put right. {it}")
+}
+
 test "a file that isn't a record is refused" {
   tab = open_tab("/")
   open_file(tab, `{"title": "Harbor"}`)
