@@ -2,11 +2,15 @@
 // browser.
 import browser
 import uploads
-import ../rules/record
+import ../rules/record { Refusal }
 import ../studio
 
-pub fn download() {
-  Files.download(File([record.write(studio.current)], "{studio.current.title}.cleaning-tests.json"))
+// A file that wouldn't open is still better than none, so it's saved, and the result says why not.
+pub fn download() -> Refusal? {
+  text = record.write(studio.current)
+  Files.download(File([text], "{studio.current.title}.cleaning-tests.json"))
+  _ = record.parse(text) catch refusal { return refusal }
+  none
 }
 
 pub view OpenButton(on.open, on.refuse: Text) {

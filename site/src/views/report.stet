@@ -6,6 +6,7 @@ import ../guide/advice { Advice }
 import ../guide/assessment { Assessment }
 import ../guide/reasons
 import ../rules/painting { Area, AreaId }
+import ../rules/record { Refusal }
 import ../rules/trial { Trial }
 import ../studio
 import ../wording
@@ -14,6 +15,8 @@ import ./swatch { Swatch }
 import ./trial_log { TrialLog }
 
 pub view Report() {
+  var refusal: Refusal? = none
+
   live areas = studio.current.areas
   live trial_count = @areas.values().sum(area => area.trials.size)
   live cleared = studio.assessments.count((_, it) => it.advice is :recommend(_))
@@ -31,11 +34,16 @@ pub view Report() {
           }
         </p>
       </hgroup>
-      <button class="end" on.click={record_file.download()}>
+      <button class="end" on.click={@refusal = record_file.download()}>
         <Icon name={icons.download}/>"Save to a file"
       </button>
       <button class="primary" on.click={Window.print()}><Icon name={icons.printer}/>"Print"</button>
     </header>
+    if @refusal is some(refusal) {
+      <p class="alert danger" role="alert">
+        "It was saved, but won't open until this is put right. {refusal.message}"
+      </p>
+    }
     <dl class="stats">
       <div><dt>"Trials"</dt><dd>"{@trial_count}"</dd></div>
       <div><dt>"Blend found"</dt><dd>"{@cleared}"</dd></div>
