@@ -52,6 +52,12 @@ test "a file is refused if a blend lists a solvent twice" {
   expect parse(edited(`"solvent":1`, `"solvent":2`)) fails Refusal.repeated_solvent
 }
 
+test "a file is refused if it leaves no id for a new area or solvent" {
+  expect parse(
+    edited(`[2,{"name":"Sea"`, `[9223372036854775807,{"name":"Sea"`)
+  ) fails Refusal.damaged
+}
+
 // With so few ids and names, the changes often meet.
 type Id = Int where 1 <= it <= 4
 
