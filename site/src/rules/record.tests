@@ -58,6 +58,26 @@ test "a file is refused if it leaves no id for a new area or solvent" {
   ) fails Refusal.damaged
 }
 
+test "whatever ids a file has, it's refused or takes a new area and a new solvent" {
+  id = each(Int.min_value(), -1, 1_000_000, Int.max_value() - 1, Int.max_value())
+  text = each(
+    edited(`[2,{"name":"Sea"`, "[{id},\{\"name\":\"Sea\""),
+    edited(`[2,{"name":"Acetone"`, "[{id},\{\"name\":\"Acetone\"")
+      .replace(`"solvent":2`, "\"solvent\":{id}"),
+    edited(`"areas":`, "\"highest_removed\":{id},\"areas\":"),
+  )
+
+  var painting = parse(text) catch refusal {
+    expect refusal == :damaged and id > 1_000_000
+    return
+  }
+
+  for name in ["One", "Two"] {
+    expect painting.add_area(name, colors.rgb(136, 170, 221)) is not none
+    expect painting.add_solvent(samples.solvent(name, 830, 50, 120))
+  }
+}
+
 // With so few ids and names, the changes often meet.
 type Id = Int where 1 <= it <= 4
 
