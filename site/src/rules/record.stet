@@ -1,7 +1,7 @@
 // A painting's record as a file. What's read may have been damaged, or edited by hand.
 import json { Json }
 import ./blend { SolventId }
-import ./painting { AreaId, Painting }
+import ./painting { Painting }
 import ./promises
 import ./trial { Trial }
 
@@ -11,10 +11,18 @@ pub table Refusal  | message: Str {
   repeated_solvent | "That file has a blend that lists one solvent twice."
 }
 
+// A new id is one more than the highest, so a file has to leave room for more than she could add.
+type FileId = Int where it < 1 << 62
+
 // A Painting fills in these fields if they're missing, and an area that had lost its trials would
 // pass for untested. The page has always written them, so a file has to have them.
-data Essentials is Json { shelf: ShelfEssentials, areas: Map<AreaId, AreaEssentials> }
-data ShelfEssentials is Json { solvents: Map<SolventId, SolventEssentials> }
+data Essentials is Json {
+  shelf: ShelfEssentials,
+  areas: Map<FileId, AreaEssentials>,
+  highest_removed: FileId = 0,  // Only older files lack this.
+}
+
+data ShelfEssentials is Json { solvents: Map<FileId, SolventEssentials> }
 data SolventEssentials is Json { is_on_hand: Bool, wont_mix_with: List<SolventId> }
 data AreaEssentials is Json { trials: List<Trial> }
 
