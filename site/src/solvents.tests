@@ -77,6 +77,16 @@ test "a solvent that runs out leaves the proposals, and withdraws a recommendati
   expect not recipe_shown(tab).contains("Ethanol")
 }
 
+test "if the mildest blend that worked has run out, the conclusion says so" {
+  tab = open_tab("/")
+  clear_area(tab)
+  for step in ["Solvents", "Ethanol is on hand", "Go to testing"] { tab.click(step) }
+  answer(tab, "Lifted", "Unchanged")
+  while tab.count(css(".answers")) > 0 { answer(tab, "Untouched", "Unchanged") }
+  expect heading(tab) == "The mildest blend that worked" and recipe_shown(tab).contains("Acetone")
+  expect tab.has_text(css(".why"), "2 Isooctane : 1 Ethanol worked in trial 2")
+}
+
 fn keep_apart(tab: BrowserTab, solvent: Str, other: Str) {
   tab.click("Edit {solvent}")
   tab.type("Won't mix with", other.first_bytes(3))

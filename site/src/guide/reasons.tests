@@ -14,3 +14,9 @@ test "a stop counts all the trials that moved paint, even past the limit" {
   trials = [harmful(Blend.neat(acetone))].repeat(4) + [inert(Blend.neat(isooctane))]
   expect for_stopping(three_solvents(), trials, :damage_limit).starts_with("4 trials have moved")
 }
+
+test "a success at the fifteenth swab isn't said to be as mild as is worth trying" {
+  trials = [inert(Blend.neat(isooctane))].repeat(14) + [clean(Blend.neat(acetone))]
+  words = for_recommendation(three_solvents(), trials, Blend.neat(acetone))
+  expect not words.contains("nothing milder is worth")
+}
