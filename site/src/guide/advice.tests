@@ -3,6 +3,8 @@ import ../rules/samples {
   acetone, clean, ethanol, harmful, inert, isooctane, mix, softened, three_solvents,
 }
 import ../rules/shelf { Solvent }
+import ../wording
+import ./reasons
 
 fn advice_for(trials: [Trial], shelf: Shelf = three_solvents()) -> Advice {
   advise(shelf, trials, Forecast(shelf, trials))
@@ -127,4 +129,45 @@ test "after a mild blend has moved paint, a far stronger one isn't tried" {
   open = open_recipes(three_solvents(), trials)
   expect open.has(with_acetone(3, 4)) and not open.has(with_acetone(2, 3))
   expect not open.has(Blend.neat(ethanol))
+}
+
+type Idle = Int where 0 <= it <= 14
+type Sixths = Int where 1 <= it <= 5
+type Seen = no_effect | clean_lift | damage
+
+fn trial_of(is_with_ethanol: Bool, strong: Sixths, seen: Seen) -> Trial {
+  blend = mix([(isooctane, 6 - strong), (if is_with_ethanol { ethanol } else { acetone }, strong)])
+  match seen {
+    :no_effect => inert(blend)
+    :clean_lift => clean(blend)
+    :damage => harmful(blend)
+  }
+}
+
+test "whatever has been tried or has run out, the words agree with the log" (
+  idle: Idle,
+  swabs: List<(Bool, Sixths, Seen)>,
+  has_ethanol: Bool,
+) {
+  trials = after_idle_swabs(idle, swabs.first_items(5).map(it => trial_of(it.0, it.1, it.2)))
+  shelf = if has_ethanol { three_solvents() } else { only([isooctane, acetone]) }
+  forecast = Forecast { varnish: Field.of(_ => 0.5), paint: Field.of(_ => 0.0) }
+  latest = advise(shelf, trials, forecast)
+  words = match latest {
+    :test(blend) => reasons.for_trial(shelf, trials, blend, forecast.odds_at(shelf.place_of(blend)))
+    :recommend(blend) => reasons.for_recommendation(shelf, trials, blend)
+    :stop(reason) => reasons.for_stopping(shelf, trials, reason)
+    :add_solvents => panic("some are on hand")
+  }
+
+  if words.contains("no clean lift") { expect not trials.any(it => it.is_clean()) }
+  if words.contains("nothing milder is worth") {
+    expect next_trial(shelf, trials, forecast, mildest_success(shelf, trials)) is none
+  }
+
+  // A conclusion never hides the blend that she'd be told to use if nothing had run out.
+  if latest is :test(_) { return }
+  blend = mildest_success(three_solvents(), trials) else return
+  if latest == :recommend(blend) or is_near_damage(shelf, trials, shelf.place_of(blend)) { return }
+  expect words.contains(wording.recipe(shelf, blend))
 }
