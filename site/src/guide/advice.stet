@@ -28,6 +28,11 @@ pub fn Advice.blend(self) -> Blend? {
 const most_damage = 3
 pub const most_swabs = 15
 
+// Whether no more trials are proposed, however promising.
+pub fn is_at_a_limit(trials: [Trial]) -> Bool {
+  times_moved(trials) >= most_damage or trials.size >= most_swabs
+}
+
 pub fn advise(shelf: Shelf, trials: [Trial], forecast: Forecast) -> Advice {
   claim if result is :test(blend) { promises.is_fit_to_try(shelf, trials, blend) }
   claim if result is :test(blend) { risk.is_acceptable(shelf, trials, forecast, blend) }
@@ -60,11 +65,7 @@ pub fn advise(shelf: Shelf, trials: [Trial], forecast: Forecast) -> Advice {
   }
 
   best = mildest_success(shelf, trials)
-  is_too_damaged = times_moved(trials) >= most_damage
-  has_had_enough = trials.size >= most_swabs
-  if not is_too_damaged
-      and not has_had_enough
-      and next_trial(shelf, trials, forecast, best) is some(blend) {
+  if not is_at_a_limit(trials) and next_trial(shelf, trials, forecast, best) is some(blend) {
     return :test(blend)
   }
 
@@ -73,8 +74,8 @@ pub fn advise(shelf: Shelf, trials: [Trial], forecast: Forecast) -> Advice {
     return if is_marginal { :stop(:thin_margin(blend)) } else { :recommend(blend) }
   }
 
-  if is_too_damaged { return :stop(:damage_limit) }
-  if has_had_enough { return :stop(:swab_limit) }
+  if times_moved(trials) >= most_damage { return :stop(:damage_limit) }
+  if trials.size >= most_swabs { return :stop(:swab_limit) }
   if shelf.on_hand().is_empty() { return :add_solvents }
   :stop(if is_blocked_by_paint(shelf, trials, forecast) { :too_close } else { :out_of_reach })
 }

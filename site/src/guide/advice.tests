@@ -148,10 +148,12 @@ test "whatever has been tried or has run out, the words agree with the log" (
   idle: Idle,
   swabs: List<(Bool, Sixths, Seen)>,
   has_ethanol: Bool,
+  is_hopeful: Bool,
 ) {
   trials = after_idle_swabs(idle, swabs.first_items(5).map(it => trial_of(it.0, it.1, it.2)))
   shelf = if has_ethanol { three_solvents() } else { only([isooctane, acetone]) }
-  forecast = Forecast { varnish: Field.of(_ => 0.5), paint: Field.of(_ => 0.0) }
+  lift = if is_hopeful { 0.5 } else { 0.15 }
+  forecast = Forecast { varnish: Field.of(_ => lift), paint: Field.of(_ => 0.0) }
   latest = advise(shelf, trials, forecast)
   words = match latest {
     :test(blend) => reasons.for_trial(shelf, trials, blend, forecast.odds_at(shelf.place_of(blend)))
@@ -160,7 +162,7 @@ test "whatever has been tried or has run out, the words agree with the log" (
     :add_solvents => panic("some are on hand")
   }
 
-  if words.contains("no clean lift") { expect not trials.any(it => it.is_clean()) }
+  if trials.any(it => it.is_clean()) { expect not words.contains("no clean lift") }
   if words.contains("nothing milder is worth") {
     expect next_trial(shelf, trials, forecast, mildest_success(shelf, trials)) is none
   }

@@ -4,7 +4,7 @@ import ../rules/blend { Blend }
 import ../rules/promises
 import ../rules/shelf { Shelf }
 import ../rules/trial {
-  Trial, damage_by, is_ruled_out, mildest_success, nearest_damage, times_moved,
+  Trial, damage_by, is_ruled_out, mildest_success, nearest_damage, times_moved, unmixable_success,
 }
 import ../wording
 import ./advice { Advice, Reason }
@@ -39,7 +39,7 @@ pub fn for_trial(shelf: Shelf, trials: [Trial], blend: Blend, odds: Odds) -> Tex
   } else if run.is_empty() and last.varnish == :softened {
     "The last trial softened the varnish, so the edge of its region is near."
   } else {
-    "There's no clean lift yet. This has the best prospects for its risk."
+    "There's no blend to recommend yet. This has the best prospects for its risk."
   }
 }
 
@@ -59,14 +59,20 @@ pub fn against_trial(shelf: Shelf, trials: [Trial], blend: Blend) -> Text? {
 }
 
 pub fn for_recommendation(shelf: Shelf, trials: [Trial], blend: Blend) -> Text {
-  number = (trials.find_where(trial => trial.blend == blend) else panic("it was tested")) + 1
+  milder = if advice.is_at_a_limit(trials) {
+    "this color has had too many swabs or too much damage to look for a milder blend"
+  } else {
+    "nothing milder is worth another swab"
+  }
+
   margin = if distance_to_damage(shelf, trials, blend) is some(distance) {
     "It's {distance}."
   } else {
     "No trial here moved paint, so its margin is only estimated."
   }
 
-  "It lifted the varnish and left the paint in trial {number}, and nothing milder is worth another swab. {margin}"
+  "It lifted the varnish and left the paint in trial {number_of(trials, blend)}, and {milder}. {margin}"
+    + on_what_ran_out(shelf, trials)
 }
 
 pub table stop_title(reason: Reason) -> Str {
@@ -77,6 +83,10 @@ pub table stop_title(reason: Reason) -> Str {
 }
 
 pub fn for_stopping(shelf: Shelf, trials: [Trial], reason: Reason) -> Text {
+  why_stop(shelf, trials, reason) + on_what_ran_out(shelf, trials)
+}
+
+fn why_stop(shelf: Shelf, trials: [Trial], reason: Reason) -> Text {
   match reason {
     :thin_margin(blend) => {
       distance = distance_to_damage(shelf, trials, blend) else panic("the margin is to damage")
@@ -87,6 +97,16 @@ pub fn for_stopping(shelf: Shelf, trials: [Trial], reason: Reason) -> Text {
     :swab_limit => "It has had {trials.size} trials, and there's no blend to recommend. Every swab leaves a spot, so consider another method."
     :out_of_reach => "Nothing more that you can mix is likely to lift this varnish. If you add a solvent, the guide will look again."
   }
+}
+
+// A conclusion goes by what she can mix today, and she may prefer to restock.
+fn on_what_ran_out(shelf: Shelf, trials: [Trial]) -> Text {
+  blend = unmixable_success(shelf, trials) else return ""
+  " {wording.recipe(shelf, blend)} worked in trial {number_of(trials, blend)}, and nothing milder has, but you can't mix it now."
+}
+
+fn number_of(trials: [Trial], blend: Blend) -> Int {
+  (trials.find_where(trial => trial.blend == blend) else panic("it was tested")) + 1
 }
 
 fn distance_to_damage(shelf: Shelf, trials: [Trial], blend: Blend) -> Text? {

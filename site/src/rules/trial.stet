@@ -87,6 +87,14 @@ fn is_success(trials: [Trial], trial: Trial) -> Bool {
     and trials.all(other => other.is_clean() or not other.blend.is_same_as(trial.blend))
 }
 
+// The mildest of all the successes, if it's clear of damage but can no longer be mixed.
+pub fn unmixable_success(shelf: Shelf, trials: [Trial]) -> Blend? {
+  successes = trials.filter(trial => is_success(trials, trial))
+  blend = try successes.max_by(trial => shelf.place_of(trial.blend).dispersion)?.blend
+  if shelf.can_mix(blend) or is_near_damage(shelf, trials, shelf.place_of(blend)) { return none }
+  blend
+}
+
 // The mildest success that can still be mixed, or the earliest of several that are equally mild.
 // Milder means less polar, as in the Feller and Cremonesi series of cleaning tests.
 pub fn mildest_success(shelf: Shelf, trials: [Trial]) -> Blend? {
