@@ -1,0 +1,55 @@
+// What a mouse can do on the chart has to be possible without one.
+import test_tabs { BrowserTab, css, open_tab }
+import ./rules/blend { Blend }
+import ./rules/painting { Painting }
+import ./rules/record
+import ./rules/samples { acetone, ethanol, isooctane, three_solvents }
+import ./rules/shelf { Shelf }
+import ./steps { add_area, open_file, text_of }
+import ./wording
+
+with test_tabs
+
+fn open_mixer(shelf: Shelf) -> BrowserTab {
+  tab = open_tab("/")
+  open_file(tab, record.write(Painting("Harbor", shelf)))
+  add_area(tab, "Sky")
+  tab.click("Test a blend of my own")
+  tab
+}
+
+fn press_if_offered(tab: BrowserTab, button: Str) {
+  if tab.count(button) > 0 and not tab.is_disabled(button) { tab.press_in(button, "enter") }
+}
+
+// Tries each of the mixer's buttons that could lead toward a blend.
+fn work_toward(tab: BrowserTab, shelf: Shelf, blend: Blend) {
+  press_if_offered(tab, "Only {shelf.solvent(blend.portions[0].solvent).name}")
+  for _ in 0..20 {
+    for id, solvent in shelf.solvents {
+      parts =
+        text_of(tab, "[aria-label='Parts of {solvent.name}']").to_int() else panic("no number")
+      if parts < blend.parts_of(id) { press_if_offered(tab, "More {solvent.name}") }
+      if parts > blend.parts_of(id) { press_if_offered(tab, "Less {solvent.name}") }
+    }
+
+    if is_set_out(tab, shelf, blend) { return }
+  }
+}
+
+fn is_set_out(tab: BrowserTab, shelf: Shelf, blend: Blend) -> Bool {
+  tab.attribute(css(".answers"), "aria-label") == "{wording.recipe(shelf, blend)} on Sky"
+}
+
+fn keep_apart(edit shelf: Shelf, id: Int, other: Int) {
+  if edit shelf.solvents.get(id) is some(solvent) { solvent.wont_mix_with.push(other) }
+}
+
+test "a solvent that mixes with none of the others can be tested neat" {
+  var shelf = three_solvents()
+  for other in [isooctane, acetone] { keep_apart(edit shelf, ethanol, other) }
+  tab = open_mixer(shelf)
+  expect text_of(tab, ".mixer output") == "4 | 1 | 0"
+  work_toward(tab, shelf, Blend.neat(ethanol))
+  expect is_set_out(tab, shelf, Blend.neat(ethanol))
+}
