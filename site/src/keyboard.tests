@@ -53,3 +53,18 @@ test "a solvent that mixes with none of the others can be tested neat" {
   work_toward(tab, shelf, Blend.neat(ethanol))
   expect is_set_out(tab, shelf, Blend.neat(ethanol))
 }
+
+test "whichever solvents won't mix, the keyboard can set out a blend of any that do" {
+  var shelf = three_solvents()
+  for (id, other) in [(isooctane, acetone), (isooctane, ethanol), (acetone, ethanol)] {
+    if each(false, true) { keep_apart(edit shelf, id, other) }
+  }
+
+  tab = open_mixer(shelf)
+  for ids in [[3].list(), [1, 2], [2], [2, 3], [1], [1, 3], [1, 2, 3]] {
+    blend = samples.mix(ids.map(id => (id, 2)))
+    if not shelf.can_mix(blend) { continue }
+    work_toward(tab, shelf, blend)
+    expect is_set_out(tab, shelf, blend)
+  }
+}
