@@ -41,6 +41,18 @@ fn is_set_out(tab: BrowserTab, shelf: Shelf, blend: Blend) -> Bool {
   tab.attribute(css(".answers"), "aria-label") == "{wording.recipe(shelf, blend)} on Sky"
 }
 
+fn look_up(tab: BrowserTab, dispersion: Str, polar: Str) -> Text {
+  if not tab.is_visible("fd to look up") { tab.press_in("Look up a place", "enter") }
+  tab.type("fd to look up", dispersion)
+  tab.type("fp to look up", polar)
+  text_of(tab, ".lookup li")
+}
+
+test "the chances at a place that she can't mix can be read without a pointer" {
+  tab = open_tab("/")
+  expect look_up(tab, "18", "28").starts_with("fd 18 · fp 28 · fh 54 | Lifts varnish ")
+}
+
 fn keep_apart(edit shelf: Shelf, id: Int, other: Int) {
   if edit shelf.solvents.get(id) is some(solvent) { solvent.wont_mix_with.push(other) }
 }
