@@ -1,11 +1,14 @@
 // What a mouse can do on the chart has to be possible without one.
 import test_tabs { BrowserTab, css, open_tab }
+import ./estimate/forecast { Forecast }
 import ./rules/blend { Blend }
 import ./rules/painting { Painting }
 import ./rules/record
 import ./rules/samples { acetone, ethanol, isooctane, three_solvents }
 import ./rules/shelf { Shelf }
-import ./steps { add_area, open_file, text_of }
+import ./rules/teas
+import ./rules/trial { Trial }
+import ./steps { add_area, answer, open_file, text_of }
 import ./wording
 
 with test_tabs
@@ -51,6 +54,32 @@ fn look_up(tab: BrowserTab, dispersion: Str, polar: Str) -> Text {
 test "the chances at a place that she can't mix can be read without a pointer" {
   tab = open_tab("/")
   expect look_up(tab, "18", "28").starts_with("fd 18 · fp 28 · fh 54 | Lifts varnish ")
+}
+
+test "anywhere on the triangle, a place that's typed reads as the area's estimate has it" {
+  tab = open_tab("/")
+  answer(tab, "Lifted", "Swelled")
+  shelf = three_solvents()
+  swab = Trial {
+    blend: samples.mix([(isooctane, 4), (acetone, 1)]),
+    varnish: :lifted,
+    paint: :swelled,
+  }
+
+  estimate = Forecast(shelf, [swab])
+  for dispersion in 0..=1000 by 250 {
+    for polar in 0..=1000 by 250 {
+      reading = look_up(tab, wording.points(dispersion), wording.points(polar))
+      place = teas.from_fractions(dispersion, polar, 1000 - dispersion - polar) else {
+        expect reading == "" and tab.has_text(css(".lookup"), "add up to 100 at most")
+        continue
+      }
+
+      odds = estimate.odds_at(place)
+      expect reading
+        == "{wording.values(place)} | Lifts varnish {wording.chance(odds.lift)} | Moves paint {wording.chance(odds.harm)}"
+    }
+  }
 }
 
 fn keep_apart(edit shelf: Shelf, id: Int, other: Int) {
