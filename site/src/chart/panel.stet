@@ -6,9 +6,9 @@ import ../rules/blend { Blend }
 import ../rules/shelf { Shelf }
 import ../rules/teas { Point }
 import ../rules/trial { Trial }
-import ../wording
 import ./geometry
 import ./legend { Legend }
+import ./lookup { Lookup, Reading }
 import ./solvent_key { SolventKey }
 import ./triangle { Triangle }
 
@@ -76,7 +76,7 @@ pub view ChartPanel(
 
   <div class="chart-panel">
     <Zoomable class="frame" label="Chart" zoom={edit @zoom} most={4.0}>
-      // The mixer's buttons do for the keyboard what a click does here.
+      // The mixer and the lookup do for the keyboard what a pointer does here.
       <div
         role="presentation"
         class="surface"
@@ -102,12 +102,8 @@ pub view ChartPanel(
       <Legend shows_truth={truth is not none}/>
     </div>
     if @pointed is some(place) {
-      odds = forecast.odds_at(place)
-      <ul class="readout">
-        <li>{wording.values(place)}</li>
-        <li>"Lifts varnish " <b>{wording.chance(odds.lift)}</b></li>
-        <li>"Moves paint " <b>{wording.chance(odds.harm)}</b></li>
-      </ul>
+      <ul class="readout"><Reading forecast={forecast} place={place}/></ul>
     }
+    <Lookup forecast={forecast}/>
   </div>
 }
