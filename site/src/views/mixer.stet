@@ -17,7 +17,7 @@ pub view Mixer(shelf: Shelf, blend: Blend, on.change: Blend) {
         <li class.unused={not blend.uses(id)}>
           <span>{name}</span>
           // No run of steps leads to a solvent that won't mix with what's in the jar.
-          <button class="ghost small" aria-label="Only {name}" on.click={on.change(Blend.neat(id))}>
+          <button class="small" aria-label="Only {name}" on.click={on.change(Blend.neat(id))}>
             "Only"
           </button>
           <Step label="Less {name}" to={adjusted(id, -1)} on.change={on.change(value)}>
