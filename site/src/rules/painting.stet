@@ -60,6 +60,21 @@ pub type Painting {
     every id, _ in old @areas { @areas.has(id) }
   }
 
+  // An area keeps its name unless she changes that, so its trials can't pass for another color's.
+  claim every method except [relabel_area, remove_area] {
+    every id, area in old @areas { @areas.get(id)?.name == area.name }
+  }
+
+  // Nothing but a change to a solvent alters what she has, or what won't mix.
+  claim every method except [add_solvent, correct_solvent, set_on_hand, remove_solvent] {
+    identical(@shelf, old @shelf)
+  }
+
+  // No solvent appears that she didn't add.
+  claim every method except [add_solvent] {
+    every id, _ in @shelf.solvents { old @shelf.solvents.has(id) }
+  }
+
   // A solvent that has been used keeps its place unless she corrects it, so its trials keep theirs.
   claim every method except [correct_solvent] {
     every id, solvent in old @shelf.solvents {
@@ -232,13 +247,7 @@ pub fn Painting.correct_solvent(
     identical(self, old self)
   }
 
-  claim every other, was in old @shelf.solvents {
-    other == id
-      or (@shelf.solvents.get(other) is some(now)
-        and now.place == was.place
-        and now.is_on_hand == was.is_on_hand
-        and every third in was.wont_mix_with { third == id or now.wont_mix_with.has(third) })
-  }
+  claim keeps_all_but(id, old @shelf, @shelf)
 
   if @shelf.entry(id) != shown { return :outdated }
   if @has_solvent_named(solvent.name, besides: id) { return :name_taken }
@@ -265,12 +274,25 @@ pub fn Painting.has_used(self, id: SolventId) -> Bool {
 pub fn Painting.remove_solvent(edit self, id: SolventId) -> Bool {
   claim result == not old @has_used(id)
   claim if result { not @shelf.solvents.has(id) } else { identical(self, old self) }
+  claim keeps_all_but(id, old @shelf, @shelf)
 
   if @has_used(id) { return false }
   @shelf.solvents.retain((other, _) => other != id)
   @shelf.forget_separation_from(id)
   @highest_removed = max(@highest_removed, id)
   true
+}
+
+// Every other solvent is as it was, apart from whether it mixes with that one.
+spec fn keeps_all_but(id: SolventId, before: Shelf, after: Shelf) -> Bool {
+  every other, was in before.solvents {
+    other == id
+      or (after.solvents.get(other) is some(now)
+        and now.name == was.name
+        and now.place == was.place
+        and now.is_on_hand == was.is_on_hand
+        and every third in was.wont_mix_with { third == id or now.wont_mix_with.has(third) })
+  }
 }
 
 pub fn unused_id(ids: [Int]) -> Int {
