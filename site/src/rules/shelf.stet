@@ -56,6 +56,15 @@ pub fn Shelf.separating_from(self, id: SolventId) -> List<SolventId> {
 
 // A solvent as its form shows it, with all that it won't mix with, whichever of the two said so.
 pub fn Shelf.entry(self, id: SolventId) -> Solvent? {
+  claim (result is none) == not @solvents.has(id)
+  claim if result is some(shown) and @solvents.get(id) is some(kept) {
+    shown == Solvent { ..kept, wont_mix_with: shown.wont_mix_with }
+      and every other, partner in @solvents {
+        shown.wont_mix_with.has(other)
+          == (other != id and (kept.wont_mix_with.has(other) or partner.wont_mix_with.has(id)))
+      }
+  }
+
   solvent = try @solvents.get(id)
   Solvent { ..solvent, wont_mix_with: @separating_from(id) }
 }
