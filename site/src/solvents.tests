@@ -1,6 +1,7 @@
 import test_tabs { BrowserTab, css, open_tab }
 import ./steps {
-  add_area, answer, begin_painting, clear_area, heading, pick_from_menu, recipe_shown, text_of,
+  add_area, answer, begin_painting, clear_area, fill_in, heading, pick_from_menu, recipe_shown,
+  text_of,
 }
 
 with test_tabs
@@ -9,15 +10,6 @@ fn open_shelf() -> BrowserTab {
   tab = open_tab("/")
   tab.click("Solvents")
   tab
-}
-
-fn fill_in(tab: BrowserTab, name: Str, dispersion: Str, polar: Str, hydrogen: Str) {
-  tab.type("Name", name)
-  for i, value in [dispersion, polar, hydrogen] {
-    tab.type(css(".three label:nth-child({i + 1}) input"), value)
-  }
-
-  tab.click("Save solvent")
 }
 
 fn rows(tab: BrowserTab) -> List<Text> { tab.texts(css(".solvents tbody tr")) }

@@ -9,6 +9,24 @@ pub fn answer(tab: BrowserTab, varnish: Str, paint: Str) {
   tab.click("Record this trial")
 }
 
+// A blend of her own, from a shelf of Isooctane, Acetone and Ethanol.
+pub fn record_own(
+  tab: BrowserTab,
+  varnish: Str,
+  isooctane: Int,
+  ethanol: Int = 0,
+  paint: Str = "Unchanged",
+) {
+  tab.click("Test a blend of my own")
+  for (name, wanted) in [("Isooctane", isooctane), ("Ethanol", ethanol), ("Acetone", 0)] {
+    parts = text_of(tab, "[aria-label='Parts of {name}']").to_int() else panic("it's a count")
+    for _ in parts..wanted { tab.click("More {name}") }
+    for _ in wanted..parts { tab.click("Less {name}") }
+  }
+
+  answer(tab, varnish, paint)
+}
+
 // What the practice jug really does, which ends with 2 Isooctane : 1 Ethanol.
 pub fn clear_area(tab: BrowserTab) {
   for varnish in ["Untouched", "Lifted", "Softened"] { answer(tab, varnish, "Unchanged") }
@@ -36,6 +54,16 @@ pub fn add_area(tab: BrowserTab, name: Str) {
   tab.click("Add a color area")
   tab.type("Name", name)
   tab.click("Save area")
+}
+
+// Fills in the form for a solvent, and saves it.
+pub fn fill_in(tab: BrowserTab, name: Str, dispersion: Str, polar: Str, hydrogen: Str) {
+  tab.type("Name", name)
+  for i, value in [dispersion, polar, hydrogen] {
+    tab.type(css(".three label:nth-child({i + 1}) input"), value)
+  }
+
+  tab.click("Save solvent")
 }
 
 pub fn text_of(tab: BrowserTab, selector: Str) -> Text { tab.texts(css(selector)).join(" | ") }

@@ -1,20 +1,9 @@
 import test_tabs { BrowserTab, css, open_tab }
-import ./steps { answer, heading, recipe_shown, text_of }
+import ./steps { heading, recipe_shown, record_own, text_of }
 
 with test_tabs
 
 const enough = "Stop: this color has had enough swabs"
-
-fn record_own(tab: BrowserTab, varnish: Str, isooctane: Int, ethanol: Int = 0) {
-  tab.click("Test a blend of my own")
-  for (name, wanted) in [("Isooctane", isooctane), ("Ethanol", ethanol), ("Acetone", 0)] {
-    parts = text_of(tab, "[aria-label='Parts of {name}']").to_int() else panic("it's a count")
-    for _ in parts..wanted { tab.click("More {name}") }
-    for _ in wanted..parts { tab.click("Less {name}") }
-  }
-
-  answer(tab, varnish, "Unchanged")
-}
 
 fn open_after_idle_swabs(count: Int) -> BrowserTab {
   tab = open_tab("/")
