@@ -82,6 +82,9 @@ pub type Painting {
     }
   }
 
+  // The solvents that a trial names don't change, beyond case and spaces.
+  claim every method { promises.keeps_names_in_trials(old self, self) }
+
   // A name that's taken is refused here as well as in its form, whose tab may be behind another.
   claim every method {
     if promises.has_distinct_names(old self) { promises.has_distinct_names(self) }

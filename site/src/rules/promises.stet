@@ -1,7 +1,7 @@
 // The rules that advice and records have to keep, in the conservator's terms. They're written apart
 // from the code that keeps them, so that one slip can't change both.
 import unicode { name_key }
-import ./blend { Blend }
+import ./blend { Blend, SolventId }
 import ./measures { are_within, is_same_liquid, of_blend }
 import ./painting { Painting }
 import ./shelf { Shelf }
@@ -86,6 +86,21 @@ pub spec fn has_distinct_names(painting: Painting) -> Bool {
     and every a, one in painting.areas {
       every b, other in painting.areas { a == b or name_key(one.name) != name_key(other.name) }
     }
+}
+
+// Every trial that was on record would still be read out with the same solvents.
+pub spec fn keeps_names_in_trials(before: Painting, after: Painting) -> Bool {
+  every id, was in before.shelf.solvents {
+    if trials_naming(before, id) > 0 {
+      after.shelf.solvents.get(id) is some(now) and name_key(now.name) == name_key(was.name)
+    }
+  }
+}
+
+pub spec fn trials_naming(painting: Painting, id: SolventId) -> Int {
+  painting.areas.values().sum(area => {
+    area.trials.count(trial => any portion in trial.blend.portions { portion.solvent == id })
+  })
 }
 
 pub spec fn has_plain_blends(painting: Painting) -> Bool {
