@@ -23,6 +23,11 @@ claim before Collection.remove(_, _) { dialog.confirm returned true }
 claim before Collection.restart_practice(_) { dialog.confirm returned true }
 claim before studio.erase_set_aside() { dialog.confirm returned true }
 
+// Nor does one relabel a trial until she has.
+claim before Painting.correct_solvent(_, _, _, _, agreed) {
+  agreed == 0 or dialog.confirm returned true
+}
+
 // An answer is recorded only for the color and the blend that its form named when it was drawn.
 claim before Painting.record(_, area, trial) {
   answers.subject(area: area, blend: trial.blend) called

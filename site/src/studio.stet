@@ -142,8 +142,15 @@ pub fn add_solvent(solvent: Solvent) -> Outcome {
   if is_added { :saved } else { :name_taken }
 }
 
-pub fn correct_solvent(id: SolventId, shown: Solvent, solvent: Solvent) -> Outcome {
-  change(@painting_id, it => it.correct_solvent(id, shown, solvent)) else :outdated
+// This may follow a question too.
+pub fn correct_solvent(
+  painting: PaintingId,
+  id: SolventId,
+  shown: Solvent,
+  solvent: Solvent,
+  agreed: Int = 0,
+) -> Outcome {
+  change(painting, it => it.correct_solvent(id, shown, solvent, agreed: agreed)) else :outdated
 }
 
 pub fn set_on_hand(id: SolventId, is_on_hand: Bool) {

@@ -1,6 +1,7 @@
 // A painting's record: its solvents, its color areas and the trials on each.
 import colors { Color }
 import json { Json }
+import unicode
 import ./blend { SolventId }
 import ./names
 import ./promises
@@ -13,7 +14,8 @@ pub data Area { name: Text, color: Color, trials: List<Trial> = [] }
 pub Area is Json
 
 // A form is outdated if what it edits has changed since it was opened, as it may in another tab.
-pub type Outcome = saved | name_taken | outdated
+// A solvent's new name needs a yes to the number of trials that it would relabel.
+pub type Outcome = saved | name_taken | outdated | needs_yes(trial_count: Int)
 
 pub type Painting {
   pub readonly title: Text,
@@ -82,8 +84,8 @@ pub type Painting {
     }
   }
 
-  // The solvents that a trial names don't change, beyond case and spaces.
-  claim every method { promises.keeps_names_in_trials(old self, self) }
+  // The solvents that a trial names don't change, beyond case and spaces, unless she corrects one.
+  claim every method except [correct_solvent] { promises.keeps_names_in_trials(old self, self) }
 
   // A name that's taken is refused here as well as in its form, whose tab may be behind another.
   claim every method {
@@ -234,12 +236,14 @@ pub fn Painting.add_solvent(edit self, solvent: Solvent) -> Bool {
 }
 
 // Its list of what it won't mix with replaces whatever the others have said about it. `shown` is
-// its entry as it was when its form was opened.
+// its entry as it was when its form was opened, and `agreed` is the number of trials that she has
+// said yes to relabeling, or 0 if she hasn't been asked.
 pub fn Painting.correct_solvent(
   edit self,
   id: SolventId,
   shown: Solvent,
   solvent: Solvent,
+  agreed: Int = 0,
 ) -> Outcome {
   claim (result == :outdated) == (old @shelf.entry(id) != shown)
   claim (result == :name_taken)
@@ -252,8 +256,18 @@ pub fn Painting.correct_solvent(
 
   claim keeps_all_but(id, old @shelf, @shelf)
 
+  spec is_renamed = unicode.name_key(solvent.name) != unicode.name_key(shown.name)
+  spec at_stake = if is_renamed { promises.trials_naming(old self, id) } else { 0 }
+  claim if result is not :outdated | :name_taken { (result == :saved) == (agreed == at_stake) }
+  claim if result is :needs_yes(trial_count) { trial_count == at_stake }
+
+  // Without her yes, no trial is relabeled.
+  claim if agreed == 0 { promises.keeps_names_in_trials(old self, self) }
+
   if @shelf.entry(id) != shown { return :outdated }
   if @has_solvent_named(solvent.name, besides: id) { return :name_taken }
+  relabeled = if names.are_same(solvent.name, shown.name) { 0 } else { @times_used(id) }
+  if relabeled != agreed { return :needs_yes(relabeled) }
   @shelf.forget_separation_from(id)
   @shelf.solvents[id] = solvent
   :saved
@@ -270,6 +284,10 @@ pub fn Painting.set_on_hand(edit self, id: SolventId, is_on_hand: Bool) {
 
 pub fn Painting.has_used(self, id: SolventId) -> Bool {
   @areas.any((_, area) => area.trials.any(trial => trial.blend.uses(id)))
+}
+
+fn Painting.times_used(self, id: SolventId) -> Int {
+  @areas.values().sum(area => area.trials.count(trial => trial.blend.uses(id)))
 }
 
 // Returns false if a trial has used the solvent. Were it removed and added again, the guide would

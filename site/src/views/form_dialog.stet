@@ -8,6 +8,7 @@ pub fn refusal(outcome: Outcome, name: Str) -> Text? {
     :saved => none
     :name_taken => names.already_listed(name)
     :outdated => "This has been changed in another tab. Cancel, and open it again."
+    :needs_yes(_) => "Nothing was saved, since the trials that use it changed in another tab."
   }
 }
 

@@ -2,7 +2,10 @@
 import text_search
 import unicode
 import widgets/combobox { MultiSelect, Option }
+import widgets/dialog
+import widgets/toasts
 import ../rules/names
+import ../rules/painting { Outcome }
 import ../rules/blend { SolventId }
 import ../rules/shelf { Solvent }
 import ../rules/teas { Point, Tenths }
@@ -36,6 +39,29 @@ fn values_of(place: Point) -> List<Value?> {
   [place.dispersion, place.polar, place.hydrogen].map(tenths => some(Value.units(tenths)))
 }
 
+// Asks first if that would relabel any trials. The result is none if she says no.
+fn correct(id: SolventId, take shown: Solvent, take solvent: Solvent) -> Outcome? {
+  asked_about = studio.painting_id
+  unasked = studio.correct_solvent(asked_about, id, shown, solvent)
+  :needs_yes(trial_count) = unasked else return unasked
+  is_sure = await dialog.confirm(
+    "Rename “{shown.name}” to “{solvent.name}”?",
+    detail: "This would relabel {trial_count.with_noun("trial", "trials")}, over all color areas. Do it only if the name was wrong. A different solvent has to be added as a new one.",
+    accept: "Rename it",
+    is_destructive: true,
+  )
+
+  if not is_sure { return none }
+  outcome = studio.correct_solvent(asked_about, id, shown, solvent, agreed: trial_count)
+
+  // The form can't be left to say this, since it goes if its solvent or its painting does.
+  if outcome == :outdated {
+    toasts.show("Nothing was saved, since the solvent changed in another tab.", kind: :error)
+  }
+
+  outcome
+}
+
 pub view SolventForm(editing: (SolventId, Solvent)?, on.close) {
   var name: Text = editing?.1.name else ""
   var scale = Scale.fractions
@@ -63,7 +89,7 @@ pub view SolventForm(editing: (SolventId, Solvent)?, on.close) {
     }
 
     outcome = if @opened_on is some((id, shown)) {
-      studio.correct_solvent(id, shown, solvent)
+      await correct(id, shown, solvent) else return
     } else {
       studio.add_solvent(solvent)
     }
@@ -85,7 +111,7 @@ pub view SolventForm(editing: (SolventId, Solvent)?, on.close) {
     title={if editing is none { "New solvent" } else { "Edit solvent" }}
     accept="Save solvent"
     problem={@problem}
-    on.submit={save()}
+    on.submit={await save()}
     on.close={on.close()}
   >
     if editing is some((id, _)) and studio.current.has_used(id) {
