@@ -23,3 +23,33 @@ test "a record that's opened again and again gets a title of its own each time" 
   expect collection.own.map((_, it) => it.title)
     == ["Harbor", "Harbor (from a file)", "Harbor (from a file) (from a file)"]
 }
+
+type Step = begin | open_file | add_solvent(u8) | delete(u8) | restart_practice | reload
+
+test "in any order, a new painting has the shelf of the latest that she began and still has" (
+  steps: List<Step>,
+) {
+  var collection = Collection()
+  var begun = List<PaintingId>()
+  for i, step in steps.first_items(20) + [:begin] {
+    ids = [practice_id] + collection.own.keys()
+    match step {
+      :begin => {
+        expected = collection.own.get(begun.last() else practice_id)?.shelf else Shelf {}
+        id = collection.begin("Painting {i}")
+        expect collection.find(id)?.shelf == expected
+        begun.push(id)
+      }
+      :open_file => _ = collection.adopt(Painting("Painting 0", three_solvents()))
+      :add_solvent(choice) => _ = collection.change(ids[choice % ids.size], it => {
+        it.add_solvent(samples.solvent("Solvent {i}", 830, 50, 120))
+      })
+      :delete(choice) => {
+        collection.remove(ids[choice % ids.size])
+        begun.retain(id => id != ids[choice % ids.size])
+      }
+      :restart_practice => collection.restart_practice()
+      :reload => collection = json.decode<Collection>(json.encode(collection))
+    }
+  }
+}
