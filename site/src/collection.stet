@@ -2,7 +2,7 @@
 import json { Json }
 import ./practice/still_life
 import ./rules/names
-import ./rules/painting { Painting }
+import ./rules/painting { Painting, unused_id }
 import ./rules/shelf { Shelf }
 
 pub type PaintingId = Int
@@ -12,6 +12,8 @@ pub const practice_id = 0
 pub type Collection {
   practice: Painting = still_life.untouched(),
   pub readonly own: Map<PaintingId, Painting> = Map(),
+  // This is kept beside the paintings, so that no file can say where it came from.
+  from_files: List<PaintingId> = [],
   // Ids are never used twice, so a tab that's behind can't write to the wrong painting.
   last_id: PaintingId = practice_id,
 }
@@ -21,6 +23,11 @@ pub type Collection {
   }
 
   claim every method { @last_id >= old @last_id }
+
+  // Nothing that's done later changes whether a painting came from a file.
+  claim every method {
+    every id, _ in old @own { @from_files.has(id) == old @from_files.has(id) }
+  }
 
 pub Collection is Json
 
@@ -48,22 +55,35 @@ pub fn Collection.change<R: Owned>(
 fn Collection.add(edit self, painting: Painting) -> PaintingId {
   claim old @find(result) is none and old @last_id < result and result == @last_id
   claim identical(@find(result), some(painting))
+  claim not @from_files.has(result)
 
   // The counter is only as good as what was saved, so the ids that are in use count too.
-  @last_id = max(max(@last_id, practice_id), @own.keys().max() else practice_id) + 1
+  @last_id = unused_id(@own.keys() + @from_files + [@last_id, practice_id])
   @own[@last_id] = painting
   @last_id
 }
 
-// A new painting starts with the solvents of her latest one. The practice solvents aren't hers.
+// The painting whose solvents a new one starts with. Those of the practice or a file aren't hers.
+pub fn Collection.latest_begun(self) -> read Painting? {
+  claim (result is none) == every id, _ in @own { @from_files.has(id) }
+  claim every i, id in @own.keys() {
+    if not @from_files.has(id) and @own.keys()[i + 1..].all(later => @from_files.has(later)) {
+      identical(result, @own.get(id))
+    }
+  }
+
+  @own.get(try @own.keys().last_where(id => not @from_files.has(id)))
+}
+
 pub fn Collection.begin(edit self, title: Str) -> PaintingId {
   claim old @find(result) is none and old @last_id < result and result == @last_id
   claim @find(result) is some(painting)
     and painting.title == title
     and painting.areas.is_empty()
-    and painting.shelf == ((old @own).values().last()?.shelf else Shelf {})
+    and painting.shelf == (old @latest_begun()?.shelf else Shelf {})
+  claim identical(@latest_begun(), @find(result))
 
-  shelf = @own.values().last()?.shelf else Shelf {}
+  shelf = @latest_begun()?.shelf else Shelf {}
   @add(Painting(title, shelf))
 }
 
@@ -73,13 +93,21 @@ pub fn Collection.adopt(edit self, take record: Painting) -> PaintingId {
   claim @find(result) is some(painting)
     and identical(painting.areas, old record.areas)
     and identical(painting.shelf, old record.shelf)
+  claim @from_files.has(result) and identical(@latest_begun(), old @latest_begun())
 
   titles = @own.map((_, other) => other.title)
   while names.problem(record.title, titles) is not none {
     record.retitle("{record.title} (from a file)")
   }
 
-  @add(record)
+  id = @add(record)
+  @from_files.push(id)
+
+  // So the search for the latest that she began ends where it did before.
+  prove @own.keys().find_last_where(it => not @from_files.has(it))
+    == (old @own).keys().find_last_where(it => not old @from_files.has(it))
+
+  id
 }
 
 pub fn Collection.remove(edit self, id: PaintingId) {

@@ -53,3 +53,13 @@ test "in any order, a new painting has the shelf of the latest that she began an
     }
   }
 }
+
+test "paintings that were saved before files were told apart count as begun here" {
+  var collection = Collection()
+  _ = collection.begin("Harbor")
+  _ = collection.adopt(Painting("Portrait", three_solvents()))
+  var older = json.decode<Collection>(json.encode(collection).replace(`,"from_files":[2]`, ""))
+  expect older.own == collection.own and older.latest_begun()?.title == "Portrait"
+  study = older.begin("Study")
+  expect older.find(study)?.shelf == three_solvents()
+}

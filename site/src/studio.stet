@@ -39,6 +39,7 @@ pub live has_unsaved_changes = @saved.has_failed
 pub live is_unreadable = @saved.is_unreadable
 pub live has_set_aside = not @set_aside.value.is_empty()
 pub live own_titles = @saved.value.own.map((id, it) => (id, it.title))
+pub live latest_begun_title = @saved.value.latest_begun()?.title
 
 pub live painting_id = if @saved.value.own.has(@bookmark.painting) {
   @bookmark.painting

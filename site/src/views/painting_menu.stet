@@ -76,6 +76,9 @@ view TitleForm(renaming: PaintingId?) {
     on.close={@naming = none}
   >
     <label>"Title" <input value={edit @title} autofocus/></label>
+    if @is_new and studio.latest_begun_title is some(source) {
+      <p class="muted source">"It starts with a copy of the solvents of “{source}”."</p>
+    }
     view extra_button() {
       if @is_new {
         <record_file.OpenButton on.open={@naming = none} on.refuse={@problem = value}/>
