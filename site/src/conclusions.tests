@@ -1,0 +1,33 @@
+// A conclusion says no more than the trials have shown, and keeps back nothing that they have.
+import test_tabs { BrowserTab, css, open_tab }
+import ./steps { add_area, answer, begin_painting, heading, recipe_shown, text_of }
+
+with test_tabs
+
+// Her only other solvent is Acetone, which won't mix with it.
+fn open_after_idle_isooctane() -> BrowserTab {
+  tab = open_tab("/")
+  begin_painting(tab, "Harbor")
+  add_area(tab, "Sky")
+  for step in ["Add solvents", "Add Isooctane", "Add Acetone", "Edit Acetone"] { tab.click(step) }
+  tab.type("Won't mix with", "Iso")
+  for step in [css("[role=option]"), "Save solvent", "Go to testing"] { tab.click(step) }
+  expect recipe_shown(tab) == "1 part Isooctane"
+  answer(tab, "Untouched", "Unchanged")
+  tab
+}
+
+fn card_and_report(tab: BrowserTab) -> List<Text> {
+  card = text_of(tab, ".next-step")
+  tab.click("Report")
+  report = text_of(tab, ".findings")
+  tab.click("Testing")
+  [card, report]
+}
+
+test "one swab that did nothing doesn't show that the regions lie too close" {
+  for words in card_and_report(open_after_idle_isooctane()) {
+    expect not words.contains("too close") and not words.contains("Leave the varnish on")
+    expect words.contains("Stop: the next step looks too risky")
+  }
+}
