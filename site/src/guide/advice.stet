@@ -57,6 +57,11 @@ pub fn advise(shelf: Shelf, trials: [Trial], forecast: Forecast) -> Advice {
     every trial in trials { not promises.has_worked(shelf, trials, trial.blend) }
   }
 
+  // That the regions lie too close is a finding, so assumptions alone never lead to it.
+  claim if result is :stop(:too_close | :thin_margin(_)) {
+    any trial in trials { trial.paint != :sound }
+  }
+
   // With no success to conclude on, the limit gives its own stop, unless damage has given one.
   claim if result is not :recommend(_) | :stop(:thin_margin(_)) {
     (result is :stop(:damage_limit)) == (trials.count(trial => trial.paint != :sound) >= 3)

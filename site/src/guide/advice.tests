@@ -173,3 +173,17 @@ test "whatever has been tried or has run out, the words agree with the log" (
   if latest == :recommend(blend) or is_near_damage(shelf, trials, shelf.place_of(blend)) { return }
   expect words.contains(wording.recipe(shelf, blend))
 }
+
+test "however tender the paint is thought to be, a stop blames it only if it has moved" (
+  swabs: List<(Bool, Sixths, Seen)>,
+  has_ethanol: Bool,
+) {
+  trials = after_idle_swabs(1, swabs.first_items(3).map(it => trial_of(it.0, it.1, it.2)))
+  shelf = if has_ethanol { three_solvents() } else { only([isooctane, acetone]) }
+  forecast = Forecast { varnish: Field.of(_ => 0.5), paint: Field.of(_ => 0.5) }
+  :stop(reason) = advise(shelf, trials, forecast) else return
+  words = "{reasons.stop_title(reason)}. {reasons.for_stopping(shelf, trials, reason)}"
+  has_moved = trials.any(trial => trial.paint != :sound)
+  expect has_moved or not (words.contains("too close") or words.contains("Leave the varnish on"))
+  expect words.contains("No paint has moved here") == not has_moved
+}

@@ -82,6 +82,11 @@ pub table stop_title(reason: Reason) -> Str {
   :out_of_reach                 => "Stop: these solvents won't do it"
 }
 
+// No other stop borrows the words of the two that need paint to have moved.
+claim every reason: Reason {
+  if stop_title(reason).contains("too close") { reason is :too_close | :thin_margin(_) }
+}
+
 pub fn for_stopping(shelf: Shelf, trials: [Trial], reason: Reason) -> Text {
   why_stop(shelf, trials, reason) + on_what_ran_out(shelf, trials)
 }
