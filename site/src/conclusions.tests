@@ -31,3 +31,31 @@ test "one swab that did nothing doesn't show that the regions lie too close" {
     expect words.contains("Stop: the next step looks too risky")
   }
 }
+
+test "that stop says that the risk is only estimated, and another solvent opens a step" {
+  tab = open_after_idle_isooctane()
+  for words in card_and_report(tab) {
+    expect words.contains(
+      "No paint has moved here, so that risk is only estimated. Adding a solvent may open a gentler step."
+    )
+  }
+
+  for step in ["Add solvents", "Add Ethanol", "Go to testing"] { tab.click(step) }
+  expect heading(tab) == "Trial 2: try this blend"
+}
+
+test "the regions lie too close once paint has moved, and on that color alone, until it's struck" {
+  tab = open_after_idle_isooctane()
+  for step in ["Test a blend of my own", "Only Acetone"] { tab.click(step) }
+  answer(tab, "Lifted", "Swelled")
+  expect heading(tab) == "Stop: the regions lie too close"
+  expect text_of(tab, ".why")
+    == "Whatever you can mix that might lift this varnish is too likely to move the paint too. Leave the varnish on, or consider other solvents or another method."
+
+  add_area(tab, "Sea")
+  answer(tab, "Untouched", "Unchanged")
+  expect heading(tab) == "Stop: the next step looks too risky"
+
+  for step in ["Sky", "Strike trial 2", "Strike it"] { tab.click(step) }
+  expect heading(tab) == "Stop: the next step looks too risky"
+}

@@ -16,6 +16,7 @@ pub type Advice = test(Blend) | recommend(Blend) | stop(Reason) | add_solvents
 pub type Reason =
   | thin_margin(Blend)  // The mildest success is right beside a blend that moved paint.
   | too_close           // Whatever might lift the varnish might well move the paint.
+  | too_risky           // The same, but only by the estimate, since no paint has moved.
   | damage_limit        // Paint has moved as often as is tolerable.
   | swab_limit          // The color has as many spots as is tolerable.
   | out_of_reach        // Nothing on the shelf is likely to lift the varnish.
@@ -52,7 +53,7 @@ pub fn advise(shelf: Shelf, trials: [Trial], forecast: Forecast) -> Advice {
       and not promises.is_clear_of_damage(shelf, trials, blend)
   }
 
-  claim if result is :stop(:too_close | :damage_limit | :swab_limit | :out_of_reach)
+  claim if result is :stop(:too_close | :too_risky | :damage_limit | :swab_limit | :out_of_reach)
       | :add_solvents {
     every trial in trials { not promises.has_worked(shelf, trials, trial.blend) }
   }
@@ -60,6 +61,10 @@ pub fn advise(shelf: Shelf, trials: [Trial], forecast: Forecast) -> Advice {
   // That the regions lie too close is a finding, so assumptions alone never lead to it.
   claim if result is :stop(:too_close | :thin_margin(_)) {
     any trial in trials { trial.paint != :sound }
+  }
+
+  claim if result is :stop(:too_risky) {
+    every trial in trials { trial.paint == :sound }
   }
 
   // With no success to conclude on, the limit gives its own stop, unless damage has given one.
@@ -82,7 +87,8 @@ pub fn advise(shelf: Shelf, trials: [Trial], forecast: Forecast) -> Advice {
   if times_moved(trials) >= most_damage { return :stop(:damage_limit) }
   if trials.size >= most_swabs { return :stop(:swab_limit) }
   if shelf.on_hand().is_empty() { return :add_solvents }
-  :stop(if is_blocked_by_paint(shelf, trials, forecast) { :too_close } else { :out_of_reach })
+  if not is_blocked_by_paint(shelf, trials, forecast) { return :stop(:out_of_reach) }
+  :stop(if times_moved(trials) > 0 { :too_close } else { :too_risky })
 }
 
 // The recipes that may be offered on an area with these trials.

@@ -77,6 +77,7 @@ pub fn for_recommendation(shelf: Shelf, trials: [Trial], blend: Blend) -> Text {
 
 pub table stop_title(reason: Reason) -> Str {
   :thin_margin(_) or :too_close => "Stop: the regions lie too close"
+  :too_risky                    => "Stop: the next step looks too risky"
   :damage_limit                 => "Stop: paint has moved too often"
   :swab_limit                   => "Stop: this color has had enough swabs"
   :out_of_reach                 => "Stop: these solvents won't do it"
@@ -98,6 +99,7 @@ fn why_stop(shelf: Shelf, trials: [Trial], reason: Reason) -> Text {
       "The mildest blend that worked, {wording.recipe(shelf, blend)}, is only {distance}. A slip in mixing could cross that gap."
     }
     :too_close => "Whatever you can mix that might lift this varnish is too likely to move the paint too. Leave the varnish on, or consider other solvents or another method."
+    :too_risky => "Whatever you can mix that might lift this varnish looks too likely to move the paint too. No paint has moved here, so that risk is only estimated. Adding a solvent may open a gentler step."
     :damage_limit => "{times_moved(trials)} trials have moved paint here, and there's no blend to recommend. More swabs would only cost more paint."
     :swab_limit => "It has had {trials.size} trials, and there's no blend to recommend. Every swab leaves a spot, so consider another method."
     :out_of_reach => "Nothing more that you can mix is likely to lift this varnish. If you add a solvent, the guide will look again."

@@ -93,7 +93,7 @@ view Recommendation(area: Area, blend: Blend) {
 view Stop(area: Area, reason: Reason) {
   <Heading area={area} class="stopped">{reasons.stop_title(reason)}</Heading>
   <p class="why">{reasons.for_stopping(studio.shelf, area.trials, reason)}</p>
-  if reason == :out_of_reach {
+  if reason is :out_of_reach | :too_risky {
     <button on.click={screens.show(:solvents)}>"Add solvents"</button>
   }
   <MoveOn/>
