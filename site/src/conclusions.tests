@@ -1,6 +1,6 @@
 // A conclusion says no more than the trials have shown, and keeps back nothing that they have.
 import test_tabs { BrowserTab, css, open_tab }
-import ./steps { add_area, answer, begin_painting, heading, recipe_shown, text_of }
+import ./steps { add_area, answer, begin_painting, heading, recipe_shown, record_own, text_of }
 
 with test_tabs
 
@@ -58,4 +58,22 @@ test "the regions lie too close once paint has moved, and on that color alone, u
 
   for step in ["Sky", "Strike trial 2", "Strike it"] { tab.click(step) }
   expect heading(tab) == "Stop: the next step looks too risky"
+}
+
+fn warning_of(trial: Int) -> Text {
+  "A milder blend moved paint here, in trial {trial}. Make sure that this one is safe before cleaning with it."
+}
+
+test "a recommendation warns that a milder blend moved paint, and names the mildest" {
+  tab = open_tab("/")
+  record_own(tab, "Softened", 4, ethanol: 1, paint: "Swelled")
+  record_own(tab, "Lifted", 1, ethanol: 1)
+  expect heading(tab) == "The mildest blend that worked"
+  expect recipe_shown(tab) == "1 part Isooctane | 1 part Ethanol"
+  for words in card_and_report(tab) { expect words.contains(warning_of(1)) }
+
+  record_own(tab, "Untouched", 9, ethanol: 1, paint: "Swelled")
+  expect heading(tab) == "The mildest blend that worked"
+  expect recipe_shown(tab) == "1 part Isooctane | 1 part Ethanol"
+  for words in card_and_report(tab) { expect words.contains(warning_of(3)) }
 }
