@@ -1,5 +1,11 @@
 // A conclusion says no more than the trials have shown, and keeps back nothing that they have.
+import json
+import random { Rng }
 import test_tabs { BrowserTab, css, open_tab }
+import ./collection { Collection, practice_id }
+import ./practice/still_life { Subject }
+import ./rules/samples { clean, ethanol, harmful, inert, isooctane, mix }
+import ./rules/trial { Trial }
 import ./steps { add_area, answer, begin_painting, heading, recipe_shown, record_own, text_of }
 
 with test_tabs
@@ -76,4 +82,62 @@ test "a recommendation warns that a milder blend moved paint, and names the mild
   expect heading(tab) == "The mildest blend that worked"
   expect recipe_shown(tab) == "1 part Isooctane | 1 part Ethanol"
   for words in card_and_report(tab) { expect words.contains(warning_of(3)) }
+}
+
+// Parts of Ethanol in ten, so more is stronger, and each step is over 4 points.
+fn strength(trial: Trial) -> Int { trial.blend.parts_of(ethanol) }
+
+// One success, and up to four trials that moved paint on either side of it. Idle swabs make up the
+// 15, so that the guide concludes.
+fn random_log(edit rng: Rng) -> List<Trial> {
+  var blends = [1, 3, 5, 7, 9].map(parts => mix([(isooctane, 10 - parts), (ethanol, parts)]))
+  var trials: List<Trial> = [clean(blends.remove(rng.below(5)))]
+  for _ in 0..rng.below(5) {
+    trials.push(Trial {
+      ..harmful(blends[rng.below(4)]),
+      paint: if rng.below(2) == 0 { :swelled } else { :on_swab },
+    })
+  }
+
+  while trials.size < 15 { trials.push(inert(mix([(isooctane, 1)]))) }
+  rng.shuffle(edit trials)
+  trials
+}
+
+fn expected_warning(trials: [Trial]) -> Text {
+  success = trials.first_where(it => it.is_clean()) else panic("every log has one")
+  for milder in 0..strength(success) {
+    for i, trial in trials {
+      if trial.paint != :sound and strength(trial) == milder { return warning_of(i + 1) }
+    }
+  }
+
+  ""
+}
+
+test "whatever has moved paint, the card, the report and its printout warn of just what's milder" {
+  set_time_limit(2m)
+  var rng = random.new(each(0..4))
+  logs = Subject.all.map(_ => random_log(edit rng))
+  var records = Collection()
+  for i, subject in Subject.all {
+    for trial in logs[i] {
+      _ = records.change(practice_id, it => it.record(subject.area(), trial))
+    }
+  }
+
+  tab = open_tab("/")
+  tab.store(:unsent, "studio", json.encode(records))
+  for i, subject in Subject.all {
+    tab.click(subject.label)
+    expect heading(tab) == "The mildest blend that worked"
+    expect text_of(tab, ".next-step .alert") == expected_warning(logs[i])
+  }
+
+  tab.click("Report")
+  for is_printing in [false, true] {
+    tab.set_printing(is_printing)
+    expect Subject.all.map(it => text_of(tab, "[aria-label='{it.label}'] .alert"))
+      == logs.map(log => expected_warning(log))
+  }
 }
