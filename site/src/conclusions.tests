@@ -84,6 +84,21 @@ test "a recommendation warns that a milder blend moved paint, and names the mild
   for words in card_and_report(tab) { expect words.contains(warning_of(3)) }
 }
 
+test "damage by a stronger blend, or on another color, brings no such warning" {
+  tab = open_tab("/")
+  tab.click("Lemons")
+  record_own(tab, "Untouched", 9, ethanol: 1, paint: "Swelled")
+  tab.click("White jug")
+  for (varnish, parts) in [("Untouched", 5), ("Softened", 4), ("Lifted", 3)] {
+    record_own(tab, varnish, parts, ethanol: 1)
+  }
+
+  record_own(tab, "Lifted", 1, ethanol: 1, paint: "Swelled")
+  expect heading(tab) == "The mildest blend that worked"
+  expect recipe_shown(tab) == "3 parts Isooctane | 1 part Ethanol"
+  for words in card_and_report(tab) { expect not words.contains("milder blend moved paint") }
+}
+
 // Parts of Ethanol in ten, so more is stronger, and each step is over 4 points.
 fn strength(trial: Trial) -> Int { trial.blend.parts_of(ethanol) }
 

@@ -4,7 +4,8 @@ import ../rules/blend { Blend }
 import ../rules/promises
 import ../rules/shelf { Shelf }
 import ../rules/trial {
-  Trial, damage_by, is_ruled_out, mildest_success, nearest_damage, times_moved, unmixable_success,
+  Trial, damage_by, is_ruled_out, milder_damage, mildest_success, nearest_damage, times_moved,
+  unmixable_success,
 }
 import ../wording
 import ./advice { Advice, Reason }
@@ -56,6 +57,15 @@ pub fn against_trial(shelf: Shelf, trials: [Trial], blend: Blend) -> Text? {
   } else {
     none
   }
+}
+
+// A warning about a recommended blend. Paint can dissolve in a mild blend and not in a stronger
+// one, but a result like that may also be a mistake.
+pub fn against_use(shelf: Shelf, trials: [Trial], blend: Blend) -> Text? {
+  claim (result is none) == promises.nothing_milder_moved_paint(shelf, trials, blend)
+
+  position = try milder_damage(shelf, trials, blend)
+  "A milder blend moved paint here, in trial {position + 1}. Make sure that this one is safe before cleaning with it."
 }
 
 pub fn for_recommendation(shelf: Shelf, trials: [Trial], blend: Blend) -> Text {

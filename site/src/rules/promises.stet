@@ -68,6 +68,22 @@ pub spec fn is_clear_of_damage(shelf: Shelf, trials: [Trial], blend: Blend) -> B
   }
 }
 
+pub spec fn nothing_milder_moved_paint(shelf: Shelf, trials: [Trial], blend: Blend) -> Bool {
+  every trial in trials {
+    trial.paint == :sound or of_blend(shelf, trial.blend).fd <= of_blend(shelf, blend).fd
+  }
+}
+
+// That trial moved paint, no milder one did, and none as mild did so before it.
+pub spec fn is_mildest_damage(shelf: Shelf, trials: [Trial], position: Int) -> Bool {
+  trials.get(position) is some(named)
+    and named.paint != :sound
+    and nothing_milder_moved_paint(shelf, trials, named.blend)
+    and every earlier in trials[..position] {
+      earlier.paint == :sound or of_blend(shelf, earlier.blend).fd < of_blend(shelf, named.blend).fd
+    }
+}
+
 // Its dispersion is at most 10 points below that of any blend that moved paint.
 spec fn does_not_escalate(shelf: Shelf, trials: [Trial], blend: Blend) -> Bool {
   every trial in trials {

@@ -81,6 +81,23 @@ pub fn nearest_damage(shelf: Shelf, trials: [Trial], place: Point) -> Int? {
   nearest?.0
 }
 
+// Of the trials that moved paint with a milder blend than this, the position of the mildest, or of
+// the earliest of several that are equally mild.
+pub fn milder_damage(shelf: Shelf, trials: [Trial], blend: Blend) -> Int? {
+  claim (result is none) == promises.nothing_milder_moved_paint(shelf, trials, blend)
+  claim if result is some(position) { promises.is_mildest_damage(shelf, trials, position) }
+
+  // A trial that left the paint ranks below every blend.
+  mildness = trials.map(trial => if trial.moved_paint() {
+    Int(shelf.place_of(trial.blend).dispersion)
+  } else {
+    -1
+  })
+
+  position = try mildness.find_max_by(it => it)
+  if mildness[position] > shelf.place_of(blend).dispersion { position } else { none }
+}
+
 // A clean trial is a success unless another trial of the same blend went worse.
 fn is_success(trials: [Trial], trial: Trial) -> Bool {
   trial.is_clean()

@@ -48,3 +48,12 @@ test "damage is near for four points around it" {
   expect nearest_damage(shelf, trials, Point { dispersion: 300, polar: 200, hydrogen: 500 }) == 2
   expect nearest_damage(shelf, [clean(weak)], shelf.place_of(weak)) is none
 }
+
+test "damage is milder only at a higher fd, and the earlier of two that are as mild is named" {
+  var shelf = three_solvents()
+  shelf.solvents[4] = samples.solvent("Twin", 360, 300, 340)
+  twin = harmful(Blend.neat(4))
+  expect milder_damage(shelf, [twin, inert(weak)], strong) is none
+  expect milder_damage(shelf, [twin, harmful(middling), harmful(weak), harmful(weak)], strong) == 2
+  expect milder_damage(shelf, [], strong) is none
+}

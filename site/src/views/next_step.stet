@@ -83,6 +83,9 @@ view Questions(id: AreaId, area: Area, assessment: Assessment, blend: Blend, on.
 view Recommendation(area: Area, blend: Blend) {
   <Heading area={area} class="found">"The mildest blend that worked"</Heading>
   <Recipe shelf={studio.shelf} blend={blend}/>
+  if reasons.against_use(studio.shelf, area.trials, blend) is some(warning) {
+    <p class="alert danger" role="alert">{warning}</p>
+  }
   <p class="why">{reasons.for_recommendation(studio.shelf, area.trials, blend)}</p>
   <p class="caveat">
     "This holds for “{area.name}” alone. Every other color needs its own trials."

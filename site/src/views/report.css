@@ -18,5 +18,5 @@ section { gap: 1rem 1.5rem; align-items: start; padding-top: 1.25rem; border-top
 
 @media print {
   .report { margin: 0; font-size: 0.8rem; print-color-adjust: exact; }
-  button, .alert { display: none; }
+  button, .report > .alert { display: none; }
 }

@@ -94,6 +94,9 @@ view Verdict(trials: [Trial], advice: Advice) {
   match advice {
     :recommend(blend) => {
       <p class="verdict success">"Use {wording.recipe(studio.shelf, blend)}"</p>
+      if reasons.against_use(studio.shelf, trials, blend) is some(warning) {
+        <p class="alert danger">{warning}</p>
+      }
       <p>{reasons.for_recommendation(studio.shelf, trials, blend)}</p>
     }
     :stop(reason) => {
