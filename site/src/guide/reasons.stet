@@ -60,7 +60,7 @@ pub fn against_trial(shelf: Shelf, trials: [Trial], blend: Blend) -> Text? {
 }
 
 // A warning about a recommended blend. Paint can dissolve in a mild blend and not in a stronger
-// one, but a result like that may also be a mistake.
+// one, so the recommendation stands.
 pub fn against_use(shelf: Shelf, trials: [Trial], blend: Blend) -> Text? {
   claim (result is none) == promises.nothing_milder_moved_paint(shelf, trials, blend)
 
