@@ -2,7 +2,7 @@
 import colors { Color }
 import json { Json }
 import unicode
-import ./blend { SolventId }
+import ./blend { Blend, SolventId }
 import ./names
 import ./promises
 import ./shelf { Shelf, Solvent }
@@ -10,7 +10,14 @@ import ./trial { Trial }
 
 pub type AreaId = Int
 
-pub data Area { name: Text, color: Color, trials: List<Trial> = [] }
+pub data Area {
+  name: Text,
+  color: Color,
+  trials: List<Trial> = [],
+  // Each of these counts only while she could still settle for it, so at most one does at a time.
+  settled_for: List<Blend> = [],
+}
+
 pub Area is Json
 
 // A form is outdated if what it edits has changed since it was opened, as it may in another tab.
@@ -67,6 +74,11 @@ pub type Painting {
     every id, area in old @areas { @areas.get(id)?.name == area.name }
   }
 
+  // Nothing is settled for, or unsettled, unless she says so.
+  claim every method except [settle, keep_looking, remove_area] {
+    every id: AreaId { @settled_on(id) == old @settled_on(id) }
+  }
+
   // Nothing but a change to a solvent alters what she has, or what won't mix.
   claim every method except [add_solvent, correct_solvent, set_on_hand, remove_solvent] {
     identical(@shelf, old @shelf)
@@ -102,6 +114,10 @@ pub fn Painting.retitle(edit self, title: Str) { @title = title }
 
 pub fn Painting.trials_on(self, id: AreaId) -> [Trial] {
   if @areas.get(id) is some(area) { area.trials } else { [] }
+}
+
+pub fn Painting.settled_on(self, id: AreaId) -> [Blend] {
+  if @areas.get(id) is some(area) { area.settled_for } else { [] }
 }
 
 // Returns false if the area or one of the solvents has gone, as it may have in another tab.
@@ -159,6 +175,26 @@ pub fn a_second_yes_strikes_nothing(take painting: Painting, area: AreaId, posit
   _ = painting.strike(area, position, shown)
   _ = painting.strike(area, position, shown)
   painting.trials_on(area) == shown[..position] + shown[position + 1..]
+}
+
+// It's added to the others, so a tab that's behind can't undo what she settled for in another.
+pub fn Painting.settle(edit self, id: AreaId, blend: Blend) {
+  claim every other: Blend {
+    @settled_on(id).has(other)
+      == (old @settled_on(id).has(other) or (other == blend and @areas.has(id)))
+  }
+
+  claim every other: AreaId { other == id or @areas.get(other) == old @areas.get(other) }
+
+  edit area = @areas.get(id) else return
+  if not area.settled_for.has(blend) { area.settled_for.push(blend) }
+}
+
+pub fn Painting.keep_looking(edit self, id: AreaId) {
+  claim @settled_on(id).is_empty()
+  claim every other: AreaId { other == id or @areas.get(other) == old @areas.get(other) }
+
+  if edit @areas.get(id) is some(area) { area.settled_for.clear() }
 }
 
 pub fn Painting.has_area_named(self, name: Str, besides: AreaId? = none) -> Bool {

@@ -43,6 +43,17 @@ test "striking one of several trials that are alike takes out just that one" {
   expect painting.trials_on(sky) == [repeated, damage]
 }
 
+test "a blend is settled for once, on its own area alone, until she keeps looking there" {
+  var painting = two_colors()
+  (one, other) = (Blend.neat(acetone), Blend.neat(ethanol))
+  for blend in [one, other, one] { painting.settle(sky, blend) }
+  painting.settle(9, one)
+  painting.keep_looking(cloak)
+  expect painting.settled_on(sky) == [one, other] and painting.settled_on(cloak).is_empty()
+  painting.keep_looking(sky)
+  expect painting == two_colors()
+}
+
 test "a solvent can be removed only while no trial has used it" {
   var painting = two_colors()
   expect painting.record(cloak, harmful(Blend.neat(acetone)))

@@ -26,6 +26,10 @@ test "a saved file opens with all that it holds" {
   expect parse(write(painting)) == painting
 }
 
+test "a file from before she could settle opens with nothing settled" {
+  expect parse(saved).areas.all((_, area) => area.settled_for.is_empty())
+}
+
 test "a file is refused if an area has lost its list of trials" {
   expect parse(edited(`,"trials":[]`, "")) fails Refusal.damaged
   expect parse(edited(`"trials":[]`, `"trials":null`)) fails Refusal.damaged
@@ -97,6 +101,8 @@ type Change =
   | set_on_hand(Id, Bool)
   | remove_solvent(Id)
   | record(Id, u8, VarnishResult, PaintResult)
+  | settle(Id, u8)
+  | keep_looking(Id)
 
 test "whatever she does to a painting, its file opens just as it was" (changes: List<Change>) {
   var painting = Painting("Study", three_solvents())
@@ -122,6 +128,10 @@ test "whatever she does to a painting, its file opens just as it was" (changes: 
           is some(blend) {
         _ = painting.record(id, Trial { blend, varnish, paint })
       }
+      :settle(id, choice) => if painting.shelf.recipes().get(choice) is some(blend) {
+        painting.settle(id, blend)
+      }
+      :keep_looking(id) => painting.keep_looking(id)
     }
 
     expect parse(write(painting)) == painting
