@@ -11,6 +11,7 @@ import ./studio
 import ./views/answers
 import ./views/bench { Bench }
 import ./views/help { Help }
+import ./views/next_step
 import ./views/painting_menu { PaintingMenu, ask_for_new_painting }
 import ./views/report { Report }
 import ./views/solvents { Solvents }
@@ -32,6 +33,9 @@ claim before Painting.correct_solvent(_, _, _, _, agreed) {
 claim before Painting.record(_, area, trial) {
   answers.subject(area: area, blend: trial.blend) called
 }
+
+// She settles only for the blend that the button named when it was drawn.
+claim before Painting.settle(_, _, blend) { next_step.settle_label(blend: blend) called }
 
 // A record from outside is taken in only after a file has passed its checks.
 claim before Collection.adopt(_, _) { record.parse returned _ }

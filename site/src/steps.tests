@@ -1,5 +1,7 @@
 // Steps and readings that the page tests share.
-import test_tabs { BrowserTab, css }
+import test_tabs { BrowserTab, css, open_tab }
+import ./rules/record
+import ./rules/samples { Log, painting_of }
 
 with test_tabs
 
@@ -48,6 +50,24 @@ pub fn open_file(tab: BrowserTab, contents: [u8]) {
   pick_from_menu(tab, "New painting…")
   tab.add_file("record.json", "application/json", contents)
   tab.type(css("input[type=file]"), "record.json")
+}
+
+// A painting with just these colors, and a shelf of Isooctane, Acetone and Ethanol.
+pub fn open_colors(logs: [Log]) -> BrowserTab {
+  tab = open_tab("/")
+  open_file(tab, record.write(painting_of(logs)))
+  tab.click("Testing")
+  tab
+}
+
+pub fn settle_on(tab: BrowserTab, name: Str) {
+  tab.click(name)
+  tab.click(css(".settle"))
+}
+
+pub fn strike(tab: BrowserTab, number: Int) {
+  tab.click("Strike trial {number}")
+  tab.click("Strike it")
 }
 
 pub fn add_area(tab: BrowserTab, name: Str) {

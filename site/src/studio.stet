@@ -118,6 +118,14 @@ pub fn record(area: AreaId, trial: Trial) -> Bool {
   change(@painting_id, it => it.record(area, trial)) == true
 }
 
+// Returns false if that doesn't count now, as it may not after a change in another tab.
+pub fn settle(area: AreaId, blend: Blend) -> Bool {
+  change(@painting_id, it => it.settle(area, blend))
+  @assessments.get(area)?.advice is some(:recommend(found)) and found.is_same_as(blend)
+}
+
+pub fn keep_looking(area: AreaId) { change(@painting_id, it => it.keep_looking(area)) }
+
 // These two follow a question, and another painting may be open by the time that it's answered.
 // They return false if the area's trials are no longer those that were shown.
 pub fn strike(painting: PaintingId, area: AreaId, position: Int, shown: [Trial]) -> Bool {

@@ -91,6 +91,24 @@ pub fn advise(shelf: Shelf, trials: [Trial], forecast: Forecast) -> Advice {
   :stop(if times_moved(trials) > 0 { :too_close } else { :too_risky })
 }
 
+// What she could settle for, in place of the milder trial that's proposed.
+pub fn Advice.could_settle_for(self, shelf: Shelf, trials: [Trial]) -> Blend? {
+  claim if result is some(blend) {
+    self is :test(_)
+      and promises.is_mildest(shelf, trials, blend)
+      and promises.is_fit_to_use(shelf, trials, blend)
+  } else {
+    self is not :test(_) or every trial in trials {
+      not (promises.is_mildest(shelf, trials, trial.blend)
+        and promises.is_clear_of_damage(shelf, trials, trial.blend))
+    }
+  }
+
+  if self is not :test(_) { return none }
+  blend = try mildest_success(shelf, trials)
+  if is_near_damage(shelf, trials, shelf.place_of(blend)) { none } else { blend }
+}
+
 // The recipes that may be offered on an area with these trials.
 pub fn open_recipes(shelf: Shelf, trials: [Trial]) -> List<Blend> {
   claim every recipe in result { promises.is_fit_to_try(shelf, trials, recipe) }

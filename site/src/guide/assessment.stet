@@ -1,12 +1,15 @@
 // The estimate and the advice for one color area of a painting. The page gets both from here alone.
 import ../estimate/forecast { Forecast }
+import ../rules/blend { Blend }
+import ../rules/measures { is_same_liquid }
 import ../rules/painting { AreaId, Painting }
 import ../rules/promises
 import ../rules/trial { Trial }
 import ./advice { Advice }
 import ./risk
 
-pub data Assessment { forecast: Forecast, advice: Advice }
+// If she has settled, the advice is a recommendation where the guide would have gone on.
+pub data Assessment { forecast: Forecast, advice: Advice, is_settled: Bool = false }
 
 // Each area gets its own assessment, and not a neighbor's.
 pub fn assess_all(painting: Painting) -> Map<AreaId, Assessment> {
@@ -17,8 +20,20 @@ pub fn assess_all(painting: Painting) -> Map<AreaId, Assessment> {
 }
 
 pub fn assess(painting: Painting, area: AreaId) -> Assessment {
-  // So every claim of `advise` holds of what the page gets.
-  claim result.advice == advice.advise(painting.shelf, painting.trials_on(area), result.forecast)
+  spec unsettled = advice.advise(painting.shelf, painting.trials_on(area), result.forecast)
+  spec within_reach = unsettled.could_settle_for(painting.shelf, painting.trials_on(area))
+
+  // Settling counts just while she could still settle for that blend.
+  claim result.is_settled
+    == (within_reach is some(blend)
+      and any named in painting.settled_on(area) { is_same_liquid(named, blend) })
+
+  // At other times, every claim of `advise` holds of what the page gets.
+  claim if result.is_settled {
+    result.advice is :recommend(blend) and within_reach == blend
+  } else {
+    result.advice == unsettled
+  }
 
   claim if result.advice is :test(blend) {
     promises.is_fit_to_try(painting.shelf, painting.trials_on(area), blend)
@@ -48,15 +63,23 @@ pub fn assess(painting: Painting, area: AreaId) -> Assessment {
   trials = painting.trials_on(area)
   forecast = Forecast(painting.shelf, trials)
   advice = advice.advise(painting.shelf, trials, forecast)
+  if advice.could_settle_for(painting.shelf, trials) is some(blend)
+      and painting.settled_on(area).any(named => named.is_same_as(blend)) {
+    return Assessment { forecast, advice: :recommend(blend), is_settled: true }
+  }
+
   Assessment { forecast, advice }
 }
 
-// An area's estimate and advice come from the shelf and its own trials, and from nothing else. So
-// no success on another color can lower its chance of moving paint.
+// An area's estimate and advice come from the shelf, its own trials and what she settled for there,
+// and from nothing else. So no success on another color can lower its chance of moving paint.
 pub proof fn only_its_own_trials_count(a: Painting, in_a: AreaId, b: Painting, in_b: AreaId) {
   require identical(a.shelf, b.shelf) and a.trials_on(in_a) == b.trials_on(in_b)
 
-  claim if assess(a, in_a) returns one and assess(b, in_b) returns other { identical(one, other) }
+  claim if assess(a, in_a) returns one and assess(b, in_b) returns other {
+    identical(one.forecast, other.forecast)
+      and if a.settled_on(in_a) == b.settled_on(in_b) { identical(one, other) }
+  }
 }
 
 // Whatever is recorded on one color, every other keeps its estimate and its advice.
@@ -70,6 +93,21 @@ pub fn recording_leaves_other_colors(
 
   before = assess(painting, other)
   _ = painting.record(area, trial)
+  after = assess(painting, other)
+  proof_only(other == area or identical(after, before))
+}
+
+// So it does when she settles on one color, or keeps looking there.
+pub fn settling_leaves_other_colors(
+  take painting: Painting,
+  area: AreaId,
+  blend: Blend?,
+  other: AreaId,
+) -> ProofOnly<Bool> {
+  claim result
+
+  before = assess(painting, other)
+  if blend is some(named) { painting.settle(area, named) } else { painting.keep_looking(area) }
   after = assess(painting, other)
   proof_only(other == area or identical(after, before))
 }

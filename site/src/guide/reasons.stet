@@ -68,8 +68,15 @@ pub fn against_use(shelf: Shelf, trials: [Trial], blend: Blend) -> Text? {
   "A milder blend moved paint here, in trial {position + 1}. Make sure that this one is safe before cleaning with it."
 }
 
-pub fn for_recommendation(shelf: Shelf, trials: [Trial], blend: Blend) -> Text {
-  milder = if advice.is_at_a_limit(trials) {
+pub fn for_recommendation(
+  shelf: Shelf,
+  trials: [Trial],
+  blend: Blend,
+  is_settled: Bool = false,
+) -> Text {
+  milder = if is_settled {
+    "you settled for it, so a milder blend may exist"
+  } else if advice.is_at_a_limit(trials) {
     "this color has had too many swabs or too much damage to look for a milder blend"
   } else {
     "nothing milder is worth another swab"

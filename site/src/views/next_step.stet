@@ -1,12 +1,15 @@
 // The card that says what to do on an area: the next trial, or the conclusion.
 import json
+import widgets/toasts
 import ../guide/advice { Reason }
 import ../guide/assessment { Assessment }
 import ../guide/reasons
 import ../rules/blend { Blend }
 import ../rules/painting { Area, AreaId }
+import ../rules/shelf { Shelf }
 import ../screens
 import ../studio
+import ../wording
 import ./answers { Answers }
 import ./mixer { Mixer }
 import ./recipe { Chances, Recipe }
@@ -28,9 +31,17 @@ pub view NextStep(id: AreaId, area: Area, assessment: Assessment, own: Blend?, o
       match assessment.advice {
         :test(blend) => {
           <Proposal area={area} assessment={assessment} blend={blend}/>
+          if assessment.advice.could_settle_for(studio.shelf, area.trials) is some(success) {
+            <SettleButton area={id} blend={success}/>
+          }
           <Questions id={id} area={area} assessment={assessment} blend={blend} on.done={mix(none)}/>
         }
-        :recommend(blend) => <Recommendation area={area} blend={blend}/>
+        :recommend(blend) => <Recommendation
+          id={id}
+          area={area}
+          blend={blend}
+          is_settled={assessment.is_settled}
+        />
         :stop(reason) => <Stop area={area} reason={reason}/>
         :add_solvents => <NoSolvents area={area}/>
       }
@@ -54,6 +65,21 @@ view Proposal(area: Area, assessment: Assessment, blend: Blend) {
   <Heading area={area}>"Trial {area.trials.size + 1}: try this blend"</Heading>
   <Recipe shelf={studio.shelf} blend={blend}/>
   <p class="why">{reasons.for_trial(studio.shelf, area.trials, blend, odds)}</p>
+}
+
+fn settle_label(shelf: Shelf, blend: Blend) -> Text { "Settle for {wording.recipe(shelf, blend)}" }
+
+view SettleButton(area: AreaId, blend: Blend) {
+  // The button passes in the area and the blend that it was drawn with.
+  fn settle(shown_area: AreaId, shown_blend: Blend) {
+    if not studio.settle(shown_area, shown_blend) {
+      toasts.show("You can't settle for that now, after a change in another tab.", kind: :error)
+    }
+
+    Window.focus("next-step")
+  }
+
+  <button class="settle" on.click={settle(area, blend)}>{settle_label(studio.shelf, blend)}</button>
 }
 
 view OwnBlend(area: Area, blend: Blend, on.change: Blend) {
@@ -80,17 +106,27 @@ view Questions(id: AreaId, area: Area, assessment: Assessment, blend: Blend, on.
   />
 }
 
-view Recommendation(area: Area, blend: Blend) {
-  <Heading area={area} class="found">"The mildest blend that worked"</Heading>
+view Recommendation(id: AreaId, area: Area, blend: Blend, is_settled: Bool) {
+  fn keep_looking() {
+    studio.keep_looking(id)
+    Window.focus("next-step")
+  }
+
+  <Heading area={area} class="found">
+    if is_settled { "The blend that you settled for" } else { "The mildest blend that worked" }
+  </Heading>
   <Recipe shelf={studio.shelf} blend={blend}/>
   if reasons.against_use(studio.shelf, area.trials, blend) is some(warning) {
     <p class="alert danger" role="alert">{warning}</p>
   }
-  <p class="why">{reasons.for_recommendation(studio.shelf, area.trials, blend)}</p>
+  <p class="why">
+    {reasons.for_recommendation(studio.shelf, area.trials, blend, is_settled: is_settled)}
+  </p>
   <p class="caveat">
     "This holds for “{area.name}” alone. Every other color needs its own trials."
   </p>
   <MoveOn/>
+  if is_settled { <button on.click={keep_looking()}>"Keep looking"</button> }
 }
 
 view Stop(area: Area, reason: Reason) {

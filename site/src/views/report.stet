@@ -70,7 +70,7 @@ view Findings(id: AreaId, area: Area, assessment: Assessment) {
   <section class="findings" aria-label={area.name}>
     <div>
       <h3><Swatch color={area.color}/>{area.name}</h3>
-      <Verdict trials={area.trials} advice={assessment.advice}/>
+      <Verdict trials={area.trials} advice={assessment.advice} is_settled={assessment.is_settled}/>
     </div>
     if not area.trials.is_empty() {
       <div>
@@ -90,14 +90,14 @@ view Findings(id: AreaId, area: Area, assessment: Assessment) {
   </section>
 }
 
-view Verdict(trials: [Trial], advice: Advice) {
+view Verdict(trials: [Trial], advice: Advice, is_settled: Bool) {
   match advice {
     :recommend(blend) => {
       <p class="verdict success">"Use {wording.recipe(studio.shelf, blend)}"</p>
       if reasons.against_use(studio.shelf, trials, blend) is some(warning) {
         <p class="alert danger">{warning}</p>
       }
-      <p>{reasons.for_recommendation(studio.shelf, trials, blend)}</p>
+      <p>{reasons.for_recommendation(studio.shelf, trials, blend, is_settled: is_settled)}</p>
     }
     :stop(reason) => {
       <p class="verdict stopped">{reasons.stop_title(reason)}</p>
