@@ -19,6 +19,19 @@ pub fn assess_all(painting: Painting) -> Map<AreaId, Assessment> {
   Map.of(painting.areas.keys(), id => (id, assess(painting, id)))
 }
 
+// The blend of each color that has a recommendation, in the colors' order.
+pub fn recommendations(assessments: Map<AreaId, Assessment>) -> Map<AreaId, Blend> {
+  claim every id, blend in result { assessments.get(id)?.advice == Advice.recommend(blend) }
+  claim every id, assessment in assessments { result.has(id) == (assessment.advice is :recommend(_)) }
+
+  var found = Map<AreaId, Blend>()
+  for id, assessment in assessments {
+    if assessment.advice is :recommend(blend) { found[id] = blend }
+  }
+
+  found
+}
+
 pub fn assess(painting: Painting, area: AreaId) -> Assessment {
   spec unsettled = advice.advise(painting.shelf, painting.trials_on(area), result.forecast)
   spec within_reach = unsettled.could_settle_for(painting.shelf, painting.trials_on(area))

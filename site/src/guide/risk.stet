@@ -7,10 +7,14 @@ import ../rules/shelf { Shelf }
 import ../rules/trial { Trial }
 
 pub spec fn is_acceptable(shelf: Shelf, trials: [Trial], forecast: Forecast, blend: Blend) -> Bool {
-  is_within_limits(shelf, trials, chance_of_harm(shelf, forecast, blend))
+  needs_no_exception(shelf, trials, forecast, blend)
     or (trials.is_empty() and every other in shelf.recipes() {
       not (chance_of_harm(shelf, forecast, other) < chance_of_harm(shelf, forecast, blend))
     })
+}
+
+pub spec fn needs_no_exception(shelf: Shelf, trials: [Trial], forecast: Forecast, blend: Blend) -> Bool {
+  is_within_limits(shelf, trials, chance_of_harm(shelf, forecast, blend))
 }
 
 spec fn is_within_limits(shelf: Shelf, trials: [Trial], chance: F64) -> Bool {

@@ -1,0 +1,97 @@
+// A blend from another color, offered beside the guide's proposal. The other colors only say which
+// blends to consider, and this color's own trials and estimate decide.
+import ../estimate/forecast { Forecast }
+import ../rules/blend { Blend }
+import ../rules/measures { is_same_liquid, of_blend }
+import ../rules/painting { AreaId, Painting }
+import ../rules/promises
+import ../rules/shelf { Shelf }
+import ../rules/trial { Trial, is_ruled_out, mildest_success, times_moved, was_tried }
+import ./assessment { Assessment, assess }
+import ./risk
+import ./worth
+
+pub data Offer { blend: Blend, recommended_on: List<AreaId> }
+
+pub fn offer_for(
+  shelf: Shelf,
+  trials: [Trial],
+  assessment: Assessment,
+  recommended: Map<AreaId, Blend>,
+) -> Offer? {
+  spec is_searching = assessment.advice is :test(_)
+    and every trial in trials { not promises.has_worked(shelf, trials, trial.blend) }
+  spec blends = recommended.values()
+
+  claim (result is not none)
+    == (is_searching
+      and any blend in blends { qualifies(shelf, trials, assessment.forecast, blend) })
+
+  // It's the mildest that qualifies, and the earlier color's on a tie.
+  claim if result is some(offer) {
+    qualifies(shelf, trials, assessment.forecast, offer.blend) and every i, other in blends {
+      if qualifies(shelf, trials, assessment.forecast, other) {
+        of_blend(shelf, other).fd < of_blend(shelf, offer.blend).fd
+          or (of_blend(shelf, other).fd == of_blend(shelf, offer.blend).fd
+            and any j in 0..=i { blends[j] == offer.blend })
+      }
+    }
+  }
+
+  claim if result is some(offer) {
+    blends.has(offer.blend) and every id: AreaId {
+      offer.recommended_on.has(id)
+        == (recommended.get(id) is some(blend) and is_same_liquid(blend, offer.blend))
+    }
+  }
+
+  if assessment.advice is not :test(_) or mildest_success(shelf, trials) is not none { return none }
+  allowed = recommended.values().filter(it => may_offer(shelf, trials, assessment.forecast, it))
+  blend = try allowed.max_by(it => shelf.place_of(it).dispersion)
+  Offer { blend, recommended_on: recommended.filter((_, it) => it.is_same_as(blend)).keys() }
+}
+
+spec fn qualifies(shelf: Shelf, trials: [Trial], forecast: Forecast, blend: Blend) -> Bool {
+  promises.is_fit_to_try(shelf, trials, blend)
+    and risk.needs_no_exception(shelf, trials, forecast, blend)
+    and every trial in trials {
+      trial.varnish == :lifted or of_blend(shelf, blend).fd < of_blend(shelf, trial.blend).fd
+    }
+}
+
+// This is for a color where nothing has worked, since the limit on risk is lower after that.
+fn may_offer(shelf: Shelf, trials: [Trial], forecast: Forecast, blend: Blend) -> Bool {
+  proved require every trial in trials { not promises.has_worked(shelf, trials, trial.blend) }
+  claim result == qualifies(shelf, trials, forecast, blend)
+
+  place = shelf.place_of(blend)
+  shelf.can_mix(blend)
+    and not blend.has_repeat()
+    and not was_tried(trials, blend)
+    and not is_ruled_out(shelf, trials, place)
+    and forecast.odds_at(place).harm <= worth.acceptable_risk(times_moved(trials))
+    and trials.all(trial => {
+      trial.varnish == :lifted or place.dispersion < shelf.place_of(trial.blend).dispersion
+    })
+}
+
+// Whatever the other colors recommend, an offer is as safe for its color as a proposal must be.
+pub fn an_offer_is_as_safe_as_a_proposal(
+  painting: Painting,
+  area: AreaId,
+  recommended: Map<AreaId, Blend>,
+) -> ProofOnly<Bool> {
+  claim result
+
+  (shelf, trials) = (painting.shelf, painting.trials_on(area))
+  assessment = assess(painting, area)
+  offer = offer_for(shelf, trials, assessment, recommended)
+  proof_only(
+    if offer is some(made) {
+      promises.is_fit_to_try(shelf, trials, made.blend)
+        and risk.is_acceptable(shelf, trials, assessment.forecast, made.blend)
+        and trials.size < 15
+        and trials.count(trial => trial.paint != :sound) < 3
+    }
+  )
+}
