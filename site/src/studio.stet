@@ -3,7 +3,7 @@ import colors { Color }
 import json { Json }
 import storage
 import ./collection { Collection, PaintingId, practice_id }
-import ./guide/assessment { assess_all }
+import ./guide/assessment { assess_all, recommendations }
 import ./practice/still_life
 import ./rules/blend { Blend, SolventId }
 import ./rules/painting { Area, AreaId, Outcome, Painting }
@@ -51,6 +51,7 @@ pub live is_practice = @painting_id == practice_id
 pub live current = @saved.value.find(@painting_id) else panic("the id is one that's there")
 pub live shelf = @current.shelf
 pub live assessments = assess_all(@current)
+pub live recommended = recommendations(@assessments)
 
 // This is none only while the painting has no areas.
 pub live area_id = if @current.areas.has(@bookmark.area) {

@@ -8,6 +8,12 @@ pub fn recipe(shelf: Shelf, blend: Blend) -> Text {
   blend.portions.map(it => "{it.parts} {shelf.solvent(it.solvent).name}").join(" : ")
 }
 
+pub fn list_of(names: [Text]) -> Text {
+  quoted = names.map(name => "“{name}”")
+  if quoted.size < 2 { return quoted.join("") }
+  "{quoted[..quoted.size - 1].join(", ")} and {quoted[quoted.size - 1]}"
+}
+
 pub fn points(tenths: Int) -> Text {
   if tenths % 10 == 0 { "{tenths / 10}" } else { "{tenths / 10}.{tenths % 10}" }
 }
@@ -25,3 +31,4 @@ pub fn chance(probability: F64) -> Text {
 
 expect [points(0), points(788), points(1000)] == ["0", "78.8", "100"]
 expect [0.0, 0.05, 0.374, 0.376, 1.0].map(chance) == ["<5%", "5%", "35%", "40%", ">95%"]
+expect list_of(["Jug"]) == "“Jug”" and list_of(["Jug", "Sky", "Sea"]) == "“Jug”, “Sky” and “Sea”"

@@ -22,7 +22,9 @@ pub fn assess_all(painting: Painting) -> Map<AreaId, Assessment> {
 // The blend of each color that has a recommendation, in the colors' order.
 pub fn recommendations(assessments: Map<AreaId, Assessment>) -> Map<AreaId, Blend> {
   claim every id, blend in result { assessments.get(id)?.advice == Advice.recommend(blend) }
-  claim every id, assessment in assessments { result.has(id) == (assessment.advice is :recommend(_)) }
+  claim every id, assessment in assessments {
+    result.has(id) == (assessment.advice is :recommend(_))
+  }
 
   var found = Map<AreaId, Blend>()
   for id, assessment in assessments {

@@ -1,6 +1,7 @@
 // The advice, explained in a sentence or two.
 import ../estimate/forecast { Odds }
 import ../rules/blend { Blend }
+import ../rules/painting { Area }
 import ../rules/promises
 import ../rules/shelf { Shelf }
 import ../rules/trial {
@@ -66,6 +67,16 @@ pub fn against_use(shelf: Shelf, trials: [Trial], blend: Blend) -> Text? {
 
   position = try milder_damage(shelf, trials, blend)
   "A milder blend moved paint here, in trial {position + 1}. Make sure that this one is safe before cleaning with it."
+}
+
+// A warning about a color that this blend would put at risk, if a swab strayed there.
+pub fn against_straying(shelf: Shelf, area: Area, blend: Blend) -> Text {
+  if damage_by(area.trials, blend) is some(position) {
+    return "Keep it off “{area.name}”. It moved paint there, in trial {position + 1}."
+  }
+
+  distance = distance_to_damage(shelf, area.trials, blend) else panic("the risk is from damage")
+  "Keep it off “{area.name}”. It's {distance} there."
 }
 
 pub fn for_recommendation(

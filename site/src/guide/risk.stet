@@ -13,7 +13,12 @@ pub spec fn is_acceptable(shelf: Shelf, trials: [Trial], forecast: Forecast, ble
     })
 }
 
-pub spec fn needs_no_exception(shelf: Shelf, trials: [Trial], forecast: Forecast, blend: Blend) -> Bool {
+pub spec fn needs_no_exception(
+  shelf: Shelf,
+  trials: [Trial],
+  forecast: Forecast,
+  blend: Blend,
+) -> Bool {
   is_within_limits(shelf, trials, chance_of_harm(shelf, forecast, blend))
 }
 

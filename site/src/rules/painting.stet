@@ -112,6 +112,10 @@ pub fn Painting.new(title: Str, shelf: Shelf) -> Painting {
 
 pub fn Painting.retitle(edit self, title: Str) { @title = title }
 
+pub fn Painting.area(self, id: AreaId) -> read Area {
+  @areas.get(id) else panic("this area isn't in the painting")
+}
+
 pub fn Painting.trials_on(self, id: AreaId) -> [Trial] {
   if @areas.get(id) is some(area) { area.trials } else { [] }
 }

@@ -3,6 +3,7 @@ import json
 import widgets/toasts
 import ../guide/advice { Reason }
 import ../guide/assessment { Assessment }
+import ../guide/offer { offer_for }
 import ../guide/reasons
 import ../rules/blend { Blend }
 import ../rules/painting { Area, AreaId }
@@ -12,11 +13,14 @@ import ../studio
 import ../wording
 import ./answers { Answers }
 import ./mixer { Mixer }
+import ./offer_note { OfferNote }
 import ./recipe { Chances, Recipe }
 import ./swatch { Swatch }
 
 // While she mixes a blend of her own, `own` is that blend, and it takes the advice's place.
 pub view NextStep(id: AreaId, area: Area, assessment: Assessment, own: Blend?, on.mix: Blend?) {
+  live offer = offer_for(studio.shelf, area.trials, assessment, studio.recommended)
+
   fn mix(blend: Blend?) {
     on.mix(blend)
     Window.focus("next-step")
@@ -25,11 +29,24 @@ pub view NextStep(id: AreaId, area: Area, assessment: Assessment, own: Blend?, o
   <section class="card next-step" id="next-step" tabindex="-1" aria-label="Next step">
     if own is some(blend) {
       <OwnBlend area={area} blend={blend} on.change={on.mix(value)}/>
+      // The offer's warnings stay in sight while she swabs with it.
+      if @offer is some(offer) and offer.blend.is_same_as(blend) {
+        <OfferNote offer={offer} name={area.name} is_on_card={true}/>
+      }
       <Questions id={id} area={area} assessment={assessment} blend={blend} on.done={mix(none)}/>
       <button class="link" on.click={mix(none)}>"Back to the guide's advice"</button>
     } else {
       match assessment.advice {
         :test(blend) => {
+          // It comes first, so that nothing parts the proposal from the questions about it.
+          if @offer is some(offer) {
+            <OfferNote
+              offer={offer}
+              name={area.name}
+              is_on_card={offer.blend.is_same_as(blend)}
+              on.accept={mix(copy offer.blend)}
+            />
+          }
           <Proposal area={area} assessment={assessment} blend={blend}/>
           if assessment.advice.could_settle_for(studio.shelf, area.trials) is some(success) {
             <SettleButton area={id} blend={success}/>

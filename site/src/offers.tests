@@ -1,0 +1,106 @@
+// The card offers a blend that's recommended on another color.
+import test_tabs { BrowserTab, css }
+import ./rules/blend { Blend }
+import ./rules/samples {
+  acetone, clean, color, harmful, inert, isooctane, jug, mix, ratio, swelled,
+}
+import ./steps {
+  answer, heading, open_colors, recipe_shown, record_own, settle_on, strike, text_of,
+}
+
+with test_tabs
+
+fn offered(tab: BrowserTab) -> Text { text_of(tab, ".offer b") }
+
+fn has_proposal_alone(tab: BrowserTab) -> Bool {
+  heading(tab).ends_with("try this blend") and tab.count(css(".offer")) == 0
+}
+
+test "an untested color keeps its proposal, and one click puts the offer on its card" {
+  tab = open_colors([jug(), color("Sky", [])])
+  expect tab.count(css(".offer")) == 0
+  tab.click("Sky")
+  expect recipe_shown(tab) == "4 parts Isooctane | 1 part Acetone"
+  expect text_of(tab, ".offer p")
+    == "3 Isooctane : 1 Ethanol is recommended on “Jug”. That doesn't clear “Sky”, which needs its own trial."
+
+  tab.click("Try 3 Isooctane : 1 Ethanol first")
+  expect heading(tab) == "Trial 1: your own blend" and text_of(tab, ".mixer output") == "3 | 0 | 1"
+  answer(tab, "Lifted", "Unchanged")
+  expect has_proposal_alone(tab) and recipe_shown(tab) == "9 parts Isooctane | 1 part Ethanol"
+}
+
+test "the offer moves on to a stronger blend once a milder one has failed, until none is left" {
+  tab = open_colors([jug(), color("Wall", [clean(ratio(2, 1))]), color("Sky", [])])
+  settle_on(tab, "Wall")
+  tab.click("Sky")
+  tab.click("Try 3 Isooctane : 1 Ethanol first")
+  answer(tab, "Softened", "Unchanged")
+  expect tab.has_text(css(".offer"), "2 Isooctane : 1 Ethanol is recommended on “Wall”.")
+  strike(tab, 1)
+  record_own(tab, "Untouched", 2, ethanol: 1)
+  expect has_proposal_alone(tab)
+}
+
+test "a first trial isn't offered a blend with a 45% chance of moving paint" {
+  tab = open_colors([color("Wall", [clean(Blend.neat(acetone))]), color("Sky", [])])
+  settle_on(tab, "Wall")
+  tab.click("Sky")
+  expect has_proposal_alone(tab)
+  for step in ["Test a blend of my own", "Only Acetone"] { tab.click(step) }
+  expect text_of(tab, ".chances .paint dd") == "45%"
+}
+
+test "an offer warns of a color with damage nearby, also once it's taken, and isn't made there" {
+  tab = open_colors([
+    color("Wall", [clean(Blend.neat(acetone))]),
+    color("Sky", []),
+    jug(),
+    color("Cloth", [swelled(clean(ratio(5, 2)))]),
+  ])
+
+  settle_on(tab, "Wall")
+  tab.click("Cloth")
+  expect has_proposal_alone(tab)
+  tab.click("Sky")
+  warning = "Keep it off “Cloth”. It's 2.0 points from trial 1, which moved paint there."
+  expect offered(tab) == "3 Isooctane : 1 Ethanol" and text_of(tab, ".offer .alert") == warning
+
+  tab.click(css(".offer button"))
+  expect text_of(tab, ".offer .alert") == warning and tab.count(css(".offer button")) == 0
+  tab.click("More Acetone")
+  expect tab.count(css(".offer")) == 0
+}
+
+test "an offer that's the proposal itself names its colors and warns, with no button" {
+  (proposal, doubled) = (mix([(isooctane, 4), (acetone, 1)]), mix([(acetone, 2), (isooctane, 8)]))
+  tab = open_colors([
+    color("Wall", [clean(doubled)]),
+    color("Hill", [clean(proposal)]),
+    color("Cloth", [inert(ratio(20, 1)), harmful(proposal)]),
+    color("Sky", []),
+  ])
+
+  for name in ["Wall", "Hill"] { settle_on(tab, name) }
+  tab.click("Sky")
+  expect recipe_shown(tab) == "4 parts Isooctane | 1 part Acetone"
+  expect tab.has_text(css(".offer"), "is recommended on “Wall” and “Hill”.")
+  expect text_of(tab, ".offer .alert") == "Keep it off “Cloth”. It moved paint there, in trial 2."
+  expect tab.count(css(".offer button")) == 0
+}
+
+test "a success that isn't yet recommended isn't offered, and a color that has stopped gets none" {
+  tab = open_colors([
+    color("Wall", [clean(ratio(3, 1))]),
+    color("Sky", []),
+    color("Hill", [inert(Blend.neat(isooctane))].repeat(15)),
+  ])
+
+  tab.click("Sky")
+  expect has_proposal_alone(tab)
+  settle_on(tab, "Wall")
+  tab.click("Sky")
+  expect offered(tab) == "3 Isooctane : 1 Ethanol"
+  tab.click("Hill")
+  expect heading(tab) == "Stop: this color has had enough swabs" and offered(tab) == ""
+}

@@ -1,0 +1,1 @@
+.border { margin: 0; overflow-wrap: anywhere; }
