@@ -64,6 +64,18 @@ pub fn Blend.with_parts(self, solvent: SolventId, parts: Int) -> Blend? {
   Blend { portions: portions.sorted_by(portion => portion.solvent) }
 }
 
+pub fn Blend.in_lowest_terms(self) -> Blend {
+  claim measures.is_same_liquid(result, self)
+  claim promises.is_in_lowest_terms(result)
+
+  var factor = 1
+  for larger in 2..=most_parts {
+    if @portions.all(portion => portion.parts % larger == 0) { factor = larger }
+  }
+
+  Blend { portions: @portions.map(it => Portion { ..it, parts: Parts(it.parts / factor) }) }
+}
+
 // Two recipes make the same liquid if every solvent has the same share in both. So 2 : 4 is the
 // same as 1 : 2, in whichever order it's written.
 pub fn Blend.is_same_as(self, other: Blend) -> Bool {

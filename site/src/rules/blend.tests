@@ -20,3 +20,9 @@ test "parts can be changed, but a blend can't be emptied or go past its limit" {
   expect Blend.neat(1).with_parts(1, 0) is none
   expect blend.with_parts(2, -1) is none and blend.with_parts(3, most_parts + 1) is none
 }
+
+test "lowest terms divide out all that the parts share" {
+  expect mix([(1, 20), (3, 8)]).in_lowest_terms() == mix([(1, 5), (3, 2)])
+  expect mix([(1, 6), (2, 4), (3, 3)]).in_lowest_terms() == mix([(1, 6), (2, 4), (3, 3)])
+  expect mix([(2, 20)]).in_lowest_terms() == Blend.neat(2)
+}

@@ -22,6 +22,16 @@ pub spec fn is_fit_to_use(shelf: Shelf, trials: [Trial], blend: Blend) -> Bool {
     and is_clear_of_damage(shelf, trials, blend)
 }
 
+// A jar may be any multiple of what was tested here, so long as that worked every time.
+pub spec fn is_fit_for_a_jar(shelf: Shelf, trials: [Trial], blend: Blend) -> Bool {
+  (any trial in trials { is_same_liquid(trial.blend, blend) })
+    and (every trial in trials {
+      if is_same_liquid(trial.blend, blend) { trial.varnish == :lifted and trial.paint == :sound }
+    })
+    and is_from_the_shelf(shelf, blend)
+    and is_clear_of_damage(shelf, trials, blend)
+}
+
 // It was tested here, it lifted the varnish and left the paint every time, and she can still mix
 // it.
 pub spec fn has_worked(shelf: Shelf, trials: [Trial], blend: Blend) -> Bool {
@@ -128,5 +138,13 @@ pub spec fn has_plain_blends(painting: Painting) -> Bool {
 pub spec fn lists_each_solvent_once(blend: Blend) -> Bool {
   every i, portion in blend.portions {
     every earlier in blend.portions[..i] { earlier.solvent != portion.solvent }
+  }
+}
+
+pub spec fn is_in_lowest_terms(blend: Blend) -> Bool {
+  every factor: Int {
+    if factor > 1 {
+      any portion in blend.portions { portion.parts % factor != 0 }
+    }
   }
 }
