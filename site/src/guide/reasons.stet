@@ -103,6 +103,14 @@ pub fn for_recommendation(
     + on_what_ran_out(shelf, trials)
 }
 
+// What a jar rests on for one color, and how it differs from that color's own recommendation.
+pub fn for_jar(shelf: Shelf, trials: [Trial], blend: Blend, recommended: Blend) -> Text {
+  worked = "Worked in trial {number_of(trials, blend)}."
+  excess: Int = shelf.place_of(recommended).dispersion - shelf.place_of(blend).dispersion
+  if excess == 0 { return worked }
+  "{worked} It's {wording.points(excess)} points of fd stronger than this color's recommendation."
+}
+
 pub table stop_title(reason: Reason) -> Str {
   :thin_margin(_) or :too_close => "Stop: the regions lie too close"
   :too_risky                    => "Stop: the next step looks too risky"
@@ -141,7 +149,7 @@ fn on_what_ran_out(shelf: Shelf, trials: [Trial]) -> Text {
 }
 
 fn number_of(trials: [Trial], blend: Blend) -> Int {
-  (trials.find_where(trial => trial.blend == blend) else panic("it was tested")) + 1
+  (trials.find_where(trial => trial.blend.is_same_as(blend)) else panic("it was tested")) + 1
 }
 
 fn distance_to_damage(shelf: Shelf, trials: [Trial], blend: Blend) -> Text? {

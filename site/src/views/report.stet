@@ -10,6 +10,7 @@ import ../rules/record { Refusal }
 import ../rules/trial { Trial }
 import ../studio
 import ../wording
+import ./cleaning_plan { CleaningPlan }
 import ./record_file
 import ./swatch { Swatch }
 import ./trial_log { TrialLog }
@@ -50,6 +51,7 @@ pub view Report() {
       <div><dt>"Stopped"</dt><dd>"{@stopped}"</dd></div>
       <div><dt>"Still open"</dt><dd>"{@areas.size - @cleared - @stopped}"</dd></div>
     </dl>
+    <CleaningPlan/>
     for id, area in @areas key id {
       assessment = studio.assessments.get(id) else continue
       <Findings id={id} area={area} assessment={assessment}/>

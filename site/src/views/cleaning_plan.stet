@@ -1,0 +1,54 @@
+// The jars to mix, and the colors to clean with each.
+import ../guide/plan { Jar, plan_for }
+import ../guide/reasons
+import ../rules/blend { Blend }
+import ../rules/painting { Area }
+import ../studio
+import ../wording
+import ./border_warnings { BorderWarnings }
+import ./swatch { Swatch }
+
+pub view CleaningPlan() {
+  live plan = plan_for(studio.current, studio.recommended)
+
+  <section class="plan" aria-label="Cleaning plan">
+    <h3>"Cleaning plan"</h3>
+    if @plan.jars.is_empty() {
+      <p class="no-jar muted">"There's no jar to mix, since no color has a recommended blend."</p>
+    }
+    for i, jar in @plan.jars key i { <JarToMix number={i + 1} jar={jar}/> }
+    if not @plan.not_cleared.is_empty() {
+      <p class="not-cleared">
+        <b>"Not cleared: "</b>
+        {wording.list_of(@plan.not_cleared.map(id => studio.current.area(id).name))}
+      </p>
+    }
+  </section>
+}
+
+view JarToMix(number: Int, jar: Jar) {
+  <div class="jar">
+    <h4>"Jar {number}: {wording.recipe(studio.shelf, jar.blend)}"</h4>
+    <ul>
+      for id in jar.colors {
+        own = studio.recommended.get(id) else panic("a jar serves only a color that has one")
+        <ColorToClean area={studio.current.area(id)} blend={jar.blend} recommended={own}/>
+      }
+    </ul>
+    <BorderWarnings blend={jar.blend}/>
+  </div>
+}
+
+view ColorToClean(area: Area, blend: Blend, recommended: Blend) {
+  <li>
+    <p class="use">
+      <Swatch color={area.color}/>
+      " "
+      <b>"{area.name}:"</b>
+      " {reasons.for_jar(studio.shelf, area.trials, blend, recommended)}"
+    </p>
+    if reasons.against_use(studio.shelf, area.trials, blend) is some(warning) {
+      <p class="alert danger">{warning}</p>
+    }
+  </li>
+}
