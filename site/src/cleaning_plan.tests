@@ -26,7 +26,7 @@ const no_jar = "There's no jar to mix, since no color has a recommended blend."
 test "a color joins a jar once she has settled there, also after a reload and in the file" {
   tab = open_colors([jug(), color("Sky", [])])
   jug_alone: List<Text> = [
-    "Jar 1: 3 Isooctane : 1 Ethanol",
+    "A jar of 3 Isooctane : 1 Ethanol",
     "Jug: Worked in trial 3.",
     "Not cleared: “Sky”",
   ]
@@ -37,7 +37,7 @@ test "a color joins a jar once she has settled there, also after a reload and in
 
   tab.click("Settle for 3 Isooctane : 1 Ethanol")
   both: List<Text> = [
-    "Jar 1: 3 Isooctane : 1 Ethanol",
+    "A jar of 3 Isooctane : 1 Ethanol",
     "Jug: Worked in trial 3.",
     "Sky: Worked in trial 1.",
   ]
@@ -57,7 +57,7 @@ test "a color joins a jar once she has settled there, also after a reload and in
 test "with no jar, the plan says so" {
   expect plan_shown(open_colors([])) == [no_jar]
   tab = open_settled([color("Sky", [clean(ratio(3, 1))])], ["Sky"])
-  expect plan_shown(tab) == ["Jar 1: 3 Isooctane : 1 Ethanol", "Sky: Worked in trial 1."]
+  expect plan_shown(tab) == ["A jar of 3 Isooctane : 1 Ethanol", "Sky: Worked in trial 1."]
   record_own(tab, "Lifted", 6, ethanol: 2, paint: "Swelled")
   expect plan_shown(tab) == [no_jar, "Not cleared: “Sky”"]
 }
@@ -74,10 +74,10 @@ test "a jar warns of a color that isn't cleared" {
   )
 
   expect plan_shown(tab) == [
-    "Jar 1: 3 Isooctane : 1 Ethanol",
+    "A jar of 3 Isooctane : 1 Ethanol",
     "Jug: Worked in trial 3.",
     "Keep it off “Cloth”. It's 2.0 points from trial 1, which moved paint there.",
-    "Jar 2: Acetone, neat",
+    "A jar of Acetone, neat",
     "Wall: Worked in trial 1.",
     "Not cleared: “Sky” and “Cloth”",
   ]
@@ -88,7 +88,7 @@ test "two colors share a stronger jar in lowest terms, until damage comes near i
   tab = open_settled([jug(later: [clean(ratio(5, 2))]), wall], ["Wall"])
   tab.click("Report")
   expect plan_lines(tab) == [
-    "Jar 1: 5 Isooctane : 2 Ethanol",
+    "A jar of 5 Isooctane : 2 Ethanol",
     "Jug: Worked in trial 4. It's 2.3 points of fd stronger than this color's recommendation.",
     "Wall: Worked in trial 2.",
   ]
@@ -97,9 +97,9 @@ test "two colors share a stronger jar in lowest terms, until damage comes near i
   for step in ["Testing", "Jug"] { tab.click(step) }
   record_own(tab, "Lifted", 2, ethanol: 1, paint: "Swelled")
   expect plan_shown(tab) == [
-    "Jar 1: 3 Isooctane : 1 Ethanol",
+    "A jar of 3 Isooctane : 1 Ethanol",
     "Jug: Worked in trial 3.",
-    "Jar 2: 5 Isooctane : 2 Ethanol",
+    "A jar of 5 Isooctane : 2 Ethanol",
     "Wall: Worked in trial 2.",
     "Keep it off “Jug”. It's 2.7 points from trial 5, which moved paint there.",
   ]
@@ -111,9 +111,9 @@ fn jug_and_wall() -> List<Log> {
 
 test "a blend that's over 5 points stronger than a color needs isn't shared with it" {
   expect plan_shown(open_settled(jug_and_wall(), ["Wall"])) == [
-    "Jar 1: 3 Isooctane : 1 Ethanol",
+    "A jar of 3 Isooctane : 1 Ethanol",
     "Jug: Worked in trial 3.",
-    "Jar 2: 2 Isooctane : 1 Ethanol",
+    "A jar of 2 Isooctane : 1 Ethanol",
     "Wall: Worked in trial 1.",
   ]
 }
@@ -126,12 +126,12 @@ test "the plan comes before the colors, with both kinds of warning, in print too
     tab.set_printing(is_printing)
     expect tab.texts(css(".report h3")) == ["Cleaning plan", "Jug", "Wall", "Cloth", "Solvents"]
     expect plan_lines(tab) == [
-      "Jar 1: 3 Isooctane : 1 Ethanol",
+      "A jar of 3 Isooctane : 1 Ethanol",
       "Jug: Worked in trial 3.",
       "Keep it off “Cloth”. It's 2.9 points from trial 1, which moved paint there.",
-      "Jar 2: 2 Isooctane : 1 Ethanol",
+      "A jar of 2 Isooctane : 1 Ethanol",
       "Wall: Worked in trial 1.",
-      "Jar 3: 1 Isooctane : 1 Ethanol",
+      "A jar of 1 Isooctane : 1 Ethanol",
       "Cloth: Worked in trial 2.",
       "A milder blend moved paint here, in trial 1. Make sure that this one is safe before cleaning with it.",
     ]
@@ -150,10 +150,10 @@ test "a color takes the mildest jar that can serve it, though another was picked
   )
 
   expect plan_shown(tab) == [
-    "Jar 1: 3 Isooctane : 1 Ethanol",
+    "A jar of 3 Isooctane : 1 Ethanol",
     "Jug: Worked in trial 3.",
     "Sky: Worked in trial 1.",
-    "Jar 2: 5 Isooctane : 2 Ethanol",
+    "A jar of 5 Isooctane : 2 Ethanol",
     "Wall: Worked in trial 1.",
     "Hill: Worked in trial 1.",
   ]
@@ -165,7 +165,7 @@ test "the warning about a milder blend is judged for the jar, and not for the ve
   wall = color("Wall", [clean(ratio(5, 2))])
   tab = open_settled([jug(later: [clean(ratio(5, 2)), between]), wall], ["Wall"])
   tab.click("Report")
-  expect text_of(tab, ".plan h4") == "Jar 1: 5 Isooctane : 2 Ethanol"
+  expect text_of(tab, ".plan h4") == "A jar of 5 Isooctane : 2 Ethanol"
   expect text_of(tab, ".plan li:first-child .alert")
     .starts_with("A milder blend moved paint here, in trial 5.")
   expect tab.count(css(".report .alert")) == 1
@@ -178,5 +178,5 @@ test "two tabs share what's settled, and an open plan follows the other tab's ch
   settle_on(bench, "Sky")
   expect report.count(css(".jar")) == 2
   for step in ["Edit Sky", "Remove area", "Remove it"] { bench.click(step) }
-  expect plan_lines(report) == ["Jar 1: 3 Isooctane : 1 Ethanol", "Jug: Worked in trial 3."]
+  expect plan_lines(report) == ["A jar of 3 Isooctane : 1 Ethanol", "Jug: Worked in trial 3."]
 }

@@ -6,3 +6,4 @@ p { margin: 0; }
 .jar { display: grid; gap: 0.5rem; padding: 0.75rem 1rem; border: 1px solid var(--border); border-radius: var(--radius); background: var(--chart-ground); break-inside: avoid; }
 ul { display: grid; gap: 0.3rem; margin: 0; padding: 0; list-style: none; }
 li .alert { margin: 0.3rem 0 0 1.2rem; }
+.dab { margin-right: 0.15rem; vertical-align: -0.1rem; }

@@ -16,7 +16,7 @@ pub view CleaningPlan() {
     if @plan.jars.is_empty() {
       <p class="no-jar muted">"There's no jar to mix, since no color has a recommended blend."</p>
     }
-    for i, jar in @plan.jars key i { <JarToMix number={i + 1} jar={jar}/> }
+    for i, jar in @plan.jars key i { <JarToMix jar={jar}/> }
     if not @plan.not_cleared.is_empty() {
       <p class="not-cleared">
         <b>"Not cleared: "</b>
@@ -26,9 +26,9 @@ pub view CleaningPlan() {
   </section>
 }
 
-view JarToMix(number: Int, jar: Jar) {
+view JarToMix(jar: Jar) {
   <div class="jar">
-    <h4>"Jar {number}: {wording.recipe(studio.shelf, jar.blend)}"</h4>
+    <h4>"A jar of {wording.recipe(studio.shelf, jar.blend)}"</h4>
     <ul>
       for id in jar.colors {
         own = studio.recommended.get(id) else panic("a jar serves only a color that has one")
@@ -41,8 +41,8 @@ view JarToMix(number: Int, jar: Jar) {
 
 view ColorToClean(area: Area, blend: Blend, recommended: Blend) {
   <li>
-    <p class="use">
-      <Swatch color={area.color}/>
+    <p>
+      <Swatch class="dab" color={area.color}/>
       " "
       <b>"{area.name}:"</b>
       " {reasons.for_jar(studio.shelf, area.trials, blend, recommended)}"

@@ -25,6 +25,9 @@ pub view Help() {
         <b>"Milder"</b>
         " means less polar: a higher fd, toward the right corner."
       </p>
+      <p>
+        "To save swabs, the card may offer a blend that's recommended on another color, and you can settle for a blend that has worked. The Report says which jars to mix."
+      </p>
       <h3>"What it keeps to"</h3>
       <ul>
         <li>"Blends are whole parts of the solvents that you have on hand."</li>

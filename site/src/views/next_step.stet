@@ -48,10 +48,10 @@ pub view NextStep(id: AreaId, area: Area, assessment: Assessment, own: Blend?, o
             />
           }
           <Proposal area={area} assessment={assessment} blend={blend}/>
+          <Questions id={id} area={area} assessment={assessment} blend={blend} on.done={mix(none)}/>
           if assessment.advice.could_settle_for(studio.shelf, area.trials) is some(success) {
             <SettleButton area={id} blend={success}/>
           }
-          <Questions id={id} area={area} assessment={assessment} blend={blend} on.done={mix(none)}/>
         }
         :recommend(blend) => <Recommendation
           id={id}
