@@ -66,6 +66,11 @@ pub fn assess(painting: Painting, area: AreaId) -> Assessment {
   // It never asks for a sixteenth swab on one color.
   claim if painting.trials_on(area).size >= 15 { result.advice is :recommend(_) | :stop(_) }
 
+  // Nor for another, once paint has moved three times.
+  claim if result.advice is :test(_) {
+    painting.trials_on(area).count(trial => trial.paint != :sound) < 3
+  }
+
   // Only a color's own swabs count against it, so an untested one always gets its first.
   claim if result.advice is :stop(:swab_limit) { painting.trials_on(area).size >= 15 }
   claim if painting.trials_on(area).is_empty() and not painting.shelf.on_hand().is_empty() {

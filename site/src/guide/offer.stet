@@ -27,28 +27,63 @@ pub fn offer_for(
     == (is_searching
       and any blend in blends { qualifies(shelf, trials, assessment.forecast, blend) })
 
-  // It's the mildest that qualifies, and the earlier color's on a tie.
   claim if result is some(offer) {
-    qualifies(shelf, trials, assessment.forecast, offer.blend) and every i, other in blends {
-      if qualifies(shelf, trials, assessment.forecast, other) {
-        of_blend(shelf, other).fd < of_blend(shelf, offer.blend).fd
-          or (of_blend(shelf, other).fd == of_blend(shelf, offer.blend).fd
-            and any j in 0..=i { blends[j] == offer.blend })
-      }
-    }
+    is_mildest_of(blends, shelf, trials, assessment.forecast, offer.blend)
   }
 
   claim if result is some(offer) {
-    blends.has(offer.blend) and every id: AreaId {
+    every id: AreaId {
       offer.recommended_on.has(id)
         == (recommended.get(id) is some(blend) and is_same_liquid(blend, offer.blend))
     }
   }
 
   if assessment.advice is not :test(_) or mildest_success(shelf, trials) is not none { return none }
-  allowed = recommended.values().filter(it => may_offer(shelf, trials, assessment.forecast, it))
-  blend = try allowed.max_by(it => shelf.place_of(it).dispersion)
-  Offer { blend, recommended_on: recommended.filter((_, it) => it.is_same_as(blend)).keys() }
+
+  var mildest: Blend? = none
+  for at, blend in recommended.values() {
+    invariant if mildest is some(best) {
+      is_mildest_of(blends[..at], shelf, trials, assessment.forecast, best)
+    } else {
+      every other in blends[..at] { not qualifies(shelf, trials, assessment.forecast, other) }
+    }
+
+    if not may_offer(shelf, trials, assessment.forecast, blend) { continue }
+    if mildest is some(best)
+        and shelf.place_of(best).dispersion >= shelf.place_of(blend).dispersion {
+      continue
+    }
+
+    mildest = blend
+  }
+
+  blend = try mildest
+  Offer { blend, recommended_on: colors_with(recommended, blend) }
+}
+
+fn colors_with(recommended: Map<AreaId, Blend>, blend: Blend) -> List<AreaId> {
+  claim every id: AreaId {
+    result.has(id) == (recommended.get(id) is some(it) and is_same_liquid(it, blend))
+  }
+
+  recommended.keys().filter(id => recommended.get(id) is some(it) and it.is_same_as(blend))
+}
+
+// It's the mildest of those that qualify, and the earliest on a tie.
+spec fn is_mildest_of(
+  blends: [Blend],
+  shelf: Shelf,
+  trials: [Trial],
+  forecast: Forecast,
+  blend: Blend,
+) -> Bool {
+  blends.has(blend) and qualifies(shelf, trials, forecast, blend) and every i, other in blends {
+    if qualifies(shelf, trials, forecast, other) {
+      of_blend(shelf, other).fd < of_blend(shelf, blend).fd
+        or (of_blend(shelf, other).fd == of_blend(shelf, blend).fd
+          and any j in 0..=i { blends[j] == blend })
+    }
+  }
 }
 
 spec fn qualifies(shelf: Shelf, trials: [Trial], forecast: Forecast, blend: Blend) -> Bool {
@@ -85,13 +120,15 @@ pub fn an_offer_is_as_safe_as_a_proposal(
 
   (shelf, trials) = (painting.shelf, painting.trials_on(area))
   assessment = assess(painting, area)
-  offer = offer_for(shelf, trials, assessment, recommended)
+  offer = offer_for(shelf, trials, assessment, recommended) else return proof_only(true)
+  prove assessment.advice is :test(_)
+  prove trials.size < 15
+  prove trials.count(trial => trial.paint != :sound) < 3
+  prove qualifies(shelf, trials, assessment.forecast, offer.blend)
   proof_only(
-    if offer is some(made) {
-      promises.is_fit_to_try(shelf, trials, made.blend)
-        and risk.is_acceptable(shelf, trials, assessment.forecast, made.blend)
-        and trials.size < 15
-        and trials.count(trial => trial.paint != :sound) < 3
-    }
+    promises.is_fit_to_try(shelf, trials, offer.blend)
+      and risk.needs_no_exception(shelf, trials, assessment.forecast, offer.blend)
+      and trials.size < 15
+      and trials.count(trial => trial.paint != :sound) < 3
   )
 }

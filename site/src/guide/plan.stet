@@ -1,9 +1,10 @@
 // The jars to mix for cleaning a whole painting. Colors share a jar only where each has tested it.
 import ../rules/blend { Blend }
-import ../rules/measures { of_blend }
+import ../rules/measures { is_multiple, is_same_liquid, of_blend }
 import ../rules/painting { AreaId, Painting }
 import ../rules/promises
 import ../rules/trial { is_near_damage, was_tried }
+import ./assessment { assess, assess_all, recommendations }
 
 pub data Jar { blend: Blend, colors: List<AreaId> }
 
@@ -23,6 +24,9 @@ pub fn plan_for(painting: Painting, recommended: Map<AreaId, Blend>) -> Plan {
       == Int(painting.areas.has(id))
   }
 
+  // No color is left out that could at least have its own recommendation.
+  claim every id in result.not_cleared { not is_sound(painting, recommended, id) }
+
   claim every jar in result.jars {
     not jar.colors.is_empty() and promises.is_in_lowest_terms(jar.blend)
   }
@@ -39,7 +43,23 @@ pub fn plan_for(painting: Painting, recommended: Map<AreaId, Blend>) -> Plan {
   blends =
     pick_blends(painting, recommended).sorted_by(it => -painting.shelf.place_of(it).dispersion)
   var jars = List<Jar>(), waiting = painting.areas.keys()
-  for blend in blends {
+  for at, blend in blends {
+    invariant every jar in jars { blends[..at].has(jar.blend) }
+    invariant every id in waiting {
+      painting.areas.has(id)
+        and every done in blends[..at] { not may_serve(painting, recommended, id, done) }
+    }
+
+    invariant every jar in jars {
+      every id in waiting { not may_serve(painting, recommended, id, jar.blend) }
+    }
+
+    invariant every jar in jars {
+      every later in blends[at..] {
+        of_blend(painting.shelf, jar.blend).fd >= of_blend(painting.shelf, later).fd
+      }
+    }
+
     colors = waiting.filter(id => can_serve(painting, recommended, id, blend))
     waiting.retain(id => not colors.has(id))
     if not colors.is_empty() { jars.push(Jar { blend, colors }) }
@@ -51,15 +71,22 @@ pub fn plan_for(painting: Painting, recommended: Map<AreaId, Blend>) -> Plan {
 // Each in turn is the one that can serve the most colors that are still without one, then the
 // mildest, and then the first in the logs. That isn't always the fewest.
 fn pick_blends(painting: Painting, recommended: Map<AreaId, Blend>) -> List<Blend> {
-  tried =
-    painting.areas.values().flat_map(area => area.trials.map(it => it.blend.in_lowest_terms()))
-  candidates = tried.map(blend => Jar {
-    blend,
-    colors: painting.areas.keys().filter(id => can_serve(painting, recommended, id, blend)),
-  })
+  claim every blend in result { promises.is_in_lowest_terms(blend) }
 
+  claim every id, _ in painting.areas {
+    if is_sound(painting, recommended, id) {
+      any blend in result { may_serve(painting, recommended, id, blend) }
+    }
+  }
+
+  candidates = candidates_in(painting, recommended)
   var picked = List<Blend>(), waiting = painting.areas.keys()
   loop {
+    invariant every blend in picked { promises.is_in_lowest_terms(blend) }
+    invariant every id, _ in painting.areas {
+      waiting.has(id) or any blend in picked { may_serve(painting, recommended, id, blend) }
+    }
+
     best = candidates.max_by(jar => {
       (jar.colors.count(id => waiting.has(id)), painting.shelf.place_of(jar.blend).dispersion)
     }) else return picked
@@ -68,6 +95,49 @@ fn pick_blends(painting: Painting, recommended: Map<AreaId, Blend>) -> List<Blen
     picked.push(best.blend)
     waiting.retain(id => not best.colors.has(id))
   }
+}
+
+// A jar for every trial, in the order of the logs, with all the colors that it could serve.
+fn candidates_in(painting: Painting, recommended: Map<AreaId, Blend>) -> List<Jar> {
+  claim every jar in result {
+    promises.is_in_lowest_terms(jar.blend)
+      and every id in jar.colors { may_serve(painting, recommended, id, jar.blend) }
+  }
+
+  claim every id, _ in painting.areas {
+    if is_sound(painting, recommended, id) {
+      any jar in result { jar.colors.has(id) }
+    }
+  }
+
+  painting.areas.values()
+    .flat_map(area => area.trials.map(trial => jar_of(painting, recommended, trial.blend)))
+}
+
+fn jar_of(painting: Painting, recommended: Map<AreaId, Blend>, tried: Blend) -> Jar {
+  claim promises.is_in_lowest_terms(result.blend)
+  claim every id in result.colors { may_serve(painting, recommended, id, result.blend) }
+  claim every id, _ in painting.areas {
+    if may_serve(painting, recommended, id, tried) { result.colors.has(id) }
+  }
+
+  blend = tried.in_lowest_terms()
+  prove every id: AreaId {
+    if may_serve(painting, recommended, id, tried) { may_serve(painting, recommended, id, blend) }
+  } by {
+    a_multiple_serves_alike(painting, recommended, id, tried, blend)
+  }
+
+  Jar {
+    blend,
+    colors: painting.areas.keys().filter(id => can_serve(painting, recommended, id, blend)),
+  }
+}
+
+// It has a recommendation, and that's as safe as one has to be.
+spec fn is_sound(painting: Painting, recommended: Map<AreaId, Blend>, id: AreaId) -> Bool {
+  recommended.get(id) is some(own)
+    and promises.is_fit_to_use(painting.shelf, painting.trials_on(id), own)
 }
 
 spec fn may_serve(
@@ -97,4 +167,47 @@ fn can_serve(
   trials.all(trial => trial.is_clean() or not trial.blend.is_same_as(blend))
     and not is_near_damage(shelf, trials, place)
     and place.dispersion >= shelf.place_of(own).dispersion - most_excess
+}
+
+// With the page's own advice, the plan neither leaves out a color that's found nor adds one.
+pub fn a_color_is_cleared_just_if_it_is_found(painting: Painting, id: AreaId) -> Bool {
+  require painting.areas.has(id)
+  claim result
+
+  assessments = assess_all(painting)
+  recommended = recommendations(assessments)
+  plan = plan_for(painting, recommended)
+  is_found = assess(painting, id).advice is :recommend(_)
+  prove recommended.has(id) == is_found
+  prove if is_found { is_sound(painting, recommended, id) }
+  prove if not is_found {
+    every jar in plan.jars { not jar.colors.has(id) }
+  }
+
+  prove if not is_found { plan.jars.count(jar => jar.colors.has(id)) == 0 }
+  plan.not_cleared.has(id) != is_found
+}
+
+proof fn a_multiple_serves_alike(
+  painting: Painting,
+  recommended: Map<AreaId, Blend>,
+  id: AreaId,
+  large: Blend,
+  small: Blend,
+) {
+  require any factor: Int { is_multiple(large, small, factor) }
+  require may_serve(painting, recommended, id, large)
+
+  claim may_serve(painting, recommended, id, small)
+
+  spec factor = large.portions[0].parts / small.portions[0].parts
+  prove is_multiple(large, small, factor)
+  measures.a_multiple_lies_at_the_same_place(painting.shelf, large, small, factor)
+  prove every trial in painting.trials_on(id) {
+    is_same_liquid(trial.blend, large) == is_same_liquid(trial.blend, small)
+  } by {
+    measures.a_multiple_is_the_same_liquid(large, small, factor, trial.blend)
+  }
+
+  prove promises.is_from_the_shelf(painting.shelf, small)
 }

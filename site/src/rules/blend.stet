@@ -65,15 +65,37 @@ pub fn Blend.with_parts(self, solvent: SolventId, parts: Int) -> Blend? {
 }
 
 pub fn Blend.in_lowest_terms(self) -> Blend {
-  claim measures.is_same_liquid(result, self)
+  claim any factor: Int { measures.is_multiple(self, result, factor) }
   claim promises.is_in_lowest_terms(result)
 
-  var factor = 1
-  for larger in 2..=most_parts {
-    if @portions.all(portion => portion.parts % larger == 0) { factor = larger }
+  var lowest = copy self
+  spec var removed = 1
+  loop {
+    invariant measures.is_multiple(self, lowest, removed)
+
+    factor = lowest.shared_factor() else return lowest
+    spec before = lowest
+    lowest = Blend {
+      portions: lowest.portions.map(it => Portion { ..it, parts: Parts(it.parts / factor) }),
+    }
+
+    prove measures.is_multiple(before, lowest, factor)
+    spec removed *= factor
+  }
+}
+
+fn Blend.shared_factor(self) -> Int? {
+  claim if result is some(factor) {
+    factor > 1 and every portion in @portions { portion.parts % factor == 0 }
+  } else {
+    promises.is_in_lowest_terms(self)
   }
 
-  Blend { portions: @portions.map(it => Portion { ..it, parts: Parts(it.parts / factor) }) }
+  for factor in 2..=@portions[0].parts {
+    if @portions.all(portion => portion.parts % factor == 0) { return factor }
+  }
+
+  none
 }
 
 // Two recipes make the same liquid if every solvent has the same share in both. So 2 : 4 is the

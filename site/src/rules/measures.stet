@@ -28,6 +28,14 @@ pub spec fn is_same_liquid(a: Blend, b: Blend) -> Bool {
   }
 }
 
+// It has the same solvents in the same order, with so many times the parts of each.
+pub spec fn is_multiple(large: Blend, small: Blend, factor: Int) -> Bool {
+  large.portions.size == small.portions.size and every i, portion in large.portions {
+    portion.solvent == small.portions[i].solvent
+      and portion.parts == factor * small.portions[i].parts
+  }
+}
+
 pub spec fn of_solvent(shelf: Shelf, id: SolventId) -> Place {
   if shelf.solvents.get(id) is some(solvent) {
     at(solvent.place)
@@ -91,6 +99,86 @@ pub proof fn the_order_of_a_recipe_is_ignored(shelf: Shelf, a: Blend, b: Blend) 
   require is_permutation(a.portions, b.portions)
 
   claim is_same_liquid(a, b) and of_blend(shelf, a) == of_blend(shelf, b)
+}
+
+pub proof fn a_multiple_is_the_same_liquid(large: Blend, small: Blend, factor: Int, other: Blend) {
+  require is_multiple(large, small, factor)
+
+  claim is_same_liquid(other, large) == is_same_liquid(other, small)
+
+  prove factor > 0
+
+  sum_of_multiple(large, small, factor, _ => 1)
+  prove all_parts(large) == factor * all_parts(small)
+  prove every id: SolventId { parts_of(large, id) == factor * parts_of(small, id) } by {
+    sum_of_multiple(large, small, factor, solvent => Int(solvent == id))
+    parts_as_a_sum(large, id)
+    parts_as_a_sum(small, id)
+  }
+
+  prove every id: SolventId {
+    (parts_of(other, id) * all_parts(large) == parts_of(large, id) * all_parts(other))
+      == (parts_of(other, id) * all_parts(small) == parts_of(small, id) * all_parts(other))
+  }
+}
+
+pub proof fn a_multiple_lies_at_the_same_place(
+  shelf: Shelf,
+  large: Blend,
+  small: Blend,
+  factor: Int,
+) {
+  require is_multiple(large, small, factor)
+
+  claim of_blend(shelf, large) == of_blend(shelf, small)
+
+  prove factor > 0
+
+  sum_of_multiple(large, small, factor, _ => 1)
+  sum_of_multiple(large, small, factor, id => of_solvent(shelf, id).fd)
+  sum_of_multiple(large, small, factor, id => of_solvent(shelf, id).fp)
+  sum_of_multiple(large, small, factor, id => of_solvent(shelf, id).fh)
+  prove all_parts(large) == factor * all_parts(small)
+  average_of_multiple(
+    small.portions.sum(it => it.parts * of_solvent(shelf, it.solvent).fd),
+    all_parts(small),
+    factor,
+  )
+  average_of_multiple(
+    small.portions.sum(it => it.parts * of_solvent(shelf, it.solvent).fp),
+    all_parts(small),
+    factor,
+  )
+  average_of_multiple(
+    small.portions.sum(it => it.parts * of_solvent(shelf, it.solvent).fh),
+    all_parts(small),
+    factor,
+  )
+}
+
+proof fn sum_of_multiple(large: Blend, small: Blend, factor: Int, value: fn(SolventId) -> Int) {
+  require is_multiple(large, small, factor)
+
+  claim large.portions.sum(it => it.parts * value(it.solvent))
+    == factor * small.portions.sum(it => it.parts * value(it.solvent))
+
+  prove every n in 0..=large.portions.size {
+    large.portions[..n].sum(it => it.parts * value(it.solvent))
+      == factor * small.portions[..n].sum(it => it.parts * value(it.solvent))
+  }
+}
+
+proof fn parts_as_a_sum(blend: Blend, id: SolventId) {
+  claim parts_of(blend, id) == blend.portions.sum(it => it.parts * Int(it.solvent == id))
+}
+
+proof fn average_of_multiple(sum: Int, count: Int, factor: Int) {
+  require sum >= 0 and count > 0 and factor > 0
+
+  claim average(factor * sum, factor * count) == average(sum, count)
+
+  prove (factor * sum) / (factor * count) == sum / count
+  prove (factor * sum) % (factor * count) == factor * (sum % count)
 }
 
 pub proof fn distance_is_the_same_both_ways(tenths: Int, a: Place, b: Place) {

@@ -96,7 +96,9 @@ view SettleButton(area: AreaId, blend: Blend) {
     Window.focus("next-step")
   }
 
-  <button class="settle" on.click={settle(area, blend)}>{settle_label(studio.shelf, blend)}</button>
+  label = settle_label(studio.shelf, blend)
+
+  <button class="settle" on.click={settle(area, blend)}>{label}</button>
 }
 
 view OwnBlend(area: Area, blend: Blend, on.change: Blend) {
