@@ -121,10 +121,6 @@ pub fn an_offer_is_as_safe_as_a_proposal(
   (shelf, trials) = (painting.shelf, painting.trials_on(area))
   assessment = assess(painting, area)
   offer = offer_for(shelf, trials, assessment, recommended) else return proof_only(true)
-  prove assessment.advice is :test(_)
-  prove trials.size < 15
-  prove trials.count(trial => trial.paint != :sound) < 3
-  prove qualifies(shelf, trials, assessment.forecast, offer.blend)
   proof_only(
     promises.is_fit_to_try(shelf, trials, offer.blend)
       and risk.needs_no_exception(shelf, trials, assessment.forecast, offer.blend)

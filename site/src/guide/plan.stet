@@ -14,6 +14,7 @@ pub data Plan { jars: List<Jar>, not_cleared: List<AreaId> }
 const most_excess = 50
 
 pub fn plan_for(painting: Painting, recommended: Map<AreaId, Blend>) -> Plan {
+  // A color gets only a jar that was tested on it, worked every time, and is clear of its damage.
   claim every jar in result.jars {
     every id in jar.colors { may_serve(painting, recommended, id, jar.blend) }
   }
@@ -44,6 +45,7 @@ pub fn plan_for(painting: Painting, recommended: Map<AreaId, Blend>) -> Plan {
     pick_blends(painting, recommended).sorted_by(it => -painting.shelf.place_of(it).dispersion)
   var jars = List<Jar>(), waiting = painting.areas.keys()
   for at, blend in blends {
+    // Each jar is a picked blend, so it's in lowest terms.
     invariant every jar in jars { blends[..at].has(jar.blend) }
     invariant every id in waiting {
       painting.areas.has(id)
@@ -201,7 +203,6 @@ proof fn a_multiple_serves_alike(
   claim may_serve(painting, recommended, id, small)
 
   spec factor = large.portions[0].parts / small.portions[0].parts
-  prove is_multiple(large, small, factor)
   measures.a_multiple_lies_at_the_same_place(painting.shelf, large, small, factor)
   prove every trial in painting.trials_on(id) {
     is_same_liquid(trial.blend, large) == is_same_liquid(trial.blend, small)

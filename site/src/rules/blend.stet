@@ -74,12 +74,10 @@ pub fn Blend.in_lowest_terms(self) -> Blend {
     invariant measures.is_multiple(self, lowest, removed)
 
     factor = lowest.shared_factor() else return lowest
-    spec before = lowest
     lowest = Blend {
       portions: lowest.portions.map(it => Portion { ..it, parts: Parts(it.parts / factor) }),
     }
 
-    prove measures.is_multiple(before, lowest, factor)
     spec removed *= factor
   }
 }

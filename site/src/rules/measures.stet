@@ -112,13 +112,10 @@ pub proof fn a_multiple_is_the_same_liquid(large: Blend, small: Blend, factor: I
   prove all_parts(large) == factor * all_parts(small)
   prove every id: SolventId { parts_of(large, id) == factor * parts_of(small, id) } by {
     sum_of_multiple(large, small, factor, solvent => Int(solvent == id))
+
+    // Weighing this solvent as 1 and the others as 0 counts its parts, in both recipes.
     parts_as_a_sum(large, id)
     parts_as_a_sum(small, id)
-  }
-
-  prove every id: SolventId {
-    (parts_of(other, id) * all_parts(large) == parts_of(large, id) * all_parts(other))
-      == (parts_of(other, id) * all_parts(small) == parts_of(small, id) * all_parts(other))
   }
 }
 
@@ -132,13 +129,10 @@ pub proof fn a_multiple_lies_at_the_same_place(
 
   claim of_blend(shelf, large) == of_blend(shelf, small)
 
-  prove factor > 0
-
   sum_of_multiple(large, small, factor, _ => 1)
   sum_of_multiple(large, small, factor, id => of_solvent(shelf, id).fd)
   sum_of_multiple(large, small, factor, id => of_solvent(shelf, id).fp)
   sum_of_multiple(large, small, factor, id => of_solvent(shelf, id).fh)
-  prove all_parts(large) == factor * all_parts(small)
   average_of_multiple(
     small.portions.sum(it => it.parts * of_solvent(shelf, it.solvent).fd),
     all_parts(small),
@@ -176,9 +170,6 @@ proof fn average_of_multiple(sum: Int, count: Int, factor: Int) {
   require sum >= 0 and count > 0 and factor > 0
 
   claim average(factor * sum, factor * count) == average(sum, count)
-
-  prove (factor * sum) / (factor * count) == sum / count
-  prove (factor * sum) % (factor * count) == factor * (sum % count)
 }
 
 pub proof fn distance_is_the_same_both_ways(tenths: Int, a: Place, b: Place) {
