@@ -2,7 +2,7 @@
 import test_tabs { BrowserTab, css }
 import ./rules/blend { Blend }
 import ./rules/samples {
-  acetone, clean, color, harmful, inert, isooctane, jug, mix, ratio, swelled,
+  acetone, clean, color, ethanol, harmful, inert, isooctane, jug, mix, ratio, swelled,
 }
 import ./steps {
   answer, heading, open_colors, recipe_shown, record_own, settle_on, strike, text_of,
@@ -103,4 +103,18 @@ test "a success that isn't yet recommended isn't offered, and a color that has s
   expect offered(tab) == "3 Isooctane : 1 Ethanol"
   tab.click("Hill")
   expect heading(tab) == "Stop: this color has had enough swabs" and offered(tab) == ""
+}
+
+test "of two that are as mild, the offer is that of the color that's earlier in the painting" {
+  // Both have an fd of 84, and the later color is settled first.
+  (pair, triple) = (ratio(3, 1), mix([(isooctane, 16), (acetone, 3), (ethanol, 3)]))
+  (earlier, later) = each((pair, triple), (triple, pair))
+  tab = open_colors([
+    color("Wall", [clean(earlier)]),
+    color("Sky", []),
+    color("Hill", [clean(later)]),
+  ])
+  for name in ["Hill", "Wall"] { settle_on(tab, name) }
+  tab.click("Sky")
+  expect tab.has_text(css(".offer"), "is recommended on “Wall”.")
 }
