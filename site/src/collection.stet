@@ -80,6 +80,7 @@ pub fn Collection.begin(edit self, title: Str) -> PaintingId {
   claim @find(result) is some(painting)
     and painting.title == title
     and painting.areas.is_empty()
+    and painting.jar_size is none
     and painting.shelf == (old @latest_begun()?.shelf else Shelf {})
   claim identical(@latest_begun(), @find(result))
 
@@ -93,6 +94,7 @@ pub fn Collection.adopt(edit self, take record: Painting) -> PaintingId {
   claim @find(result) is some(painting)
     and identical(painting.areas, old record.areas)
     and identical(painting.shelf, old record.shelf)
+    and painting.jar_size == old record.jar_size
   claim @from_files.has(result) and identical(@latest_begun(), old @latest_begun())
 
   titles = @own.map((_, other) => other.title)

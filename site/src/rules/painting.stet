@@ -3,6 +3,7 @@ import colors { Color }
 import json { Json }
 import unicode
 import ./blend { Blend, SolventId }
+import ./jar { JarSize }
 import ./names
 import ./promises
 import ./shelf { Shelf, Solvent }
@@ -28,6 +29,7 @@ pub type Painting {
   pub readonly title: Text,
   pub readonly shelf: Shelf,
   pub readonly areas: Map<AreaId, Area>,
+  pub readonly jar_size: JarSize? = none,
   // Another tab may still name an area or a solvent that has gone, so its id isn't used again.
   highest_removed: Int = 0,
 }
@@ -79,6 +81,9 @@ pub type Painting {
     every id: AreaId { @settled_on(id) == old @settled_on(id) }
   }
 
+  // Her jars stay the size that she gave.
+  claim every method except [set_jar_size] { @jar_size == old @jar_size }
+
   // Nothing but a change to a solvent alters what she has, or what won't mix.
   claim every method except [add_solvent, correct_solvent, set_on_hand, remove_solvent] {
     identical(@shelf, old @shelf)
@@ -111,6 +116,12 @@ pub fn Painting.new(title: Str, shelf: Shelf) -> Painting {
 }
 
 pub fn Painting.retitle(edit self, title: Str) { @title = title }
+
+pub fn Painting.set_jar_size(edit self, size: JarSize?) {
+  claim identical(self, Painting { ..old self, jar_size: size })
+
+  @jar_size = size
+}
 
 pub fn Painting.area(self, id: AreaId) -> read Area {
   @areas.get(id) else panic("this area isn't in the painting")

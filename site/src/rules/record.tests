@@ -1,4 +1,5 @@
 import colors
+import ./jar { JarSize }
 import ./samples { acetone, harmful, isooctane, mix, three_solvents }
 import ./shelf { Solvent }
 import ./trial { PaintResult, VarnishResult }
@@ -28,6 +29,20 @@ test "a saved file opens with all that it holds" {
 
 test "a file from before she could settle opens with nothing settled" {
   expect parse(saved).areas.all((_, area) => area.settled_for.is_empty())
+}
+
+fn with_jar_size(written: Str) -> Text { edited(`"areas":`, "\"jar_size\":{written},\"areas\":") }
+
+test "a file keeps its jar size, and one from before there were sizes has none" {
+  size = each(5, 40, 1000)
+  expect parse(with_jar_size("{size}")).jar_size == JarSize(size)
+  expect parse(saved).jar_size is none
+}
+
+test "a file is refused if its jar size isn't a whole number from 5 to 1000" {
+  written =
+    each("4", "1001", "0", "-20", "12.5", "1e30", "true", `""`, `"large"`, `0,"jar_size":40`)
+  expect parse(with_jar_size(written)) fails Refusal.damaged
 }
 
 test "a file is refused if an area has lost its list of trials" {
@@ -103,6 +118,7 @@ type Change =
   | record(Id, u8, VarnishResult, PaintResult)
   | settle(Id, u8)
   | keep_looking(Id)
+  | set_jar_size(JarSize?)
 
 test "whatever she does to a painting, its file opens just as it was" (changes: List<Change>) {
   var painting = Painting("Study", three_solvents())
@@ -132,6 +148,7 @@ test "whatever she does to a painting, its file opens just as it was" (changes: 
         painting.settle(id, blend)
       }
       :keep_looking(id) => painting.keep_looking(id)
+      :set_jar_size(size) => painting.set_jar_size(size)
     }
 
     expect parse(write(painting)) == painting
