@@ -6,6 +6,7 @@ import ./collection { Collection, PaintingId, practice_id }
 import ./guide/assessment { assess_all, recommendations }
 import ./practice/still_life
 import ./rules/blend { Blend, SolventId }
+import ./rules/jar { JarSize }
 import ./rules/painting { Area, AreaId, Outcome, Painting }
 import ./rules/shelf { Solvent }
 import ./rules/trial { Trial }
@@ -114,6 +115,8 @@ fn change<R: Owned>(id: PaintingId, make_change: pure fn(edit Painting) -> R) ->
 }
 
 pub fn retitle(painting: PaintingId, title: Str) { change(painting, it => it.retitle(title)) }
+
+pub fn set_jar_size(size: JarSize?) { change(@painting_id, it => it.set_jar_size(size)) }
 
 pub fn record(area: AreaId, trial: Trial) -> Bool {
   change(@painting_id, it => it.record(area, trial)) == true

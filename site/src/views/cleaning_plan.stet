@@ -6,6 +6,7 @@ import ../rules/painting { Area }
 import ../studio
 import ../wording
 import ./border_warnings { BorderWarnings }
+import ./pouring { Amounts, JarSizeField }
 import ./swatch { Swatch }
 
 pub view CleaningPlan() {
@@ -13,6 +14,7 @@ pub view CleaningPlan() {
 
   <section class="plan" aria-label="Cleaning plan">
     <h3>"Cleaning plan"</h3>
+    <JarSizeField size={studio.current.jar_size} on.change={studio.set_jar_size(value)}/>
     if @plan.jars.is_empty() {
       <p class="no-jar muted">"There's no jar to mix, since no color has a recommended blend."</p>
     }
@@ -29,6 +31,9 @@ pub view CleaningPlan() {
 view JarToMix(jar: Jar) {
   <div class="jar">
     <h4>"A jar of {wording.recipe(studio.shelf, jar.blend)}"</h4>
+    if studio.current.jar_size is some(size) {
+      <Amounts shelf={studio.shelf} blend={jar.blend} size={size}/>
+    }
     <ul>
       for id in jar.colors {
         own = studio.recommended.get(id) else panic("a jar serves only a color that has one")

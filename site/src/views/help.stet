@@ -26,7 +26,7 @@ pub view Help() {
         " means less polar: a higher fd, toward the right corner."
       </p>
       <p>
-        "To save swabs, the card may offer a blend that's recommended on another color, and you can settle for a blend that has worked. The Report says which jars to mix."
+        "To save swabs, the card may offer a blend that's recommended on another color, and you can settle for a blend that has worked. The Report says which jars to mix, and how much to pour if you give their size."
       </p>
       <h3>"What it keeps to"</h3>
       <ul>

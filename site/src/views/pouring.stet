@@ -1,0 +1,61 @@
+// The size of her jars, and what to pour into each.
+import unicode
+import ../rules/blend { Blend }
+import ../rules/jar { JarSize, amounts_for }
+import ../rules/shelf { Shelf }
+
+// It waits for Enter or for her to leave, or else 1001 would be taken as 100 on the way.
+pub view JarSizeField(size: JarSize?, on.change: JarSize?) {
+  var is_refused = false
+
+  fn enter(typed: Str) {
+    entry = unicode.trim(typed)
+    entered = if entry.to_int() is some(number) { JarSize.of(number) } else { none }
+    @is_refused = entered is none and not entry.is_empty()
+    if not @is_refused { on.change(entered) }
+  }
+
+  written: Text = if size is some(ml) { "{ml}" } else { "" }
+
+  <div class="jar-size">
+    <label for="jar-size">"Jar size"</label>
+    <div class="input">
+      <input
+        id="jar-size"
+        inputmode="numeric"
+        autocomplete="off"
+        aria-describedby="jar-unit"
+        value={written}
+        on.change={enter(value)}
+      />
+      <span id="jar-unit">"ml"</span>
+    </div>
+    if @is_refused {
+      <p class="alert danger" role="alert">
+        "The size wasn't changed, since it has to be a whole number from {jar.smallest} to {jar.largest} ml."
+      </p>
+    }
+  </div>
+  if size is some(ml) { <p class="printed-size">"Jar size: {ml} ml"</p> }
+}
+
+pub view Amounts(shelf: Shelf, blend: Blend, size: JarSize) {
+  if amounts_for(blend, size) is some(amounts) {
+    total = amounts.sum(it => it.ml)
+    <ul class="amounts">
+      for i, amount in amounts key i {
+        <li><b>"{amount.ml} ml"</b>" of {shelf.solvent(amount.solvent).name}"</li>
+      }
+      <li class="total"><b>"{total} ml"</b>" in all"</li>
+    </ul>
+    if total < size {
+      <p class="muted">
+        "That leaves {size - total} ml empty. Don't top it up, since that would change the blend that was tested."
+      </p>
+    }
+  } else {
+    <p class="alert warning">
+      "The jar is too small to measure this blend in whole ml. It needs at least {blend.total()} ml."
+    </p>
+  }
+}
