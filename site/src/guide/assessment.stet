@@ -1,6 +1,7 @@
 // The estimate and the advice for one color area of a painting. The page gets both from here alone.
 import ../estimate/forecast { Forecast }
 import ../rules/blend { Blend }
+import ../rules/jar { JarSize }
 import ../rules/measures { is_same_liquid }
 import ../rules/painting { AreaId, Painting }
 import ../rules/promises
@@ -130,6 +131,20 @@ pub fn settling_leaves_other_colors(
   if blend is some(named) { painting.settle(area, named) } else { painting.keep_looking(area) }
   after = assess(painting, other)
   proof_only(other == area or identical(after, before))
+}
+
+// The size of her jars changes no color's estimate or advice.
+pub fn the_jar_size_leaves_the_advice(
+  take painting: Painting,
+  size: JarSize?,
+  area: AreaId,
+) -> ProofOnly<Bool> {
+  claim result
+
+  before = assess(painting, area)
+  painting.set_jar_size(size)
+  after = assess(painting, area)
+  proof_only(identical(after, before))
 }
 
 // A struck trial no longer counts toward the 15.

@@ -1,5 +1,6 @@
 // The jars to mix for cleaning a whole painting. Colors share a jar only where each has tested it.
 import ../rules/blend { Blend }
+import ../rules/jar { JarSize }
 import ../rules/measures { is_multiple, is_same_liquid, of_blend }
 import ../rules/painting { AreaId, Painting }
 import ../rules/promises
@@ -188,6 +189,19 @@ pub fn a_color_is_cleared_just_if_it_is_found(painting: Painting, id: AreaId) ->
 
   prove if not is_found { plan.jars.count(jar => jar.colors.has(id)) == 0 }
   plan.not_cleared.has(id) != is_found
+}
+
+// The size of her jars changes neither which are in the plan nor their colors.
+pub fn the_jar_size_leaves_the_plan(
+  take painting: Painting,
+  recommended: Map<AreaId, Blend>,
+  size: JarSize?,
+) -> Bool {
+  claim result
+
+  before = plan_for(painting, recommended)
+  painting.set_jar_size(size)
+  plan_for(painting, recommended) == before
 }
 
 proof fn a_multiple_serves_alike(
