@@ -51,3 +51,50 @@ Each of these is as README.md describes, and each was seen.
 - **Two tabs that record at the same instant lose one trial,** with no warning. It happened in 8 of 8 scripted tries, though a person could hardly do it.
 - **A first trial can be over the 30% limit.** With Acetone alone it's 45%, with a warning.
 - **A jar can be left nearly half empty,** where the ticket asked for rounded shares. 9 : 1 in 19 ml is 9 ml and 1 ml. That keeps the tested blend, and the plan says so.
+
+## 2027-01-09, second review, of ad3ee66
+
+The code hasn't changed since the review above, and its bugs weren't tried again.
+
+### What was tried
+
+The built page in Chromium. Changing other colors and the shelf while an offer is on the card. Solvents that run out after a success or a stop. Double clicks, drags and taps on the chart, and its readout at four widths. Right-to-left names. Decimal commas and odd numbers in the solvent form, in English and German. The whole practice painting. The Back button, a frozen tab and blocked storage. Striking from a sorted log, paging a long shelf, and files with huge ids or a byte-order mark. Printing in dark mode, with long recipes and with 60 trials. About 3,600 random clicks in two tabs, with no panic.
+
+### Bugs, worst first
+
+The shelf is Isooctane, Acetone and Ethanol. A bare ratio is Isooctane : Ethanol, and the paint is Unchanged unless it says otherwise. "Jug" has 5 : 1 Untouched, 4 : 1 Softened and 3 : 1 Lifted. Each bug takes only one tab.
+
+**1. An offer that she has taken loses its "Keep it off" warnings when another color's advice changes.**
+
+- **Input.** Beside Jug, Cloth has 5 : 2 Lifted and Swelled, Wall has 4 : 1 Lifted, and Sky is untested.
+  1. On Sky, click "Try 3 Isooctane : 1 Ethanol first". The card rightly says to keep it off Cloth.
+  2. On Wall, settle for 4 : 1. Or instead, on Jug, test 3 : 1 again and record Lifted, Color on swab.
+  3. Choose Sky.
+- **Right answer.** The warning about Cloth is still there, and in the second case there's one about Jug too. README.md says that an offer "stays on the card with its warnings once you've taken it, until you change the parts".
+- **What it did.** Both times, the card still had 3 : 1 ready to swab, with no warning at all. In the second case, that very blend had just taken color off Jug.
+
+**2. Zooming the chart by a double click or a double tap replaces the blend that she's testing.**
+
+- **Input.** Beside Jug, Sky is untested. In a window of 390 by 800 with touch, take the offer of 3 : 1 on Sky. Scroll down to the chart, and double-tap near its middle to zoom in. Then answer Lifted, Unchanged for the swab of 3 : 1, and record it.
+- **Right answer.** The chart zooms, and the trial is of 3 : 1. The card says that a click picks a blend, but this is the chart's own gesture for zooming, and dragging it leaves the blend alone. README.md says that her blend stays until she records it or goes back to the advice, and SPEC.md that only a tested blend is recommended.
+- **What it did.** It zoomed, and also changed her blend to 1 Acetone : 1 Ethanol, with the parts scrolled out of sight. It logged the success for that blend (fd 41.5, where hers was 84), and offered "Settle for 1 Acetone : 1 Ethanol". A double click with a mouse changes the blend too, and clears any answers that she had chosen, though on a wide screen the new parts are in sight.
+
+**3. With solvents named in Hebrew or Arabic, a recipe's parts are drawn beside the wrong solvents.**
+
+- **Input.** Name Isooctane "איזואוקטן" and Ethanol "אתנול", give Jug its trials, and open the Report. "إيزوأوكتان" and "إيثانول" do the same.
+- **Right answer.** The 3 stands beside Isooctane's name, and the 1 beside Ethanol's. The form takes those names, and she mixes from this line.
+- **What it did.** From left to right on the screen, the jar's heading is "A jar of 3 [Ethanol] 1 : [Isooctane]". So it reads as 3 parts of Ethanol to 1 of Isooctane, which is fd 52 and untested, where 84 was meant. The "Use …" verdict and the logs are drawn the same way.
+
+**4. When a solvent runs out, a stop can become "The mildest blend that worked", with no word of the milder one that did.**
+
+- **Input.** On one color, record 1 Isooctane : 1 Acetone Lifted, 3 : 2 Lifted, and 4 : 3 Lifted and Swelled. Answer Untouched to the next three proposals. It says "Stop: the regions lie too close", and that the mildest blend that worked is 3 : 2. Then mark Ethanol as run out.
+- **Right answer.** The rules allow the new recommendation, but it has to mention 3 : 2. README.md says that the explanations agree with the log, "and name a milder success that you can no longer mix".
+- **What it did.** The card calls 1 Isooctane : 1 Acetone "The mildest blend that worked", the Report says to use it, and the plan gives it a jar. None of their explanations mentions 3 : 2, the Ethanol or the stop.
+
+### For the owner to decide
+
+Each of these was seen, and README.md doesn't rule it out.
+
+- **A proposal or her own blend never warns of another color.** After 4 Isooctane : 1 Acetone took color off Jug, it was proposed on Sky as "A cautious start", with no warning. Only offers and jars say to keep a blend off a color, though any swab can cross a border.
+- **While it searches again, the guide doesn't say that restocking would do.** With Ethanol run out, Jug's card asks for a stronger swab and says "There's no blend to recommend yet". Neither that nor the Report's verdict mentions that 3 : 1 worked.
+- **A reloaded tab opens where another tab was left.** Tab A was on Sky, and tab B then opened another painting. After a reload, A showed that painting's Robe, with the same "Trial 1" and the same blend. If a phone reloads the tab while a swab dries, her answer could clear the wrong color.
