@@ -1,4 +1,5 @@
 // Only looking at the chart never changes which blend a trial is logged for.
+import random { Rng }
 import test_tabs { BrowserTab, css, wait }
 import ./rules/samples { color, jug }
 import ./steps { open_colors, text_of }
@@ -60,4 +61,95 @@ test "a single click picks a blend, which a double click elsewhere leaves, howev
   wait(1s)
   expect is_zoomed(tab)
   expect parts(tab) == "0 | 1 | 1"
+}
+
+type Gesture =
+  | clicks
+  | taps
+  | drag
+  | drag_and_back
+  | slide
+  | tap_and_slide
+  | pinch
+  | wheel
+  | buttons
+  | keys
+
+// Makes the gesture at a random place that's on the triangle, and at a random pace.
+fn look(tab: BrowserTab, gesture: Gesture, edit rng: Rng) {
+  frame = tab.bounding_box(chart())
+  x = frame.width * (0.42 + 0.16 * rng.float())
+  y = frame.height * (0.45 + 0.25 * rng.float())
+  reach = 15.0 + 60.0 * rng.float()
+  pause = Duration.from_ms(rng.below(170))
+  match gesture {
+    :clicks => for i in 0..2 + rng.below(3) {
+      tab.point_at(chart(), x + F64(i % 2 * rng.below(22)), y)
+      tab.pointer_down()
+      wait(pause)
+      tab.pointer_up()
+      wait(pause)
+    }
+    :taps => for i in 0..2 + rng.below(3) {
+      tab.finger_down(chart(), x, y + F64(i % 2 * rng.below(22)))
+      tab.finger_up()
+      wait(pause * 2)
+    }
+    :drag | :drag_and_back => {
+      tab.point_at(chart(), x, y)
+      tab.pointer_down()
+      tab.point_at(chart(), x + reach, y)
+      if gesture == :drag_and_back { tab.point_at(chart(), x, y) }
+      tab.pointer_up()
+    }
+    :slide | :tap_and_slide => {
+      if gesture == :tap_and_slide {
+        tab.finger_down(chart(), x, y)
+        tab.finger_up()
+        wait(pause)
+      }
+
+      tab.finger_down(chart(), x, y)
+      tab.finger_move(chart(), x - reach, y)
+      tab.finger_up()
+    }
+    :pinch => {
+      tab.finger_down(chart(), x, y)
+      tab.finger_down(chart(), x + 50.0, y, finger: 2)
+      tab.finger_move(chart(), x + 50.0 + reach, y, finger: 2)
+      for finger in [2, 1] { tab.finger_up(finger: finger) }
+    }
+    :wheel => {
+      tab.key_down("ctrl")
+      tab.scroll_by(chart(), 0.0, -reach)
+      tab.key_up("ctrl")
+    }
+
+    // She may go on pressing one once it has nothing more to do.
+    :buttons => for label in ["Zoom in", "Zoom in", "Zoom in", "Zoom out"] {
+      (button, panel) = (tab.bounding_box(label), tab.bounding_box(css(".chart-panel")))
+      tab.point_at(css(".chart-panel"), button.x - panel.x + 9.0, button.y - panel.y + 9.0)
+      tab.pointer_down()
+      tab.pointer_up()
+      wait(pause * 6)
+    }
+    :keys => for key in ["+", "left", "down", "enter", "space", "-"] { tab.press_in(chart(), key) }
+  }
+
+  wait(1s)
+}
+
+test "no way of zooming or moving the chart changes her blend or her answers" {
+  set_time_limit(2m)
+  seed = each(0..4)
+  var rng = random.new(seed), gestures = Gesture.all.list()
+  rng.shuffle(edit gestures)
+  tab = open_offer(is_phone: seed % 2 == 1)
+  tab.set_frame_rate(10)
+  for gesture in gestures {
+    // Half of the runs make each gesture on the whole chart, and the others go on from the last.
+    if seed < 2 { tab.press_in(chart(), "0") }
+    look(tab, gesture, edit rng)
+    expect (gesture, is_as_she_left_it(tab)) == (gesture, true)
+  }
 }
