@@ -1,4 +1,4 @@
-import test_tabs { BrowserTab, css, open_tab }
+import test_tabs { BrowserTab, css, open_tab, wait }
 import ./steps {
   add_area, answer, begin_painting, clear_area, heading, pick_from_menu, recipe_shown, text_of,
 }
@@ -99,9 +99,11 @@ test "a click on the chart picks the nearest blend, but only while she's mixing"
   tab.resize(1366, 800)
   ethanol = css(".solvent[data-name=Ethanol] circle")
   tab.click(ethanol)
+  wait(500ms)
   expect heading(tab) == "Trial 1: try this blend"
   tab.click("Test a blend of my own")
   tab.click(ethanol)
+  wait(500ms)
   expect parts(tab) == "0 | 0 | 1"
 }
 

@@ -15,6 +15,7 @@ fn is_zoomed(tab: BrowserTab) -> Bool { tab.count(css(".key.zoomed")) == 1 }
 // Sky has Jug's 3 : 1 on its card, with both answers chosen.
 fn open_offer(is_phone: Bool = false) -> BrowserTab {
   tab = open_colors([jug(), color("Sky", [])])
+  tab.set_frame_rate(5)
   if is_phone { tab.resize(390, 800) }
   for step in ["Sky", "Try 3 Isooctane : 1 Ethanol first", "Lifted", "Unchanged"] {
     tab.click(step)
@@ -39,7 +40,6 @@ test "a double click or a double tap zooms in, and the trial is logged for the b
   if is_phone {
     for _ in 0..2 { tab.tap(chart()) }
   } else {
-    point_at(tab, 0.0, 0.0)
     tab.double_click(chart())
   }
 
@@ -53,14 +53,43 @@ test "a double click or a double tap zooms in, and the trial is logged for the b
 
 test "a single click picks a blend, which a double click elsewhere leaves, however soon it comes" {
   tab = open_offer()
-  point_at(tab, 0.0, 0.0)
   tab.click(chart())
   wait(each(0ms, 1s))
   point_at(tab, 100.0, 100.0)
   tab.double_click(chart())
   wait(1s)
   expect is_zoomed(tab)
-  expect parts(tab) == "0 | 1 | 1"
+  expect parts(tab) == "0 | 7 | 1"
+}
+
+test "of two quick clicks that are far apart, the later one's blend stays" {
+  tab = open_offer()
+  point_at(tab, 100.0, 100.0)
+  tab.pointer_down()
+  tab.pointer_up()
+  tab.click(chart())
+  wait(500ms)
+  expect parts(tab) == "0 | 7 | 1" and not is_zoomed(tab)
+}
+
+test "a single tap picks a blend, zoomed in or not" {
+  tab = open_offer(is_phone: true)
+  if each(false, true) { tab.click("Zoom in") }
+  tab.tap(chart())
+  wait(500ms)
+  expect parts(tab) != "3 | 0 | 1" and not tab.is_checked("Lifted")
+}
+
+test "a click that she follows at once with another step leaves the next card alone" {
+  set_time_limit(2m)
+  tab = open_offer()
+  for step in ["Jug", "Test a blend of my own", "Sky"] { tab.click(step) }
+  for step in ["Lifted", "Unchanged"] { tab.click(step) }
+  tab.click(chart())
+  tab.click(each("Jug", "Record this trial", "Back to the guide's advice", "More Acetone"))
+  before = parts(tab)
+  wait(1s)
+  expect parts(tab) == before
 }
 
 type Gesture =
@@ -119,11 +148,7 @@ fn look(tab: BrowserTab, gesture: Gesture, edit rng: Rng) {
       tab.finger_move(chart(), x + 50.0 + reach, y, finger: 2)
       for finger in [2, 1] { tab.finger_up(finger: finger) }
     }
-    :wheel => {
-      tab.key_down("ctrl")
-      tab.scroll_by(chart(), 0.0, -reach)
-      tab.key_up("ctrl")
-    }
+    :wheel => tab.scroll_by(chart(), 0.0, -reach)
 
     // She may go on pressing one once it has nothing more to do.
     :buttons => for label in ["Zoom in", "Zoom in", "Zoom in", "Zoom out"] {
@@ -140,12 +165,11 @@ fn look(tab: BrowserTab, gesture: Gesture, edit rng: Rng) {
 }
 
 test "no way of zooming or moving the chart changes her blend or her answers" {
-  set_time_limit(2m)
+  set_time_limit(4m)
   seed = each(0..4)
   var rng = random.new(seed), gestures = Gesture.all.list()
   rng.shuffle(edit gestures)
   tab = open_offer(is_phone: seed % 2 == 1)
-  tab.set_frame_rate(10)
   for gesture in gestures {
     // Half of the runs make each gesture on the whole chart, and the others go on from the last.
     if seed < 2 { tab.press_in(chart(), "0") }

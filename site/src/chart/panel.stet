@@ -9,6 +9,7 @@ import ../rules/trial { Trial }
 import ./geometry
 import ./legend { Legend }
 import ./lookup { Lookup, Reading }
+import ./single_click { single_click }
 import ./solvent_key { SolventKey }
 import ./triangle { Triangle }
 
@@ -35,10 +36,18 @@ pub view ChartPanel(
 
   live latest = forecast
   live is_zoomed = @zoom.scale > 1.0
+  live clicks = single_click<Point>(on.single: on.pick(value))
 
   // Marks are drawn larger on a phone, and grow less than the chart does, so that zooming parts
   // them.
   live mark_size = (if @is_narrow { 1.35 } else { 1.0 }) / @zoom.scale.pow(0.75)
+
+  // A click is meant for the card that she saw, and not for one that has taken its place.
+  task forget_click {
+    restart on name, blend, is_picking
+
+    @clicks.forget()
+  }
 
   task follow_width {
     loop {
@@ -75,14 +84,21 @@ pub view ChartPanel(
   }
 
   <div class="chart-panel">
-    <Zoomable class="frame" label="Chart" zoom={edit @zoom} most={4.0}>
+    <Zoomable
+      class="frame"
+      label="Chart"
+      zoom={edit @zoom}
+      most={4.0}
+      on.pointerdown={@clicks.press(event)}
+      on.pointerup={@clicks.lift(event)}
+    >
       // The mixer and the lookup do for the keyboard what a pointer does here.
       <div
         role="presentation"
         class="surface"
         on.pointermove={@pointed = place_of(event)}
         class.picking={is_picking}
-        on.click={if is_picking { on.pick(place_of(event) else return) }}
+        on.click={if is_picking { @clicks.click(place_of(event) else return) }}
         on.pointerleave={@pointed = none}
       >
         <Triangle
