@@ -2,7 +2,7 @@
 import test_tabs { BrowserTab, css }
 import ./rules/blend { Blend }
 import ./rules/samples {
-  acetone, clean, color, ethanol, harmful, inert, isooctane, jug, mix, ratio, swelled,
+  Log, acetone, clean, color, ethanol, harmful, inert, isooctane, jug, mix, ratio, swelled,
 }
 import ./steps {
   answer, heading, open_colors, recipe_shown, record_own, settle_on, strike, text_of,
@@ -117,4 +117,46 @@ test "of two that are as mild, the offer is that of the color that's earlier in 
   for name in ["Hill", "Wall"] { settle_on(tab, name) }
   tab.click("Sky")
   expect tab.has_text(css(".offer"), "is recommended on “Wall”.")
+}
+
+fn kept_off(tab: BrowserTab) -> List<Text> { tab.texts(css(".next-step .border")) }
+
+const off_cloth = "Keep it off “Cloth”. It's 2.0 points from trial 1, which moved paint there."
+
+fn four_colors() -> List<Log> {
+  [
+    jug(),
+    color("Sky", []),
+    color("Cloth", [swelled(clean(ratio(5, 2)))]),
+    color("Wall", [clean(ratio(4, 1))]),
+  ]
+}
+
+fn take_offer_on_sky() -> BrowserTab {
+  tab = open_colors(four_colors())
+  for step in ["Sky", "Try 3 Isooctane : 1 Ethanol first"] { tab.click(step) }
+  tab
+}
+
+test "a taken offer warns while the logs call for it, though a milder blend is now on offer" {
+  tab = take_offer_on_sky()
+  settle_on(tab, "Wall")
+  tab.click("Sky")
+  expect text_of(tab, ".mixer output") == "3 | 0 | 1" and kept_off(tab) == [off_cloth]
+  tab.reload()
+  expect text_of(tab, ".mixer output") == "3 | 0 | 1" and kept_off(tab) == [off_cloth]
+  tab.click("Cloth")
+  strike(tab, 1)
+  tab.click("Sky")
+  expect text_of(tab, ".mixer output") == "3 | 0 | 1" and kept_off(tab).is_empty()
+}
+
+test "a taken offer warns of the color that recommended it, once it has moved paint there" {
+  tab = take_offer_on_sky()
+  expect tab.has_text(css(".next-step"), "is recommended on “Jug”")
+  for step in ["Jug", "Test a blend of my own"] { tab.click(step) }
+  answer(tab, "Lifted", "Color on swab")
+  tab.click("Sky")
+  expect kept_off(tab) == ["Keep it off “Jug”. It moved paint there, in trial 4.", off_cloth]
+  expect not tab.has_text(css(".next-step"), "is recommended on")
 }
