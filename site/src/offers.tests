@@ -1,5 +1,6 @@
 // The card offers a blend that's recommended on another color.
-import test_tabs { BrowserTab, css }
+import random
+import test_tabs { BrowserTab, css, open_tab }
 import ./rules/blend { Blend }
 import ./rules/samples {
   Log, acetone, clean, color, ethanol, harmful, inert, isooctane, jug, mix, ratio, swelled,
@@ -159,4 +160,57 @@ test "a taken offer warns of the color that recommended it, once it has moved pa
   tab.click("Sky")
   expect kept_off(tab) == ["Keep it off “Jug”. It moved paint there, in trial 4.", off_cloth]
   expect not tab.has_text(css(".next-step"), "is recommended on")
+}
+
+// These are within 4 points of 3 : 1, or else over 4.5 from it.
+table Swab     | isooctane: Int | ethanol: Int | is_near: Bool {
+  same         | 3              | 1            | true
+  doubled      | 6              | 2            | true
+  milder       | 4              | 1            | true
+  stronger     | 5              | 2            | true
+  far_milder   | 6              | 1            | false
+  far_stronger | 2              | 1            | false
+}
+
+test "whatever happens on the other colors, what a taken offer says of them is true and complete" {
+  set_time_limit(2m)
+  var rng = random.new(each(0..4))
+  (tab, other) = (take_offer_on_sky(), open_tab("/"))
+
+  // Whether each trial of each color moved paint near 3 : 1.
+  var logs: List<(Text, List<Bool>)> = [
+    ("Jug", [false, false, false]),
+    ("Cloth", [true]),
+    ("Wall", [false]),
+  ]
+
+  for _ in 0..12 {
+    edit log = logs[rng.below(logs.size)]
+    other.click(log.0)
+    match rng.below(6) {
+      0..=1 => {
+        (swab, is_harmful) = (Swab.all[rng.below(Swab.all.size)], rng.below(2) == 0)
+        paint = if is_harmful { "Swelled" } else { "Unchanged" }
+        record_own(other, "Lifted", swab.isooctane, ethanol: swab.ethanol, paint: paint)
+        log.1.push(is_harmful and swab.is_near)
+      }
+      2 => if log.1.pop() is not none { strike(other, log.1.size + 1) }
+      3..=4 => if other.count(css(".settle")) == 1 {
+        other.click(css(".settle"))
+      } else if other.is_visible("Keep looking") {
+        other.click("Keep looking")
+      }
+      else => tab.reload()
+    }
+
+    expect text_of(tab, ".mixer output") == "3 | 0 | 1"
+    for (name, near_damage) in logs {
+      expect tab.has_text(css(".next-step"), "Keep it off “{name}”") == near_damage.has(true)
+      if text_of(tab, ".offer > p:first-child").contains("“{name}”") {
+        other.click(name)
+        expect other.count(css(".next-step .found")) == 1
+        expect text_of(other, ".next-step .values") == "fd 84 · fp 4.5 · fh 11.5"
+      }
+    }
+  }
 }
