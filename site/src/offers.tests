@@ -200,7 +200,10 @@ test "whatever happens on the other colors, what a taken offer says of them is t
       } else if other.is_visible("Keep looking") {
         other.click("Keep looking")
       }
-      else => tab.reload()
+      else => {
+        tab.reload()
+        tab.click("Sky")
+      }
     }
 
     expect text_of(tab, ".mixer output") == "3 | 0 | 1"

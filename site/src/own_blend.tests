@@ -32,7 +32,18 @@ test "she's warned off a blend that moved paint, even in doubled parts" {
   for _ in 0..2 { tab.click("More Acetone") }
   expect tab.has_text(css(".next-step .alert"), "The guide wouldn't try it.")
   for _ in 0..7 { tab.click("More Isooctane") }
-  expect tab.is_visible("This blend moved paint here in trial 1. Don't use it again.")
+  expect text_of(tab, ".next-step .alert")
+    == "This blend moved paint here in trial 1. Don't use it again."
+}
+
+test "her own blend warns of another color where it moved paint, until she changes its parts" {
+  tab = open_tab("/")
+  answer(tab, "Lifted", "Swelled")
+  for step in ["Lemons", "Test a blend of my own"] { tab.click(step) }
+  expect text_of(tab, ".next-step .alert")
+    == "Keep it off “White jug”. It moved paint there, in trial 1."
+  tab.click("More Ethanol")
+  expect tab.count(css(".next-step .alert")) == 0
 }
 
 test "a recommendation is withdrawn if a second test of it moves paint" {

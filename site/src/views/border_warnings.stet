@@ -2,10 +2,13 @@
 import ../guide/borders
 import ../guide/reasons
 import ../rules/blend { Blend }
+import ../rules/painting { AreaId }
 import ../studio
 
-pub view BorderWarnings(blend: Blend) {
+// `besides` is the color that she's testing it on, whose card has a warning of its own.
+pub view BorderWarnings(blend: Blend, besides: AreaId? = none) {
   for id in borders.colors_at_risk(studio.current, blend) {
+    if besides == id { continue }
     <p class="alert danger border">
       {reasons.against_straying(studio.shelf, studio.current.area(id), blend)}
     </p>

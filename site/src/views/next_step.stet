@@ -12,6 +12,7 @@ import ../screens
 import ../studio
 import ../wording
 import ./answers { Answers }
+import ./border_warnings { BorderWarnings }
 import ./mixer { Mixer }
 import ./offer_note { OfferNote }
 import ./recipe { Chances, Recipe }
@@ -29,9 +30,11 @@ pub view NextStep(id: AreaId, area: Area, assessment: Assessment, own: Blend?, o
   <section class="card next-step" id="next-step" tabindex="-1" aria-label="Next step">
     if own is some(blend) {
       <OwnBlend area={area} blend={blend} on.change={on.mix(value)}/>
-      // The offer's warnings stay in sight while she swabs with it.
+      // The warnings go by the blend that she'll swab with, whether or not it's still on offer.
       if @offer is some(offer) and offer.blend.is_same_as(blend) {
         <OfferNote offer={offer} name={area.name} is_on_card={true}/>
+      } else {
+        <BorderWarnings blend={blend} besides={id}/>
       }
       <Questions id={id} area={area} assessment={assessment} blend={blend} on.done={mix(none)}/>
       <button class="link" on.click={mix(none)}>"Back to the guide's advice"</button>
