@@ -1,7 +1,8 @@
 // A tab that holds changes it couldn't save doesn't take in what other tabs save after that.
+import random
 import test_tabs { BrowserTab, css, open_tab }
 import ./rules/record
-import ./rules/samples { color }
+import ./rules/samples { clean, color, jug, ratio }
 import ./steps { answer, heading, open_colors, recipe_shown, text_of }
 
 with test_tabs
@@ -54,4 +55,63 @@ test "a tab that can't save, but has missed nothing, goes on advising and saves 
   expect warnings(tab) == ""
   tab.reload()
   expect tab.texts(css(".mark")) == ["1", "2"]
+}
+
+// Whether each place that can put a blend forward does so, while Sky is untested.
+fn advice_shown(tab: BrowserTab) -> List<Bool> {
+  tab.click("Sky")
+  at_bench = [".next-step .recipe", ".offer", ".chart .target", ".choose .found"].map(
+    it => tab.count(css(it)) > 0
+  )
+  tab.click("Wall")
+  can_settle = tab.count(css(".settle")) > 0
+  tab.click("Report")
+  in_report = [".jar", ".verdict.success", ".target"].map(it => tab.count(css(it)) > 0)
+  tab.click("Testing")
+  at_bench + [can_settle] + in_report
+}
+
+fn hill_log(tab: BrowserTab) -> List<Text> {
+  tab.click("Hill")
+  tab.texts(css(".trial-log tbody tr > :nth-child(6)"))
+}
+
+// What a tab should hold for Hill, and how that stands to what's saved.
+data Held { log: List<Text> = [], is_unsaved: Bool = false, has_missed: Bool = false }
+
+test "whenever storage is full, a tab advises just while it has all that's saved, and erases none" {
+  set_time_limit(4m)
+  var rng = random.new(each(0..4))
+  logs = [jug(), color("Sky", []), color("Wall", [clean(ratio(2, 1))]), color("Hill", [])]
+  tabs = [open_colors(logs), open_tab("/")]
+  var saved = List<Text>(), held = [Held {}, Held {}]
+  for _ in 0..8 {
+    at = rng.below(2)
+    (tab, is_full) = (tabs[at], rng.below(3) == 0)
+    if rng.below(6) == 0 {
+      tab.reload()
+      held[at] = Held { log: saved }
+    } else {
+      varnish = ["Untouched", "Softened"][rng.below(2)]
+      for step in ["Hill", "Test a blend of my own"] { tab.click(step) }
+      tab.set_storage_full(is_full)
+      answer(tab, varnish, "Unchanged")
+      tab.set_storage_full(false)
+      held[at].log.push(varnish)
+      held[at].is_unsaved = is_full or held[at].has_missed
+      if not held[at].is_unsaved {
+        saved = held[at].log
+        edit other = held[1 - at]
+        if other.is_unsaved { other.has_missed = true } else { other.log = saved }
+      }
+    }
+
+    for i, expected in held {
+      expect advice_shown(tabs[i]) == List.filled(8, not expected.has_missed)
+      expect says_it_is_behind(tabs[i]) == expected.has_missed
+      expect hill_log(tabs[i]) == expected.log
+    }
+  }
+
+  expect hill_log(open_tab("/")) == saved
 }
