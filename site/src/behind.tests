@@ -1,9 +1,9 @@
 // A tab that holds changes it couldn't save doesn't take in what other tabs save after that.
 import random
-import test_tabs { BrowserTab, css, open_tab }
+import test_tabs { BrowserTab, css, open_tab, wait }
 import ./rules/record
 import ./rules/samples { clean, color, jug, ratio }
-import ./steps { answer, heading, open_colors, recipe_shown, text_of }
+import ./steps { answer, heading, open_colors, recipe_shown, strike, text_of }
 
 with test_tabs
 
@@ -41,7 +41,7 @@ test "a tab that couldn't save doesn't propose a blend that has since moved pain
     == "1 4 Isooctane : 1 Acetone 89.4 6.4 4.2 Lifted Color on swab"
 
   behind.reload()
-  expect warnings(behind) == "" and heading(behind) == "Trial 2: try this blend"
+  expect warnings(behind) == "" and heading(behind) == "Stop: the regions lie too close"
 }
 
 test "a tab that can't save, but has missed nothing, goes on advising and saves when it can" {
@@ -55,6 +55,70 @@ test "a tab that can't save, but has missed nothing, goes on advising and saves 
   expect warnings(tab) == ""
   tab.reload()
   expect tab.texts(css(".mark")) == ["1", "2"]
+}
+
+// It's on Sky, and has a trial on Hill that it couldn't save. There's room again.
+fn open_unsaved() -> BrowserTab {
+  tab = open_colors([color("Sky", []), color("Hill", [])])
+  tab.set_storage_full(true)
+  tab.click("Hill")
+  answer(tab, "Untouched", "Unchanged")
+  tab.set_storage_full(false)
+  tab.click("Sky")
+  tab
+}
+
+test "her own blend stays in a tab that's behind, which says what it can't know, and picks none" {
+  behind = open_unsaved()
+  behind.click("Test a blend of my own")
+  answer(open_tab("/"), "Lifted", "Color on swab")
+  expect text_of(behind, ".next-step .alert")
+    == "This blend may have moved paint in a trial that this tab is missing."
+  behind.click(css(".zoomable-frame"))
+  wait(1s)
+  expect text_of(behind, ".mixer output") == "4 | 1 | 0"
+}
+
+test "a tab is no longer behind once the other has undone its change, and it then saves" {
+  (behind, ahead) = (open_unsaved(), open_tab("/"))
+  answer(ahead, "Lifted", "Color on swab")
+  expect heading(behind) == "No advice until this tab has caught up"
+  strike(ahead, 1)
+  expect not says_it_is_behind(behind)
+  answer(behind, "Untouched", "Unchanged")
+  expect warnings(behind) == "" and counts_in_file(ahead) == [1, 1]
+}
+
+test "a tab that has undone its own unsaved change catches up by itself" {
+  (behind, ahead) = (open_unsaved(), open_tab("/"))
+  answer(ahead, "Lifted", "Color on swab")
+  behind.click("Hill")
+  strike(behind, 1)
+  behind.click("Sky")
+  expect warnings(behind) == "" and heading(behind) == "Stop: the regions lie too close"
+  expect counts_in_file(ahead) == [1, 0]
+}
+
+test "a save that a tab didn't hear of counts as missed only if it came after its own failed" {
+  ahead = open_colors([color("Sky", []), color("Hill", [])])
+  before = ahead.stored(:unsent, "studio")
+  answer(ahead, "Lifted", "Color on swab")
+  after = ahead.stored(:unsent, "studio")
+  ahead.close()
+
+  tab = open_tab("/")
+  tab.store(:unsent, "studio", before)
+  tab.click("Hill")
+  unheard_before = each(0, 1)
+  for trial in 0..2 {
+    if trial == unheard_before { tab.store(:unsent, "studio", after, is_heard: false) }
+    tab.set_storage_full(true)
+    answer(tab, "Untouched", "Unchanged")
+    tab.set_storage_full(false)
+  }
+
+  expect says_it_is_behind(tab) == (unheard_before == 1)
+  expect counts_in_file(tab) == [1 - unheard_before, 2] and tab.stored(:unsent, "studio") == after
 }
 
 // Whether each place that can put a blend forward does so, while Sky is untested.
@@ -84,6 +148,7 @@ test "whenever storage is full, a tab advises just while it has all that's saved
   var rng = random.new(each(0..4))
   logs = [jug(), color("Sky", []), color("Wall", [clean(ratio(2, 1))]), color("Hill", [])]
   tabs = [open_colors(logs), open_tab("/")]
+  for tab in tabs { tab.set_frame_rate(5) }
   var saved = List<Text>(), held = [Held {}, Held {}]
   for _ in 0..8 {
     at = rng.below(2)

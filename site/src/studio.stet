@@ -20,6 +20,11 @@ OwnBlends is Json
 // A lost trial could mean repeating one that did damage, so this area outlasts a browser's crash.
 live saved = storage.slot("studio", Collection(), area: :unsent, shows_notice: false)
 
+// While `saved` holds changes that it couldn't save, it takes in no other tab's, and won't save
+// over them. This goes on following what the browser holds, to tell when that has happened.
+live saved_text = storage.slot("studio", "", from_text: as_found, to_text: as_is, area: :unsent)
+var text_before_unsaved = ""
+
 // Where a slot puts text that it couldn't read, as it saves over it.
 live set_aside =
   storage.slot("studio.unread", "", from_text: as_found, to_text: as_is, area: :unsent)
@@ -37,6 +42,7 @@ var bookmark = @last_bookmark.value
 live own_blends = storage.slot("own-blends", OwnBlends {}, area: :session, shows_notice: false)
 
 pub live has_unsaved_changes = @saved.has_failed
+pub live is_behind = @has_unsaved_changes and @saved_text.value != @text_before_unsaved
 pub live is_unreadable = @saved.is_unreadable
 pub live has_set_aside = not @set_aside.value.is_empty()
 pub live own_titles = @saved.value.own.map((id, it) => (id, it.title))
@@ -51,7 +57,7 @@ pub live painting_id = if @saved.value.own.has(@bookmark.painting) {
 pub live is_practice = @painting_id == practice_id
 pub live current = @saved.value.find(@painting_id) else panic("the id is one that's there")
 pub live shelf = @current.shelf
-pub live assessments = assess_all(@current)
+pub live assessments = assess_all(@current, @is_behind)
 pub live recommended = recommendations(@assessments)
 
 // This is none only while the painting has no areas.
@@ -96,14 +102,21 @@ pub fn open_painting(id: PaintingId) { go_to(Bookmark { painting: id }) }
 
 pub fn choose_area(id: AreaId) { go_to(Bookmark { painting: @painting_id, area: id }) }
 
-pub fn begin_painting(title: Str) { open_painting(@saved.change(it => it.begin(title))) }
+// Every change to the paintings goes through here.
+fn save<R: Owned>(make_change: pure fn(edit Collection) -> R) -> R {
+  @saved_text.read_again()
+  if not @has_unsaved_changes { @text_before_unsaved = @saved_text.value }
+  @saved.change(make_change)
+}
 
-pub fn adopt_painting(record: Painting) { open_painting(@saved.change(it => it.adopt(record))) }
+pub fn begin_painting(title: Str) { open_painting(save(it => it.begin(title))) }
 
-pub fn remove_painting(id: PaintingId) { @saved.change(it => it.remove(id)) }
+pub fn adopt_painting(record: Painting) { open_painting(save(it => it.adopt(record))) }
+
+pub fn remove_painting(id: PaintingId) { save(it => it.remove(id)) }
 
 pub fn restart_practice() {
-  @saved.change(it => it.restart_practice())
+  save(it => it.restart_practice())
   @own_blends.change(it => it.by_area.retain((place, _) => place.0 != practice_id))
   open_painting(practice_id)
 }
@@ -111,7 +124,7 @@ pub fn restart_practice() {
 // Changes the newest saved version of a painting. It's none if another tab has deleted that.
 // It's private, since a closure could replace the whole painting and so go around its claims.
 fn change<R: Owned>(id: PaintingId, make_change: pure fn(edit Painting) -> R) -> ignorable R? {
-  @saved.change(it => it.change(id, make_change))
+  save(it => it.change(id, make_change))
 }
 
 pub fn retitle(painting: PaintingId, title: Str) { change(painting, it => it.retitle(title)) }

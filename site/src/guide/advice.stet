@@ -11,7 +11,8 @@ import ../rules/trial {
 import ./risk
 import ./worth
 
-pub type Advice = test(Blend) | recommend(Blend) | stop(Reason) | add_solvents
+// It's withheld in a tab that's missing another's changes, since those may include damage.
+pub type Advice = test(Blend) | recommend(Blend) | stop(Reason) | add_solvents | withheld
 
 pub type Reason =
   | thin_margin(Blend)  // The mildest success is right beside a blend that moved paint.
@@ -46,6 +47,7 @@ pub fn advise(shelf: Shelf, trials: [Trial], forecast: Forecast) -> Advice {
   claim if trials.is_empty() and not shelf.on_hand().is_empty() { result is :test(_) }
 
   claim if result is :add_solvents { shelf.on_hand().is_empty() }
+  claim result is not :withheld
 
   // It gives up on an area where something has worked only if the mildest is right beside damage.
   claim if result is :stop(:thin_margin(blend)) {

@@ -160,6 +160,7 @@ test "whatever has been tried or has run out, the words agree with the log" (
     :recommend(blend) => reasons.for_recommendation(shelf, trials, blend)
     :stop(reason) => reasons.for_stopping(shelf, trials, reason)
     :add_solvents => panic("some are on hand")
+    :withheld => panic("only a tab withholds it")
   }
 
   if trials.any(it => it.is_clean()) { expect not words.contains("no clean lift") }

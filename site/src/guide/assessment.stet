@@ -13,11 +13,24 @@ import ./risk
 pub data Assessment { forecast: Forecast, advice: Advice, is_settled: Bool = false }
 
 // Each area gets its own assessment, and not a neighbor's.
-pub fn assess_all(painting: Painting) -> Map<AreaId, Assessment> {
+pub fn assess_all(painting: Painting, is_behind: Bool) -> Map<AreaId, Assessment> {
   claim every id: AreaId { result.has(id) == painting.areas.has(id) }
-  claim every id, assessment in result { identical(assessment, assess(painting, id)) }
+  claim if not is_behind {
+    every id, assessment in result { identical(assessment, assess(painting, id)) }
+  }
 
-  Map.of(painting.areas.keys(), id => (id, assess(painting, id)))
+  // With saved trials missing, any blend may be one that has moved paint.
+  claim if is_behind {
+    every _, assessment in result { assessment.advice is :withheld }
+  }
+
+  Map.of(painting.areas.keys(), id => {
+    (id, if is_behind { estimate_only(painting, id) } else { assess(painting, id) })
+  })
+}
+
+fn estimate_only(painting: Painting, area: AreaId) -> Assessment {
+  Assessment { forecast: Forecast(painting.shelf, painting.trials_on(area)), advice: :withheld }
 }
 
 // The blend of each color that has a recommendation, in the colors' order.

@@ -139,6 +139,7 @@ test "whatever the answers, the advice can be put into words" (
       :recommend(blend) => return expect_sentence(reasons.for_recommendation(shelf, trials, blend))
       :stop(reason) => return expect_sentence(reasons.for_stopping(shelf, trials, reason))
       :add_solvents => panic("there are three")
+      :withheld => panic("only a tab withholds it")
     }
   }
 }

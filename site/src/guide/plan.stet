@@ -177,7 +177,7 @@ pub fn a_color_is_cleared_just_if_it_is_found(painting: Painting, id: AreaId) ->
   require painting.areas.has(id)
   claim result
 
-  assessments = assess_all(painting)
+  assessments = assess_all(painting, is_behind: false)
   recommended = recommendations(assessments)
   plan = plan_for(painting, recommended)
   is_found = assess(painting, id).advice is :recommend(_)

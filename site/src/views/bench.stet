@@ -47,7 +47,7 @@ view Workspace(id: AreaId, area: Area, assessment: Assessment) {
       forecast={assessment.forecast}
       blend={@own else assessment.advice.blend()}
       truth={if assessment.advice is :recommend(_) | :stop(_) { studio.true_layers } else { none }}
-      is_picking={@own is not none}
+      is_picking={@own is not none and not studio.is_behind}
       on.pick={mix(advice.nearest_open_recipe(studio.shelf, area.trials, value) else return)}
     />
   </div>

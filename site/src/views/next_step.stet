@@ -64,6 +64,7 @@ pub view NextStep(id: AreaId, area: Area, assessment: Assessment, own: Blend?, o
         />
         :stop(reason) => <Stop area={area} reason={reason}/>
         :add_solvents => <NoSolvents area={area}/>
+        :withheld => <Withheld area={area}/>
       }
       if (assessment.advice.blend() else studio.shelf.mildest_solvent()) is some(start) {
         <button class="link" on.click={mix(copy start)}>"Test a blend of my own"</button>
@@ -109,6 +110,10 @@ view OwnBlend(area: Area, blend: Blend, on.change: Blend) {
   <Mixer shelf={studio.shelf} blend={blend} on.change={on.change(value)}/>
   if reasons.against_trial(studio.shelf, area.trials, blend) is some(warning) {
     <p class="alert danger" role="alert">{warning}</p>
+  } else if studio.is_behind {
+    <p class="alert danger" role="alert">
+      "This blend may have moved paint in a trial that this tab is missing."
+    </p>
   } else {
     <p class="why">
       "Set the parts, or click the chart for the nearest untried blend that's clear of damage."
@@ -164,6 +169,13 @@ view NoSolvents(area: Area) {
   <Heading area={area}>"No solvents on hand"</Heading>
   <p class="why">"Blends are mixed only from what you have, so add a solvent or two."</p>
   <button class="primary" on.click={screens.show(:solvents)}>"Add solvents"</button>
+}
+
+view Withheld(area: Area) {
+  <Heading area={area}>"No advice until this tab has caught up"</Heading>
+  <p class="why">
+    "Another tab may have saved a trial that moved paint here. The warning at the top says what to do."
+  </p>
 }
 
 view MoveOn() {

@@ -105,6 +105,7 @@ view Verdict(trials: [Trial], advice: Advice, is_settled: Bool) {
       <p class="verdict stopped">{reasons.stop_title(reason)}</p>
       <p>{reasons.for_stopping(studio.shelf, trials, reason)}</p>
     }
+    :withheld => <p class="verdict muted">"There's no advice until this tab has caught up."</p>
     else => <p class="verdict muted">"No blend is recommended for this color yet."</p>
   }
 }

@@ -11,7 +11,11 @@ pub view StorageAlerts() {
     await router.ask_before_leaving("Leave, and lose the changes that couldn't be saved?")
   }
 
-  if studio.has_unsaved_changes {
+  if studio.is_behind {
+    <p class="alert danger" role="alert">
+      "This tab is missing another tab's changes, so it gives no advice, and its own changes couldn't be saved. To catch up, save each painting that you've changed here to a file from the Report, and note what you entered. Then reload this tab, and enter that again."
+    </p>
+  } else if studio.has_unsaved_changes {
     <p class="alert danger" role="alert">
       "Your latest changes couldn't be saved in this browser, and will be lost when this tab is closed or reloaded. To keep a painting, save it to a file from the Report."
     </p>
