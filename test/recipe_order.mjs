@@ -4,13 +4,35 @@
 import assert from "node:assert/strict"
 import { withPage } from "./support/chromium.mjs"
 
-// The names of Isooctane, Acetone and Ethanol.
-const shelves = [
-  ["איזואוקטן", "Acetone", "אתנול"],
-  ["إيزوأوكتان", "Acetone", "إيثانول"],
+const odd = [
+  "Xylene",
+  "ایزوپروپانول ۹۹٪",
+  "2-בוטנול",
+  "אתנול 96",
+  "ספירט (White) לבן",
+  "White ספירט",
+  "ރަލުގެ",
+  "𞤀𞤤𞤳𞤮𞤤",
+  "异辛烷",
+  "٩٦",
+  // Pasted text can bring marks of direction with it, and they needn't be in pairs.
+  "Toluene\u200f",
+  "\u202bהקסאן",
+  "\u202eHeptane",
+  "\u2067טולואן",
+  "\u2069מים",
+  "Stoddard\u2029קסילן",
+  "Shellsol\u0085בנזין",
 ]
 
-const places = [[1000, 0, 0], [470, 320, 210], [360, 180, 460]]
+// The names of Isooctane, Acetone, Ethanol and one that has run out. An odd name takes each place.
+const shelves = [
+  ["איזואוקטן", "Acetone", "אתנול", "Decane"],
+  ["إيزوأوكتان", "Acetone", "إيثانول", "Decane"],
+  ...odd.map((_, i) => [0, 1, 2, 3].map(step => odd[(i + step) % odd.length])),
+]
+
+const places = [[1000, 0, 0], [470, 320, 210], [360, 180, 460], [980, 10, 10]]
 
 // `parts` has a number for each solvent on the shelf.
 function trial(parts, varnish = "lifted", paint = "sound") {
@@ -21,39 +43,45 @@ function trial(parts, varnish = "lifted", paint = "sound") {
 const colors = {
   Jug: [trial([5, 0, 1], "untouched"), trial([4, 0, 1], "softened"), trial([3, 0, 1])],
   Sky: [],
+  Wall: [trial([0, 1, 0], "untouched"), trial([3, 1, 1])],
+  Cloth: [trial([2, 0, 1]), trial([5, 0, 3], "lifted", "swelled")],
+  Hill: [trial([0, 0, 1, 9]), ...Array(14).fill(trial([1], "untouched"))],
 }
 
 // What has to be measured on each screen, so that a recipe that isn't found doesn't pass.
 const screens = {
   Sky: [".offer b", ".offer button"],
   Jug: [".recipe", ".trial-log tbody tr:nth-child(3)"],
-  Report: [".jar h4", ".verdict", ".trial-log tbody tr:nth-child(3)"],
+  Wall: [".why", ".settle", ".trial-log tbody tr:nth-child(1)"],
+  Cloth: [".why"],
+  Hill: [".why"],
+  Report: [".jar h4", ".amounts", ".verdict", ".trial-log tbody tr:nth-child(3)"],
 }
 
 function recordOf(names) {
   const solvents = names.map((name, i) => {
     const [dispersion, polar, hydrogen] = places[i]
     const place = { dispersion, polar, hydrogen }
-    return [i + 1, { name, place, is_on_hand: true, wont_mix_with: [] }]
+    return [i + 1, { name, place, is_on_hand: i < 3, wont_mix_with: [] }]
   })
 
   const areas = Object.entries(colors).map(([name, trials], i) => {
     return [i + 1, { name, color: "#88aadd", trials }]
   })
 
-  return JSON.stringify({ title: "Study", shelf: { solvents }, areas })
+  return JSON.stringify({ title: "Study", shelf: { solvents }, areas, jar_size: 100 })
 }
 
 // These three run in the page.
 
 async function click(label) {
-  for (let tries = 0; tries < 600; tries++) {
-    await new Promise(done => setTimeout(done, 100))
+  for (let tries = 0; tries < 3000; tries++) {
+    await new Promise(done => setTimeout(done, 20))
     const controls = [...document.querySelectorAll("button, [role=menuitem], [role=tab]")]
     const control = controls.find(it => (it.ariaLabel ?? it.textContent.trim()) === label)
     if (!control) continue
     control.click()
-    return new Promise(done => setTimeout(done, 100))
+    return new Promise(done => setTimeout(done, 20))
   }
 
   throw new Error(`there's no “${label}”`)
