@@ -1,5 +1,9 @@
 import test_tabs { css, open_tab }
-import ./steps { add_area, answer, begin_painting, clear_area, heading, open_file, text_of }
+import ./rules/record
+import ./rules/samples { jug }
+import ./steps {
+  add_area, answer, begin_painting, clear_area, heading, open_colors, open_file, text_of,
+}
 
 with test_tabs
 
@@ -125,4 +129,19 @@ test "a file that isn't a record is refused" {
   expect tab.has_text(css("dialog [role=alert]"), "isn't a record")
   tab.click("Cancel")
   expect text_of(tab, ".painting-menu") == "Practice painting"
+}
+
+test "names that run from right to left are saved just as she typed them" {
+  (mild, strong) = each(("איזואוקטן", "אתנול"), ("إيزوأوكتان", "إيثانول"))
+  tab = open_colors([jug()])
+  tab.click("Solvents")
+  for (was, name) in [("Isooctane", mild), ("Ethanol", strong)] {
+    tab.click("Edit {was}")
+    tab.type("Name", name)
+    for step in ["Save solvent", "Rename it"] { tab.click(step) }
+  }
+
+  for step in ["Report", "Save to a file"] { tab.click(step) }
+  saved = record.parse(tab.downloads()[0].text())
+  expect saved.shelf.solvents.map((_, it) => it.name) == [mild, "Acetone", strong]
 }
