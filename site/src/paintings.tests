@@ -163,3 +163,27 @@ test "a yes to removing an area with no trials doesn't erase one that was record
   expect first.texts(css(".mark.damage")) == ["1"]
   expect second.is_visible("Nothing was removed, since the trials changed in another tab.")
 }
+
+test "a yes to deleting a painting doesn't erase a trial that was recorded since" {
+  first = open_tab("/")
+  begin_painting(first, "Harbor")
+  add_area(first, "Sky")
+  for step in ["Add solvents", "Add Isooctane", "Add Acetone", "Go to testing"] {
+    first.click(step)
+  }
+
+  answer(first, "Untouched", "Unchanged")
+
+  second = open_tab("/")
+  pick_from_menu(first, "Delete…")
+  answer(second, "Lifted", "Swelled")
+  first.click("Delete it")
+  for tab in [first, second] {
+    expect text_of(tab, ".painting-menu") == "Harbor" and tab.texts(css(".mark")) == ["1", "2"]
+  }
+
+  expect first.is_visible("Nothing was deleted, since the trials changed in another tab.")
+  pick_from_menu(first, "Delete…")
+  first.click("Delete it")
+  for tab in [first, second] { expect text_of(tab, ".painting-menu") == "Practice painting" }
+}
