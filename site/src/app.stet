@@ -20,9 +20,9 @@ import ./views/storage_alerts { StorageAlerts }
 // No button erases a trial until she has said yes to a question.
 claim before Painting.strike(_, _, _, _) { dialog.confirm returned true }
 claim before Painting.remove_area(_, _, _) { dialog.confirm returned true }
-claim before Collection.remove(_, _) { dialog.confirm returned true }
-claim before Collection.restart_practice(_) { dialog.confirm returned true }
-claim before studio.erase_set_aside() { dialog.confirm returned true }
+claim before Collection.remove(_, _, _) { dialog.confirm returned true }
+claim before Collection.restart_practice(_, _) { dialog.confirm returned true }
+claim before studio.erase_set_aside(_) { dialog.confirm returned true }
 
 // Nor does one relabel a trial until she has.
 claim before Painting.correct_solvent(_, _, _, _, agreed) {

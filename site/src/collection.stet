@@ -2,7 +2,7 @@
 import json { Json }
 import ./practice/still_life
 import ./rules/names
-import ./rules/painting { Painting, unused_id }
+import ./rules/painting { AreaId, Painting, unused_id }
 import ./rules/shelf { Shelf }
 
 pub type PaintingId = Int
@@ -112,17 +112,40 @@ pub fn Collection.adopt(edit self, take record: Painting) -> PaintingId {
   id
 }
 
-pub fn Collection.remove(edit self, id: PaintingId) {
-  claim not @own.has(id)
+// These two return false unless the trials are those of the painting that she was shown.
+pub fn Collection.remove(edit self, id: PaintingId, shown: Painting) -> Bool {
+  claim result
+    == (not old @own.has(id) or (old @own.get(id) is some(was) and was.has_same_trials(shown)))
+  claim if result { not @own.has(id) } else { identical(self, old self) }
+  claim loses_only(shown, old self, self)
   claim every other: PaintingId { other == id or identical(@find(other), old @find(other)) }
 
+  if @own.get(id) is some(painting) and not painting.has_same_trials(shown) { return false }
   @own.retain((other, _) => other != id)
+  true
 }
 
-pub fn Collection.restart_practice(edit self) {
-  claim identical(@own, old @own) and @practice == still_life.untouched()
+pub fn Collection.restart_practice(edit self, shown: Painting) -> Bool {
+  claim result == old @practice.has_same_trials(shown)
+  claim identical(@own, old @own)
+  claim if result { @practice == still_life.untouched() } else { identical(self, old self) }
+  claim loses_only(shown, old self, self)
 
+  if not @practice.has_same_trials(shown) { return false }
   @practice = still_life.untouched()
+  true
+}
+
+// Each color of each painting keeps its trials, unless they're just the ones that she was shown.
+spec fn loses_only(shown: Painting, before: Collection, after: Collection) -> Bool {
+  every id: PaintingId {
+    if before.find(id) is some(was) {
+      every area: AreaId {
+        was.trials_on(area) == shown.trials_on(area)
+          or (after.find(id) is some(now) and now.trials_on(area) == was.trials_on(area))
+      }
+    }
+  }
 }
 
 // Whatever is in a file, opening it makes no difference to the solvents of her next painting.

@@ -1,9 +1,13 @@
 import ./rules/samples { three_solvents }
 
+fn as_shown(collection: Collection, id: PaintingId) -> Painting {
+  collection.find(id) else panic("it's there")
+}
+
 test "a deleted painting's id isn't given to the next, so a late change finds nothing" {
   var collection = Collection()
   harbor = collection.begin("Harbor")
-  collection.remove(harbor)
+  expect collection.remove(harbor, as_shown(collection, harbor))
   portrait = collection.begin("Portrait")
   expect collection.change(harbor, it => it.retitle("Harbor at Dawn")) is none
   expect collection.find(portrait)?.title == "Portrait"
@@ -45,10 +49,11 @@ test "in any order, a new painting has the shelf of the latest that she began an
         it.add_solvent(samples.solvent("Solvent {i}", 830, 50, 120))
       })
       :delete(choice) => {
-        collection.remove(ids[choice % ids.size])
-        begun.retain(id => id != ids[choice % ids.size])
+        deleted = ids[choice % ids.size]
+        expect collection.remove(deleted, as_shown(collection, deleted))
+        begun.retain(id => id != deleted)
       }
-      :restart_practice => collection.restart_practice()
+      :restart_practice => expect collection.restart_practice(as_shown(collection, practice_id))
       :reload => collection = json.decode<Collection>(json.encode(collection))
     }
   }

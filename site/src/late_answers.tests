@@ -34,7 +34,7 @@ test "a yes erases nothing if the trials that it would erase have changed, and s
     open_colors([color("Jug", [clean(ratio(3, 1)), clean(ratio(2, 1))]), color("Lemons", [])])
   if question == :restart_practice {
     pick_from_menu(asking, "Practice painting")
-    record_one(asking)
+    for _ in 0..2 { record_one(asking) }
   }
 
   other = open_tab("/")

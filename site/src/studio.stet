@@ -71,7 +71,13 @@ pub fn unreadable_text() -> Text {
   if @is_unreadable { Storage.get(:unsent, "studio") else "" } else { @set_aside.value }
 }
 
-pub fn erase_set_aside() { @set_aside.set("") }
+// Returns false if that's no longer the text that she was asked about.
+pub fn erase_set_aside(shown: Str) -> Bool {
+  @set_aside.change(it => {
+    if it == shown { it.clear() }
+    it.is_empty()
+  })
+}
 
 pub fn own_blend(area: AreaId) -> Blend? {
   blend = try @own_blends.value.by_area.get((@painting_id, area))
@@ -113,12 +119,14 @@ pub fn begin_painting(title: Str) { open_painting(save(it => it.begin(title))) }
 
 pub fn adopt_painting(record: Painting) { open_painting(save(it => it.adopt(record))) }
 
-pub fn remove_painting(id: PaintingId) { save(it => it.remove(id)) }
+// These two return false if the painting's trials are no longer those that were shown.
+pub fn remove_painting(id: PaintingId, shown: Painting) -> Bool { save(it => it.remove(id, shown)) }
 
-pub fn restart_practice() {
-  save(it => it.restart_practice())
+pub fn restart_practice(shown: Painting) -> Bool {
+  if not save(it => it.restart_practice(shown)) { return false }
   @own_blends.change(it => it.by_area.retain((place, _) => place.0 != practice_id))
   open_painting(practice_id)
+  true
 }
 
 // Changes the newest saved version of a painting. It's none if another tab has deleted that.

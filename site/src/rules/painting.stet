@@ -131,6 +131,12 @@ pub fn Painting.trials_on(self, id: AreaId) -> [Trial] {
   if @areas.get(id) is some(area) { area.trials } else { [] }
 }
 
+pub fn Painting.has_same_trials(self, other: Painting) -> Bool {
+  claim result == every id: AreaId { @trials_on(id) == other.trials_on(id) }
+
+  (@areas.keys() + other.areas.keys()).all(id => @trials_on(id) == other.trials_on(id))
+}
+
 pub fn Painting.settled_on(self, id: AreaId) -> [Blend] {
   if @areas.get(id) is some(area) { area.settled_for } else { [] }
 }

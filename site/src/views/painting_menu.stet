@@ -3,6 +3,7 @@ import icons { Icon }
 import unicode
 import widgets/dialog
 import widgets/menus
+import widgets/toasts
 import ../collection { PaintingId, practice_id }
 import ../rules/names
 import ../screens
@@ -90,25 +91,30 @@ view TitleForm(renaming: PaintingId?) {
 action restart_practice() {
   skip if running
 
-  if await dialog.confirm(
+  shown = copy studio.current
+  is_sure = await dialog.confirm(
     "Start the practice over?",
     detail: "Its trials and solvents go back to how they began.",
     accept: "Start over",
-  ) {
-    studio.restart_practice()
+  )
+
+  if is_sure and not studio.restart_practice(shown) {
+    toasts.show("It wasn't started over, since the trials changed in another tab.", kind: :error)
   }
 }
 
 action delete_painting() {
   skip if running
 
-  id = studio.painting_id
+  (id, shown) = (studio.painting_id, copy studio.current)
   is_sure = await dialog.confirm(
-    "Delete “{studio.current.title}”?",
+    "Delete “{shown.title}”?",
     detail: "All of its trials will be erased from this browser.",
     accept: "Delete it",
     is_destructive: true,
   )
 
-  if is_sure { studio.remove_painting(id) }
+  if is_sure and not studio.remove_painting(id, shown) {
+    toasts.show("Nothing was deleted, since the trials changed in another tab.", kind: :error)
+  }
 }

@@ -2,6 +2,7 @@
 import browser
 import router
 import widgets/dialog
+import widgets/toasts
 import ../studio
 
 pub view StorageAlerts() {
@@ -40,12 +41,15 @@ fn download_unreadable() {
 action give_up() {
   skip if running
 
-  if await dialog.confirm(
+  shown = studio.unreadable_text()
+  is_sure = await dialog.confirm(
     "Erase the records that couldn't be read?",
     detail: "Someone may be able to recover their trials, if you save them to a file first.",
     accept: "Erase them",
     is_destructive: true,
-  ) {
-    studio.erase_set_aside()
+  )
+
+  if is_sure and not studio.erase_set_aside(shown) {
+    toasts.show("Nothing was erased, since those records changed in another tab.", kind: :error)
   }
 }
