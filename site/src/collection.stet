@@ -98,9 +98,7 @@ pub fn Collection.adopt(edit self, take record: Painting) -> PaintingId {
   claim @from_files.has(result) and identical(@latest_begun(), old @latest_begun())
 
   titles = @own.map((_, other) => other.title)
-  while names.problem(record.title, titles) is not none {
-    record.retitle("{record.title} (from a file)")
-  }
+  while names.problem(record.title, titles) is not none { record.mark_as_from_a_file() }
 
   id = @add(record)
   @from_files.push(id)

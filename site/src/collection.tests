@@ -9,7 +9,7 @@ test "a deleted painting's id isn't given to the next, so a late change finds no
   harbor = collection.begin("Harbor")
   expect collection.remove(harbor, as_shown(collection, harbor))
   portrait = collection.begin("Portrait")
-  expect collection.change(harbor, it => it.retitle("Harbor at Dawn")) is none
+  expect collection.change(harbor, it => it.retitle("Harbor", "Harbor at Dawn")) is none
   expect collection.find(portrait)?.title == "Portrait"
 }
 

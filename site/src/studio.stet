@@ -135,9 +135,14 @@ fn change<R: Owned>(id: PaintingId, make_change: pure fn(edit Painting) -> R) ->
   save(it => it.change(id, make_change))
 }
 
-pub fn retitle(painting: PaintingId, title: Str) { change(painting, it => it.retitle(title)) }
+pub fn retitle(painting: PaintingId, shown: Str, title: Str) -> Outcome {
+  if change(painting, it => it.retitle(shown, title)) == true { :saved } else { :outdated }
+}
 
-pub fn set_jar_size(size: JarSize?) { change(@painting_id, it => it.set_jar_size(size)) }
+// Returns false if the size is no longer the one that was shown.
+pub fn set_jar_size(shown: JarSize?, size: JarSize?) -> Bool {
+  change(@painting_id, it => it.set_jar_size(shown, size)) == true
+}
 
 pub fn record(area: AreaId, trial: Trial) -> Bool {
   change(@painting_id, it => it.record(area, trial)) == true

@@ -155,7 +155,7 @@ pub fn the_jar_size_leaves_the_advice(
   claim result
 
   before = assess(painting, area)
-  painting.set_jar_size(size)
+  _ = painting.set_jar_size(copy painting.jar_size, size)
   after = assess(painting, area)
   proof_only(identical(after, before))
 }

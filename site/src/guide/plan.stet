@@ -200,7 +200,7 @@ pub fn the_jar_size_leaves_the_plan(
   claim result
 
   before = plan_for(painting, recommended)
-  painting.set_jar_size(size)
+  _ = painting.set_jar_size(copy painting.jar_size, size)
   plan_for(painting, recommended) == before
 }
 

@@ -115,12 +115,26 @@ pub fn Painting.new(title: Str, shelf: Shelf) -> Painting {
   Painting { title, shelf, areas: Map() }
 }
 
-pub fn Painting.retitle(edit self, title: Str) { @title = title }
+pub fn Painting.mark_as_from_a_file(edit self) { @title += " (from a file)" }
 
-pub fn Painting.set_jar_size(edit self, size: JarSize?) {
-  claim identical(self, Painting { ..old self, jar_size: size })
+// In these two, `shown` is the value that she began to type over. They return false if that has
+// changed.
+pub fn Painting.retitle(edit self, shown: Str, title: Str) -> Bool {
+  claim result == (old @title == shown)
+  claim if result { @title == title } else { identical(self, old self) }
 
+  if @title != shown { return false }
+  @title = title
+  true
+}
+
+pub fn Painting.set_jar_size(edit self, shown: JarSize?, size: JarSize?) -> Bool {
+  claim result == (old @jar_size == shown)
+  claim identical(self, if result { Painting { ..old self, jar_size: size } } else { old self })
+
+  if @jar_size != shown { return false }
   @jar_size = size
+  true
 }
 
 pub fn Painting.area(self, id: AreaId) -> read Area {

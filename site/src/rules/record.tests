@@ -148,7 +148,7 @@ test "whatever she does to a painting, its file opens just as it was" (changes: 
         painting.settle(id, blend)
       }
       :keep_looking(id) => painting.keep_looking(id)
-      :set_jar_size(size) => painting.set_jar_size(size)
+      :set_jar_size(size) => expect painting.set_jar_size(copy painting.jar_size, size)
     }
 
     expect parse(write(painting)) == painting

@@ -14,7 +14,7 @@ pub view CleaningPlan() {
 
   <section class="plan" aria-label="Cleaning plan">
     <h3>"Cleaning plan"</h3>
-    <JarSizeField size={studio.current.jar_size} on.change={studio.set_jar_size(value)}/>
+    <JarSizeField size={studio.current.jar_size}/>
     if @plan.jars.is_empty() {
       <p class="no-jar muted">"There's no jar to mix, since no color has a recommended blend."</p>
     }

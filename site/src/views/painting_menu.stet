@@ -52,6 +52,7 @@ view TitleForm(renaming: PaintingId?) {
 
   var title: Text = if renaming is none { "" } else { studio.current.title }
   var problem: Text? = none
+  var opened_on = copy studio.current.title
 
   fn save() {
     others = studio.own_titles.filter(((id, _)) => renaming != id)
@@ -60,7 +61,8 @@ view TitleForm(renaming: PaintingId?) {
 
     typed = Text(unicode.trim(@title))
     if renaming is some(id) {
-      studio.retitle(id, typed)
+      @problem = form_dialog.refusal(studio.retitle(id, @opened_on, typed), typed)
+      if @problem is not none { return }
     } else {
       studio.begin_painting(typed)
       screens.show(if studio.shelf.on_hand().is_empty() { :solvents } else { :bench })

@@ -3,23 +3,40 @@ import unicode
 import ../rules/blend { Blend }
 import ../rules/jar { JarSize, amounts_for }
 import ../rules/shelf { Shelf }
+import ../studio
 
 // It waits for Enter or for her to leave, or else 1001 would be taken as 100 on the way.
-pub view JarSizeField(size: JarSize?, on.change: JarSize?) {
-  var is_refused = false
+pub view JarSizeField(size: JarSize?) {
+  var problem: Text? = none
+
+  // Once she has begun typing, the field doesn't show a size that another tab gives.
+  var is_typing = false
+  var shown = size
+
+  fn begin_typing() {
+    if not @is_typing { (@is_typing, @shown) = (true, size) }
+  }
 
   fn enter(typed: Str) {
+    begin_typing()
+    @is_typing = false
     entry = unicode.trim(typed)
     entered = if entry.to_int() is some(number) { JarSize.of(number) } else { none }
-    @is_refused = entered is none and not entry.is_empty()
-    if not @is_refused { on.change(entered) }
+    @problem = if entered is none and not entry.is_empty() {
+      "The size wasn't changed, since it has to be a whole number from {jar.smallest} to {jar.largest} ml."
+    } else if not studio.set_jar_size(@shown, entered) {
+      "Your size wasn't saved, since it had been changed in another tab."
+    } else {
+      none
+    }
   }
 
   written: Text = if size is some(ml) { "{ml}" } else { "" }
 
   <div class="jar-size">
     <label for="jar-size">"Jar size"</label>
-    <div class="input">
+    // On the field itself, this handler would put the saved size back after every key.
+    <div class="input" on.input={begin_typing()}>
       <input
         id="jar-size"
         inputmode="numeric"
@@ -30,11 +47,7 @@ pub view JarSizeField(size: JarSize?, on.change: JarSize?) {
       />
       <span id="jar-unit">"ml"</span>
     </div>
-    if @is_refused {
-      <p class="alert danger" role="alert">
-        "The size wasn't changed, since it has to be a whole number from {jar.smallest} to {jar.largest} ml."
-      </p>
-    }
+    if @problem is some(message) { <p class="alert danger" role="alert">{message}</p> }
   </div>
   if size is some(ml) { <p class="printed-size">"Jar size: {ml} ml"</p> }
 }
