@@ -1,7 +1,32 @@
 import test_tabs { css, open_tab, wait }
-import ./steps { answer, clear_area, heading, number, recipe_shown, text_of }
+import ./steps { amounts, answer, clear_area, give_size, heading, number, recipe_shown, text_of }
 
 with test_tabs
+
+test "README's example takes the white jug from its first swab to a jar" {
+  tab = open_tab("/")
+  expect text_of(tab, ".next-step hgroup p") == "White jug"
+  for _ in 0..3 {
+    tab.click("Roll a practice swab")
+    wait(1s)
+    tab.click("Record this trial")
+  }
+
+  expect tab.texts(css(".trial-log tbody tr")) == [
+    "1 4 Isooctane : 1 Acetone 89.4 6.4 4.2 Untouched Unchanged",
+    "2 2 Isooctane : 1 Ethanol 78.7 6.0 15.3 Lifted Unchanged",
+    "3 5 Isooctane : 2 Ethanol 81.7 5.1 13.1 Softened Unchanged",
+  ]
+
+  expect heading(tab) == "The mildest blend that worked"
+  expect recipe_shown(tab) == "2 parts Isooctane | 1 part Ethanol"
+  tab.click("Report")
+  give_size(tab, "100")
+  expect amounts(tab) == "66 ml of Isooctane | 33 ml of Ethanol | 99 ml in all"
+  expect text_of(tab, ".jar .muted").starts_with("That leaves 1 ml empty.")
+  expect text_of(tab, ".not-cleared")
+    == "Not cleared: “Blue curtain”, “Lemons”, “Red cloth” and “Umber wall”"
+}
 
 test "each solvent is drawn where its three values put it" {
   tab = open_tab("/")

@@ -3,7 +3,7 @@ import random
 import test_tabs { BrowserTab, css, open_tab, wait }
 import ./rules/record
 import ./rules/samples { clean, color, jug, ratio }
-import ./steps { answer, heading, open_colors, recipe_shown, strike, text_of }
+import ./steps { answer, heading, open_colors, pick_from_menu, recipe_shown, strike, text_of }
 
 with test_tabs
 
@@ -42,6 +42,23 @@ test "a tab that couldn't save doesn't propose a blend that has since moved pain
 
   behind.reload()
   expect warnings(behind) == "" and heading(behind) == "Stop: the regions lie too close"
+}
+
+test "a tab that's behind gives no advice in its Report, or on any other painting" {
+  (behind, ahead) = (open_colors([jug(), color("Sky", [])]), open_tab("/"))
+  behind.set_storage_full(true)
+  behind.click("Sky")
+  answer(behind, "Untouched", "Unchanged")
+  behind.set_storage_full(false)
+  for step in ["Solvents", "Add Xylene"] { ahead.click(step) }
+
+  behind.click("Report")
+  withheld = "There's no advice until this tab has caught up."
+  expect behind.texts(css(".verdict")) == [withheld, withheld]
+  expect behind.texts(css(".stats dd")) == ["4", "0", "0", "2"] and behind.count(css(".jar")) == 0
+  pick_from_menu(behind, "Practice painting")
+  behind.click("Testing")
+  expect heading(behind) == "No advice until this tab has caught up" and recipe_shown(behind) == ""
 }
 
 test "a tab that can't save, but has missed nothing, goes on advising and saves when it can" {

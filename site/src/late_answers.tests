@@ -2,7 +2,10 @@
 // a late yes erases none of that tab's trials, and a late save undoes none of its edits.
 import test_tabs { BrowserTab, css, open_tab }
 import ./rules/samples { clean, color, jug, ratio }
-import ./steps { add_area, answer, open_colors, pick_from_menu, strike, text_of }
+import ./steps {
+  add_area, answer, begin_harbor, delete_painting, open_colors, open_harbor, pick_from_menu, strike,
+  text_of,
+}
 
 with test_tabs
 
@@ -110,4 +113,44 @@ test "whatever she was typing, a late save doesn't undo what another tab has put
   late.type(field.label, "40")
   late.press("enter")
   expect saved(late) != after and not says_why(late)
+}
+
+test "a late rename of a painting that has been deleted is refused, and renames no other" {
+  (late, other) = (open_harbor(), open_tab("/"))
+  pick_from_menu(late, "Rename…")
+  late.type("Title", "Harbour")
+  delete_painting(other)
+  late.click("Save painting")
+  expect text_of(late, "dialog [role=alert]")
+    == "This has been changed in another tab. Cancel, and open it again."
+
+  for step in ["Cancel", "Report", "Paintings"] { late.click(step) }
+  expect late.texts(css("[role=menuitemradio]")) == ["Practice painting"]
+  expect text_of(late, ".report h2") == "Still Life with Lemons"
+}
+
+fn mentions_another_tab(tab: BrowserTab) -> Bool { tab.has_text(css("body"), "another tab") }
+
+test "a second yes to deleting a painting counts as done, and deletes no other" {
+  late = open_colors([jug()])
+  pick_from_menu(late, "Rename…")
+  late.type("Title", "Orchard")
+  late.click("Save painting")
+  begin_harbor(late, ["Isooctane"])
+  answer(late, "Untouched", "Unchanged")
+
+  other = open_tab("/")
+  for tab in [late, other] { pick_from_menu(tab, "Delete…") }
+  for tab in [other, late] { tab.click("Delete it") }
+  expect not mentions_another_tab(late)
+  pick_from_menu(late, "Orchard")
+  expect late.texts(css(".mark")) == ["1", "2", "3"]
+}
+
+test "a yes to striking a trial counts as done if its painting has been deleted" {
+  (late, other) = (open_harbor(), open_tab("/"))
+  late.click("Strike trial 1")
+  delete_painting(other)
+  late.click("Strike it")
+  expect text_of(late, ".painting-menu") == "Practice painting" and not mentions_another_tab(late)
 }

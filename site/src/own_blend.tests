@@ -1,6 +1,8 @@
 import test_tabs { BrowserTab, css, open_tab, wait }
+import ./rules/samples { clean, color, ratio, swelled }
 import ./steps {
-  add_area, answer, begin_painting, clear_area, heading, pick_from_menu, recipe_shown, text_of,
+  add_area, answer, begin_painting, clear_area, heading, open_colors, pick_from_menu, recipe_shown,
+  set_out, text_of,
 }
 
 with test_tabs
@@ -44,6 +46,19 @@ test "her own blend warns of another color where it moved paint, until she chang
     == "Keep it off “White jug”. It moved paint there, in trial 1."
   tab.click("More Ethanol")
   expect tab.count(css(".next-step .alert")) == 0
+}
+
+test "a blend that moved paint here has this color's warning once, and then the others'" {
+  tab = open_colors([
+    color("Sky", [swelled(clean(ratio(3, 1)))]),
+    color("Cloth", [swelled(clean(ratio(5, 2)))]),
+  ])
+
+  set_out(tab, 3, ethanol: 1)
+  expect tab.texts(css(".next-step .alert")) == [
+    "This blend moved paint here in trial 1. Don't use it again.",
+    "Keep it off “Cloth”. It's 2.0 points from trial 1, which moved paint there.",
+  ]
 }
 
 test "a recommendation is withdrawn if a second test of it moves paint" {

@@ -22,6 +22,18 @@ test "the page opens on the painting and the area where it was left" {
   expect text_of(tab, ".next-step hgroup p") == "Sea"
 }
 
+test "a painting can't take another's title, but its own can change case" {
+  tab = open_tab("/")
+  for title in ["Orchard", "Harbor"] { begin_painting(tab, title) }
+  pick_from_menu(tab, "Rename…")
+  tab.type("Title", " orchard ")
+  tab.click("Save painting")
+  expect text_of(tab, "dialog [role=alert]") == "“Orchard” is already on the list."
+  tab.type("Title", "HARBOR")
+  tab.click("Save painting")
+  expect tab.count(css("dialog")) == 0 and text_of(tab, ".painting-menu") == "HARBOR"
+}
+
 test "an area needs a name of its own" {
   tab = open_tab("/")
   begin_painting(tab, "Harbor")

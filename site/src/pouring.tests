@@ -3,7 +3,7 @@ import test_tabs { BrowserTab, css, open_tab }
 import ./rules/blend { Blend }
 import ./rules/record
 import ./rules/samples { Log, acetone, clean, color, ethanol, isooctane, jug, mix, ratio, swelled }
-import ./steps { begin_painting, open_colors, open_file, settle_on, text_of }
+import ./steps { amounts, begin_painting, give_size, open_colors, open_file, settle_on, text_of }
 
 with test_tabs
 
@@ -14,14 +14,7 @@ fn open_report(logs: [Log], settled: [Str] = []) -> BrowserTab {
   tab
 }
 
-fn give_size(tab: BrowserTab, typed: Str) {
-  tab.type("Jar size", typed)
-  tab.press("enter")
-}
-
 fn plan_lines(tab: BrowserTab) -> List<Text> { tab.texts(css(".plan :is(h4, p, .amounts li)")) }
-
-fn amounts(tab: BrowserTab) -> Text { text_of(tab, ".amounts li") }
 
 const jug_in_40 = "30 ml of Isooctane | 10 ml of Ethanol | 40 ml in all"
 
@@ -243,6 +236,21 @@ test "two tabs share the size, and one that's behind loses no trial by giving it
   for tab in [behind, watching] {
     expect tab.value("Jar size") == "40" and tab.count(css(".trial-log tbody tr")) == 4
   }
+}
+
+test "a size that's refused gives way to the one that another tab gave, and the next is taken" {
+  (late, other) = (open_report([jug()]), open_tab("/"))
+  other.click("Report")
+  late.type("Jar size", "4")
+  give_size(other, "200")
+  late.press("enter")
+  expect text_of(late, ".plan [role=alert]")
+    == "The size wasn't changed, since it has to be a whole number from 5 to 1000 ml."
+  expect late.value("Jar size") == "200"
+  expect amounts(late) == "150 ml of Isooctane | 50 ml of Ethanol | 200 ml in all"
+
+  give_size(late, "40")
+  expect late.count(css(".plan [role=alert]")) == 0 and amounts(other) == jug_in_40
 }
 
 test "a size that's half typed doesn't pass to another painting when its own is deleted" {

@@ -11,7 +11,16 @@ pub fn answer(tab: BrowserTab, varnish: Str, paint: Str) {
   tab.click("Record this trial")
 }
 
-// A blend of her own, from a shelf of Isooctane, Acetone and Ethanol.
+// Puts a blend of her own on the card, from a shelf of Isooctane, Acetone and Ethanol.
+pub fn set_out(tab: BrowserTab, isooctane: Int, ethanol: Int = 0) {
+  tab.click("Test a blend of my own")
+  for (name, wanted) in [("Isooctane", isooctane), ("Ethanol", ethanol), ("Acetone", 0)] {
+    count = text_of(tab, "[aria-label='Parts of {name}']").to_int() else panic("it's a count")
+    for _ in count..wanted { tab.click("More {name}") }
+    for _ in wanted..count { tab.click("Less {name}") }
+  }
+}
+
 pub fn record_own(
   tab: BrowserTab,
   varnish: Str,
@@ -19,13 +28,7 @@ pub fn record_own(
   ethanol: Int = 0,
   paint: Str = "Unchanged",
 ) {
-  tab.click("Test a blend of my own")
-  for (name, wanted) in [("Isooctane", isooctane), ("Ethanol", ethanol), ("Acetone", 0)] {
-    parts = text_of(tab, "[aria-label='Parts of {name}']").to_int() else panic("it's a count")
-    for _ in parts..wanted { tab.click("More {name}") }
-    for _ in wanted..parts { tab.click("Less {name}") }
-  }
-
+  set_out(tab, isooctane, ethanol: ethanol)
   answer(tab, varnish, paint)
 }
 
@@ -44,6 +47,28 @@ pub fn begin_painting(tab: BrowserTab, title: Str) {
   tab.type("Title", title)
   tab.click("Save painting")
   tab.click("Testing")
+}
+
+// A painting of her own, whose one color is Sky. It has no trial yet.
+pub fn begin_harbor(tab: BrowserTab, solvents: [Str]) {
+  begin_painting(tab, "Harbor")
+  add_area(tab, "Sky")
+  tab.click("Solvents")
+  for name in solvents { tab.click("Add {name}") }
+  tab.click("Testing")
+}
+
+// That painting, with one trial on it.
+pub fn open_harbor(solvents: [Str] = ["Isooctane"]) -> BrowserTab {
+  tab = open_tab("/")
+  begin_harbor(tab, solvents)
+  answer(tab, "Untouched", "Unchanged")
+  tab
+}
+
+pub fn delete_painting(tab: BrowserTab) {
+  pick_from_menu(tab, "Delete…")
+  tab.click("Delete it")
 }
 
 pub fn open_file(tab: BrowserTab, contents: [u8]) {
@@ -86,10 +111,17 @@ pub fn fill_in(tab: BrowserTab, name: Str, dispersion: Str, polar: Str, hydrogen
   tab.click("Save solvent")
 }
 
+pub fn give_size(tab: BrowserTab, typed: Str) {
+  tab.type("Jar size", typed)
+  tab.press("enter")
+}
+
 pub fn text_of(tab: BrowserTab, selector: Str) -> Text { tab.texts(css(selector)).join(" | ") }
 
 pub fn heading(tab: BrowserTab) -> Text { text_of(tab, ".next-step h2") }
 
 pub fn recipe_shown(tab: BrowserTab) -> Text { text_of(tab, ".next-step .recipe li") }
+
+pub fn amounts(tab: BrowserTab) -> Text { text_of(tab, ".amounts li") }
 
 pub fn number(text: Text?) -> F64 { text?.to_float() else panic("that's not a number") }

@@ -1,23 +1,13 @@
 // If the browser loses her records or won't take them, she has to be told for as long as it
 // matters.
 import test_tabs { BrowserTab, css, open_tab }
-import ./steps { add_area, answer, begin_painting, pick_from_menu, text_of }
+import ./steps { add_area, answer, begin_painting, open_harbor, pick_from_menu, text_of }
 
 with test_tabs
 
 fn warnings(tab: BrowserTab) -> Text { text_of(tab, "[role=alert]") }
 
 type Change = record | strike | add_area | add_solvent | run_out | begin_painting | delete_painting
-
-// A painting of her own, with one trial on it.
-fn open_harbor() -> BrowserTab {
-  tab = open_tab("/")
-  begin_painting(tab, "Harbor")
-  add_area(tab, "Sky")
-  for step in ["Add solvents", "Add Isooctane", "Go to testing"] { tab.click(step) }
-  answer(tab, "Untouched", "Unchanged")
-  tab
-}
 
 fn make(tab: BrowserTab, change: Change) {
   match change {
