@@ -2,7 +2,7 @@
 import json { Json }
 import ./practice/still_life
 import ./rules/names
-import ./rules/painting { AreaId, Painting, unused_id }
+import ./rules/painting { AreaId, Outcome, Painting, unused_id }
 import ./rules/shelf { Shelf }
 
 pub type PaintingId = Int
@@ -110,28 +110,33 @@ pub fn Collection.adopt(edit self, take record: Painting) -> PaintingId {
   id
 }
 
-// These two return false unless the trials are those of the painting that she was shown.
-pub fn Collection.remove(edit self, id: PaintingId, shown: Painting) -> Bool {
-  claim result
-    == (not old @own.has(id) or (old @own.get(id) is some(was) and was.has_same_trials(shown)))
-  claim if result { not @own.has(id) } else { identical(self, old self) }
+// These two are outdated unless the trials are those of the painting that she was shown.
+pub fn Collection.remove(edit self, id: PaintingId, shown: Painting) -> Outcome {
+  spec has_changed = old @own.get(id) is some(was) and not was.has_same_trials(shown)
+  claim result == if has_changed { :outdated } else { :saved }
+  claim if result == :saved { not @own.has(id) } else { identical(self, old self) }
   claim loses_only(shown, old self, self)
   claim every other: PaintingId { other == id or identical(@find(other), old @find(other)) }
 
-  if @own.get(id) is some(painting) and not painting.has_same_trials(shown) { return false }
+  if @own.get(id) is some(painting) and not painting.has_same_trials(shown) { return :outdated }
   @own.retain((other, _) => other != id)
-  true
+  :saved
 }
 
-pub fn Collection.restart_practice(edit self, shown: Painting) -> Bool {
-  claim result == old @practice.has_same_trials(shown)
+pub fn Collection.restart_practice(edit self, shown: Painting) -> Outcome {
+  claim result == if old @practice.has_same_trials(shown) { :saved } else { :outdated }
   claim identical(@own, old @own)
-  claim if result { @practice == still_life.untouched() } else { identical(self, old self) }
+  claim if result == :saved {
+    @practice == still_life.untouched()
+  } else {
+    identical(self, old self)
+  }
+
   claim loses_only(shown, old self, self)
 
-  if not @practice.has_same_trials(shown) { return false }
+  if not @practice.has_same_trials(shown) { return :outdated }
   @practice = still_life.untouched()
-  true
+  :saved
 }
 
 // Each color of each painting keeps its trials, unless they're just the ones that she was shown.

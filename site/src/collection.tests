@@ -7,7 +7,7 @@ fn as_shown(collection: Collection, id: PaintingId) -> Painting {
 test "a deleted painting's id isn't given to the next, so a late change finds nothing" {
   var collection = Collection()
   harbor = collection.begin("Harbor")
-  expect collection.remove(harbor, as_shown(collection, harbor))
+  expect collection.remove(harbor, as_shown(collection, harbor)) == :saved
   portrait = collection.begin("Portrait")
   expect collection.change(harbor, it => it.retitle("Harbor", "Harbor at Dawn")) is none
   expect collection.find(portrait)?.title == "Portrait"
@@ -50,10 +50,11 @@ test "in any order, a new painting has the shelf of the latest that she began an
       })
       :delete(choice) => {
         deleted = ids[choice % ids.size]
-        expect collection.remove(deleted, as_shown(collection, deleted))
+        expect collection.remove(deleted, as_shown(collection, deleted)) == :saved
         begun.retain(id => id != deleted)
       }
-      :restart_practice => expect collection.restart_practice(as_shown(collection, practice_id))
+      :restart_practice =>
+        expect collection.restart_practice(as_shown(collection, practice_id)) == :saved
       :reload => collection = json.decode<Collection>(json.encode(collection))
     }
   }

@@ -111,14 +111,14 @@ fn random_painting(edit rng: Rng) -> Painting {
     fd = (dispersion + rng.below(spread) - spread / 2).clamp(0, 1000)
     fp = (polar + rng.below(spread) - spread / 2).clamp(0, 1000 - fd)
     name = "{odd_names[rng.below(odd_names.size)]} {i}"
-    expect painting.add_solvent(samples.solvent(name, fd, fp, 1000 - fd - fp))
+    expect painting.add_solvent(samples.solvent(name, fd, fp, 1000 - fd - fp)) == :saved
   }
 
   area = painting.add_area("Sky", colors.rgb(136, 170, 221)) else panic("it has no other area")
   recipes = painting.shelf.recipes()
   for i in 0..1 + rng.below(15) {
     blend = recipes[rng.below(recipes.size)]
-    expect painting.record(area, if i % 5 == 4 { harmful(blend) } else { inert(blend) })
+    expect painting.record(area, if i % 5 == 4 { harmful(blend) } else { inert(blend) }) == :saved
   }
 
   painting

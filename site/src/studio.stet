@@ -71,11 +71,11 @@ pub fn unreadable_text() -> Text {
   if @is_unreadable { Storage.get(:unsent, "studio") else "" } else { @set_aside.value }
 }
 
-// Returns false if that's no longer the text that she was asked about.
-pub fn erase_set_aside(shown: Str) -> Bool {
+// It's outdated if other text has been set aside since she was asked about this.
+pub fn erase_set_aside(shown: Str) -> Outcome {
   @set_aside.change(it => {
     if it == shown { it.clear() }
-    it.is_empty()
+    if it.is_empty() { :saved } else { :outdated }
   })
 }
 
@@ -119,14 +119,18 @@ pub fn begin_painting(title: Str) { open_painting(save(it => it.begin(title))) }
 
 pub fn adopt_painting(record: Painting) { open_painting(save(it => it.adopt(record))) }
 
-// These two return false if the painting's trials are no longer those that were shown.
-pub fn remove_painting(id: PaintingId, shown: Painting) -> Bool { save(it => it.remove(id, shown)) }
+pub fn remove_painting(id: PaintingId, shown: Painting) -> Outcome {
+  save(it => it.remove(id, shown))
+}
 
-pub fn restart_practice(shown: Painting) -> Bool {
-  if not save(it => it.restart_practice(shown)) { return false }
-  @own_blends.change(it => it.by_area.retain((place, _) => place.0 != practice_id))
-  open_painting(practice_id)
-  true
+pub fn restart_practice(shown: Painting) -> Outcome {
+  outcome = save(it => it.restart_practice(shown))
+  if outcome == :saved {
+    @own_blends.change(it => it.by_area.retain((place, _) => place.0 != practice_id))
+    open_painting(practice_id)
+  }
+
+  outcome
 }
 
 // Changes the newest saved version of a painting. It's none if another tab has deleted that.
@@ -135,20 +139,30 @@ fn change<R: Owned>(id: PaintingId, make_change: pure fn(edit Painting) -> R) ->
   save(it => it.change(id, make_change))
 }
 
+// What she enters has nowhere to go once its painting has been deleted, and she has to be told.
+fn enter(id: PaintingId, make_change: pure fn(edit Painting) -> Outcome) -> Outcome {
+  change(id, make_change) else :outdated
+}
+
+// What she wants rid of has gone with its painting if that has been deleted, so it counts as done.
+fn erase(id: PaintingId, make_change: pure fn(edit Painting) -> Outcome) -> Outcome {
+  change(id, make_change) else :saved
+}
+
 pub fn retitle(painting: PaintingId, shown: Str, title: Str) -> Outcome {
-  if change(painting, it => it.retitle(shown, title)) == true { :saved } else { :outdated }
+  enter(painting, it => it.retitle(shown, title))
 }
 
-// Returns false if the size is no longer the one that was shown.
-pub fn set_jar_size(shown: JarSize?, size: JarSize?) -> Bool {
-  change(@painting_id, it => it.set_jar_size(shown, size)) == true
+pub fn set_jar_size(shown: JarSize?, size: JarSize?) -> Outcome {
+  enter(@painting_id, it => it.set_jar_size(shown, size))
 }
 
-pub fn record(area: AreaId, trial: Trial) -> Bool {
-  change(@painting_id, it => it.record(area, trial)) == true
+pub fn record(area: AreaId, trial: Trial) -> Outcome {
+  enter(@painting_id, it => it.record(area, trial))
 }
 
-// Returns false if that doesn't count now, as it may not after a change in another tab.
+// It's never refused. The result is whether it counts now, as it may not after a change in another
+// tab.
 pub fn settle(area: AreaId, blend: Blend) -> Bool {
   change(@painting_id, it => it.settle(area, blend))
   @assessments.get(area)?.advice is some(:recommend(found)) and found.is_same_as(blend)
@@ -157,13 +171,12 @@ pub fn settle(area: AreaId, blend: Blend) -> Bool {
 pub fn keep_looking(area: AreaId) { change(@painting_id, it => it.keep_looking(area)) }
 
 // These two follow a question, and another painting may be open by the time that it's answered.
-// They return false if the area's trials are no longer those that were shown.
-pub fn strike(painting: PaintingId, area: AreaId, position: Int, shown: [Trial]) -> Bool {
-  change(painting, it => it.strike(area, position, shown)) != false
+pub fn strike(painting: PaintingId, area: AreaId, position: Int, shown: [Trial]) -> Outcome {
+  erase(painting, it => it.strike(area, position, shown))
 }
 
-pub fn remove_area(painting: PaintingId, area: AreaId, shown: [Trial]) -> Bool {
-  change(painting, it => it.remove_area(area, shown)) != false
+pub fn remove_area(painting: PaintingId, area: AreaId, shown: [Trial]) -> Outcome {
+  erase(painting, it => it.remove_area(area, shown))
 }
 
 pub fn add_area(name: Str, color: Color) -> Outcome {
@@ -173,12 +186,11 @@ pub fn add_area(name: Str, color: Color) -> Outcome {
 }
 
 pub fn relabel_area(id: AreaId, shown: Area, name: Str, color: Color) -> Outcome {
-  change(@painting_id, it => it.relabel_area(id, shown, name, color)) else :outdated
+  enter(@painting_id, it => it.relabel_area(id, shown, name, color))
 }
 
 pub fn add_solvent(solvent: Solvent) -> Outcome {
-  is_added = change(@painting_id, it => it.add_solvent(solvent)) else return :outdated
-  if is_added { :saved } else { :name_taken }
+  enter(@painting_id, it => it.add_solvent(solvent))
 }
 
 // This may follow a question too.
@@ -189,14 +201,11 @@ pub fn correct_solvent(
   solvent: Solvent,
   agreed: Int = 0,
 ) -> Outcome {
-  change(painting, it => it.correct_solvent(id, shown, solvent, agreed: agreed)) else :outdated
+  enter(painting, it => it.correct_solvent(id, shown, solvent, agreed: agreed))
 }
 
 pub fn set_on_hand(id: SolventId, is_on_hand: Bool) {
   change(@painting_id, it => it.set_on_hand(id, is_on_hand))
 }
 
-// Returns false if a trial has used it.
-pub fn remove_solvent(id: SolventId) -> Bool {
-  change(@painting_id, it => it.remove_solvent(id)) != false
-}
+pub fn remove_solvent(id: SolventId) -> Outcome { erase(@painting_id, it => it.remove_solvent(id)) }

@@ -17,7 +17,7 @@ test "a success on one color changes neither the estimate nor the advice for ano
   var painting = Painting("Study", three_solvents())
   (sky, cloak) = (add_area(edit painting, "Sky"), add_area(edit painting, "Cloak"))
   before = assess(painting, cloak)
-  expect painting.record(sky, clean(Blend.neat(acetone)))
+  expect painting.record(sky, clean(Blend.neat(acetone))) == :saved
   expect assess(painting, cloak) == before
   expect assess(painting, sky) != before
 }
@@ -35,7 +35,7 @@ fn follow_advice(shelf: Shelf, swab: fn(Blend) -> Trial) -> (Advice, List<Trial>
   loop {
     latest = assess(painting, area).advice
     :test(blend) = latest else return (latest, painting.trials_on(area).list())
-    expect painting.record(area, swab(blend))
+    expect painting.record(area, swab(blend)) == :saved
   }
 }
 
@@ -134,7 +134,7 @@ test "whatever the answers, the advice can be put into words" (
         odds = latest.forecast.odds_at(shelf.place_of(blend))
         expect odds.harm <= 0.3
         expect not reasons.for_trial(shelf, trials, blend, odds).is_empty()
-        expect painting.record(area, Trial { blend, varnish, paint })
+        expect painting.record(area, Trial { blend, varnish, paint }) == :saved
       }
       :recommend(blend) => return expect_sentence(reasons.for_recommendation(shelf, trials, blend))
       :stop(reason) => return expect_sentence(reasons.for_stopping(shelf, trials, reason))

@@ -6,7 +6,7 @@ test "following the guide clears four colors, each by its own blend, and stops a
   var endings = List<Text>()
   for subject in Subject.all {
     while assess(canvas, subject.area()).advice is :test(blend) {
-      expect canvas.record(subject.area(), subject.layers().swab(canvas.shelf, blend))
+      expect canvas.record(subject.area(), subject.layers().swab(canvas.shelf, blend)) == :saved
     }
 
     endings.push(match assess(canvas, subject.area()).advice {

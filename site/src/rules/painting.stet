@@ -21,9 +21,13 @@ pub data Area {
 
 pub Area is Json
 
-// A form is outdated if what it edits has changed since it was opened, as it may in another tab.
-// A solvent's new name needs a yes to the number of trials that it would relabel.
-pub type Outcome = saved | name_taken | outdated | needs_yes(trial_count: Int)
+// What became of a change. Every case but the first is a refusal, which changes nothing.
+pub type Outcome =
+  | saved
+  | name_taken
+  | outdated                     // What she was shown has changed, as it may in another tab.
+  | in_use                       // A trial has used the solvent that she would remove.
+  | needs_yes(trial_count: Int)  // A solvent's new name would relabel this many trials.
 
 pub type Painting {
   pub readonly title: Text,
@@ -117,24 +121,26 @@ pub fn Painting.new(title: Str, shelf: Shelf) -> Painting {
 
 pub fn Painting.mark_as_from_a_file(edit self) { @title += " (from a file)" }
 
-// In these two, `shown` is the value that she began to type over. They return false if that has
-// changed.
-pub fn Painting.retitle(edit self, shown: Str, title: Str) -> Bool {
-  claim result == (old @title == shown)
-  claim if result { @title == title } else { identical(self, old self) }
+// In these two, `shown` is the value that she began to type over.
+pub fn Painting.retitle(edit self, shown: Str, title: Str) -> Outcome {
+  claim result == if old @title == shown { :saved } else { :outdated }
+  claim if result == :saved { @title == title } else { identical(self, old self) }
 
-  if @title != shown { return false }
+  if @title != shown { return :outdated }
   @title = title
-  true
+  :saved
 }
 
-pub fn Painting.set_jar_size(edit self, shown: JarSize?, size: JarSize?) -> Bool {
-  claim result == (old @jar_size == shown)
-  claim identical(self, if result { Painting { ..old self, jar_size: size } } else { old self })
+pub fn Painting.set_jar_size(edit self, shown: JarSize?, size: JarSize?) -> Outcome {
+  claim result == if old @jar_size == shown { :saved } else { :outdated }
+  claim identical(
+    self,
+    if result == :saved { Painting { ..old self, jar_size: size } } else { old self },
+  )
 
-  if @jar_size != shown { return false }
+  if @jar_size != shown { return :outdated }
   @jar_size = size
-  true
+  :saved
 }
 
 pub fn Painting.area(self, id: AreaId) -> read Area {
@@ -155,10 +161,11 @@ pub fn Painting.settled_on(self, id: AreaId) -> [Blend] {
   if @areas.get(id) is some(area) { area.settled_for } else { [] }
 }
 
-// Returns false if the area or one of the solvents has gone, as it may have in another tab.
-pub fn Painting.record(edit self, id: AreaId, trial: Trial) -> Bool {
-  claim result == (old @areas.has(id) and old @shelf.lists(trial.blend))
-  claim if result {
+// It's outdated if the area or one of the solvents has gone.
+pub fn Painting.record(edit self, id: AreaId, trial: Trial) -> Outcome {
+  claim result
+    == if old @areas.has(id) and old @shelf.lists(trial.blend) { :saved } else { :outdated }
+  claim if result == :saved {
     @trials_on(id) == old @trials_on(id) + [trial]
   } else {
     identical(self, old self)
@@ -171,19 +178,20 @@ pub fn Painting.record(edit self, id: AreaId, trial: Trial) -> Bool {
 
   claim identical(@shelf, old @shelf)
 
-  if not @shelf.lists(trial.blend) { return false }
-  edit area = @areas.get(id) else return false
+  if not @shelf.lists(trial.blend) { return :outdated }
+  edit area = @areas.get(id) else return :outdated
   area.trials.push(trial)
-  true
+  :saved
 }
 
 // Takes out a trial that was entered by mistake. Trials can be alike, so a position says which is
-// meant only in the log that she was shown. Returns false if that has changed.
-pub fn Painting.strike(edit self, id: AreaId, position: Int, shown: [Trial]) -> Bool {
-  claim result == (old @trials_on(id) == shown and 0 <= position < shown.size)
+// meant only in the log that she was shown.
+pub fn Painting.strike(edit self, id: AreaId, position: Int, shown: [Trial]) -> Outcome {
+  claim result
+    == if old @trials_on(id) == shown and 0 <= position < shown.size { :saved } else { :outdated }
 
   // That trial is the only one lost, even if others are just like it.
-  claim if result {
+  claim if result == :saved {
     @trials_on(id) == shown[..position] + shown[position + 1..]
   } else {
     identical(self, old self)
@@ -195,10 +203,10 @@ pub fn Painting.strike(edit self, id: AreaId, position: Int, shown: [Trial]) -> 
 
   claim identical(@shelf, old @shelf) and @areas.keys() == old @areas.keys()
 
-  edit area = @areas.get(id) else return false
-  if area.trials != shown or shown.get(position) is none { return false }
+  edit area = @areas.get(id) else return :outdated
+  if area.trials != shown or shown.get(position) is none { return :outdated }
   area.trials.remove(position)
-  true
+  :saved
 }
 
 // However alike the trials are, a question that was asked in two tabs costs only one of them.
@@ -277,33 +285,33 @@ pub fn Painting.relabel_area(
   :saved
 }
 
-// Returns false unless its trials are the ones that she was shown.
-pub fn Painting.remove_area(edit self, id: AreaId, shown: [Trial]) -> Bool {
-  claim result == (old @trials_on(id) == shown)
-  claim if result { not @areas.has(id) } else { identical(self, old self) }
+// It's outdated unless its trials are the ones that she was shown.
+pub fn Painting.remove_area(edit self, id: AreaId, shown: [Trial]) -> Outcome {
+  claim result == if old @trials_on(id) == shown { :saved } else { :outdated }
+  claim if result == :saved { not @areas.has(id) } else { identical(self, old self) }
   claim identical(@shelf, old @shelf)
   claim every other: AreaId { other == id or @areas.get(other) == old @areas.get(other) }
 
-  if @trials_on(id) != shown { return false }
+  if @trials_on(id) != shown { return :outdated }
   @areas.retain((other, _) => other != id)
   @highest_removed = max(@highest_removed, id)
-  true
+  :saved
 }
 
 pub fn Painting.has_solvent_named(self, name: Str, besides: SolventId? = none) -> Bool {
   @shelf.solvents.any((id, solvent) => besides != id and names.are_same(solvent.name, name))
 }
 
-pub fn Painting.add_solvent(edit self, solvent: Solvent) -> Bool {
-  claim result == not old @has_solvent_named(solvent.name)
+pub fn Painting.add_solvent(edit self, solvent: Solvent) -> Outcome {
+  claim result == if old @has_solvent_named(solvent.name) { :name_taken } else { :saved }
   claim every id, other in old @shelf.solvents { @shelf.solvents.get(id) == other }
-  claim if result {
+  claim if result == :saved {
     any _, added in @shelf.solvents { added == solvent }
   }
 
-  if @has_solvent_named(solvent.name) { return false }
+  if @has_solvent_named(solvent.name) { return :name_taken }
   @shelf.solvents[unused_id(@shelf.solvents.keys() + [@highest_removed])] = solvent
-  true
+  :saved
 }
 
 // Its list of what it won't mix with replaces whatever the others have said about it. `shown` is
@@ -361,18 +369,18 @@ fn Painting.times_used(self, id: SolventId) -> Int {
   @areas.values().sum(area => area.trials.count(trial => trial.blend.uses(id)))
 }
 
-// Returns false if a trial has used the solvent. Were it removed and added again, the guide would
-// lose track of what it had done.
-pub fn Painting.remove_solvent(edit self, id: SolventId) -> Bool {
-  claim result == not old @has_used(id)
-  claim if result { not @shelf.solvents.has(id) } else { identical(self, old self) }
+// A solvent that a trial has used stays. Were it removed and added again, the guide would lose
+// track of what it had done.
+pub fn Painting.remove_solvent(edit self, id: SolventId) -> Outcome {
+  claim result == if old @has_used(id) { :in_use } else { :saved }
+  claim if result == :saved { not @shelf.solvents.has(id) } else { identical(self, old self) }
   claim keeps_all_but(id, old @shelf, @shelf)
 
-  if @has_used(id) { return false }
+  if @has_used(id) { return :in_use }
   @shelf.solvents.retain((other, _) => other != id)
   @shelf.forget_separation_from(id)
   @highest_removed = max(@highest_removed, id)
-  true
+  :saved
 }
 
 // Every other solvent is as it was, apart from whether it mixes with that one.

@@ -14,32 +14,32 @@ fn two_colors() -> Painting {
 
 test "a trial is recorded on its own area alone" {
   var painting = two_colors()
-  expect painting.record(sky, clean(Blend.neat(acetone)))
+  expect painting.record(sky, clean(Blend.neat(acetone))) == :saved
   expect painting.trials_on(sky) == [clean(Blend.neat(acetone))]
   expect painting.trials_on(cloak).is_empty()
 }
 
 test "a trial needs an area and solvents that exist" {
   var painting = two_colors()
-  expect not painting.record(9, clean(Blend.neat(acetone)))
-  expect not painting.record(sky, clean(Blend.neat(9)))
+  expect painting.record(9, clean(Blend.neat(acetone))) == :outdated
+  expect painting.record(sky, clean(Blend.neat(9))) == :outdated
   expect painting == two_colors()
 }
 
 test "striking the same trial twice doesn't take out the next one" {
   var painting = two_colors()
   (mistake, damage) = (clean(Blend.neat(acetone)), harmful(Blend.neat(ethanol)))
-  expect painting.record(sky, mistake) and painting.record(sky, damage)
-  expect painting.strike(sky, 0, [mistake, damage])
-  expect not painting.strike(sky, 0, [mistake, damage])
+  expect painting.record(sky, mistake) == :saved and painting.record(sky, damage) == :saved
+  expect painting.strike(sky, 0, [mistake, damage]) == :saved
+  expect painting.strike(sky, 0, [mistake, damage]) == :outdated
   expect painting.trials_on(sky) == [damage]
 }
 
 test "striking one of several trials that are alike takes out just that one" {
   var painting = two_colors()
   (repeated, damage) = (clean(Blend.neat(acetone)), harmful(Blend.neat(ethanol)))
-  for trial in [repeated, damage, repeated] { expect painting.record(sky, trial) }
-  expect painting.strike(sky, 2, [repeated, damage, repeated])
+  for trial in [repeated, damage, repeated] { expect painting.record(sky, trial) == :saved }
+  expect painting.strike(sky, 2, [repeated, damage, repeated]) == :saved
   expect painting.trials_on(sky) == [repeated, damage]
 }
 
@@ -56,9 +56,9 @@ test "a blend is settled for once, on its own area alone, until she keeps lookin
 
 test "a solvent can be removed only while no trial has used it" {
   var painting = two_colors()
-  expect painting.record(cloak, harmful(Blend.neat(acetone)))
-  expect not painting.remove_solvent(acetone)
-  expect painting.remove_solvent(isooctane)
+  expect painting.record(cloak, harmful(Blend.neat(acetone))) == :saved
+  expect painting.remove_solvent(acetone) == :in_use
+  expect painting.remove_solvent(isooctane) == :saved
   expect painting.shelf.on_hand() == [acetone, ethanol]
 }
 
@@ -74,7 +74,8 @@ fn relabel(edit painting: Painting, id: AreaId, name: Str) -> Outcome {
 test "a name that's taken is refused, but a solvent or an area can keep its own" {
   var painting = two_colors()
   (twin, gray) = (samples.solvent(" acetone", 480, 310, 210), colors.rgb(128, 128, 128))
-  expect not painting.add_solvent(twin) and correct(edit painting, ethanol, twin) == :name_taken
+  expect painting.add_solvent(twin) == :name_taken
+    and correct(edit painting, ethanol, twin) == :name_taken
   expect painting.add_area("SKY", gray) is none
     and relabel(edit painting, cloak, "SKY") == :name_taken
   expect painting == two_colors()
@@ -88,8 +89,8 @@ test "a new solvent doesn't inherit what was said about a removed one" {
   fussy = Solvent { ..painting.shelf.solvent(isooctane), wont_mix_with: [ethanol] }
   expect correct(edit painting, isooctane, fussy) == :saved
   expect painting.shelf.would_separate(isooctane, ethanol)
-  expect painting.remove_solvent(ethanol)
-  expect painting.add_solvent(samples.solvent("Xylene", 830, 50, 120))
+  expect painting.remove_solvent(ethanol) == :saved
+  expect painting.add_solvent(samples.solvent("Xylene", 830, 50, 120)) == :saved
   xylene = ethanol + 1
   expect painting.shelf.solvent(xylene).name == "Xylene"
     and not painting.shelf.solvents.has(ethanol)
@@ -98,7 +99,7 @@ test "a new solvent doesn't inherit what was said about a removed one" {
 
 test "a saved record is refused if a trial names a solvent that isn't listed" {
   var painting = two_colors()
-  expect painting.record(sky, clean(Blend.neat(acetone)))
+  expect painting.record(sky, clean(Blend.neat(acetone))) == :saved
   saved = json.encode(painting)
   expect json.try_decode<Painting>(saved) == painting
   expect json.try_decode<Painting>(saved.replace(`"solvent":2`, `"solvent":9`)) is none

@@ -93,7 +93,7 @@ test "whatever ids a file has, it's refused or takes a new area and a new solven
 
   for name in ["One", "Two"] {
     expect painting.add_area(name, colors.rgb(136, 170, 221)) is not none
-    expect painting.add_solvent(samples.solvent(name, 830, 50, 120))
+    expect painting.add_solvent(samples.solvent(name, 830, 50, 120)) == :saved
   }
 }
 
@@ -148,7 +148,7 @@ test "whatever she does to a painting, its file opens just as it was" (changes: 
         painting.settle(id, blend)
       }
       :keep_looking(id) => painting.keep_looking(id)
-      :set_jar_size(size) => expect painting.set_jar_size(copy painting.jar_size, size)
+      :set_jar_size(size) => expect painting.set_jar_size(copy painting.jar_size, size) == :saved
     }
 
     expect parse(write(painting)) == painting

@@ -66,7 +66,7 @@ pub fn painting_of(logs: [Log], shelf: Shelf = three_solvents()) -> Painting {
   var painting = Painting("Study", shelf)
   for log in logs {
     id = painting.add_area(log.name, colors.rgb(136, 170, 221)) else panic("the name is taken")
-    for trial in log.trials { expect painting.record(id, trial) }
+    for trial in log.trials { expect painting.record(id, trial) == :saved }
   }
 
   painting

@@ -23,7 +23,7 @@ pub view Answers(area: AreaId, blend: Blend, color: Color, outcome: Trial?, on.d
     trial = Trial { blend: shown_blend, varnish: @varnish else return, paint: @paint else return }
     roll.stop()
     (@varnish, @paint) = (none, none)
-    if not studio.record(shown_area, trial) {
+    if studio.record(shown_area, trial) != :saved {
       toasts.show("That wasn't recorded, since its area or a solvent has gone.", kind: :error)
     }
 

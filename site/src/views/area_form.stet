@@ -51,7 +51,7 @@ pub view AreaForm(editing: (AreaId, Area)?, on.close) {
 
     if not is_sure { return }
     on.close()
-    if not studio.remove_area(asked_about, id, area.trials) {
+    if studio.remove_area(asked_about, id, area.trials) != :saved {
       toasts.show("Nothing was removed, since the trials changed in another tab.", kind: :error)
     }
   }

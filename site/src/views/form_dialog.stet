@@ -8,6 +8,8 @@ pub fn refusal(outcome: Outcome, name: Str) -> Text? {
     :saved => none
     :name_taken => names.already_listed(name)
     :outdated => "This has been changed in another tab. Cancel, and open it again."
+    :in_use =>
+      "A trial has used this solvent, so it stays on record. If it has run out, untick “On hand”."
     :needs_yes(_) => "Nothing was saved, since the trials that use it changed in another tab."
   }
 }

@@ -100,7 +100,7 @@ action restart_practice() {
     accept: "Start over",
   )
 
-  if is_sure and not studio.restart_practice(shown) {
+  if is_sure and studio.restart_practice(shown) != :saved {
     toasts.show("It wasn't started over, since the trials changed in another tab.", kind: :error)
   }
 }
@@ -116,7 +116,7 @@ action delete_painting() {
     is_destructive: true,
   )
 
-  if is_sure and not studio.remove_painting(id, shown) {
+  if is_sure and studio.remove_painting(id, shown) != :saved {
     toasts.show("Nothing was deleted, since the trials changed in another tab.", kind: :error)
   }
 }

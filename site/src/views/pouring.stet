@@ -24,7 +24,7 @@ pub view JarSizeField(size: JarSize?) {
     entered = if entry.to_int() is some(number) { JarSize.of(number) } else { none }
     @problem = if entered is none and not entry.is_empty() {
       "The size wasn't changed, since it has to be a whole number from {jar.smallest} to {jar.largest} ml."
-    } else if not studio.set_jar_size(@shown, entered) {
+    } else if studio.set_jar_size(@shown, entered) != :saved {
       "Your size wasn't saved, since it had been changed in another tab."
     } else {
       none

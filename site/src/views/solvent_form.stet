@@ -99,12 +99,8 @@ pub view SolventForm(editing: (SolventId, Solvent)?, on.close) {
   }
 
   fn remove(id: SolventId) {
-    if not studio.remove_solvent(id) {
-      @problem =
-        "A trial has used this solvent, so it stays on record. If it has run out, untick “On hand”."
-    } else {
-      on.close()
-    }
+    @problem = form_dialog.refusal(studio.remove_solvent(id), @name)
+    if @problem is none { on.close() }
   }
 
   <FormDialog

@@ -49,7 +49,7 @@ action give_up() {
     is_destructive: true,
   )
 
-  if is_sure and not studio.erase_set_aside(shown) {
+  if is_sure and studio.erase_set_aside(shown) != :saved {
     toasts.show("Nothing was erased, since those records changed in another tab.", kind: :error)
   }
 }

@@ -87,7 +87,7 @@ fn strike(area: AreaId, position: Int, take shown: List<Trial>) {
     is_destructive: true,
   )
 
-  if is_sure and not studio.strike(asked_about, area, position, shown) {
+  if is_sure and studio.strike(asked_about, area, position, shown) != :saved {
     toasts.show("Nothing was struck, since the trials changed in another tab.", kind: :error)
   }
 }
