@@ -13,11 +13,11 @@ fn saved(tab: BrowserTab) -> Text? { tab.stored(:unsent, "studio") }
 
 fn says_why(tab: BrowserTab) -> Bool { tab.has_text(css("body"), "changed in another tab") }
 
-table Question     | steps: [Str]                             | yes: Str {
-  strike           | ["Strike trial 1"]                       | "Strike it"
-  remove_area      | ["Edit Jug", "Remove area"]              | "Remove it"
-  delete_painting  | ["Paintings", "Delete…"]                 | "Delete it"
-  restart_practice | ["Paintings", "Start the practice over"] | "Start over"
+table Question     | steps: [Str]                             | yes: Str     | refusal: Str {
+  strike           | ["Strike trial 1"]                       | "Strike it"  | "Nothing was struck"
+  remove_area      | ["Edit Jug", "Remove area"]              | "Remove it"  | "Nothing was removed"
+  delete_painting  | ["Paintings", "Delete…"]                 | "Delete it"  | "Nothing was deleted"
+  restart_practice | ["Paintings", "Start the practice over"] | "Start over" | "It wasn't started over"
 }
 
 type TrialChange = record | strike | replace | on_another_color | on_a_new_color
@@ -53,7 +53,8 @@ test "a yes erases nothing if the trials that it would erase have changed, and s
   after = saved(other)
   asking.click(question.yes)
   expect saved(asking) == after
-  expect says_why(asking)
+  expect asking.is_visible("{question.refusal}, since the trials changed in another tab.")
+  expect asking.count(css("dialog")) == 0
 
   for step in question.steps + [question.yes] { asking.click(step) }
   expect saved(asking) != after
@@ -77,7 +78,8 @@ test "a yes to giving up unreadable records doesn't erase others that were set a
   tab.click("Give them up…")
   tab.store(:unsent, "studio.unread", "later trials")
   tab.click("Erase them")
-  expect tab.stored(:unsent, "studio.unread") == "later trials" and says_why(tab)
+  expect tab.stored(:unsent, "studio.unread") == "later trials"
+  expect tab.is_visible("Nothing was erased, since those records changed in another tab.")
 }
 
 // The forms for a solvent and an area have more fields, which open_forms.tests goes through.

@@ -1,11 +1,10 @@
 // Adds a color area, or changes or removes one.
 import colors
 import unicode
-import widgets/dialog
-import widgets/toasts
 import ../rules/names
 import ../rules/painting { Area, AreaId }
 import ../studio
+import ./erasing
 import ./form_dialog { FormDialog }
 
 // New areas take these in turn, so that they can be told apart even if she doesn't pick a color.
@@ -41,19 +40,7 @@ pub view AreaForm(editing: (AreaId, Area)?, on.close) {
   }
 
   fn remove(id: AreaId, take area: Area) {
-    asked_about = studio.painting_id
-    is_sure = await dialog.confirm(
-      "Remove “{area.name}”?",
-      detail: "It has {area.trials.size.with_noun("trial", "trials")}, and the guide will forget what was learned there.",
-      accept: "Remove it",
-      is_destructive: true,
-    )
-
-    if not is_sure { return }
-    on.close()
-    if studio.remove_area(asked_about, id, area.trials) != :saved {
-      toasts.show("Nothing was removed, since the trials changed in another tab.", kind: :error)
-    }
+    if await erasing.ask(:area(id, area)) { await on.close() }
   }
 
   <FormDialog

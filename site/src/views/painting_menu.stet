@@ -1,13 +1,12 @@
 // Switches between paintings, and starts, renames or deletes one.
 import icons { Icon }
 import unicode
-import widgets/dialog
 import widgets/menus
-import widgets/toasts
 import ../collection { PaintingId, practice_id }
 import ../rules/names
 import ../screens
 import ../studio
+import ./erasing
 import ./form_dialog { FormDialog }
 import ./record_file
 
@@ -93,30 +92,11 @@ view TitleForm(renaming: PaintingId?) {
 action restart_practice() {
   skip if running
 
-  shown = copy studio.current
-  is_sure = await dialog.confirm(
-    "Start the practice over?",
-    detail: "Its trials and solvents go back to how they began.",
-    accept: "Start over",
-  )
-
-  if is_sure and studio.restart_practice(shown) != :saved {
-    toasts.show("It wasn't started over, since the trials changed in another tab.", kind: :error)
-  }
+  await erasing.ask(:practice(copy studio.current))
 }
 
 action delete_painting() {
   skip if running
 
-  (id, shown) = (studio.painting_id, copy studio.current)
-  is_sure = await dialog.confirm(
-    "Delete “{shown.title}”?",
-    detail: "All of its trials will be erased from this browser.",
-    accept: "Delete it",
-    is_destructive: true,
-  )
-
-  if is_sure and studio.remove_painting(id, shown) != :saved {
-    toasts.show("Nothing was deleted, since the trials changed in another tab.", kind: :error)
-  }
+  await erasing.ask(:painting(copy studio.current))
 }

@@ -1,9 +1,8 @@
 // Says when the records in this browser aren't all that she has entered.
 import browser
 import router
-import widgets/dialog
-import widgets/toasts
 import ../studio
+import ./erasing
 
 pub view StorageAlerts() {
   task hold_the_tab {
@@ -41,15 +40,5 @@ fn download_unreadable() {
 action give_up() {
   skip if running
 
-  shown = studio.unreadable_text()
-  is_sure = await dialog.confirm(
-    "Erase the records that couldn't be read?",
-    detail: "Someone may be able to recover their trials, if you save them to a file first.",
-    accept: "Erase them",
-    is_destructive: true,
-  )
-
-  if is_sure and studio.erase_set_aside(shown) != :saved {
-    toasts.show("Nothing was erased, since those records changed in another tab.", kind: :error)
-  }
+  await erasing.ask(:unreadable_records(studio.unreadable_text()))
 }

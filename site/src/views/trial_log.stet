@@ -2,13 +2,12 @@
 import fields
 import icons { Icon }
 import extra/data_table { Query }
-import widgets/dialog
-import widgets/toasts
 import ../rules/painting { AreaId }
 import ../rules/shelf { Shelf }
 import ../rules/trial { Trial }
 import ../studio
 import ../wording
+import ./erasing
 
 data Line { number: Int, blend: Text, fd: F64, fp: F64, fh: F64, varnish: Text, paint: Text }
 Line is fields.Fields
@@ -66,28 +65,8 @@ view StrikeButton(area: AreaId, position: Int, trials: [Trial]) {
     class="ghost icon small"
     aria-label="Strike trial {position + 1}"
     data-tip="Strike a mistaken entry"
-    on.click={await strike(area, position, trials.list())}
+    on.click={await erasing.ask(:trial(area, position, trials.list()))}
   >
     <Icon name={icons.eraser}/>
   </button>
-}
-
-fn strike(area: AreaId, position: Int, take shown: List<Trial>) {
-  asked_about = studio.painting_id
-  consequence = if shown[position].moved_paint() {
-    "It moved paint. Once it's struck, the guide may propose that blend here again."
-  } else {
-    "The guide will go on as if it had never been made."
-  }
-
-  is_sure = await dialog.confirm(
-    "Strike trial {position + 1}?",
-    detail: "Do this only if it was entered by mistake. {consequence}",
-    accept: "Strike it",
-    is_destructive: true,
-  )
-
-  if is_sure and studio.strike(asked_about, area, position, shown) != :saved {
-    toasts.show("Nothing was struck, since the trials changed in another tab.", kind: :error)
-  }
 }
