@@ -8,6 +8,7 @@ import ./rules/painting { Painting }
 import ./rules/record
 import ./screens { Screen }
 import ./studio
+import ./studio/unreadable
 import ./views/answers
 import ./views/bench { Bench }
 import ./views/help { Help }
@@ -22,7 +23,7 @@ claim before Painting.strike(_, _, _, _) { dialog.confirm returned true }
 claim before Painting.remove_area(_, _, _) { dialog.confirm returned true }
 claim before Collection.remove(_, _, _) { dialog.confirm returned true }
 claim before Collection.restart_practice(_, _) { dialog.confirm returned true }
-claim before studio.erase_set_aside(_) { dialog.confirm returned true }
+claim before unreadable.erase_set_aside(_) { dialog.confirm returned true }
 
 // Nor does one relabel a trial until she has.
 claim before Painting.correct_solvent(_, _, _, _, agreed) {

@@ -5,6 +5,7 @@ import ../rules/blend { Blend }
 import ../rules/painting { AreaId, Painting }
 import ../rules/trial { PaintResult, Trial, VarnishResult }
 import ../studio
+import ../studio/edits
 import ../wording
 import ./swab { Swab }
 
@@ -23,7 +24,7 @@ pub view Answers(area: AreaId, blend: Blend, color: Color, outcome: Trial?, on.d
     trial = Trial { blend: shown_blend, varnish: @varnish else return, paint: @paint else return }
     roll.stop()
     (@varnish, @paint) = (none, none)
-    if studio.record(shown_area, trial) != :saved {
+    if edits.record(shown_area, trial) != :saved {
       toasts.show("That wasn't recorded, since its area or a solvent has gone.", kind: :error)
     }
 

@@ -4,6 +4,7 @@ import unicode
 import ../rules/names
 import ../rules/painting { Area, AreaId }
 import ../studio
+import ../studio/edits
 import ./erasing
 import ./form_dialog { FormDialog }
 
@@ -30,9 +31,9 @@ pub view AreaForm(editing: (AreaId, Area)?, on.close) {
 
     (new_name, new_color) = (Text(unicode.trim(@name)), @color)
     outcome = if @opened_on is some((id, shown)) {
-      studio.relabel_area(id, shown, new_name, new_color)
+      edits.relabel_area(id, shown, new_name, new_color)
     } else {
-      studio.add_area(new_name, new_color)
+      edits.add_area(new_name, new_color)
     }
 
     @problem = form_dialog.refusal(outcome, new_name)

@@ -6,6 +6,8 @@ import ../guide/assessment { Assessment }
 import ../rules/blend { Blend }
 import ../rules/painting { Area, AreaId }
 import ../studio
+import ../studio/own_blends
+import ../studio/saving
 import ./areas { Areas }
 import ./next_step { NextStep }
 import ./trial_log { TrialLog }
@@ -32,9 +34,9 @@ pub view Bench() {
 }
 
 view Workspace(id: AreaId, area: Area, assessment: Assessment) {
-  live own = studio.own_blend(id)
+  live own = own_blends.get(id)
 
-  fn mix(blend: Blend?) { studio.set_own_blend(id, blend) }
+  fn mix(blend: Blend?) { own_blends.set(id, blend) }
 
   <div class="step">
     <NextStep key={id} id={id} area={area} assessment={assessment} own={@own} on.mix={mix(value)}/>
@@ -47,7 +49,7 @@ view Workspace(id: AreaId, area: Area, assessment: Assessment) {
       forecast={assessment.forecast}
       blend={@own else assessment.advice.blend()}
       truth={if assessment.advice is :recommend(_) | :stop(_) { studio.true_layers } else { none }}
-      is_picking={@own is not none and not studio.is_behind}
+      is_picking={@own is not none and not saving.is_behind}
       on.pick={mix(advice.nearest_open_recipe(studio.shelf, area.trials, value) else return)}
     />
   </div>

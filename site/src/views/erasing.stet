@@ -5,6 +5,8 @@ import ../collection { PaintingId }
 import ../rules/painting { Area, AreaId, Outcome, Painting }
 import ../rules/trial { Trial }
 import ../studio
+import ../studio/edits
+import ../studio/unreadable
 
 // Each case holds what she was shown, since another tab may change it while the question is open.
 pub type Erasure =
@@ -41,11 +43,11 @@ pub fn ask(take erasure: Erasure) -> ignorable Bool {
 
 fn carry_out(erasure: Erasure, painting: PaintingId) -> Outcome {
   match erasure {
-    :trial(area, position, shown) => studio.strike(painting, area, position, shown)
-    :area(id, shown) => studio.remove_area(painting, id, shown.trials)
-    :painting(shown) => studio.remove_painting(painting, shown)
-    :practice(shown) => studio.restart_practice(shown)
-    :unreadable_records(shown) => studio.erase_set_aside(shown)
+    :trial(area, position, shown) => edits.strike(painting, area, position, shown)
+    :area(id, shown) => edits.remove_area(painting, id, shown.trials)
+    :painting(shown) => edits.remove_painting(painting, shown)
+    :practice(shown) => edits.restart_practice(shown)
+    :unreadable_records(shown) => unreadable.erase_set_aside(shown)
   }
 }
 

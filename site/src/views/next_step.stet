@@ -10,6 +10,8 @@ import ../rules/painting { Area, AreaId }
 import ../rules/shelf { Shelf }
 import ../screens
 import ../studio
+import ../studio/edits
+import ../studio/saving
 import ../wording
 import ./answers { Answers }
 import ./border_warnings { BorderWarnings }
@@ -93,7 +95,7 @@ fn settle_label(shelf: Shelf, blend: Blend) -> Text { "Settle for {wording.recip
 view SettleButton(area: AreaId, blend: Blend) {
   // The button passes in the area and the blend that it was drawn with.
   fn settle(shown_area: AreaId, shown_blend: Blend) {
-    if not studio.settle(shown_area, shown_blend) {
+    if not edits.settle(shown_area, shown_blend) {
       toasts.show("You can't settle for that now, after a change in another tab.", kind: :error)
     }
 
@@ -110,7 +112,7 @@ view OwnBlend(area: Area, blend: Blend, on.change: Blend) {
   <Mixer shelf={studio.shelf} blend={blend} on.change={on.change(value)}/>
   if reasons.against_trial(studio.shelf, area.trials, blend) is some(warning) {
     <p class="alert danger" role="alert">{warning}</p>
-  } else if studio.is_behind {
+  } else if saving.is_behind {
     <p class="alert danger" role="alert">
       "This blend may have moved paint in a trial that this tab is missing."
     </p>
@@ -135,7 +137,7 @@ view Questions(id: AreaId, area: Area, assessment: Assessment, blend: Blend, on.
 
 view Recommendation(id: AreaId, area: Area, blend: Blend, is_settled: Bool) {
   fn keep_looking() {
-    studio.keep_looking(id)
+    edits.keep_looking(id)
     Window.focus("next-step")
   }
 

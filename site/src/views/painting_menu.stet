@@ -6,6 +6,7 @@ import ../collection { PaintingId, practice_id }
 import ../rules/names
 import ../screens
 import ../studio
+import ../studio/edits
 import ./erasing
 import ./form_dialog { FormDialog }
 import ./record_file
@@ -60,10 +61,10 @@ view TitleForm(renaming: PaintingId?) {
 
     typed = Text(unicode.trim(@title))
     if renaming is some(id) {
-      @problem = form_dialog.refusal(studio.retitle(id, @opened_on, typed), typed)
+      @problem = form_dialog.refusal(edits.retitle(id, @opened_on, typed), typed)
       if @problem is not none { return }
     } else {
-      studio.begin_painting(typed)
+      edits.begin_painting(typed)
       screens.show(if studio.shelf.on_hand().is_empty() { :solvents } else { :bench })
     }
 

@@ -3,7 +3,7 @@ import unicode
 import ../rules/blend { Blend }
 import ../rules/jar { JarSize, amounts_for }
 import ../rules/shelf { Shelf }
-import ../studio
+import ../studio/edits
 
 // It waits for Enter or for her to leave, or else 1001 would be taken as 100 on the way.
 pub view JarSizeField(size: JarSize?) {
@@ -24,7 +24,7 @@ pub view JarSizeField(size: JarSize?) {
     entered = if entry.to_int() is some(number) { JarSize.of(number) } else { none }
     @problem = if entered is none and not entry.is_empty() {
       "The size wasn't changed, since it has to be a whole number from {jar.smallest} to {jar.largest} ml."
-    } else if studio.set_jar_size(@shown, entered) != :saved {
+    } else if edits.set_jar_size(@shown, entered) != :saved {
       "Your size wasn't saved, since it had been changed in another tab."
     } else {
       none

@@ -4,6 +4,7 @@ import browser
 import uploads
 import ../rules/record { Refusal }
 import ../studio
+import ../studio/edits
 
 // A file that wouldn't open is still better than none, so it's saved, and the result says why not.
 pub fn download() -> Refusal? {
@@ -23,7 +24,7 @@ pub view OpenButton(on.open, on.refuse: Text) {
       return
     }
 
-    studio.adopt_painting(opened)
+    edits.adopt_painting(opened)
     await on.open()
   }
 

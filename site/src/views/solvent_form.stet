@@ -10,6 +10,7 @@ import ../rules/blend { SolventId }
 import ../rules/shelf { Solvent }
 import ../rules/teas { Point, Tenths }
 import ../studio
+import ../studio/edits
 import ../wording
 import ./form_dialog { FormDialog }
 
@@ -42,7 +43,7 @@ fn values_of(place: Point) -> List<Value?> {
 // Asks first if that would relabel any trials. The result is none if she says no.
 fn correct(id: SolventId, take shown: Solvent, take solvent: Solvent) -> Outcome? {
   asked_about = studio.painting_id
-  unasked = studio.correct_solvent(asked_about, id, shown, solvent)
+  unasked = edits.correct_solvent(asked_about, id, shown, solvent)
   :needs_yes(trial_count) = unasked else return unasked
   is_sure = await dialog.confirm(
     "Rename “{shown.name}” to “{solvent.name}”?",
@@ -52,7 +53,7 @@ fn correct(id: SolventId, take shown: Solvent, take solvent: Solvent) -> Outcome
   )
 
   if not is_sure { return none }
-  outcome = studio.correct_solvent(asked_about, id, shown, solvent, agreed: trial_count)
+  outcome = edits.correct_solvent(asked_about, id, shown, solvent, agreed: trial_count)
 
   // The form can't be left to say this, since it goes if its solvent or its painting does.
   if outcome == :outdated {
@@ -91,7 +92,7 @@ pub view SolventForm(editing: (SolventId, Solvent)?, on.close) {
     outcome = if @opened_on is some((id, shown)) {
       await correct(id, shown, solvent) else return
     } else {
-      studio.add_solvent(solvent)
+      edits.add_solvent(solvent)
     }
 
     @problem = form_dialog.refusal(outcome, solvent.name)
@@ -99,7 +100,7 @@ pub view SolventForm(editing: (SolventId, Solvent)?, on.close) {
   }
 
   fn remove(id: SolventId) {
-    @problem = form_dialog.refusal(studio.remove_solvent(id), @name)
+    @problem = form_dialog.refusal(edits.remove_solvent(id), @name)
     if @problem is none { on.close() }
   }
 

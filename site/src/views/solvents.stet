@@ -9,6 +9,7 @@ import ../rules/reference { common_solvents }
 import ../rules/shelf { Solvent }
 import ../screens
 import ../studio
+import ../studio/edits
 import ../wording
 import ./solvent_form { SolventForm }
 
@@ -107,7 +108,7 @@ view OnHand(line: Line) {
     type="checkbox"
     aria-label="{line.name} is on hand"
     checked={line.is_on_hand}
-    on.change={studio.set_on_hand(line.id, checked)}
+    on.change={edits.set_on_hand(line.id, checked)}
   />
 }
 
@@ -123,7 +124,7 @@ view CommonSolvents() {
           class="small"
           aria-label="Add {solvent.name}"
           data-tip={wording.values(solvent.place)}
-          on.click={_ = studio.add_solvent(solvent)}
+          on.click={_ = edits.add_solvent(solvent)}
         >
           "+ {solvent.name}"
         </button>
