@@ -14,7 +14,7 @@ pub type Collection {
   pub readonly own: Map<PaintingId, Painting> = Map(),
   // This is kept beside the paintings, so that no file can say where it came from.
   from_files: List<PaintingId> = [],
-  // Ids are never used twice, so a tab that's behind can't write to the wrong painting.
+  // Ids are never used twice, so a tab that hasn't heard of a deletion can't write to another.
   last_id: PaintingId = practice_id,
 }
   // A painting stays just as it is, unless she changes it, deletes it or starts it over.

@@ -31,20 +31,20 @@ fn saved(tab: BrowserTab) -> Text? { tab.stored(:unsent, "studio") }
 
 test "whatever another tab has edited, a form that was opened before that can't undo it" {
   change = each(Edit.all)
-  behind = open_tab("/")
-  begin_painting(behind, "Harbor")
-  add_area(behind, "Sky")
-  for step in ["Solvents", "Add Acetone", "Add Ethanol", change.screen] { behind.click(step) }
-  behind.click(if change.screen == "Solvents" { "Edit Acetone" } else { "Edit Sky" })
+  late = open_tab("/")
+  begin_painting(late, "Harbor")
+  add_area(late, "Sky")
+  for step in ["Solvents", "Add Acetone", "Add Ethanol", change.screen] { late.click(step) }
+  late.click(if change.screen == "Solvents" { "Edit Acetone" } else { "Edit Sky" })
 
-  ahead = open_tab("/")
-  before = saved(ahead)
-  for step in [change.screen, change.form] { ahead.click(step) }
-  make(ahead, change)
-  after = saved(ahead)
+  other = open_tab("/")
+  before = saved(other)
+  for step in [change.screen, change.form] { other.click(step) }
+  make(other, change)
+  after = saved(other)
   expect after != before
 
-  behind.click(change.save)
-  expect saved(behind) == after
-  expect behind.has_text(css("dialog [role=alert]"), "changed in another tab")
+  late.click(change.save)
+  expect saved(late) == after
+  expect late.has_text(css("dialog [role=alert]"), "changed in another tab")
 }

@@ -226,14 +226,14 @@ test "the Testing card stays in parts" {
   expect text_of(tab, ".next-step") == before and before.contains("3 parts")
 }
 
-test "two tabs share the size, and one that's behind loses no trial by giving it" {
-  (behind, ahead) = (open_report([jug()]), open_tab("/", browser: "twin"))
-  open_file(ahead, record.write(samples.painting_of([jug(later: [clean(ratio(7, 1))])])))
+test "two tabs share the size, and one that hasn't heard yet loses no trial by giving it" {
+  (late, other) = (open_report([jug()]), open_tab("/", browser: "twin"))
+  open_file(other, record.write(samples.painting_of([jug(later: [clean(ratio(7, 1))])])))
   watching = open_tab("/")
   watching.click("Report")
-  behind.store(:unsent, "studio", ahead.stored(:unsent, "studio"), is_heard: false)
-  give_size(behind, "40")
-  for tab in [behind, watching] {
+  late.store(:unsent, "studio", other.stored(:unsent, "studio"), is_heard: false)
+  give_size(late, "40")
+  for tab in [late, watching] {
     expect tab.value("Jar size") == "40" and tab.count(css(".trial-log tbody tr")) == 4
   }
 }

@@ -105,25 +105,25 @@ const older_file = `
 
 // Another tab records 4 : 1, and may settle for it. This one hasn't heard when she settles in it.
 fn settle_late(has_other_settled: Bool) -> BrowserTab {
-  (behind, ahead) = (open_tab("/"), open_tab("/", browser: "twin"))
-  for tab in [behind, ahead] {
+  (late, other) = (open_tab("/"), open_tab("/", browser: "twin"))
+  for tab in [late, other] {
     open_file(tab, older_file)
     tab.click("Testing")
     expect heading(tab) == "Trial 2: try this blend" and recipe_shown(tab) == nine_to_one
   }
 
-  record_own(ahead, "Lifted", 4, ethanol: 1)
-  if has_other_settled { settle_on(ahead, "Sky") }
-  behind.store(:unsent, "studio", ahead.stored(:unsent, "studio"), is_heard: false)
-  behind.click("Settle for 3 Isooctane : 1 Ethanol")
-  expect behind.is_visible("You can't settle for that now, after a change in another tab.")
-  behind.reload()
-  expect behind.texts(css(".trial-log tbody tr > :nth-child(2)"))
+  record_own(other, "Lifted", 4, ethanol: 1)
+  if has_other_settled { settle_on(other, "Sky") }
+  late.store(:unsent, "studio", other.stored(:unsent, "studio"), is_heard: false)
+  late.click("Settle for 3 Isooctane : 1 Ethanol")
+  expect late.is_visible("You can't settle for that now, after a change in another tab.")
+  late.reload()
+  expect late.texts(css(".trial-log tbody tr > :nth-child(2)"))
     == ["3 Isooctane : 1 Ethanol", "4 Isooctane : 1 Ethanol"]
-  behind
+  late
 }
 
-test "settling in a tab that's behind settles on neither blend, and loses no trial" {
+test "settling in a tab that hasn't heard yet settles on neither blend, and loses no trial" {
   tab = settle_late(false)
   expect heading(tab) == "Trial 3: try this blend"
   expect text_of(tab, ".settle") == "Settle for 4 Isooctane : 1 Ethanol"

@@ -108,7 +108,7 @@ pub type Painting {
   // The solvents that a trial names don't change, beyond case and spaces, unless she corrects one.
   claim every method except [correct_solvent] { promises.keeps_names_in_trials(old self, self) }
 
-  // A name that's taken is refused here as well as in its form, whose tab may be behind another.
+  // A name that's taken is refused here as well as in its form, whose tab may not have heard of it.
   claim every method {
     if promises.has_distinct_names(old self) { promises.has_distinct_names(self) }
   }
@@ -220,7 +220,8 @@ pub fn a_second_yes_strikes_nothing(take painting: Painting, area: AreaId, posit
   painting.trials_on(area) == shown[..position] + shown[position + 1..]
 }
 
-// It's added to the others, so a tab that's behind can't undo what she settled for in another.
+// It's added to the others, so it can't undo what she settled for in a tab that this one hasn't
+// heard from yet.
 pub fn Painting.settle(edit self, id: AreaId, blend: Blend) {
   claim every other: Blend {
     @settled_on(id).has(other)
