@@ -3,14 +3,15 @@ import random
 import test_tabs { BrowserTab, css, open_tab, wait }
 import ./rules/record
 import ./rules/samples { clean, color, jug, ratio }
-import ./steps { answer, heading, open_colors, pick_from_menu, recipe_shown, strike, text_of }
+import ./steps {
+  answer, has_no_alert, heading, open_colors, parts, pick_from_menu, recipe_shown, saved,
+  storage_warnings, strike, text_of,
+}
 
 with test_tabs
 
-fn warnings(tab: BrowserTab) -> Text { text_of(tab, "main > [role=alert]") }
-
 fn says_it_is_behind(tab: BrowserTab) -> Bool {
-  warnings(tab).contains("missing another tab's changes")
+  storage_warnings(tab).contains("missing another tab's changes")
 }
 
 // How many trials each color has in a file that's saved from this tab.
@@ -41,7 +42,7 @@ test "a tab that couldn't save doesn't propose a blend that has since moved pain
     == "1 4 Isooctane : 1 Acetone 89.4 6.4 4.2 Lifted Color on swab"
 
   behind.reload()
-  expect warnings(behind) == "" and heading(behind) == "Stop: the regions lie too close"
+  expect has_no_alert(behind) and heading(behind) == "Stop: the regions lie too close"
 }
 
 test "a tab that's behind gives no advice in its Report, or on any other painting" {
@@ -65,11 +66,11 @@ test "a tab that can't save, but has missed nothing, goes on advising and saves 
   tab = open_colors([color("Sky", [])])
   tab.set_storage_full(true)
   answer(tab, "Untouched", "Unchanged")
-  expect warnings(tab).contains("couldn't be saved") and not says_it_is_behind(tab)
+  expect storage_warnings(tab).contains("couldn't be saved") and not says_it_is_behind(tab)
   expect heading(tab) == "Trial 2: try this blend"
   tab.set_storage_full(false)
   answer(tab, "Softened", "Unchanged")
-  expect warnings(tab) == ""
+  expect has_no_alert(tab)
   tab.reload()
   expect tab.texts(css(".mark")) == ["1", "2"]
 }
@@ -93,7 +94,7 @@ test "her own blend stays in a tab that's behind, which says what it can't know,
     == "This blend may have moved paint in a trial that this tab is missing."
   behind.click(css(".zoomable-frame"))
   wait(1s)
-  expect text_of(behind, ".mixer output") == "4 | 1 | 0"
+  expect parts(behind) == "4 | 1 | 0"
 }
 
 test "a tab is no longer behind once the other has undone its change, and it then saves" {
@@ -103,7 +104,7 @@ test "a tab is no longer behind once the other has undone its change, and it the
   strike(ahead, 1)
   expect not says_it_is_behind(behind)
   answer(behind, "Untouched", "Unchanged")
-  expect warnings(behind) == "" and counts_in_file(ahead) == [1, 1]
+  expect has_no_alert(behind) and counts_in_file(ahead) == [1, 1]
 }
 
 test "a tab that has undone its own unsaved change catches up by itself" {
@@ -112,15 +113,15 @@ test "a tab that has undone its own unsaved change catches up by itself" {
   behind.click("Hill")
   strike(behind, 1)
   behind.click("Sky")
-  expect warnings(behind) == "" and heading(behind) == "Stop: the regions lie too close"
+  expect has_no_alert(behind) and heading(behind) == "Stop: the regions lie too close"
   expect counts_in_file(ahead) == [1, 0]
 }
 
 test "a save that a tab didn't hear of counts as missed only if it came after its own failed" {
   ahead = open_colors([color("Sky", []), color("Hill", [])])
-  before = ahead.stored(:unsent, "studio")
+  before = saved(ahead)
   answer(ahead, "Lifted", "Color on swab")
-  after = ahead.stored(:unsent, "studio")
+  after = saved(ahead)
   ahead.close()
 
   tab = open_tab("/")
@@ -135,7 +136,7 @@ test "a save that a tab didn't hear of counts as missed only if it came after it
   }
 
   expect says_it_is_behind(tab) == (unheard_before == 1)
-  expect counts_in_file(tab) == [1 - unheard_before, 2] and tab.stored(:unsent, "studio") == after
+  expect counts_in_file(tab) == [1 - unheard_before, 2] and saved(tab) == after
 }
 
 // Whether each place that can put a blend forward does so, while Sky is untested.
@@ -166,13 +167,13 @@ test "whenever storage is full, a tab advises just while it has all that's saved
   logs = [jug(), color("Sky", []), color("Wall", [clean(ratio(2, 1))]), color("Hill", [])]
   tabs = [open_colors(logs), open_tab("/")]
   for tab in tabs { tab.set_frame_rate(5) }
-  var saved = List<Text>(), held = [Held {}, Held {}]
+  var on_record = List<Text>(), held = [Held {}, Held {}]
   for _ in 0..8 {
     at = rng.below(2)
     (tab, is_full) = (tabs[at], rng.below(3) == 0)
     if rng.below(6) == 0 {
       tab.reload()
-      held[at] = Held { log: saved }
+      held[at] = Held { log: on_record }
     } else {
       varnish = ["Untouched", "Softened"][rng.below(2)]
       for step in ["Hill", "Test a blend of my own"] { tab.click(step) }
@@ -182,9 +183,9 @@ test "whenever storage is full, a tab advises just while it has all that's saved
       held[at].log.push(varnish)
       held[at].is_unsaved = is_full or held[at].has_missed
       if not held[at].is_unsaved {
-        saved = held[at].log
+        on_record = held[at].log
         edit other = held[1 - at]
-        if other.is_unsaved { other.has_missed = true } else { other.log = saved }
+        if other.is_unsaved { other.has_missed = true } else { other.log = on_record }
       }
     }
 
@@ -195,5 +196,5 @@ test "whenever storage is full, a tab advises just while it has all that's saved
     }
   }
 
-  expect hill_log(open_tab("/")) == saved
+  expect hill_log(open_tab("/")) == on_record
 }

@@ -2,23 +2,18 @@
 import test_tabs { BrowserTab, css, open_tab }
 import ./rules/blend { Blend }
 import ./rules/samples { Log, acetone, clean, color, jug, ratio, softened, swelled }
-import ./steps { answer, open_colors, open_file, recipe_shown, record_own, settle_on, text_of }
+import ./steps {
+  answer, open_colors, open_file, open_report, plan_lines, recipe_shown, record_own, settle_on,
+  text_of,
+}
 
 with test_tabs
-
-fn plan_lines(tab: BrowserTab) -> List<Text> { tab.texts(css(".plan :is(h4, p)")) }
 
 fn plan_shown(tab: BrowserTab) -> List<Text> {
   tab.click("Report")
   lines = plan_lines(tab)
   tab.click("Testing")
   lines
-}
-
-fn open_settled(logs: [Log], settled: [Str]) -> BrowserTab {
-  tab = open_colors(logs)
-  for name in settled { settle_on(tab, name) }
-  tab
 }
 
 const no_jar = "There's no jar to mix, since no color has a recommended blend."
@@ -56,21 +51,21 @@ test "a color joins a jar once she has settled there, also after a reload and in
 
 test "with no jar, the plan says so" {
   expect plan_shown(open_colors([])) == [no_jar]
-  tab = open_settled([color("Sky", [clean(ratio(3, 1))])], ["Sky"])
+  tab = open_colors([color("Sky", [clean(ratio(3, 1))])], settled: ["Sky"])
   expect plan_shown(tab) == ["A jar of 3 Isooctane : 1 Ethanol", "Sky: Worked in trial 1."]
   record_own(tab, "Lifted", 6, ethanol: 2, paint: "Swelled")
   expect plan_shown(tab) == [no_jar, "Not cleared: “Sky”"]
 }
 
 test "a jar warns of a color that isn't cleared" {
-  tab = open_settled(
+  tab = open_colors(
     [
       color("Wall", [clean(Blend.neat(acetone))]),
       color("Sky", []),
       jug(),
       color("Cloth", [swelled(clean(ratio(5, 2)))]),
     ],
-    ["Wall"],
+    settled: ["Wall"],
   )
 
   expect plan_shown(tab) == [
@@ -85,8 +80,7 @@ test "a jar warns of a color that isn't cleared" {
 
 test "two colors share a stronger jar in lowest terms, until damage comes near it on one" {
   wall = color("Wall", [softened(ratio(3, 1)), clean(ratio(10, 4))])
-  tab = open_settled([jug(later: [clean(ratio(5, 2))]), wall], ["Wall"])
-  tab.click("Report")
+  tab = open_report([jug(later: [clean(ratio(5, 2))]), wall], settled: ["Wall"])
   expect plan_lines(tab) == [
     "A jar of 5 Isooctane : 2 Ethanol",
     "Jug: Worked in trial 4. It's 2.3 points of fd stronger than this color's recommendation.",
@@ -110,7 +104,7 @@ fn jug_and_wall() -> List<Log> {
 }
 
 test "a blend that's over 5 points stronger than a color needs isn't shared with it" {
-  expect plan_shown(open_settled(jug_and_wall(), ["Wall"])) == [
+  expect plan_shown(open_colors(jug_and_wall(), settled: ["Wall"])) == [
     "A jar of 3 Isooctane : 1 Ethanol",
     "Jug: Worked in trial 3.",
     "A jar of 2 Isooctane : 1 Ethanol",
@@ -120,8 +114,7 @@ test "a blend that's over 5 points stronger than a color needs isn't shared with
 
 test "the plan comes before the colors, with both kinds of warning, in print too" {
   cloth = color("Cloth", [swelled(softened(ratio(4, 1))), clean(ratio(1, 1))])
-  tab = open_settled(jug_and_wall() + [cloth], ["Wall"])
-  tab.click("Report")
+  tab = open_report(jug_and_wall() + [cloth], settled: ["Wall"])
   for is_printing in [false, true] {
     tab.set_printing(is_printing)
     expect tab.texts(css(".report h3")) == ["Cleaning plan", "Jug", "Wall", "Cloth", "Solvents"]
@@ -139,14 +132,14 @@ test "the plan comes before the colors, with both kinds of warning, in print too
 }
 
 test "a color takes the mildest jar that can serve it, though another was picked for it" {
-  tab = open_settled(
+  tab = open_colors(
     [
       jug(later: [clean(ratio(5, 2))]),
       color("Sky", [clean(ratio(3, 1))]),
       color("Wall", [clean(ratio(5, 2))]),
       color("Hill", [clean(ratio(5, 2))]),
     ],
-    ["Sky", "Wall", "Hill"],
+    settled: ["Sky", "Wall", "Hill"],
   )
 
   expect plan_shown(tab) == [
@@ -163,8 +156,7 @@ test "the warning about a milder blend is judged for the jar, and not for the ve
   // Its fd of 82.3 is between those of 3 : 1 and 5 : 2, and it's over 4 points from both.
   between = swelled(clean(samples.mix([(samples.isooctane, 2), (acetone, 1)])))
   wall = color("Wall", [clean(ratio(5, 2))])
-  tab = open_settled([jug(later: [clean(ratio(5, 2)), between]), wall], ["Wall"])
-  tab.click("Report")
+  tab = open_report([jug(later: [clean(ratio(5, 2)), between]), wall], settled: ["Wall"])
   expect text_of(tab, ".plan h4") == "A jar of 5 Isooctane : 2 Ethanol"
   expect text_of(tab, ".plan li:first-child .alert")
     .starts_with("A milder blend moved paint here, in trial 5.")

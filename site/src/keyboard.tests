@@ -8,7 +8,7 @@ import ./rules/samples { acetone, ethanol, isooctane, three_solvents }
 import ./rules/shelf { Shelf }
 import ./rules/teas
 import ./rules/trial { Trial }
-import ./steps { add_area, answer, open_file, text_of }
+import ./steps { add_area, answer, open_file, parts, text_of }
 import ./wording
 
 with test_tabs
@@ -30,10 +30,10 @@ fn work_toward(tab: BrowserTab, shelf: Shelf, blend: Blend) {
   press_if_offered(tab, "Only {shelf.solvent(blend.portions[0].solvent).name}")
   for _ in 0..20 {
     for id, solvent in shelf.solvents {
-      parts =
+      count =
         text_of(tab, "[aria-label='Parts of {solvent.name}']").to_int() else panic("no number")
-      if parts < blend.parts_of(id) { press_if_offered(tab, "More {solvent.name}") }
-      if parts > blend.parts_of(id) { press_if_offered(tab, "Less {solvent.name}") }
+      if count < blend.parts_of(id) { press_if_offered(tab, "More {solvent.name}") }
+      if count > blend.parts_of(id) { press_if_offered(tab, "Less {solvent.name}") }
     }
 
     if is_set_out(tab, shelf, blend) { return }
@@ -90,7 +90,7 @@ test "a solvent that mixes with none of the others can be tested neat" {
   var shelf = three_solvents()
   for other in [isooctane, acetone] { keep_apart(edit shelf, ethanol, other) }
   tab = open_mixer(shelf)
-  expect text_of(tab, ".mixer output") == "4 | 1 | 0"
+  expect parts(tab) == "4 | 1 | 0"
   work_toward(tab, shelf, Blend.neat(ethanol))
   expect is_set_out(tab, shelf, Blend.neat(ethanol))
 }

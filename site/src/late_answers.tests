@@ -3,13 +3,11 @@
 import test_tabs { BrowserTab, css, open_tab }
 import ./rules/samples { clean, color, jug, ratio }
 import ./steps {
-  add_area, answer, begin_harbor, delete_painting, open_colors, open_harbor, pick_from_menu, strike,
-  text_of,
+  add_area, answer, begin_harbor, delete_painting, open_colors, open_harbor, pick_from_menu, saved,
+  strike, text_of,
 }
 
 with test_tabs
-
-fn saved(tab: BrowserTab) -> Text? { tab.stored(:unsent, "studio") }
 
 fn says_why(tab: BrowserTab) -> Bool { tab.has_text(css("body"), "changed in another tab") }
 

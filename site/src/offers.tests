@@ -6,7 +6,7 @@ import ./rules/samples {
   Log, acetone, clean, color, ethanol, harmful, inert, isooctane, jug, mix, ratio, swelled,
 }
 import ./steps {
-  answer, heading, open_colors, recipe_shown, record_own, settle_on, strike, text_of,
+  answer, heading, open_colors, parts, recipe_shown, record_own, settle_on, strike, text_of,
 }
 
 with test_tabs
@@ -26,7 +26,7 @@ test "an untested color keeps its proposal, and one click puts the offer on its 
     == "3 Isooctane : 1 Ethanol is recommended on “Jug”. That doesn't clear “Sky”, which needs its own trial."
 
   tab.click("Try 3 Isooctane : 1 Ethanol first")
-  expect heading(tab) == "Trial 1: your own blend" and text_of(tab, ".mixer output") == "3 | 0 | 1"
+  expect heading(tab) == "Trial 1: your own blend" and parts(tab) == "3 | 0 | 1"
   answer(tab, "Lifted", "Unchanged")
   expect has_proposal_alone(tab) and recipe_shown(tab) == "9 parts Isooctane | 1 part Ethanol"
 }
@@ -143,13 +143,13 @@ test "a taken offer warns while the logs call for it, though a milder blend is n
   tab = take_offer_on_sky()
   settle_on(tab, "Wall")
   tab.click("Sky")
-  expect text_of(tab, ".mixer output") == "3 | 0 | 1" and kept_off(tab) == [off_cloth]
+  expect parts(tab) == "3 | 0 | 1" and kept_off(tab) == [off_cloth]
   tab.reload()
-  expect text_of(tab, ".mixer output") == "3 | 0 | 1" and kept_off(tab) == [off_cloth]
+  expect parts(tab) == "3 | 0 | 1" and kept_off(tab) == [off_cloth]
   tab.click("Cloth")
   strike(tab, 1)
   tab.click("Sky")
-  expect text_of(tab, ".mixer output") == "3 | 0 | 1" and kept_off(tab).is_empty()
+  expect parts(tab) == "3 | 0 | 1" and kept_off(tab).is_empty()
 }
 
 test "a taken offer warns of the color that recommended it, once it has moved paint there" {
@@ -206,7 +206,7 @@ test "whatever happens on the other colors, what a taken offer says of them is t
       }
     }
 
-    expect text_of(tab, ".mixer output") == "3 | 0 | 1"
+    expect parts(tab) == "3 | 0 | 1"
     for (name, near_damage) in logs {
       expect tab.has_text(css(".next-step"), "Keep it off “{name}”") == near_damage.has(true)
       if text_of(tab, ".offer > p:first-child").contains("“{name}”") {

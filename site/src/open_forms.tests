@@ -1,6 +1,6 @@
 // A form holds a copy of what it edits, and another tab may change the original meanwhile.
 import test_tabs { BrowserTab, css, open_tab }
-import ./steps { add_area, begin_painting }
+import ./steps { add_area, begin_painting, saved }
 
 with test_tabs
 
@@ -26,8 +26,6 @@ fn make(tab: BrowserTab, change: Edit) {
 
   tab.click(change.save)
 }
-
-fn saved(tab: BrowserTab) -> Text? { tab.stored(:unsent, "studio") }
 
 test "whatever another tab has edited, a form that was opened before that can't undo it" {
   change = each(Edit.all)

@@ -1,13 +1,11 @@
 import test_tabs { BrowserTab, css, open_tab, wait }
 import ./rules/samples { clean, color, ratio, swelled }
 import ./steps {
-  add_area, answer, begin_painting, clear_area, heading, open_colors, pick_from_menu, recipe_shown,
-  set_out, text_of,
+  add_area, answer, begin_painting, clear_area, heading, open_colors, parts, pick_from_menu,
+  recipe_shown, set_out, text_of,
 }
 
 with test_tabs
-
-fn parts(tab: BrowserTab) -> Text { text_of(tab, ".mixer output") }
 
 test "her own blend starts from the proposal, and is recorded as she mixed it" {
   tab = open_tab("/")

@@ -3,18 +3,12 @@ import test_tabs { BrowserTab, css, open_tab }
 import ./rules/blend { Blend }
 import ./rules/record
 import ./rules/samples { Log, acetone, clean, color, ethanol, isooctane, jug, mix, ratio, swelled }
-import ./steps { amounts, begin_painting, give_size, open_colors, open_file, settle_on, text_of }
-
-with test_tabs
-
-fn open_report(logs: [Log], settled: [Str] = []) -> BrowserTab {
-  tab = open_colors(logs)
-  for name in settled { settle_on(tab, name) }
-  tab.click("Report")
-  tab
+import ./steps {
+  amounts, begin_painting, give_size, open_colors, open_file, open_report, plan_lines, saved,
+  settle_on, text_of,
 }
 
-fn plan_lines(tab: BrowserTab) -> List<Text> { tab.texts(css(".plan :is(h4, p, .amounts li)")) }
+with test_tabs
 
 const jug_in_40 = "30 ml of Isooctane | 10 ml of Ethanol | 40 ml in all"
 
@@ -153,7 +147,7 @@ test "a new painting has no size, and leaves the last one's alone" {
 test "a record that the browser held before there were sizes has none" {
   tab = open_report([jug()])
   give_size(tab, "40")
-  stored = tab.stored(:unsent, "studio") else panic("it has saved")
+  stored = saved(tab) else panic("it has saved")
   older = stored.replace(`,"jar_size":40`, "").replace(`,"jar_size":null`, "")
   expect not older.contains("jar_size")
   tab.store(:unsent, "studio", older)
@@ -231,7 +225,7 @@ test "two tabs share the size, and one that hasn't heard yet loses no trial by g
   open_file(other, record.write(samples.painting_of([jug(later: [clean(ratio(7, 1))])])))
   watching = open_tab("/")
   watching.click("Report")
-  late.store(:unsent, "studio", other.stored(:unsent, "studio"), is_heard: false)
+  late.store(:unsent, "studio", saved(other), is_heard: false)
   give_size(late, "40")
   for tab in [late, watching] {
     expect tab.value("Jar size") == "40" and tab.count(css(".trial-log tbody tr")) == 4

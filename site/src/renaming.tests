@@ -1,6 +1,8 @@
 // A solvent's new name relabels every trial that has used it, so it needs her yes.
 import test_tabs { BrowserTab, css, open_tab }
-import ./steps { add_area, answer, begin_painting, fill_in, pick_from_menu, record_own, text_of }
+import ./steps {
+  add_area, answer, begin_painting, fill_in, pick_from_menu, record_own, saved, shelf_rows, text_of,
+}
 
 with test_tabs
 
@@ -32,10 +34,6 @@ test "saving Ethanol as Methanol isn't enough to recommend a blend that was neve
 
 fn question(tab: BrowserTab) -> Text { text_of(tab, "dialog[role=alertdialog]") }
 
-fn saved(tab: BrowserTab) -> Text? { tab.stored(:unsent, "studio") }
-
-fn shelf_of(tab: BrowserTab) -> List<Text> { tab.texts(css(".solvents tbody tr")) }
-
 fn rename(tab: BrowserTab, from: Str, to: Str) {
   tab.click("Edit {from}")
   tab.type("Name", to)
@@ -60,7 +58,7 @@ test "the question gives both names and every area's trials, and a no leaves the
   expect ["Name", "Dispersion, fd", "Polar, fp", "H-bonding, fh"].map(it => tab.value(it))
     == ["Methanol", "30", "22", "48"]
   tab.click("Cancel")
-  expect shelf_of(tab)[2] == "Ethanol 36 18 46"
+  expect shelf_rows(tab)[2] == "Ethanol 36 18 46"
   expect verdict(tab) == "Use 3 Isooctane : 1 Ethanol"
 }
 
@@ -81,7 +79,7 @@ test "a yes saves the whole form" {
   tab.click(css("[role=option]"))
   fill_in(tab, "Methanol", "30", "22", "48")
   tab.click("Rename it")
-  expect shelf_of(tab)[2] == "Methanol won't mix with Acetone 30 22 48"
+  expect shelf_rows(tab)[2] == "Methanol won't mix with Acetone 30 22 48"
 }
 
 test "nothing is asked about case, spaces, values or a solvent that no trial has used" {
@@ -91,7 +89,7 @@ test "nothing is asked about case, spaces, values or a solvent that no trial has
   tab.click("Edit Ethanol")
   fill_in(tab, " Ethanol ", "35", "19", "46")
   expect tab.count(css("dialog")) == 0
-  expect shelf_of(tab) == ["ISOOCTANE 100 0 0", "Propanone 47 32 21", "Ethanol 35 19 46"]
+  expect shelf_rows(tab) == ["ISOOCTANE 100 0 0", "Propanone 47 32 21", "Ethanol 35 19 46"]
 }
 
 test "a yes doesn't relabel a trial that was recorded since, until she's asked about that too" {
@@ -102,7 +100,7 @@ test "a yes doesn't relabel a trial that was recorded since, until she's asked a
   tab.click("Rename it")
   expect text_of(tab, "dialog [role=alert]")
     == "Nothing was saved, since the trials that use it changed in another tab."
-  expect shelf_of(tab)[2] == "Ethanol 36 18 46"
+  expect shelf_rows(tab)[2] == "Ethanol 36 18 46"
   other.click("Report")
   expect other.texts(css(".trial-log tbody tr > :nth-child(2)"))
     == [5, 4, 3, 2, 4].map(parts => "{parts} Isooctane : 1 Ethanol")
@@ -110,7 +108,7 @@ test "a yes doesn't relabel a trial that was recorded since, until she's asked a
   tab.click("Save solvent")
   expect question(tab).contains("relabel 5 trials,")
   tab.click("Rename it")
-  expect shelf_of(tab)[2] == "Methanol 36 18 46"
+  expect shelf_rows(tab)[2] == "Methanol 36 18 46"
 }
 
 type Meanwhile = strike | correct | run_out | remove_solvent | delete_painting

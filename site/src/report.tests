@@ -2,7 +2,7 @@ import test_tabs { css, open_tab }
 import ./rules/record
 import ./rules/samples { jug }
 import ./steps {
-  add_area, answer, begin_painting, clear_area, heading, open_colors, open_file, text_of,
+  add_area, answer, begin_painting, clear_area, heading, open_colors, open_file, saved, text_of,
 }
 
 with test_tabs
@@ -72,7 +72,7 @@ test "a damaged or ambiguous file is refused with its reason, and adds no painti
   answer(tab, "Lifted", "Color on swab")
   tab.click("Report")
   tab.click("Save to a file")
-  saved = tab.downloads()[0].body
+  file = tab.downloads()[0].body
   for (from, to, reason) in [
     (`"trials":[{`, `"trails":[{`, "it's damaged"),
     (`"on_swab"}]`, `"on_swab"}],"trials":[]`, "it's damaged"),
@@ -80,20 +80,20 @@ test "a damaged or ambiguous file is refused with its reason, and adds no painti
     ("Ethanol", "acetone", "with the same name"),
     (`"solvent":1`, `"solvent":2`, "lists one solvent twice"),
   ] {
-    open_file(tab, saved.replace(from, to))
+    open_file(tab, file.replace(from, to))
     expect tab.has_text(css("dialog [role=alert]"), reason)
     tab.click("Cancel")
   }
 
   expect text_of(tab, ".painting-menu") == "Practice painting"
-  open_file(tab, saved)
+  open_file(tab, file)
   expect text_of(tab, ".painting-menu") == "Still Life with Lemons"
 }
 
 test "she's told as she saves a file that it won't open, if the browser's record is ambiguous" {
   tab = open_tab("/")
   answer(tab, "Lifted", "Color on swab")
-  stored = tab.stored(:unsent, "studio") else panic("it has saved")
+  stored = saved(tab) else panic("it has saved")
   tab.store(:unsent, "studio", stored.replace("Ethanol", "acetone"))
   tab.click("Report")
   tab.click("Save to a file")
@@ -111,7 +111,7 @@ test "whatever the browser holds, its file opens unless she was told why it woul
 
   tab = open_tab("/")
   answer(tab, "Lifted", "Color on swab")
-  stored = tab.stored(:unsent, "studio") else panic("it has saved")
+  stored = saved(tab) else panic("it has saved")
   tab.store(:unsent, "studio", stored.replace(from, to))
   tab.click("Report")
   tab.click("Save to a file")
@@ -142,6 +142,6 @@ test "names that run from right to left are saved just as she typed them" {
   }
 
   for step in ["Report", "Save to a file"] { tab.click(step) }
-  saved = record.parse(tab.downloads()[0].text())
-  expect saved.shelf.solvents.map((_, it) => it.name) == [mild, "Acetone", strong]
+  opened = record.parse(tab.downloads()[0].text())
+  expect opened.shelf.solvents.map((_, it) => it.name) == [mild, "Acetone", strong]
 }

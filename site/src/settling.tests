@@ -2,7 +2,7 @@
 import test_tabs { BrowserTab, css, open_tab }
 import ./rules/samples { clean, color, jug, ratio, softened, swelled }
 import ./steps {
-  heading, open_colors, open_file, recipe_shown, record_own, settle_on, strike, text_of,
+  heading, open_colors, open_file, recipe_shown, record_own, saved, settle_on, strike, text_of,
 }
 
 with test_tabs
@@ -114,7 +114,7 @@ fn settle_late(has_other_settled: Bool) -> BrowserTab {
 
   record_own(other, "Lifted", 4, ethanol: 1)
   if has_other_settled { settle_on(other, "Sky") }
-  late.store(:unsent, "studio", other.stored(:unsent, "studio"), is_heard: false)
+  late.store(:unsent, "studio", saved(other), is_heard: false)
   late.click("Settle for 3 Isooctane : 1 Ethanol")
   expect late.is_visible("You can't settle for that now, after a change in another tab.")
   late.reload()
@@ -135,7 +135,7 @@ test "nor does it undo what she settled for in the other tab" {
 
 test "a record that the browser held before she could settle opens with nothing settled" {
   tab = open_colors([color("Sky", [clean(ratio(3, 1))])])
-  stored = tab.stored(:unsent, "studio") else panic("it has saved")
+  stored = saved(tab) else panic("it has saved")
   expect stored.contains(`,"settled_for":[]`)
   tab.store(:unsent, "studio", stored.replace(`,"settled_for":[]`, ""))
   tab.reload()

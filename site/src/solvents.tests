@@ -1,7 +1,7 @@
 import test_tabs { BrowserTab, css, open_tab }
 import ./steps {
   add_area, answer, begin_painting, clear_area, fill_in, heading, pick_from_menu, recipe_shown,
-  text_of,
+  shelf_rows, text_of,
 }
 
 with test_tabs
@@ -11,8 +11,6 @@ fn open_shelf() -> BrowserTab {
   tab.click("Solvents")
   tab
 }
-
-fn rows(tab: BrowserTab) -> List<Text> { tab.texts(css(".solvents tbody tr")) }
 
 test "a first painting opens on its empty shelf, and a later one inherits that shelf" {
   tab = open_tab("/")
@@ -28,7 +26,7 @@ test "a first painting opens on its empty shelf, and a later one inherits that s
 
   begin_painting(tab, "Portrait")
   tab.click("Solvents")
-  expect rows(tab) == ["White spirit 90 4 6", "Shellsol A 88.5 2 9.5"]
+  expect shelf_rows(tab) == ["White spirit 90 4 6", "Shellsol A 88.5 2 9.5"]
   expect tab.count("Add White spirit") == 0 and tab.count("Add Acetone") == 1
 }
 
@@ -45,7 +43,7 @@ test "values that don't make a place on the triangle are explained" {
   fill_in(tab, "acetone", "47", "32", "21")
   expect tab.is_visible("“Acetone” is already on the list.")
   tab.click("Cancel")
-  expect rows(tab).size == 3
+  expect shelf_rows(tab).size == 3
 }
 
 test "Hansen parameters are turned into Teas fractions" {
@@ -55,7 +53,7 @@ test "Hansen parameters are turned into Teas fractions" {
   fill_in(tab, "Toluene", "18", "1.4", "2")
 
   // Each is divided by their total of 21.4.
-  expect rows(tab)[3] == "Toluene 84.1 6.5 9.3"
+  expect shelf_rows(tab)[3] == "Toluene 84.1 6.5 9.3"
 }
 
 test "a solvent that runs out leaves the proposals, and withdraws a recommendation" {
@@ -99,7 +97,7 @@ test "a form that was left open doesn't undo what another tab has said won't mix
 test "solvents that won't mix are kept apart, until that's undone from either of them" {
   tab = open_shelf()
   keep_apart(tab, "Acetone", "Isooctane")
-  expect rows(tab)[0] == "Isooctane won't mix with Acetone 100 0 0"
+  expect shelf_rows(tab)[0] == "Isooctane won't mix with Acetone 100 0 0"
   tab.click("Go to testing")
   expect not recipe_shown(tab).contains("Acetone")
 
@@ -107,7 +105,7 @@ test "solvents that won't mix are kept apart, until that's undone from either of
   tab.click("Edit Isooctane")
   tab.click(css(".chip-remove"))
   tab.click("Save solvent")
-  expect rows(tab)[..2] == ["Isooctane 100 0 0", "Acetone 47 32 21"]
+  expect shelf_rows(tab)[..2] == ["Isooctane 100 0 0", "Acetone 47 32 21"]
 }
 
 test "a solvent that a trial has used can't be removed, and an unused one can" {
@@ -120,7 +118,7 @@ test "a solvent that a trial has used can't be removed, and an unused one can" {
   tab.click("Cancel")
   tab.click("Edit Ethanol")
   tab.click("Remove solvent")
-  expect rows(tab) == ["Isooctane 100 0 0", "Acetone 47 32 21"]
+  expect shelf_rows(tab) == ["Isooctane 100 0 0", "Acetone 47 32 21"]
 }
 
 test "when her only solvent does nothing, adding another reopens the area" {
@@ -157,5 +155,5 @@ test "a double click on a common solvent adds only that one" {
   // The new row pushes the first line of buttons down to where the second was.
   expect tab.bounding_box("Add Isopropanol").y > tab.bounding_box("Add White spirit").y
   tab.double_click("Add Isopropanol")
-  expect rows(tab)[3..] == ["Isopropanol 41 18 41"]
+  expect shelf_rows(tab)[3..] == ["Isopropanol 41 18 41"]
 }

@@ -78,10 +78,17 @@ pub fn open_file(tab: BrowserTab, contents: [u8]) {
 }
 
 // A painting with just these colors, and a shelf of Isooctane, Acetone and Ethanol.
-pub fn open_colors(logs: [Log]) -> BrowserTab {
+pub fn open_colors(logs: [Log], settled: [Str] = []) -> BrowserTab {
   tab = open_tab("/")
   open_file(tab, record.write(painting_of(logs)))
   tab.click("Testing")
+  for name in settled { settle_on(tab, name) }
+  tab
+}
+
+pub fn open_report(logs: [Log], settled: [Str] = []) -> BrowserTab {
+  tab = open_colors(logs, settled: settled)
+  tab.click("Report")
   tab
 }
 
@@ -122,6 +129,21 @@ pub fn heading(tab: BrowserTab) -> Text { text_of(tab, ".next-step h2") }
 
 pub fn recipe_shown(tab: BrowserTab) -> Text { text_of(tab, ".next-step .recipe li") }
 
+// The parts of each solvent in her own blend.
+pub fn parts(tab: BrowserTab) -> Text { text_of(tab, ".mixer output") }
+
+pub fn shelf_rows(tab: BrowserTab) -> List<Text> { tab.texts(css(".solvents tbody tr")) }
+
+pub fn plan_lines(tab: BrowserTab) -> List<Text> { tab.texts(css(".plan :is(h4, p, .amounts li)")) }
+
 pub fn amounts(tab: BrowserTab) -> Text { text_of(tab, ".amounts li") }
+
+// The warnings at the top of every screen.
+pub fn storage_warnings(tab: BrowserTab) -> Text { text_of(tab, "main > [role=alert]") }
+
+pub fn has_no_alert(tab: BrowserTab) -> Bool { text_of(tab, "[role=alert]") == "" }
+
+// The text that the browser holds for all of the paintings.
+pub fn saved(tab: BrowserTab) -> Text? { tab.stored(:unsent, "studio") }
 
 pub fn number(text: Text?) -> F64 { text?.to_float() else panic("that's not a number") }

@@ -1,11 +1,12 @@
 // If the browser loses her records or won't take them, she has to be told for as long as it
 // matters.
 import test_tabs { BrowserTab, css, open_tab }
-import ./steps { add_area, answer, begin_painting, open_harbor, pick_from_menu, text_of }
+import ./steps {
+  add_area, answer, begin_painting, has_no_alert, open_harbor, pick_from_menu, saved,
+  storage_warnings, text_of,
+}
 
 with test_tabs
-
-fn warnings(tab: BrowserTab) -> Text { text_of(tab, "[role=alert]") }
 
 type Change = record | strike | add_area | add_solvent | run_out | begin_painting | delete_painting
 
@@ -34,19 +35,19 @@ test "whatever wasn't saved, every screen says so until a later save has caught 
   if tab.is_visible("Dismiss") { tab.click("Dismiss") }
   for screen in ["Solvents", "Report", "Testing"] {
     tab.click(screen)
-    expect warnings(tab).contains("couldn't be saved")
+    expect storage_warnings(tab).contains("couldn't be saved")
   }
 
   tab.set_storage_full(false)
   begin_painting(tab, "Study")
-  expect warnings(tab) == ""
+  expect has_no_alert(tab)
   tab.reload()
   expect tab.browser_messages().is_empty()
 }
 
 // Returns the text that the browser now holds.
 fn garble(tab: BrowserTab) -> Text {
-  garbled = (tab.stored(:unsent, "studio") else panic("it has saved")).replace("untouched", "?")
+  garbled = (saved(tab) else panic("it has saved")).replace("untouched", "?")
   tab.store(:unsent, "studio", garbled)
   tab.reload()
   garbled
@@ -56,7 +57,7 @@ test "the warning about unreadable records is still there once she has begun the
   tab = open_harbor()
   _ = garble(tab)
   begin_painting(tab, "Harbor")
-  expect warnings(tab).contains("couldn't be read")
+  expect storage_warnings(tab).contains("couldn't be read")
 }
 
 type Step = practice | begin_again | reload
@@ -74,17 +75,17 @@ test "whatever follows, unreadable records are warned of and can be had, until s
       :reload => tab.reload()
     }
 
-    expect warnings(tab).contains("couldn't be read")
+    expect storage_warnings(tab).contains("couldn't be read")
     tab.click("Save them to a file")
     expect tab.downloads().last()?.body == garbled.bytes.list()
   }
 
   begin_painting(tab, "Study")
   for step in ["Give them up…", "Cancel"] { tab.click(step) }
-  expect warnings(tab).contains("couldn't be read")
+  expect storage_warnings(tab).contains("couldn't be read")
   for step in ["Give them up…", "Erase them"] { tab.click(step) }
   tab.reload()
-  expect warnings(tab) == "" and text_of(tab, ".painting-menu") == "Study"
+  expect has_no_alert(tab) and text_of(tab, ".painting-menu") == "Study"
 }
 
 test "a trial that couldn't be saved is warned of, even if an earlier warning was dismissed" {
@@ -93,7 +94,7 @@ test "a trial that couldn't be saved is warned of, even if an earlier warning wa
   answer(tab, "Untouched", "Unchanged")
   if tab.is_visible("Dismiss") { tab.click("Dismiss") }
   answer(tab, "Lifted", "Swelled")
-  expect warnings(tab).contains("couldn't be saved")
+  expect storage_warnings(tab).contains("couldn't be saved")
   tab.reload()
   expect tab.browser_messages() == ["Leave site?"]
 }

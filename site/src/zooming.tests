@@ -2,13 +2,11 @@
 import random { Rng }
 import test_tabs { BrowserTab, css, wait }
 import ./rules/samples { color, jug }
-import ./steps { open_colors, text_of }
+import ./steps { open_colors, parts, text_of }
 
 with test_tabs
 
 fn chart() -> Text { css(".zoomable-frame") }
-
-fn parts(tab: BrowserTab) -> Text { text_of(tab, ".mixer output") }
 
 fn is_zoomed(tab: BrowserTab) -> Bool { tab.count(css(".key.zoomed")) == 1 }
 
