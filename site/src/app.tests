@@ -1,5 +1,7 @@
 import test_tabs { css, open_tab, wait }
-import ./steps { amounts, answer, clear_area, give_size, heading, number, recipe_shown, text_of }
+import ./steps {
+  amounts, answer, clear_area, give_size, heading, number, recipe_shown, strike, text_of,
+}
 
 with test_tabs
 
@@ -158,8 +160,7 @@ test "striking a trial that moved paint asks first, and says what may follow" {
   tab.click("Cancel")
   expect tab.count(css(".mark")) == 2
 
-  tab.click("Strike trial 2")
-  tab.click("Strike it")
+  strike(tab, 2)
   expect tab.texts(css(".mark")) == ["1"]
   expect recipe_shown(tab) == "2 parts Isooctane | 1 part Ethanol"
 }

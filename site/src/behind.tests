@@ -4,8 +4,8 @@ import test_tabs { BrowserTab, css, open_tab, wait }
 import ./rules/record
 import ./rules/samples { clean, color, jug, ratio }
 import ./steps {
-  answer, has_no_alert, heading, open_colors, parts, pick_from_menu, recipe_shown, saved,
-  storage_warnings, strike, text_of,
+  answer, has_no_alert, heading, open_colors, parts, pick_from_menu, recipe_shown, save_to_a_file,
+  saved, storage_warnings, strike, text_of,
 }
 
 with test_tabs
@@ -16,21 +16,32 @@ fn says_it_is_behind(tab: BrowserTab) -> Bool {
 
 // How many trials each color has in a file that's saved from this tab.
 fn counts_in_file(tab: BrowserTab) -> List<Int> {
-  for step in ["Report", "Save to a file", "Testing"] { tab.click(step) }
-  file = tab.downloads().last() else panic("it has just saved one")
-  record.parse(file.text()).areas.map((_, area) => area.trials.size)
+  text = save_to_a_file(tab).utf8() else panic("a record is text")
+  tab.click("Testing")
+  record.parse(text).areas.map((_, area) => area.trials.size)
+}
+
+// There's room again afterward.
+fn record_while_full(tab: BrowserTab) {
+  tab.set_storage_full(true)
+  answer(tab, "Untouched", "Unchanged")
+  tab.set_storage_full(false)
+}
+
+// It's on Sky, and has a trial on Hill that it couldn't save. There's room again.
+fn open_unsaved() -> BrowserTab {
+  tab = open_colors([color("Sky", []), color("Hill", [])])
+  tab.click("Hill")
+  record_while_full(tab)
+  tab.click("Sky")
+  tab
 }
 
 test "a tab that couldn't save doesn't propose a blend that has since moved paint in another" {
-  (behind, ahead) = (open_colors([color("Sky", []), color("Hill", [])]), open_tab("/"))
-  behind.set_storage_full(true)
-  behind.click("Hill")
-  answer(behind, "Untouched", "Unchanged")
-  behind.set_storage_full(false)
+  (behind, ahead) = (open_unsaved(), open_tab("/"))
   expect recipe_shown(ahead) == "4 parts Isooctane | 1 part Acetone"
   answer(ahead, "Lifted", "Color on swab")
 
-  behind.click("Sky")
   expect recipe_shown(behind) == ""
   expect says_it_is_behind(behind) and counts_in_file(behind) == [0, 1]
 
@@ -47,10 +58,8 @@ test "a tab that couldn't save doesn't propose a blend that has since moved pain
 
 test "a tab that's behind gives no advice in its Report, or on any other painting" {
   (behind, ahead) = (open_colors([jug(), color("Sky", [])]), open_tab("/"))
-  behind.set_storage_full(true)
   behind.click("Sky")
-  answer(behind, "Untouched", "Unchanged")
-  behind.set_storage_full(false)
+  record_while_full(behind)
   for step in ["Solvents", "Add Xylene"] { ahead.click(step) }
 
   behind.click("Report")
@@ -73,17 +82,6 @@ test "a tab that can't save, but has missed nothing, goes on advising and saves 
   expect has_no_alert(tab)
   tab.reload()
   expect tab.texts(css(".mark")) == ["1", "2"]
-}
-
-// It's on Sky, and has a trial on Hill that it couldn't save. There's room again.
-fn open_unsaved() -> BrowserTab {
-  tab = open_colors([color("Sky", []), color("Hill", [])])
-  tab.set_storage_full(true)
-  tab.click("Hill")
-  answer(tab, "Untouched", "Unchanged")
-  tab.set_storage_full(false)
-  tab.click("Sky")
-  tab
 }
 
 test "her own blend stays in a tab that's behind, which says what it can't know, and picks none" {
@@ -130,9 +128,7 @@ test "a save that a tab didn't hear of counts as missed only if it came after it
   unheard_before = each(0, 1)
   for trial in 0..2 {
     if trial == unheard_before { tab.store(:unsent, "studio", after, is_heard: false) }
-    tab.set_storage_full(true)
-    answer(tab, "Untouched", "Unchanged")
-    tab.set_storage_full(false)
+    record_while_full(tab)
   }
 
   expect says_it_is_behind(tab) == (unheard_before == 1)

@@ -3,8 +3,8 @@ import test_tabs { BrowserTab, css, open_tab }
 import ./rules/blend { Blend }
 import ./rules/samples { Log, acetone, clean, color, jug, ratio, softened, swelled }
 import ./steps {
-  answer, open_colors, open_file, open_report, plan_lines, recipe_shown, record_own, settle_on,
-  text_of,
+  answer, open_colors, open_file, open_report, plan_lines, recipe_shown, record_own, save_to_a_file,
+  settle_on, text_of,
 }
 
 with test_tabs
@@ -40,9 +40,9 @@ test "a color joins a jar once she has settled there, also after a reload and in
   tab.reload()
   expect plan_shown(tab) == both
 
-  for step in ["Report", "Save to a file", "Testing"] { tab.click(step) }
   laptop = open_tab("/", browser: "laptop")
-  open_file(laptop, tab.downloads()[0].body)
+  open_file(laptop, save_to_a_file(tab))
+  tab.click("Testing")
   expect plan_shown(laptop) == both
 
   tab.click("Keep looking")

@@ -6,18 +6,19 @@ import ./collection { Collection, practice_id }
 import ./practice/still_life { Subject }
 import ./rules/samples { clean, ethanol, harmful, inert, isooctane, mix }
 import ./rules/trial { Trial }
-import ./steps { add_area, answer, begin_painting, heading, recipe_shown, record_own, text_of }
+import ./steps {
+  add_area, answer, begin_harbor, heading, keep_apart, recipe_shown, record_own, strike, text_of,
+}
 
 with test_tabs
 
 // Her only other solvent is Acetone, which won't mix with it.
 fn open_after_idle_isooctane() -> BrowserTab {
   tab = open_tab("/")
-  begin_painting(tab, "Harbor")
-  add_area(tab, "Sky")
-  for step in ["Add solvents", "Add Isooctane", "Add Acetone", "Edit Acetone"] { tab.click(step) }
-  tab.type("Won't mix with", "Iso")
-  for step in [css("[role=option]"), "Save solvent", "Go to testing"] { tab.click(step) }
+  begin_harbor(tab)
+  for step in ["Add solvents", "Add Isooctane", "Add Acetone"] { tab.click(step) }
+  keep_apart(tab, "Acetone", "Isooctane")
+  tab.click("Go to testing")
   expect recipe_shown(tab) == "1 part Isooctane"
   answer(tab, "Untouched", "Unchanged")
   tab
@@ -62,7 +63,8 @@ test "the regions lie too close once paint has moved, and on that color alone, u
   answer(tab, "Untouched", "Unchanged")
   expect heading(tab) == "Stop: the next step looks too risky"
 
-  for step in ["Sky", "Strike trial 2", "Strike it"] { tab.click(step) }
+  tab.click("Sky")
+  strike(tab, 2)
   expect heading(tab) == "Stop: the next step looks too risky"
 }
 

@@ -136,7 +136,7 @@ test "a second yes to deleting a painting counts as done, and deletes no other" 
   pick_from_menu(late, "Rename…")
   late.type("Title", "Orchard")
   late.click("Save painting")
-  begin_harbor(late, ["Isooctane"])
+  begin_harbor(late, solvents: ["Isooctane"])
   answer(late, "Untouched", "Unchanged")
 
   other = open_tab("/")

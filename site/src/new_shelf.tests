@@ -1,6 +1,8 @@
 // A new painting starts with her own solvents, and never with those from a file.
 import test_tabs { BrowserTab, css, open_tab }
-import ./steps { begin_painting, open_file, pick_from_menu, text_of }
+import ./steps {
+  begin_painting, delete_painting, open_file, pick_from_menu, save_to_a_file, text_of,
+}
 
 with test_tabs
 
@@ -13,8 +15,7 @@ fn begin_with(tab: BrowserTab, title: Str, solvents: [Str]) {
 fn colleagues_file() -> List<u8> {
   tab = open_tab("/", browser: "colleague")
   begin_with(tab, "Portrait", ["Xylene", "Isopropanol"])
-  for step in ["Report", "Save to a file"] { tab.click(step) }
-  tab.downloads()[0].body
+  save_to_a_file(tab)
 }
 
 fn solvents_of(tab: BrowserTab) -> Text {
@@ -48,8 +49,8 @@ test "a file is passed over after a reload too, and even when no other painting 
 
   for title in ["Study", "Harbor"] {
     expect source_named(tab).contains(title)
-    for item in [title, "Delete…"] { pick_from_menu(tab, item) }
-    tab.click("Delete it")
+    pick_from_menu(tab, title)
+    delete_painting(tab)
   }
 
   expect source_named(tab) == ""

@@ -1,6 +1,6 @@
 // A form holds a copy of what it edits, and another tab may change the original meanwhile.
 import test_tabs { BrowserTab, css, open_tab }
-import ./steps { add_area, begin_painting, saved }
+import ./steps { begin_harbor, saved }
 
 with test_tabs
 
@@ -30,9 +30,8 @@ fn make(tab: BrowserTab, change: Edit) {
 test "whatever another tab has edited, a form that was opened before that can't undo it" {
   change = each(Edit.all)
   late = open_tab("/")
-  begin_painting(late, "Harbor")
-  add_area(late, "Sky")
-  for step in ["Solvents", "Add Acetone", "Add Ethanol", change.screen] { late.click(step) }
+  begin_harbor(late, solvents: ["Acetone", "Ethanol"])
+  late.click(change.screen)
   late.click(if change.screen == "Solvents" { "Edit Acetone" } else { "Edit Sky" })
 
   other = open_tab("/")

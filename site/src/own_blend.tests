@@ -1,8 +1,8 @@
 import test_tabs { BrowserTab, css, open_tab, wait }
 import ./rules/samples { clean, color, ratio, swelled }
 import ./steps {
-  add_area, answer, begin_painting, clear_area, heading, open_colors, parts, pick_from_menu,
-  recipe_shown, set_out, text_of,
+  answer, begin_harbor, clear_area, heading, open_colors, parts, pick_from_menu, recipe_shown,
+  set_out, text_of,
 }
 
 with test_tabs
@@ -107,9 +107,7 @@ test "her own blend is still on the card after a look at the solvents, and after
 test "her own blend goes with neither a fresh start of the practice nor another painting" {
   tab = open_tab("/")
   tab.click("Test a blend of my own")
-  begin_painting(tab, "Harbor")
-  add_area(tab, "Sky")
-  for step in ["Add solvents", "Add Xylene", "Add Acetone", "Go to testing"] { tab.click(step) }
+  begin_harbor(tab, solvents: ["Xylene", "Acetone"])
   expect heading(tab) == "Trial 1: try this blend"
   pick_from_menu(tab, "Practice painting")
   expect heading(tab) == "Trial 1: your own blend"

@@ -1,5 +1,8 @@
 import test_tabs { css, open_tab }
-import ./steps { add_area, answer, begin_painting, heading, open_file, pick_from_menu, text_of }
+import ./steps {
+  add_area, answer, begin_harbor, begin_painting, delete_painting, heading, open_file, open_harbor,
+  pick_from_menu, save_to_a_file, text_of,
+}
 
 with test_tabs
 
@@ -14,8 +17,7 @@ test "her own painting starts with no areas, and none of the practice solvents" 
 
 test "the page opens on the painting and the area where it was left" {
   tab = open_tab("/")
-  begin_painting(tab, "Harbor")
-  add_area(tab, "Sky")
+  begin_harbor(tab)
   add_area(tab, "Sea")
   tab.reload()
   expect text_of(tab, ".painting-menu") == "Harbor"
@@ -36,8 +38,7 @@ test "a painting can't take another's title, but its own can change case" {
 
 test "an area needs a name of its own" {
   tab = open_tab("/")
-  begin_painting(tab, "Harbor")
-  add_area(tab, "Sky")
+  begin_harbor(tab)
   add_area(tab, "sky ")
   expect tab.is_visible("“Sky” is already on the list.")
   tab.type("Name", "")
@@ -49,8 +50,7 @@ test "an area needs a name of its own" {
 
 test "an area can be recolored under its own name, and is removed only after a question" {
   tab = open_tab("/")
-  begin_painting(tab, "Harbor")
-  add_area(tab, "Sky")
+  begin_harbor(tab)
   tab.click("Edit Sky")
   tab.type("Color", "#ff8800")
   tab.click("Save area")
@@ -86,8 +86,7 @@ test "a painting that's deleted in another tab takes its half-filled form with i
   second = open_tab("/")
   second.click("Add a color area")
   second.type("Name", "Sky")
-  pick_from_menu(first, "Delete…")
-  first.click("Delete it")
+  delete_painting(first)
   expect text_of(second, ".painting-menu") == "Practice painting"
   expect second.count(css("dialog")) == 0 and second.count(css(".choose")) == 5
 }
@@ -101,13 +100,11 @@ test "records that can't be read are reported" {
 
 test "a question that outlives its painting removes nothing from another" {
   first = open_tab("/")
-  begin_painting(first, "Harbor")
-  add_area(first, "Sky")
+  begin_harbor(first)
   second = open_tab("/")
   second.click("Edit Sky")
   second.click("Remove area")
-  pick_from_menu(first, "Delete…")
-  first.click("Delete it")
+  delete_painting(first)
   if second.is_visible("Remove it") { second.click("Remove it") }
   expect second.count(css(".choose")) == 5
 }
@@ -115,15 +112,12 @@ test "a question that outlives its painting removes nothing from another" {
 test "a question about a trial that outlives its painting strikes nothing from another" {
   first = open_tab("/")
   answer(first, "Lifted", "Swelled")
-  first.click("Report")
-  first.click("Save to a file")
-  open_file(first, first.downloads()[0].body)
+  open_file(first, save_to_a_file(first))
 
   // The practice painting has the very same trial, in the same place.
   second = open_tab("/")
   second.click("Strike trial 1")
-  pick_from_menu(first, "Delete…")
-  first.click("Delete it")
+  delete_painting(first)
   if second.is_visible("Strike it") { second.click("Strike it") }
   expect text_of(second, ".painting-menu") == "Practice painting"
   expect second.texts(css(".mark.damage")) == ["1"]
@@ -131,8 +125,7 @@ test "a question about a trial that outlives its painting strikes nothing from a
 
 test "a question that outlives its area doesn't remove the one that took its place" {
   first = open_tab("/")
-  begin_painting(first, "Harbor")
-  add_area(first, "Sky")
+  begin_harbor(first)
   second = open_tab("/")
   for tab in [second, first] {
     tab.click("Edit Sky")
@@ -162,10 +155,7 @@ test "a trial that was entered twice, and is struck in two tabs, stays on record
 
 test "a yes to removing an area with no trials doesn't erase one that was recorded since" {
   first = open_tab("/")
-  begin_painting(first, "Harbor")
-  add_area(first, "Sky")
-  for step in ["Add solvents", "Add Acetone", "Go to testing"] { first.click(step) }
-
+  begin_harbor(first, solvents: ["Acetone"])
   second = open_tab("/")
   second.click("Edit Sky")
   second.click("Remove area")
@@ -177,14 +167,7 @@ test "a yes to removing an area with no trials doesn't erase one that was record
 }
 
 test "a yes to deleting a painting doesn't erase a trial that was recorded since" {
-  first = open_tab("/")
-  begin_painting(first, "Harbor")
-  add_area(first, "Sky")
-  for step in ["Add solvents", "Add Isooctane", "Add Acetone", "Go to testing"] {
-    first.click(step)
-  }
-
-  answer(first, "Untouched", "Unchanged")
+  first = open_harbor(solvents: ["Isooctane", "Acetone"])
 
   second = open_tab("/")
   pick_from_menu(first, "Delete…")
@@ -195,7 +178,6 @@ test "a yes to deleting a painting doesn't erase a trial that was recorded since
   }
 
   expect first.is_visible("Nothing was deleted, since the trials changed in another tab.")
-  pick_from_menu(first, "Delete…")
-  first.click("Delete it")
+  delete_painting(first)
   for tab in [first, second] { expect text_of(tab, ".painting-menu") == "Practice painting" }
 }

@@ -4,8 +4,8 @@ import ./rules/blend { Blend }
 import ./rules/record
 import ./rules/samples { Log, acetone, clean, color, ethanol, isooctane, jug, mix, ratio, swelled }
 import ./steps {
-  amounts, begin_painting, give_size, open_colors, open_file, open_report, plan_lines, saved,
-  settle_on, text_of,
+  amounts, begin_painting, give_size, open_colors, open_file, open_report, pick_from_menu,
+  plan_lines, save_to_a_file, saved, text_of,
 }
 
 with test_tabs
@@ -100,8 +100,7 @@ test "the size survives a reload and goes into the file, where a bad one is refu
   tab.click("Report")
   expect tab.value("Jar size") == "40" and amounts(tab) == jug_in_40
 
-  tab.click("Save to a file")
-  file = tab.downloads()[0].body
+  file = save_to_a_file(tab)
   laptop = open_tab("/", browser: "laptop")
   open_file(laptop, file.replace(`"jar_size":40`, `"jar_size":0`))
   expect laptop.is_visible("That file isn't a record that this page saved, or it's damaged.")
@@ -139,7 +138,7 @@ test "a new painting has no size, and leaves the last one's alone" {
   tab.click("Report")
   expect tab.value("Jar size") == ""
   give_size(tab, "60")
-  steps.pick_from_menu(tab, "Harbor")
+  pick_from_menu(tab, "Harbor")
   tab.click("Report")
   expect tab.value("Jar size") == "40"
 }

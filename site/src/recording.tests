@@ -3,7 +3,7 @@
 import random { Rng }
 import test_tabs { BrowserTab, css, open_tab }
 import ./rules/trial { PaintResult, VarnishResult }
-import ./steps { answer, text_of }
+import ./steps { answer, strike, text_of }
 
 with test_tabs
 
@@ -66,8 +66,7 @@ fn expect_logs_to_follow(moves: [(Bool, Move)]) {
         own_blends[(is_in_first, color)] = blend_shown(tab)
       }
       :strike_first => if edit logs.get(color) is some(log) and not log.is_empty() {
-        tab.click("Strike trial 1")
-        tab.click("Strike it")
+        strike(tab, 1)
         log.remove(0)
       }
       :read_report => for screen in ["Report", "Testing"] { tab.click(screen) }

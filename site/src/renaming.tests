@@ -1,7 +1,8 @@
 // A solvent's new name relabels every trial that has used it, so it needs her yes.
 import test_tabs { BrowserTab, css, open_tab }
 import ./steps {
-  add_area, answer, begin_painting, fill_in, pick_from_menu, record_own, saved, shelf_rows, text_of,
+  answer, begin_harbor, delete_painting, fill_in, record_own, rename_solvent, saved, shelf_rows,
+  strike, text_of,
 }
 
 with test_tabs
@@ -34,12 +35,6 @@ test "saving Ethanol as Methanol isn't enough to recommend a blend that was neve
 
 fn question(tab: BrowserTab) -> Text { text_of(tab, "dialog[role=alertdialog]") }
 
-fn rename(tab: BrowserTab, from: Str, to: Str) {
-  tab.click("Edit {from}")
-  tab.type("Name", to)
-  tab.click("Save solvent")
-}
-
 test "the question gives both names and every area's trials, and a no leaves the form as it was" {
   tab = open_after_four_trials()
   before = saved(tab)
@@ -64,7 +59,7 @@ test "the question gives both names and every area's trials, and a no leaves the
 
 test "after a yes, the logs and the recommendation use the new name" {
   tab = open_after_four_trials()
-  rename(tab, "Ethanol", "Ethanol, absolute")
+  rename_solvent(tab, "Ethanol", "Ethanol, absolute")
   tab.click("Rename it")
   expect tab.count(css("dialog")) == 0
   expect verdict(tab) == "Use 3 Isooctane : 1 Ethanol, absolute"
@@ -84,8 +79,8 @@ test "a yes saves the whole form" {
 
 test "nothing is asked about case, spaces, values or a solvent that no trial has used" {
   tab = open_after_four_trials()
-  rename(tab, "Isooctane", "ISOOCTANE")
-  rename(tab, "Acetone", "Propanone")
+  rename_solvent(tab, "Isooctane", "ISOOCTANE")
+  rename_solvent(tab, "Acetone", "Propanone")
   tab.click("Edit Ethanol")
   fill_in(tab, " Ethanol ", "35", "19", "46")
   expect tab.count(css("dialog")) == 0
@@ -94,7 +89,7 @@ test "nothing is asked about case, spaces, values or a solvent that no trial has
 
 test "a yes doesn't relabel a trial that was recorded since, until she's asked about that too" {
   tab = open_after_four_trials()
-  rename(tab, "Ethanol", "Methanol")
+  rename_solvent(tab, "Ethanol", "Methanol")
   other = open_tab("/")
   record_own(other, "Lifted", 2, ethanol: 1)
   tab.click("Rename it")
@@ -114,9 +109,7 @@ test "a yes doesn't relabel a trial that was recorded since, until she's asked a
 type Meanwhile = strike | correct | run_out | remove_solvent | delete_painting
 
 fn make(tab: BrowserTab, change: Meanwhile) {
-  if change is :strike | :remove_solvent {
-    for step in ["Strike trial 1", "Strike it"] { tab.click(step) }
-  }
+  if change is :strike | :remove_solvent { strike(tab, 1) }
 
   tab.click("Solvents")
   match change {
@@ -127,10 +120,7 @@ fn make(tab: BrowserTab, change: Meanwhile) {
     }
     :run_out => tab.click("Isooctane is on hand")
     :remove_solvent => for step in ["Edit Isooctane", "Remove solvent"] { tab.click(step) }
-    :delete_painting => {
-      pick_from_menu(tab, "Delete…")
-      tab.click("Delete it")
-    }
+    :delete_painting => delete_painting(tab)
   }
 }
 
@@ -138,12 +128,10 @@ test "whatever another tab has done to the solvent or its trials, a yes saves no
   // The practice painting has the very same solvent, in as many trials.
   tab = open_tab("/")
   answer(tab, "Untouched", "Unchanged")
-  begin_painting(tab, "Harbor")
-  add_area(tab, "Sky")
-  for step in ["Add solvents", "Add Isooctane", "Go to testing"] { tab.click(step) }
+  begin_harbor(tab, solvents: ["Isooctane"])
   answer(tab, "Untouched", "Unchanged")
   tab.click("Solvents")
-  rename(tab, "Isooctane", "Heptane")
+  rename_solvent(tab, "Isooctane", "Heptane")
   expect question(tab).contains("relabel 1 trial,")
 
   other = open_tab("/")

@@ -2,7 +2,8 @@ import test_tabs { css, open_tab }
 import ./rules/record
 import ./rules/samples { jug }
 import ./steps {
-  add_area, answer, begin_painting, clear_area, heading, open_colors, open_file, saved, text_of,
+  answer, begin_harbor, begin_painting, clear_area, heading, open_colors, open_file, rename_solvent,
+  save_to_a_file, saved, strike, text_of,
 }
 
 with test_tabs
@@ -18,8 +19,7 @@ test "the report gives each color its own verdict and trials" {
 
   tab.click("Lemons")
   answer(tab, "Lifted", "Unchanged")
-  tab.click("Strike trial 1")
-  tab.click("Strike it")
+  strike(tab, 1)
   answer(tab, "Softened", "Unchanged")
   tab.click("Report")
   expect tab.texts(css(".stats dd")) == ["8", "1", "2", "2"]
@@ -47,14 +47,9 @@ test "a painting with nothing in it has an empty report" {
 
 test "a saved file opens in another browser, and beside the painting that it came from" {
   tab = open_tab("/")
-  begin_painting(tab, "Harbor")
-  add_area(tab, "Sky")
-  tab.click("Add solvents")
-  tab.click("Add Acetone")
-  tab.click("Go to testing")
+  begin_harbor(tab, solvents: ["Acetone"])
   answer(tab, "Lifted", "Color on swab")
-  tab.click("Report")
-  tab.click("Save to a file")
+  save_to_a_file(tab)
   file = tab.downloads()[0]
   expect file.name == "Harbor.cleaning-tests.json"
 
@@ -70,9 +65,7 @@ test "a saved file opens in another browser, and beside the painting that it cam
 test "a damaged or ambiguous file is refused with its reason, and adds no painting" {
   tab = open_tab("/")
   answer(tab, "Lifted", "Color on swab")
-  tab.click("Report")
-  tab.click("Save to a file")
-  file = tab.downloads()[0].body
+  file = save_to_a_file(tab)
   for (from, to, reason) in [
     (`"trials":[{`, `"trails":[{`, "it's damaged"),
     (`"on_swab"}]`, `"on_swab"}],"trials":[]`, "it's damaged"),
@@ -95,8 +88,7 @@ test "she's told as she saves a file that it won't open, if the browser's record
   answer(tab, "Lifted", "Color on swab")
   stored = saved(tab) else panic("it has saved")
   tab.store(:unsent, "studio", stored.replace("Ethanol", "acetone"))
-  tab.click("Report")
-  tab.click("Save to a file")
+  save_to_a_file(tab)
   expect text_of(tab, "body").contains("won't open")
 }
 
@@ -113,11 +105,9 @@ test "whatever the browser holds, its file opens unless she was told why it woul
   answer(tab, "Lifted", "Color on swab")
   stored = saved(tab) else panic("it has saved")
   tab.store(:unsent, "studio", stored.replace(from, to))
-  tab.click("Report")
-  tab.click("Save to a file")
 
   laptop = open_tab("/", browser: "laptop")
-  open_file(laptop, tab.downloads()[0].body)
+  open_file(laptop, save_to_a_file(tab))
   refusal = laptop.texts(css("dialog [role=alert]")).first()
   expect tab.texts(css(".report .alert")).first()
     == refusal.map(it => "It was saved, but won't open until this is put right. {it}")
@@ -136,12 +126,11 @@ test "names that run from right to left are saved just as she typed them" {
   tab = open_colors([jug()])
   tab.click("Solvents")
   for (was, name) in [("Isooctane", mild), ("Ethanol", strong)] {
-    tab.click("Edit {was}")
-    tab.type("Name", name)
-    for step in ["Save solvent", "Rename it"] { tab.click(step) }
+    rename_solvent(tab, was, name)
+    tab.click("Rename it")
   }
 
-  for step in ["Report", "Save to a file"] { tab.click(step) }
+  save_to_a_file(tab)
   opened = record.parse(tab.downloads()[0].text())
   expect opened.shelf.solvents.map((_, it) => it.name) == [mild, "Acetone", strong]
 }

@@ -1,7 +1,7 @@
 import test_tabs { BrowserTab, css, open_tab }
 import ./steps {
-  add_area, answer, begin_painting, clear_area, fill_in, heading, pick_from_menu, recipe_shown,
-  shelf_rows, text_of,
+  answer, begin_harbor, begin_painting, clear_area, fill_in, heading, keep_apart, pick_from_menu,
+  recipe_shown, shelf_rows, text_of,
 }
 
 with test_tabs
@@ -77,13 +77,6 @@ test "if the mildest blend that worked has run out, the conclusion says so" {
   expect tab.has_text(css(".why"), "2 Isooctane : 1 Ethanol worked in trial 2")
 }
 
-fn keep_apart(tab: BrowserTab, solvent: Str, other: Str) {
-  tab.click("Edit {solvent}")
-  tab.type("Won't mix with", other.first_bytes(3))
-  tab.click(css("[role=option]", text: other))
-  tab.click("Save solvent")
-}
-
 test "a form that was left open doesn't undo what another tab has said won't mix" {
   (first, second) = (open_shelf(), open_shelf())
   first.click("Edit Isooctane")
@@ -123,11 +116,7 @@ test "a solvent that a trial has used can't be removed, and an unused one can" {
 
 test "when her only solvent does nothing, adding another reopens the area" {
   tab = open_tab("/")
-  begin_painting(tab, "Harbor")
-  add_area(tab, "Sky")
-  tab.click("Add solvents")
-  tab.click("Add White spirit")
-  tab.click("Go to testing")
+  begin_harbor(tab, solvents: ["White spirit"])
   expect recipe_shown(tab) == "1 part White spirit"
   expect tab.count("Roll a practice swab") == 0
   answer(tab, "Untouched", "Unchanged")

@@ -50,18 +50,19 @@ pub fn begin_painting(tab: BrowserTab, title: Str) {
 }
 
 // A painting of her own, whose one color is Sky. It has no trial yet.
-pub fn begin_harbor(tab: BrowserTab, solvents: [Str]) {
+pub fn begin_harbor(tab: BrowserTab, solvents: [Str] = []) {
   begin_painting(tab, "Harbor")
   add_area(tab, "Sky")
-  tab.click("Solvents")
+  if solvents.is_empty() { return }
+  tab.click("Add solvents")
   for name in solvents { tab.click("Add {name}") }
-  tab.click("Testing")
+  tab.click("Go to testing")
 }
 
 // That painting, with one trial on it.
 pub fn open_harbor(solvents: [Str] = ["Isooctane"]) -> BrowserTab {
   tab = open_tab("/")
-  begin_harbor(tab, solvents)
+  begin_harbor(tab, solvents: solvents)
   answer(tab, "Untouched", "Unchanged")
   tab
 }
@@ -69,6 +70,12 @@ pub fn open_harbor(solvents: [Str] = ["Isooctane"]) -> BrowserTab {
 pub fn delete_painting(tab: BrowserTab) {
   pick_from_menu(tab, "Delete…")
   tab.click("Delete it")
+}
+
+// It leaves the tab on the Report.
+pub fn save_to_a_file(tab: BrowserTab) -> ignorable List<u8> {
+  for step in ["Report", "Save to a file"] { tab.click(step) }
+  tab.downloads().last()?.body else panic("it has just saved one")
 }
 
 pub fn open_file(tab: BrowserTab, contents: [u8]) {
@@ -115,6 +122,19 @@ pub fn fill_in(tab: BrowserTab, name: Str, dispersion: Str, polar: Str, hydrogen
     tab.type(css(".three label:nth-child({i + 1}) input"), value)
   }
 
+  tab.click("Save solvent")
+}
+
+pub fn rename_solvent(tab: BrowserTab, from: Str, to: Str) {
+  tab.click("Edit {from}")
+  tab.type("Name", to)
+  tab.click("Save solvent")
+}
+
+pub fn keep_apart(tab: BrowserTab, solvent: Str, other: Str) {
+  tab.click("Edit {solvent}")
+  tab.type("Won't mix with", other.first_bytes(3))
+  tab.click(css("[role=option]", text: other))
   tab.click("Save solvent")
 }
 

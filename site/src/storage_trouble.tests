@@ -2,8 +2,8 @@
 // matters.
 import test_tabs { BrowserTab, css, open_tab }
 import ./steps {
-  add_area, answer, begin_painting, has_no_alert, open_harbor, pick_from_menu, saved,
-  storage_warnings, text_of,
+  add_area, answer, begin_painting, delete_painting, has_no_alert, open_harbor, pick_from_menu,
+  saved, storage_warnings, strike, text_of,
 }
 
 with test_tabs
@@ -16,15 +16,12 @@ fn make(tab: BrowserTab, change: Change) {
       tab.click("Test a blend of my own")
       answer(tab, "Untouched", "Swelled")
     }
-    :strike => for step in ["Strike trial 1", "Strike it"] { tab.click(step) }
+    :strike => strike(tab, 1)
     :add_area => add_area(tab, "Sea")
     :add_solvent => for step in ["Solvents", "Add Xylene"] { tab.click(step) }
     :run_out => for step in ["Solvents", "Isooctane is on hand"] { tab.click(step) }
     :begin_painting => begin_painting(tab, "Portrait")
-    :delete_painting => {
-      pick_from_menu(tab, "Delete…")
-      tab.click("Delete it")
-    }
+    :delete_painting => delete_painting(tab)
   }
 }
 

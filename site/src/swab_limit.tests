@@ -1,5 +1,5 @@
 import test_tabs { BrowserTab, css, open_tab }
-import ./steps { heading, recipe_shown, record_own, text_of }
+import ./steps { heading, recipe_shown, record_own, strike, text_of }
 
 with test_tabs
 
@@ -26,8 +26,7 @@ test "the fifteenth swab is the last, whatever she adds to the shelf, unless she
   tab.click("Go to testing")
   expect heading(tab) == enough
 
-  tab.click("Strike trial 3")
-  tab.click("Strike it")
+  strike(tab, 3)
   expect heading(tab) == "Trial 15: try this blend"
 }
 
