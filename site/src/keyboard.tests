@@ -82,13 +82,13 @@ test "anywhere on the triangle, a place that's typed reads as the area's estimat
   }
 }
 
-fn keep_apart(edit shelf: Shelf, id: Int, other: Int) {
+fn mark_as_separating(edit shelf: Shelf, id: Int, other: Int) {
   if edit shelf.solvents.get(id) is some(solvent) { solvent.wont_mix_with.push(other) }
 }
 
 test "a solvent that mixes with none of the others can be tested neat" {
   var shelf = three_solvents()
-  for other in [isooctane, acetone] { keep_apart(edit shelf, ethanol, other) }
+  for other in [isooctane, acetone] { mark_as_separating(edit shelf, ethanol, other) }
   tab = open_mixer(shelf)
   expect parts(tab) == "4 | 1 | 0"
   work_toward(tab, shelf, Blend.neat(ethanol))
@@ -98,7 +98,7 @@ test "a solvent that mixes with none of the others can be tested neat" {
 test "whichever solvents won't mix, the keyboard can set out a blend of any that do" {
   var shelf = three_solvents()
   for (id, other) in [(isooctane, acetone), (isooctane, ethanol), (acetone, ethanol)] {
-    if each(false, true) { keep_apart(edit shelf, id, other) }
+    if each(false, true) { mark_as_separating(edit shelf, id, other) }
   }
 
   tab = open_mixer(shelf)

@@ -77,16 +77,6 @@ test "if the mildest blend that worked has run out, the conclusion says so" {
   expect tab.has_text(css(".why"), "2 Isooctane : 1 Ethanol worked in trial 2")
 }
 
-test "a form that was left open doesn't undo what another tab has said won't mix" {
-  (first, second) = (open_shelf(), open_shelf())
-  first.click("Edit Isooctane")
-  keep_apart(second, "Acetone", "Isooctane")
-  first.type("Name", "Iso-octane")
-  first.click("Save solvent")
-  second.click("Go to testing")
-  expect recipe_shown(second).contains("Ethanol") and not recipe_shown(second).contains("Acetone")
-}
-
 test "solvents that won't mix are kept apart, until that's undone from either of them" {
   tab = open_shelf()
   keep_apart(tab, "Acetone", "Isooctane")

@@ -42,6 +42,13 @@ test "whatever wasn't saved, every screen says so until a later save has caught 
   expect tab.browser_messages().is_empty()
 }
 
+test "records that can't be read are reported" {
+  tab = open_tab("/")
+  expect tab.count(css("main .alert")) == 0
+  tab.store(:unsent, "studio", "not a record")
+  expect tab.has_text(css("main .alert"), "couldn't be read")
+}
+
 // Returns the text that the browser now holds.
 fn garble(tab: BrowserTab) -> Text {
   garbled = (saved(tab) else panic("it has saved")).replace("untouched", "?")

@@ -1,10 +1,11 @@
 // A question or a form can stay open while another tab changes what it's about. Whichever it is,
 // a late yes erases none of that tab's trials, and a late save undoes none of its edits.
+// Relabeling trials, settling and the jar size have rules of their own, and are tested with those.
 import test_tabs { BrowserTab, css, open_tab }
 import ./rules/samples { clean, color, jug, ratio }
 import ./steps {
-  add_area, answer, begin_harbor, delete_painting, open_colors, open_harbor, pick_from_menu, saved,
-  strike, text_of,
+  add_area, answer, begin_harbor, begin_painting, delete_painting, keep_apart, open_colors,
+  open_file, open_harbor, pick_from_menu, recipe_shown, save_to_a_file, saved, strike, text_of,
 }
 
 with test_tabs
@@ -70,6 +71,65 @@ test "a yes still counts after a change that leaves its trials as they were" {
   expect saved(asking) != after and not says_why(asking)
 }
 
+test "a trial that was entered twice, and is struck in two tabs, stays on record once" {
+  first = open_tab("/")
+  answer(first, "Lifted", "Swelled")
+  first.click("Test a blend of my own")
+  for name in ["Isooctane", "Isooctane", "Isooctane", "Acetone"] { first.click("More {name}") }
+  answer(first, "Lifted", "Swelled")
+
+  second = open_tab("/")
+  for tab in [second, first] { tab.click("Strike trial 1") }
+  for tab in [first, second] { tab.click("Strike it") }
+  expect text_of(first, ".trial-log tbody tr")
+    == "1 4 Isooctane : 1 Acetone 89.4 6.4 4.2 Lifted Swelled"
+  expect second.is_visible("Nothing was struck, since the trials changed in another tab.")
+}
+
+test "a yes to removing an area with no trials doesn't erase one that was recorded since" {
+  first = open_tab("/")
+  begin_harbor(first, solvents: ["Acetone"])
+  second = open_tab("/")
+  second.click("Edit Sky")
+  second.click("Remove area")
+  expect text_of(second, "dialog").contains("It has 0 trials")
+  answer(first, "Lifted", "Swelled")
+  second.click("Remove it")
+  expect first.texts(css(".mark.damage")) == ["1"]
+  expect second.is_visible("Nothing was removed, since the trials changed in another tab.")
+}
+
+test "a yes to deleting a painting doesn't erase a trial that was recorded since" {
+  first = open_harbor(solvents: ["Isooctane", "Acetone"])
+
+  second = open_tab("/")
+  pick_from_menu(first, "Delete…")
+  answer(second, "Lifted", "Swelled")
+  first.click("Delete it")
+  for tab in [first, second] {
+    expect text_of(tab, ".painting-menu") == "Harbor" and tab.texts(css(".mark")) == ["1", "2"]
+  }
+
+  expect first.is_visible("Nothing was deleted, since the trials changed in another tab.")
+  delete_painting(first)
+  for tab in [first, second] { expect text_of(tab, ".painting-menu") == "Practice painting" }
+}
+
+test "a question that outlives its area doesn't remove the one that took its place" {
+  first = open_tab("/")
+  begin_harbor(first)
+  second = open_tab("/")
+  for tab in [second, first] {
+    tab.click("Edit Sky")
+    tab.click("Remove area")
+  }
+
+  first.click("Remove it")
+  add_area(first, "Sea")
+  if second.is_visible("Remove it") { second.click("Remove it") }
+  expect text_of(first, ".choose .name") == "Sea"
+}
+
 test "a yes to giving up unreadable records doesn't erase others that were set aside since" {
   tab = open_tab("/")
   tab.store(:unsent, "studio.unread", "earlier trials")
@@ -80,7 +140,6 @@ test "a yes to giving up unreadable records doesn't erase others that were set a
   expect tab.is_visible("Nothing was erased, since those records changed in another tab.")
 }
 
-// The forms for a solvent and an area have more fields, which open_forms.tests goes through.
 table Field    | steps: [Str]                 | label: Str {
   title        | ["Paintings", "Rename…"]     | "Title"
   area_name    | ["Edit Jug"]                 | "Name"
@@ -113,6 +172,73 @@ test "whatever she was typing, a late save doesn't undo what another tab has put
   late.type(field.label, "40")
   late.press("enter")
   expect saved(late) != after and not says_why(late)
+}
+
+// The forms for a solvent and an area have more fields than a name.
+table Edit          | screen: Str | form: Str      | save: Str {
+  solvent_name      | "Solvents"  | "Edit Acetone" | "Save solvent"
+  solvent_values    | "Solvents"  | "Edit Acetone" | "Save solvent"
+  its_own_list      | "Solvents"  | "Edit Acetone" | "Save solvent"
+  its_partners_list | "Solvents"  | "Edit Ethanol" | "Save solvent"
+  area_name         | "Testing"   | "Edit Sky"     | "Save area"
+  area_color        | "Testing"   | "Edit Sky"     | "Save area"
+}
+
+fn make_edit(tab: BrowserTab, change: Edit) {
+  match change {
+    :solvent_name | :area_name => tab.type("Name", "Renamed")
+    :solvent_values => tab.type("Dispersion, fd", "47.5")
+    :its_own_list | :its_partners_list => {
+      tab.type("Won't mix with", "e")
+      tab.click(css("[role=option]"))
+    }
+    :area_color => tab.type("Color", "#ff8800")
+  }
+
+  tab.click(change.save)
+}
+
+test "whatever another tab has edited, a form that was opened before that can't undo it" {
+  change = each(Edit.all)
+  late = open_tab("/")
+  begin_harbor(late, solvents: ["Acetone", "Ethanol"])
+  late.click(change.screen)
+  late.click(if change.screen == "Solvents" { "Edit Acetone" } else { "Edit Sky" })
+
+  other = open_tab("/")
+  before = saved(other)
+  for step in [change.screen, change.form] { other.click(step) }
+  make_edit(other, change)
+  after = saved(other)
+  expect after != before
+
+  late.click(change.save)
+  expect saved(late) == after
+  expect late.has_text(css("dialog [role=alert]"), "changed in another tab")
+}
+
+test "a form that was left open doesn't undo what another tab has said won't mix" {
+  (first, second) = (open_tab("/"), open_tab("/"))
+  for tab in [first, second] { tab.click("Solvents") }
+  first.click("Edit Isooctane")
+  keep_apart(second, "Acetone", "Isooctane")
+  first.type("Name", "Iso-octane")
+  first.click("Save solvent")
+  second.click("Go to testing")
+  expect recipe_shown(second).contains("Ethanol") and not recipe_shown(second).contains("Acetone")
+}
+
+// In the rest, the other tab deletes the whole painting.
+
+test "a painting that's deleted in another tab takes its half-filled form with it" {
+  first = open_tab("/")
+  begin_painting(first, "Harbor")
+  second = open_tab("/")
+  second.click("Add a color area")
+  second.type("Name", "Sky")
+  delete_painting(first)
+  expect text_of(second, ".painting-menu") == "Practice painting"
+  expect second.count(css("dialog")) == 0 and second.count(css(".choose")) == 5
 }
 
 test "a late rename of a painting that has been deleted is refused, and renames no other" {
@@ -153,4 +279,29 @@ test "a yes to striking a trial counts as done if its painting has been deleted"
   delete_painting(other)
   late.click("Strike it")
   expect text_of(late, ".painting-menu") == "Practice painting" and not mentions_another_tab(late)
+}
+
+test "a question that outlives its painting removes nothing from another" {
+  first = open_tab("/")
+  begin_harbor(first)
+  second = open_tab("/")
+  second.click("Edit Sky")
+  second.click("Remove area")
+  delete_painting(first)
+  if second.is_visible("Remove it") { second.click("Remove it") }
+  expect second.count(css(".choose")) == 5
+}
+
+test "a question about a trial that outlives its painting strikes nothing from another" {
+  first = open_tab("/")
+  answer(first, "Lifted", "Swelled")
+  open_file(first, save_to_a_file(first))
+
+  // The practice painting has the very same trial, in the same place.
+  second = open_tab("/")
+  second.click("Strike trial 1")
+  delete_painting(first)
+  if second.is_visible("Strike it") { second.click("Strike it") }
+  expect text_of(second, ".painting-menu") == "Practice painting"
+  expect second.texts(css(".mark.damage")) == ["1"]
 }
