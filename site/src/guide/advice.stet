@@ -6,7 +6,7 @@ import ../rules/promises
 import ../rules/shelf { Shelf }
 import ../rules/teas { Point }
 import ../rules/trial {
-  Trial, is_near_damage, is_ruled_out, mildest_success, times_moved, was_tried,
+  Trial, is_near_damage, is_ruled_out, may_be_tried, mildest_success, times_moved,
 }
 import ./risk
 import ./worth
@@ -30,7 +30,7 @@ pub fn Advice.blend(self) -> Blend? {
 const most_damage = 3
 pub const most_swabs = 15
 
-// Whether no more trials are proposed, however promising.
+// Whether no more trials are proposed or offered, however promising.
 pub fn is_at_a_limit(trials: [Trial]) -> Bool {
   times_moved(trials) >= most_damage or trials.size >= most_swabs
 }
@@ -111,14 +111,12 @@ pub fn Advice.could_settle_for(self, shelf: Shelf, trials: [Trial]) -> Blend? {
   if is_near_damage(shelf, trials, shelf.place_of(blend)) { none } else { blend }
 }
 
-// The recipes that may be offered on an area with these trials.
+// The recipes that may be proposed on an area with these trials.
 pub fn open_recipes(shelf: Shelf, trials: [Trial]) -> List<Blend> {
   claim every recipe in result { promises.is_fit_to_try(shelf, trials, recipe) }
   claim if trials.is_empty() and not shelf.on_hand().is_empty() { not result.is_empty() }
 
-  shelf.recipes().filter(recipe => {
-    not was_tried(trials, recipe) and not is_ruled_out(shelf, trials, shelf.place_of(recipe))
-  })
+  shelf.recipes().filter(recipe => may_be_tried(shelf, trials, recipe))
 }
 
 pub fn nearest_open_recipe(shelf: Shelf, trials: [Trial], place: Point) -> Blend? {

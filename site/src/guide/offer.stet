@@ -6,7 +6,7 @@ import ../rules/measures { is_same_liquid, of_blend }
 import ../rules/painting { AreaId, Painting }
 import ../rules/promises
 import ../rules/shelf { Shelf }
-import ../rules/trial { Trial, is_ruled_out, mildest_success, times_moved, was_tried }
+import ../rules/trial { Trial, may_be_tried, mildest_success, times_moved }
 import ./assessment { Assessment, assess }
 import ./risk
 import ./worth
@@ -102,8 +102,7 @@ fn may_offer(shelf: Shelf, trials: [Trial], forecast: Forecast, blend: Blend) ->
   place = shelf.place_of(blend)
   shelf.can_mix(blend)
     and not blend.has_repeat()
-    and not was_tried(trials, blend)
-    and not is_ruled_out(shelf, trials, place)
+    and may_be_tried(shelf, trials, blend)
     and forecast.odds_at(place).harm <= worth.acceptable_risk(times_moved(trials))
     and trials.all(trial => {
       trial.varnish == :lifted or place.dispersion < shelf.place_of(trial.blend).dispersion

@@ -4,7 +4,7 @@ import ../rules/jar { JarSize }
 import ../rules/measures { is_multiple, is_same_liquid, of_blend }
 import ../rules/painting { AreaId, Painting }
 import ../rules/promises
-import ../rules/trial { is_near_damage, was_tried }
+import ../rules/trial { is_near_damage, was_tried, worked_every_time }
 import ./assessment { assess, assess_all, recommendations }
 
 pub data Jar { blend: Blend, colors: List<AreaId> }
@@ -167,7 +167,7 @@ fn can_serve(
   if not was_tried(trials, blend) or not shelf.can_mix(blend) { return false }
 
   place = shelf.place_of(blend)
-  trials.all(trial => trial.is_clean() or not trial.blend.is_same_as(blend))
+  worked_every_time(trials, blend)
     and not is_near_damage(shelf, trials, place)
     and place.dispersion >= shelf.place_of(own).dispersion - most_excess
 }

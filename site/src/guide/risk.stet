@@ -1,5 +1,5 @@
-// The limits on a proposal's estimated chance of moving paint. Like the promises, they're written
-// apart from the code that keeps them.
+// The limits on a proposal's or an offer's estimated chance of moving paint. Like the promises,
+// they're written apart from the code that keeps them.
 import ../estimate/forecast { Forecast }
 import ../rules/blend { Blend }
 import ../rules/promises

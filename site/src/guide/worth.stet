@@ -1,5 +1,5 @@
-// How much a trial is worth making. This is judgment, and the rules in advice.stet rely only on its
-// limits on risk.
+// How much a trial is worth making. This is judgment, and the rules in advice.stet and offer.stet
+// rely only on its limits on risk.
 import ../estimate/forecast { Odds }
 import ../rules/shelf { Shelf }
 import ../rules/teas { Point }

@@ -73,7 +73,7 @@ pub fn Blend.in_lowest_terms(self) -> Blend {
   loop {
     invariant measures.is_multiple(self, lowest, removed)
 
-    factor = lowest.shared_factor() else return lowest
+    factor = shared_factor(lowest.portions.map(it => Int(it.parts))) else return lowest
     lowest = Blend {
       portions: lowest.portions.map(it => Portion { ..it, parts: Parts(it.parts / factor) }),
     }
@@ -82,15 +82,21 @@ pub fn Blend.in_lowest_terms(self) -> Blend {
   }
 }
 
-fn Blend.shared_factor(self) -> Int? {
+// A number above 1 that divides all of these parts. There's none if they're in lowest terms.
+pub fn shared_factor(parts: [Int]) -> Int? {
+  require parts.size > 0 and parts[0] > 0
   claim if result is some(factor) {
-    factor > 1 and every portion in @portions { portion.parts % factor == 0 }
+    factor > 1 and every count in parts { count % factor == 0 }
   } else {
-    promises.is_in_lowest_terms(self)
+    every factor: Int {
+      if factor > 1 {
+        any count in parts { count % factor != 0 }
+      }
+    }
   }
 
-  for factor in 2..=@portions[0].parts {
-    if @portions.all(portion => portion.parts % factor == 0) { return factor }
+  for factor in 2..=parts[0] {
+    if parts.all(count => count % factor == 0) { return factor }
   }
 
   none

@@ -1,6 +1,6 @@
 // The conservator's solvents, and what can be mixed from them.
 import json { Json }
-import ./blend { Blend, Portion, SolventId }
+import ./blend { Blend, Portion, SolventId, shared_factor }
 import ./measures { of_solvent }
 import ./promises
 import ./teas { Point, Tenths }
@@ -158,13 +158,5 @@ fn ratios(count: Int, most: Int) -> List<List<Int>> {
     found = found.flat_map(start => List.filled_by(most - start.sum(), i => start + [i + 1]))
   }
 
-  found.filter(ratio => is_in_lowest_terms(ratio))
-}
-
-fn is_in_lowest_terms(ratio: [Int]) -> Bool {
-  for factor in 2..=ratio[0] {
-    if ratio.all(parts => parts % factor == 0) { return false }
-  }
-
-  true
+  found.filter(ratio => shared_factor(ratio) is none)
 }

@@ -37,6 +37,11 @@ pub fn was_tried(trials: [Trial], blend: Blend) -> Bool {
   trials.any(trial => trial.blend.is_same_as(blend))
 }
 
+// This is also true of a blend that was never tried.
+pub fn worked_every_time(trials: [Trial], blend: Blend) -> Bool {
+  trials.all(trial => trial.is_clean() or not trial.blend.is_same_as(blend))
+}
+
 // The position of the first trial in which this blend moved paint.
 pub fn damage_by(trials: [Trial], blend: Blend) -> Int? {
   trials.find_where(trial => trial.moved_paint() and trial.blend.is_same_as(blend))
@@ -66,6 +71,11 @@ pub fn is_ruled_out(shelf: Shelf, trials: [Trial], place: Point) -> Bool {
     trial.moved_paint()
       and place.dispersion < shelf.place_of(trial.blend).dispersion - most_escalation
   })
+}
+
+// Whether these trials leave a blend open, to be proposed or offered. Its risk is judged apart.
+pub fn may_be_tried(shelf: Shelf, trials: [Trial], blend: Blend) -> Bool {
+  not was_tried(trials, blend) and not is_ruled_out(shelf, trials, shelf.place_of(blend))
 }
 
 // Of the trials that moved paint, the position of the one that's nearest to a place.
@@ -100,8 +110,7 @@ pub fn milder_damage(shelf: Shelf, trials: [Trial], blend: Blend) -> Int? {
 
 // A clean trial is a success unless another trial of the same blend went worse.
 fn is_success(trials: [Trial], trial: Trial) -> Bool {
-  trial.is_clean()
-    and trials.all(other => other.is_clean() or not other.blend.is_same_as(trial.blend))
+  trial.is_clean() and worked_every_time(trials, trial.blend)
 }
 
 // The mildest of all the successes, if it's clear of damage but can no longer be mixed.
