@@ -14,9 +14,8 @@ import ../studio/edits
 import ../studio/saving
 import ../wording
 import ./answers { Answers }
-import ./border_warnings { BorderWarnings }
 import ./mixer { Mixer }
-import ./offer_note { OfferNote }
+import ./other_colors { OtherColors }
 import ./recipe { Chances, Recipe }
 import ./swatch { Swatch }
 
@@ -32,12 +31,7 @@ pub view NextStep(id: AreaId, area: Area, assessment: Assessment, own: Blend?, o
   <section class="card next-step" id="next-step" tabindex="-1" aria-label="Next step">
     if own is some(blend) {
       <OwnBlend area={area} blend={blend} on.change={on.mix(value)}/>
-      // The warnings go by the blend that she'll swab with, whether or not it's still on offer.
-      if @offer is some(offer) and offer.blend.is_same_as(blend) {
-        <OfferNote offer={offer} name={area.name} is_on_card={true}/>
-      } else {
-        <BorderWarnings blend={blend} besides={id}/>
-      }
+      <OtherColors id={id} name={area.name} blend={blend} offer={@offer}/>
       <Questions id={id} area={area} assessment={assessment} blend={blend} on.done={mix(none)}/>
       <button class="link" on.click={mix(none)}>"Back to the guide's advice"</button>
     } else {
@@ -45,12 +39,13 @@ pub view NextStep(id: AreaId, area: Area, assessment: Assessment, own: Blend?, o
         :test(blend) => {
           // It comes first, so that nothing parts the proposal from the questions about it.
           if @offer is some(offer) {
-            <OfferNote
-              offer={offer}
-              name={area.name}
-              is_on_card={offer.blend.is_same_as(blend)}
-              on.accept={mix(copy offer.blend)}
-            />
+            <OtherColors id={id} name={area.name} blend={offer.blend} offer={offer}>
+              if not offer.blend.is_same_as(blend) {
+                <button on.click={mix(copy offer.blend)}>
+                  "Try {wording.recipe(studio.shelf, offer.blend)} first"
+                </button>
+              }
+            </OtherColors>
           }
           <Proposal area={area} assessment={assessment} blend={blend}/>
           <Questions id={id} area={area} assessment={assessment} blend={blend} on.done={mix(none)}/>
