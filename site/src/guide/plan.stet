@@ -139,8 +139,8 @@ fn jar_of(painting: Painting, recommended: Map<AreaId, Blend>, tried: Blend) -> 
 
 // It has a recommendation, and that's as safe as one has to be.
 spec fn is_sound(painting: Painting, recommended: Map<AreaId, Blend>, id: AreaId) -> Bool {
-  recommended.get(id) is some(own)
-    and promises.is_fit_to_use(painting.shelf, painting.trials_on(id), own)
+  recommended.get(id) is some(recommendation)
+    and promises.is_fit_to_use(painting.shelf, painting.trials_on(id), recommendation)
 }
 
 spec fn may_serve(
@@ -149,9 +149,9 @@ spec fn may_serve(
   id: AreaId,
   blend: Blend,
 ) -> Bool {
-  recommended.get(id) is some(own)
+  recommended.get(id) is some(recommendation)
     and promises.is_fit_for_a_jar(painting.shelf, painting.trials_on(id), blend)
-    and of_blend(painting.shelf, own).fd - of_blend(painting.shelf, blend).fd <= 50
+    and of_blend(painting.shelf, recommendation).fd - of_blend(painting.shelf, blend).fd <= 50
 }
 
 fn can_serve(
@@ -162,14 +162,14 @@ fn can_serve(
 ) -> Bool {
   claim result == may_serve(painting, recommended, id, blend)
 
-  own = recommended.get(id) else return false
+  recommendation = recommended.get(id) else return false
   (shelf, trials) = (painting.shelf, painting.trials_on(id))
   if not was_tried(trials, blend) or not shelf.can_mix(blend) { return false }
 
   place = shelf.place_of(blend)
   worked_every_time(trials, blend)
     and not is_near_damage(shelf, trials, place)
-    and place.dispersion >= shelf.place_of(own).dispersion - most_excess
+    and place.dispersion >= shelf.place_of(recommendation).dispersion - most_excess
 }
 
 // With the page's own advice, the plan neither leaves out a color that's found nor adds one.

@@ -2,7 +2,7 @@
 import ../guide/plan { Jar, plan_for }
 import ../guide/reasons
 import ../rules/blend { Blend }
-import ../rules/painting { Area }
+import ../rules/painting { AreaId }
 import ../studio
 import ../wording
 import ./border_warnings { BorderWarnings }
@@ -35,22 +35,22 @@ view JarToMix(jar: Jar) {
       <Amounts shelf={studio.shelf} blend={jar.blend} size={size}/>
     }
     <ul>
-      for id in jar.colors {
-        own = studio.recommended.get(id) else panic("a jar serves only a color that has one")
-        <ColorToClean area={studio.current.area(id)} blend={jar.blend} recommended={own}/>
-      }
+      for id in jar.colors { <ColorToClean id={id} blend={jar.blend}/> }
     </ul>
     <BorderWarnings blend={jar.blend}/>
   </div>
 }
 
-view ColorToClean(area: Area, blend: Blend, recommended: Blend) {
+view ColorToClean(id: AreaId, blend: Blend) {
+  area = studio.current.area(id)
+  recommendation = studio.recommended.get(id) else panic("a jar serves only a color that has one")
+
   <li>
     <p>
       <Swatch class="dab" color={area.color}/>
       " "
       <b>"{area.name}:"</b>
-      " {reasons.for_jar(studio.shelf, area.trials, blend, recommended)}"
+      " {reasons.for_jar(studio.shelf, area.trials, blend, recommendation)}"
     </p>
     if reasons.against_use(studio.shelf, area.trials, blend) is some(warning) {
       <p class="alert danger">{warning}</p>

@@ -36,9 +36,7 @@ pub view PaintingMenu() {
       <menus.MenuItem on.click={delete_painting()}>"Delete…"</menus.MenuItem>
     }
   </menus.Menu>
-  if @naming is some(purpose) {
-    <TitleForm renaming={if purpose is :rename(id) { id } else { none }}/>
-  }
+  if @naming is some(purpose) { <TitleForm purpose={purpose}/> }
 }
 
 view Choice(id: PaintingId, title: Str) {
@@ -47,20 +45,18 @@ view Choice(id: PaintingId, title: Str) {
   </menus.RadioItem>
 }
 
-view TitleForm(renaming: PaintingId?) {
-  live is_new = renaming is none
-
-  var title: Text = if renaming is none { "" } else { studio.current.title }
+view TitleForm(purpose: Naming) {
+  var title: Text = if purpose is :new_painting { "" } else { studio.current.title }
   var problem: Text? = none
   var opened_on = copy studio.current.title
 
   fn save() {
-    others = studio.own_titles.filter(((id, _)) => renaming != id)
+    others = studio.own_titles.filter(((id, _)) => purpose != :rename(id))
     @problem = names.problem(@title, others.map(other => other.1))
     if @problem is not none { return }
 
     typed = Text(unicode.trim(@title))
-    if renaming is some(id) {
+    if purpose is :rename(id) {
       @problem = form_dialog.refusal(edits.retitle(id, @opened_on, typed), typed)
       if @problem is not none { return }
     } else {
@@ -72,18 +68,18 @@ view TitleForm(renaming: PaintingId?) {
   }
 
   <FormDialog
-    title={if @is_new { "New painting" } else { "Rename painting" }}
+    title={if purpose is :new_painting { "New painting" } else { "Rename painting" }}
     accept="Save painting"
     problem={@problem}
     on.submit={save()}
     on.close={@naming = none}
   >
     <label>"Title" <input value={edit @title} autofocus/></label>
-    if @is_new and studio.latest_begun_title is some(source) {
+    if purpose is :new_painting and studio.latest_begun_title is some(source) {
       <p class="muted source">"It starts with a copy of the solvents of “{source}”."</p>
     }
     view extra_button() {
-      if @is_new {
+      if purpose is :new_painting {
         <record_file.OpenButton on.open={@naming = none} on.refuse={@problem = value}/>
       }
     }

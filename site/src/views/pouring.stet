@@ -5,26 +5,27 @@ import ../rules/jar { JarSize, amounts_for }
 import ../rules/shelf { Shelf }
 import ../studio/edits
 
+// Once she has begun typing, the field doesn't show a size that another tab gives. So her entry is
+// checked against the one that she saw.
+data Draft { typed_over: JarSize? }
+
 // It waits for Enter or for her to leave, or else 1001 would be taken as 100 on the way.
 pub view JarSizeField(size: JarSize?) {
   var problem: Text? = none
-
-  // Once she has begun typing, the field doesn't show a size that another tab gives.
-  var is_typing = false
-  var shown = size
+  var draft: Draft? = none
 
   fn begin_typing() {
-    if not @is_typing { (@is_typing, @shown) = (true, size) }
+    if @draft is none { @draft = Draft { typed_over: size } }
   }
 
+  // Taken or refused, this ends the draft, and the field shows the saved size again.
   fn enter(typed: Str) {
-    begin_typing()
-    @is_typing = false
+    shown = if @draft.take() is some(ended) { ended.typed_over } else { size }
     entry = unicode.trim(typed)
     entered = if entry.to_int() is some(number) { JarSize.of(number) } else { none }
     @problem = if entered is none and not entry.is_empty() {
       "The size wasn't changed, since it has to be a whole number from {jar.smallest} to {jar.largest} ml."
-    } else if edits.set_jar_size(@shown, entered) != :saved {
+    } else if edits.set_jar_size(shown, entered) != :saved {
       "Your size wasn't saved, since it had been changed in another tab."
     } else {
       none
