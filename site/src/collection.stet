@@ -5,6 +5,8 @@ import ./rules/names
 import ./rules/painting { AreaId, Outcome, Painting, unused_id }
 import ./rules/shelf { Shelf }
 
+part collection_proofs
+
 pub type PaintingId = Int
 
 pub const practice_id = 0
@@ -149,14 +151,4 @@ spec fn loses_only(shown: Painting, before: Collection, after: Collection) -> Bo
       }
     }
   }
-}
-
-// Whatever is in a file, opening it makes no difference to the solvents of her next painting.
-pub fn a_file_leaves_the_next_shelf(collection: Collection, record: Painting, title: Str) -> Bool {
-  claim result
-
-  var without_file = copy collection, with_file = copy collection
-  _ = with_file.adopt(record)
-  (one, other) = (without_file.begin(title), with_file.begin(title))
-  without_file.find(one)?.shelf == with_file.find(other)?.shelf
 }

@@ -11,6 +11,8 @@ import ./assessment { Assessment, assess }
 import ./risk
 import ./worth
 
+part offer_proofs
+
 pub data Offer { blend: Blend, recommended_on: List<AreaId> }
 
 pub fn offer_for(
@@ -107,23 +109,4 @@ fn may_offer(shelf: Shelf, trials: [Trial], forecast: Forecast, blend: Blend) ->
     and trials.all(trial => {
       trial.varnish == :lifted or place.dispersion < shelf.place_of(trial.blend).dispersion
     })
-}
-
-// Whatever the other colors recommend, an offer is as safe for its color as a proposal must be.
-pub fn an_offer_is_as_safe_as_a_proposal(
-  painting: Painting,
-  area: AreaId,
-  recommended: Map<AreaId, Blend>,
-) -> ProofOnly<Bool> {
-  claim result
-
-  (shelf, trials) = (painting.shelf, painting.trials_on(area))
-  assessment = assess(painting, area)
-  offer = offer_for(shelf, trials, assessment, recommended) else return proof_only(true)
-  proof_only(
-    promises.is_fit_to_try(shelf, trials, offer.blend)
-      and risk.needs_no_exception(shelf, trials, assessment.forecast, offer.blend)
-      and trials.size < 15
-      and trials.count(trial => trial.paint != :sound) < 3
-  )
 }

@@ -9,6 +9,8 @@ import ./promises
 import ./shelf { Shelf, Solvent }
 import ./trial { Trial }
 
+part painting_proofs
+
 pub type AreaId = Int
 
 pub data Area {
@@ -207,17 +209,6 @@ pub fn Painting.strike(edit self, id: AreaId, position: Int, shown: [Trial]) -> 
   if area.trials != shown or shown.get(position) is none { return :outdated }
   area.trials.remove(position)
   :saved
-}
-
-// However alike the trials are, a question that was asked in two tabs costs only one of them.
-pub fn a_second_yes_strikes_nothing(take painting: Painting, area: AreaId, position: Int) -> Bool {
-  require 0 <= position < painting.trials_on(area).size
-  claim result
-
-  shown = painting.trials_on(area).list()
-  _ = painting.strike(area, position, shown)
-  _ = painting.strike(area, position, shown)
-  painting.trials_on(area) == shown[..position] + shown[position + 1..]
 }
 
 // It's added to the others, so it can't undo what she settled for in a tab that this one hasn't
