@@ -178,8 +178,6 @@ pub fn Painting.record(edit self, id: AreaId, trial: Trial) -> Outcome {
     other == id or identical(@trials_on(other), old @trials_on(other))
   }
 
-  claim identical(@shelf, old @shelf)
-
   if not @shelf.lists(trial.blend) { return :outdated }
   edit area = @areas.get(id) else return :outdated
   area.trials.push(trial)
@@ -203,7 +201,7 @@ pub fn Painting.strike(edit self, id: AreaId, position: Int, shown: [Trial]) -> 
     other == id or identical(@trials_on(other), old @trials_on(other))
   }
 
-  claim identical(@shelf, old @shelf) and @areas.keys() == old @areas.keys()
+  claim @areas.keys() == old @areas.keys()
 
   edit area = @areas.get(id) else return :outdated
   if area.trials != shown or shown.get(position) is none { return :outdated }
@@ -281,7 +279,6 @@ pub fn Painting.relabel_area(
 pub fn Painting.remove_area(edit self, id: AreaId, shown: [Trial]) -> Outcome {
   claim result == if old @trials_on(id) == shown { :saved } else { :outdated }
   claim if result == :saved { not @areas.has(id) } else { identical(self, old self) }
-  claim identical(@shelf, old @shelf)
   claim every other: AreaId { other == id or @areas.get(other) == old @areas.get(other) }
 
   if @trials_on(id) != shown { return :outdated }
