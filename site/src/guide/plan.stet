@@ -115,6 +115,13 @@ fn candidates_in(painting: Painting, recommended: Map<AreaId, Blend>) -> List<Ja
     }
   }
 
+  // A color's recommendation is one of its own trials, so that trial's jar can serve it.
+  prove every id, area in painting.areas {
+    if is_sound(painting, recommended, id) {
+      any trial in area.trials { may_serve(painting, recommended, id, trial.blend) }
+    }
+  }
+
   painting.areas.values()
     .flat_map(area => area.trials.map(trial => jar_of(painting, recommended, trial.blend)))
 }
