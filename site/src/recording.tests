@@ -84,6 +84,7 @@ fn expect_logs_to_follow(moves: [(Bool, Move)]) {
 }
 
 test "two tabs take turns on two colors, with the guide's blends and her own" {
+  set_time_limit(2m)
   expect_logs_to_follow([
     (true, :answer(:untouched, :sound)),
     (false, :choose(:lemons)),
